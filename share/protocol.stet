@@ -1,0 +1,64 @@
+// The lines that a caller and the server exchange. PROTOCOL.md says what they mean.
+import ./instruction { Instruction }
+
+pub const max_line_size = 1024
+pub const max_file_size = 64 << 30
+
+// A size of a file, or an offset in one.
+pub type FileSize = Int where 0 <= it <= max_file_size
+
+// Names that begin with a dot are kept for unfinished files, at both ends.
+pub type FileName = Text
+  where is_file_name(it), "must be a file's name, with no folder or leading dot"
+
+fn is_file_name(name: Str) -> Bool {
+  1 <= name.size <= 240
+    and not name.starts_with(".")
+    and name.bytes.all(byte => byte >= ' ' and byte != '/' and byte != '\\')
+}
+
+pub data Wanted { name: FileName, old_size: FileSize }
+
+pub type Request = fetch(Wanted) | from(offset: FileSize)
+
+pub fn Request.line(self) -> Text {
+  match self {
+    :fetch(wanted) => "fetch {wanted.old_size} {wanted.name}\n"
+    :from(offset) => "from {offset}\n"
+  }
+}
+
+pub fn parse_request(line: [u8]) -> Request? {
+  (verb, arguments) = try first_word(try line.utf8())
+  match verb {
+    "fetch" => {
+      (old_size, name) = try first_word(arguments)
+      :fetch(Wanted { name: try FileName.of(name), old_size: try parse_size(old_size) })
+    }
+    "from" => :from(try parse_size(arguments))
+    else => none
+  }
+}
+
+// What the server says of a script before it sends the instructions.
+pub data Offer { size: FileSize, instruction_count: Size, saved: FileSize }
+
+pub type Refusal = bad_request | not_found | too_large | unreadable | changed | busy
+
+pub type Reply = script(Offer) | instruction(number: Int, Instruction) | error(Refusal)
+
+pub fn Reply.line(self) -> Text {
+  match self {
+    :script(offer) => "script {offer.size} {offer.instruction_count} {offer.saved}\n"
+    :instruction(number, Instruction { size, from: some(from) }) => "copy {number} {size} {from}\n"
+    :instruction(number, Instruction { size, from: none }) => "insert {number} {size}\n"
+    :error(refusal) => "error {refusal.name}\n"
+  }
+}
+
+fn first_word(text: Str) -> (Str, Str)? {
+  (word, rest) = text.cut(' ')
+  (word, try rest)
+}
+
+fn parse_size(word: Str) -> FileSize? { FileSize.of(try word.parse_digits(10)) }

@@ -1,0 +1,31 @@
+import cli
+import cores
+import io
+import net
+import tasks
+import server/listener
+import ./talk
+
+// Serves the files in a folder, and sends each caller only what its old copy lacks.
+data Options is cli.Cli {
+  listen: net.Address,  // where callers connect
+  root: cli.File,       // the folder to serve
+}
+
+// The exit code is 2 for a bad option, and 1 for any other failure.
+fn main() {
+  Options { listen: address, root: folder } = cli.read<Options>("server")
+  root = folder.path()
+  _ = io.Folder.open_to_read(root)  // A mistyped folder is reported now, and not to each caller.
+  cores.each(cores.count(), _ => {
+    has_listened = listener.serve(
+      address.host,
+      address.port,
+      talk.options,
+      port => Console.line("listening on {address.line_with_port(port)}"),
+      connection => talk.handle_connection(edit connection, root),
+      talk.send_goodbye,
+    )
+    if not has_listened { tasks.quit(1) }
+  })
+}

@@ -1,0 +1,75 @@
+// The instructions that build a new file, from its first byte to its last.
+import /share/instruction { Instruction }
+
+pub type Script {
+  pub readonly instructions: List<Instruction> = [],
+  pub readonly size: Size = 0,   // of the file that it builds
+  pub readonly saved: Size = 0,  // the bytes that needn't be sent
+}
+  claim @size == total_size(@instructions)
+  claim @saved == @size - inserted_size(@instructions)
+  claim every instruction in @instructions { instruction.size > 0 }
+
+pub spec fn total_size(instructions: [Instruction]) -> Int {
+  instructions.sum(instruction => instruction.size)
+}
+
+spec fn inserted_size(instructions: [Instruction]) -> Int {
+  instructions.sum(instruction => if instruction.from is none { instruction.size } else { 0 })
+}
+
+pub fn Script.new() -> Script { Script {} }
+
+// Appends an instruction, or lengthens the last one if this just carries it on.
+pub fn Script.add(edit self, next: Instruction) {
+  claim @size == old @size + next.size
+
+  if next.size == 0 { return }
+  if @instructions.last() is some(last) and continues(last, next) {
+    @instructions[@instructions.size - 1].size += next.size
+  } else {
+    @instructions.push(next)
+  }
+
+  @size += next.size
+  if next.from is not none { @saved += next.size }
+}
+
+fn continues(last: Instruction, next: Instruction) -> Bool {
+  match (last.from, next.from) {
+    (none, none) => true
+    (some(start), some(from)) => from == start + last.size
+    else => false
+  }
+}
+
+// The end of a script. Instructions are numbered from 1.
+pub data Remainder { first_number: Int, instructions: List<Instruction> }
+
+// Returns what's left for a caller who has the new file up to `offset`. If that's partway through
+// an instruction, the rest of it comes first and keeps its number.
+pub fn Script.remainder(self, offset: Size) -> Remainder {
+  require offset <= @size
+  claim offset + total_size(result.instructions) == @size
+
+  var instructions = List<Instruction>(), to_skip = offset
+  for at, instruction in @instructions {
+    invariant total_size(instructions) + offset - to_skip == total_size(@instructions[..at])
+    invariant to_skip == 0 or instructions.is_empty()
+
+    if to_skip >= instruction.size {
+      to_skip -= instruction.size
+    } else {
+      instructions.push(without_first(to_skip, instruction))
+      to_skip = 0
+    }
+  }
+
+  Remainder { first_number: @instructions.size - instructions.size + 1, instructions }
+}
+
+fn without_first(count: Size, instruction: Instruction) -> Instruction {
+  size = instruction.size - count
+  from = instruction.from else return Instruction { size }
+  Instruction { size, from: from + count }
+}

@@ -1,0 +1,36 @@
+// A file in the served folder. It stays open for a whole session, so renaming a new version over it
+// disturbs nobody. If it's written in place, reads fail with `changed`.
+import file_details
+import io
+import tasks
+import /share/protocol { FileName, FileSize, Refusal }
+
+// How much of a file is in memory at once.
+pub const chunk_size = 1 << 20
+
+pub type ServedFile { file: io.File, pub readonly stat: io.Stat, pub readonly size: FileSize }
+
+pub fn open(root: Path, name: FileName) -> ServedFile fails Refusal {
+  file = file_details.open_regular_file("{root}/{name}") catch e { fail refusal_for(e) }
+  stat = file.stat() catch e { fail refusal_for(e) }
+  size = FileSize.of(stat.size) else fail :too_large
+  ServedFile { file, stat, size }
+}
+
+// Other sessions get a turn before each read, so a pass over a large file doesn't hold them up.
+pub fn ServedFile.read(self, offset: Size, size: Size) -> List<u8> fails Refusal {
+  require offset + size <= @size
+  claim if succeeds { result.size == size }
+
+  if not tasks.yield_now() { fail :busy }
+  bytes = @file.read_exact(offset, size) catch e { fail refusal_for(e) }
+  stat = @file.stat() catch e { fail refusal_for(e) }
+  if stat != @stat { fail :changed }
+  bytes else fail :changed
+}
+
+fn refusal_for(error: io.Error) -> Refusal {
+  if error.reason is :missing | :is_folder | :not_file { return :not_found }
+  Log.line("can't read {error}")
+  if error.reason.is_transient() { :busy } else { :unreadable }
+}

@@ -1,0 +1,79 @@
+// One connection, which fetches one file.
+import net
+import server/listener { Connection, EndReason }
+import /share/instruction { Instruction }
+import /share/protocol { Offer, Refusal, Reply, Request }
+import ./script { Script }
+import ./served { ServedFile }
+
+pub const options: listener.Options = listener.Options {
+  shutdown_timeout: 4s,
+  memory_per_connection: 2 * served.chunk_size,
+}
+
+pub fn handle_connection(edit connection: Connection, root: Path) {
+  serve_caller(edit connection, root) catch Refusal(refusal) {
+    send(edit connection, :error(refusal))
+  }
+}
+
+fn serve_caller(edit connection: Connection, root: Path) {
+  :fetch(wanted) = receive(edit connection) else fail Refusal.bad_request
+  file = served.open(root, wanted.name)
+  var script = Script()
+  script.add(Instruction { size: file.size })
+  send_script(edit connection, file, script)
+}
+
+fn send_script(edit connection: Connection, file: ServedFile, script: Script) {
+  offer = Offer {
+    size: script.size,
+    instruction_count: script.instructions.size,
+    saved: script.saved,
+  }
+
+  send(edit connection, :script(offer))
+  :from(start) = receive(edit connection) else fail Refusal.bad_request
+  if start > script.size { fail Refusal.bad_request }
+
+  remainder = script.remainder(start)
+  var offset: Size = start
+  for index, instruction in remainder.instructions {
+    send(edit connection, :instruction(remainder.first_number + index, instruction))
+    if instruction.from is none {
+      send_fresh_bytes(edit connection, file, offset, instruction.size)
+    }
+
+    offset += instruction.size
+  }
+}
+
+fn send_fresh_bytes(edit connection: Connection, file: ServedFile, start: Size, size: Size) {
+  end = start + size
+  for offset in start..end by served.chunk_size {
+    // The caller would take an error line for part of the file, so the connection is cut instead.
+    bytes = file.read(offset, min(served.chunk_size, end - offset)) catch _ {
+      fail EndReason.aborted
+    }
+
+    connection.send(bytes)
+  }
+}
+
+fn send(edit connection: Connection, reply: Reply) { connection.send(reply.line()) }
+
+fn receive(edit connection: Connection) -> Request {
+  connection.mark_idle()
+  line = connection.read_line(protocol.max_line_size)
+  protocol.parse_request(line) else fail Refusal.bad_request
+}
+
+pub fn send_goodbye(socket: net.Conn, reason: EndReason) {
+  refusal: Refusal = match reason {
+    :full | :draining => :busy
+    :too_long => :bad_request
+    :idle | :stopped(_) | :closed | :aborted => return
+  }
+
+  _ = Net.write(socket, Reply.error(refusal).line())
+}
