@@ -19,10 +19,11 @@ fn is_file_name(name: Str) -> Bool {
 
 pub data Wanted { name: FileName, old_size: FileSize }
 
-pub type Request = fetch(Wanted) | from(offset: FileSize)
+pub type Request = hello(token: Text) | fetch(Wanted) | from(offset: FileSize)
 
 pub fn Request.line(self) -> Text {
   match self {
+    :hello(token) => "hello {token}\n"
     :fetch(wanted) => "fetch {wanted.old_size} {wanted.name}\n"
     :from(offset) => "from {offset}\n"
   }
@@ -31,6 +32,7 @@ pub fn Request.line(self) -> Text {
 pub fn parse_request(line: [u8]) -> Request? {
   (verb, arguments) = try first_word(try line.utf8())
   match verb {
+    "hello" => :hello(arguments)
     "fetch" => {
       (old_size, name) = try first_word(arguments)
       :fetch(Wanted { name: try FileName.of(name), old_size: try parse_size(old_size) })
@@ -43,7 +45,7 @@ pub fn parse_request(line: [u8]) -> Request? {
 // What the server says of a script before it sends the instructions.
 pub data Offer { size: FileSize, instruction_count: Size, saved: FileSize }
 
-pub type Refusal = bad_request | not_found | too_large | unreadable | changed | busy
+pub type Refusal = bad_request | denied | not_found | too_large | unreadable | changed | busy
 
 pub type Reply = script(Offer) | instruction(number: Int, Instruction) | error(Refusal)
 

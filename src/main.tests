@@ -3,10 +3,12 @@ import server/scenarios { checkpoint, send_sigterm, write_bytes }
 
 with scenarios
 
+const token = "0123456789abcdef"
+
 fn with_server(scenario: fn()) {
   scenarios.run(
     main,
-    settings: ["--listen", "127.0.0.1:8090", "--root", "files"],
+    settings: ["TOKENS=ann:{token}", "--listen", "127.0.0.1:8090", "--root", "files"],
     files: [
       ("files/a poem", "so much depends"),
       ("files/empty", ""),
@@ -23,30 +25,41 @@ fn send(connection: Str, bytes: [u8]) -> Text {
   write_bytes(connection, bytes, 1s).bytes().utf8_lossy()
 }
 
+fn fetch(connection: Str, arguments: Str) -> Text {
+  send(connection, "hello {token}\nfetch {arguments}")
+}
+
+test "a stranger gets nothing, and is disconnected" {
+  with_server(() => {
+    expect send("a", "fetch 0 a poem\n") == "error bad_request\n"
+    reply = write_bytes("b", "hello {token}0\nfetch 0 a poem\n", 1s)
+    expect reply.bytes() == "error denied\n" and reply.is_closed()
+  })
+}
+
 test "a caller with no old copy gets one insert, from any offset" {
   with_server(() => {
-    expect send("a", "fetch 0 a poem\nfrom 0\n") == "script 15 1 0\ninsert 1 15\nso much depends"
-    expect send("b", "fetch 0 a poem\nfrom 8\n") == "script 15 1 0\ninsert 1 7\ndepends"
-    expect send("c", "fetch 0 a poem\nfrom 15\n") == "script 15 1 0\n"
-    expect send("d", "fetch 0 a poem\nfrom 16\n") == "script 15 1 0\nerror bad_request\n"
-    expect send("e", "fetch 0 empty\nfrom 0\n") == "script 0 0 0\n"
+    expect fetch("a", "0 a poem\nfrom 0\n") == "script 15 1 0\ninsert 1 15\nso much depends"
+    expect fetch("b", "0 a poem\nfrom 8\n") == "script 15 1 0\ninsert 1 7\ndepends"
+    expect fetch("c", "0 a poem\nfrom 15\n") == "script 15 1 0\n"
+    expect fetch("d", "0 a poem\nfrom 16\n") == "script 15 1 0\nerror bad_request\n"
+    expect fetch("e", "0 empty\nfrom 0\n") == "script 0 0 0\n"
   })
 }
 
 test "only the files in the served folder can be fetched" {
   with_server(() => {
     for name in ["../secret", "/secret", "..", ".draft", "more/x", "", "x".repeat(2000)] {
-      expect send("bad {name.size} {name.first_bytes(9)}", "fetch 0 {name}\n")
-        == "error bad_request\n"
+      expect fetch("bad {name.size} {name.first_bytes(9)}", "0 {name}\n") == "error bad_request\n"
     }
 
-    for name in ["secret", "more"] { expect send(name, "fetch 0 {name}\n") == "error not_found\n" }
+    for name in ["secret", "more"] { expect fetch(name, "0 {name}\n") == "error not_found\n" }
   })
 }
 
 test "a shutdown doesn't wait for an idle caller" {
   with_server(() => {
-    _ = send("a", "fetch 0 empty\n")
+    _ = fetch("a", "0 empty\n")
     since = checkpoint()
     send_sigterm()
     expect since.exit_codes() == [0] and checkpoint().at - since.at < 1000

@@ -1,5 +1,7 @@
 // One connection, which fetches one file.
 import net
+import server/auth_throttle
+import server/config
 import server/listener { Connection, EndReason }
 import /share/instruction { Instruction }
 import /share/protocol { Offer, Refusal, Reply, Request }
@@ -11,13 +13,30 @@ pub const options: listener.Options = listener.Options {
   memory_per_connection: 2 * served.chunk_size,
 }
 
-pub fn handle_connection(edit connection: Connection, root: Path) {
-  serve_caller(edit connection, root) catch Refusal(refusal) {
+pub fn handle_connection(edit connection: Connection, root: Path, tokens: config.Tokens) {
+  claim before served.open {
+    any auth_throttle.verify_token_text returned outcome { outcome is :valid(_) }
+  }
+
+  {
+    _ = sign_in(edit connection, tokens)
+    serve_member(edit connection, root)
+  } catch Refusal(refusal) {
     send(edit connection, :error(refusal))
   }
 }
 
-fn serve_caller(edit connection: Connection, root: Path) {
+// Returns the member's name.
+fn sign_in(edit connection: Connection, tokens: config.Tokens) -> Text {
+  :hello(token) = receive(edit connection) else fail Refusal.bad_request
+  match auth_throttle.verify_token_text(connection.socket, token, tokens) {
+    :valid(member) => member
+    :invalid => fail Refusal.denied
+    :try_later => fail Refusal.busy
+  }
+}
+
+fn serve_member(edit connection: Connection, root: Path) {
   :fetch(wanted) = receive(edit connection) else fail Refusal.bad_request
   file = served.open(root, wanted.name)
   var script = Script()
