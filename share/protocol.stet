@@ -1,4 +1,5 @@
 // The lines that a caller and the server exchange. PROTOCOL.md says what they mean.
+import ./checksum { Scheme }
 import ./instruction { Instruction }
 
 pub const max_line_size = 1024
@@ -6,6 +7,8 @@ pub const max_file_size = 64 << 30
 
 // A size of a file, or an offset in one.
 pub type FileSize = Int where 0 <= it <= max_file_size
+
+pub type BlockSize = Int where 1 <= it <= 1 << 20
 
 // Names that begin with a dot are kept for unfinished files, at both ends.
 pub type FileName = Text
@@ -42,15 +45,31 @@ pub fn parse_request(line: [u8]) -> Request? {
   }
 }
 
+// Blocks that follow one another in the old copy.
+pub data Run { offset: FileSize, count: FileSize }
+
+// Asks for the checksums of some blocks of the old copy.
+pub data Question { scheme: Scheme, block_size: BlockSize, runs: List<Run> }
+
+pub fn Question.answer_size(self) -> Int { @runs.sum(run => run.count) * @scheme.pair_size() }
+
 // What the server says of a script before it sends the instructions.
 pub data Offer { size: FileSize, instruction_count: Size, saved: FileSize }
 
 pub type Refusal = bad_request | denied | not_found | too_large | unreadable | changed | busy
 
-pub type Reply = script(Offer) | instruction(number: Int, Instruction) | error(Refusal)
+pub type Reply =
+  | checksums(Scheme, BlockSize, run_count: FileSize)
+  | run(Run)
+  | script(Offer)
+  | instruction(number: Int, Instruction)
+  | error(Refusal)
 
 pub fn Reply.line(self) -> Text {
   match self {
+    :checksums(scheme, block_size, run_count) =>
+      "checksums {scheme.seed} {scheme.strong_size} {block_size} {run_count}\n"
+    :run(run) => "run {run.offset} {run.count}\n"
     :script(offer) => "script {offer.size} {offer.instruction_count} {offer.saved}\n"
     :instruction(number, Instruction { size, from: some(from) }) => "copy {number} {size} {from}\n"
     :instruction(number, Instruction { size, from: none }) => "insert {number} {size}\n"

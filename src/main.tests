@@ -1,5 +1,8 @@
 // These tests speak the protocol by hand to the real main, on a simulated network, disk and clock.
-import server/scenarios { checkpoint, send_sigterm, write_bytes }
+import server/scenarios { checkpoint, send_sigterm, write_bytes, write_file }
+import /share/protocol { Question, Run }
+import ./helpers { answer, noise }
+import ./plan
 
 with scenarios
 
@@ -44,6 +47,24 @@ test "a caller with no old copy gets one insert, from any offset" {
     expect fetch("c", "0 a poem\nfrom 15\n") == "script 15 1 0\n"
     expect fetch("d", "0 a poem\nfrom 16\n") == "script 15 1 0\nerror bad_request\n"
     expect fetch("e", "0 empty\nfrom 0\n") == "script 0 0 0\n"
+  })
+}
+
+test "a caller's checksums turn into copies, and a count of the bytes saved" {
+  with_server(() => {
+    old_copy = noise(1, 128)
+    write_file("files/db", concat(["new", old_copy[64..], old_copy[..64], "end"]))
+    expect fetch("a", "128 db\n") == "checksums 11400714819323198485 8 64 1\nrun 0 2\n"
+    question = Question { scheme: plan.scheme, block_size: 64, runs: [Run { offset: 0, count: 2 }] }
+    expect send("a", answer(question, old_copy)) == "script 134 4 128\n"
+    expect send("a", "from 0\n") == "insert 1 3\nnewcopy 2 64 64\ncopy 3 64 0\ninsert 4 3\nend"
+
+    // The quick checksums are still right, but each strong one is off by a bit.
+    var pairs = answer(question, old_copy)
+    pairs[5] ^= 1
+    pairs[25] ^= 1
+    _ = fetch("b", "128 db\n")
+    expect send("b", pairs) == "script 134 1 0\n"
   })
 }
 

@@ -43,6 +43,17 @@ fn continues(last: Instruction, next: Instruction) -> Bool {
   }
 }
 
+// Returns where the next byte is in the old copy, if nothing has moved since the last copy.
+pub fn Script.expected_from(self) -> Size {
+  var distance: Size = 0
+  for instruction in reverse @instructions {
+    distance += instruction.size
+    if instruction.from is some(from) { return from + distance }
+  }
+
+  distance
+}
+
 // The end of a script. Instructions are numbered from 1.
 pub data Remainder { first_number: Int, instructions: List<Instruction> }
 

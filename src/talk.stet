@@ -3,8 +3,8 @@ import net
 import server/auth_throttle
 import server/config
 import server/listener { Connection, EndReason }
-import /share/instruction { Instruction }
-import /share/protocol { Offer, Refusal, Reply, Request }
+import /share/protocol { Offer, Question, Refusal, Reply, Request }
+import ./plan
 import ./script { Script }
 import ./served { ServedFile }
 
@@ -39,12 +39,20 @@ fn sign_in(edit connection: Connection, tokens: config.Tokens) -> Text {
 fn serve_member(edit connection: Connection, root: Path) {
   :fetch(wanted) = receive(edit connection) else fail Refusal.bad_request
   file = served.open(root, wanted.name)
-  var script = Script()
-  script.add(Instruction { size: file.size })
+  script = plan.make_script(file, wanted.old_size, question => ask(edit connection, question))
   send_script(edit connection, file, script)
 }
 
+fn ask(edit connection: Connection, question: Question) -> List<u8> {
+  var lines = Reply.checksums(question.scheme, question.block_size, question.runs.size).line()
+  for run in question.runs { lines.add(Reply.run(run).line()) }
+  connection.send(lines)
+  connection.read_exact(question.answer_size())
+}
+
 fn send_script(edit connection: Connection, file: ServedFile, script: Script) {
+  proved require script.size == file.size
+
   offer = Offer {
     size: script.size,
     instruction_count: script.instructions.size,

@@ -1,0 +1,40 @@
+// Searches a stretch of the served file for a caller's blocks, a chunk at a time.
+import /share/instruction { Instruction }
+import ./index { Index, Match }
+import ./script { Script }
+import ./served { ServedFile }
+
+// Bounds a script's memory. Once it's this long, what hasn't been found yet is sent as it is.
+pub const instruction_quota = 1 << 20
+
+// Extends `script` over the next `size` bytes of the file.
+pub fn extend(edit script: Script, size: Size, file: ServedFile, index: Index) {
+  claim if succeeds { script.size == old script.size + size }
+
+  end = script.size + size
+  while end - script.size >= index.block_size and script.instructions.size < instruction_quota {
+    invariant script.size <= end
+
+    chunk = file.read(script.size, min(end - script.size, served.chunk_size + index.block_size))
+    search_chunk(edit script, chunk, index)
+  }
+
+  script.add(Instruction { size: end - script.size })
+}
+
+// Leaves out the last bytes if a block could still begin among them. The next chunk starts there.
+fn search_chunk(edit script: Script, chunk: [u8], index: Index) {
+  claim script.size <= old script.size + chunk.size
+
+  var rest = chunk
+  while rest.size >= index.block_size {
+    invariant script.size + rest.size == old script.size + chunk.size
+
+    Match { at, from } = index.first_match(rest, script.expected_from())
+      else return script.add(Instruction { size: rest.size - index.block_size + 1 })
+
+    script.add(Instruction { size: at })
+    script.add(Instruction { size: index.block_size, from })
+    rest = rest[at + index.block_size..]
+  }
+}
