@@ -4,6 +4,7 @@ import ./instruction { Instruction }
 
 pub const max_line_size = 1024
 pub const max_file_size = 64 << 30
+pub const max_question_blocks = 1 << 20
 
 // A size of a file, or an offset in one.
 pub type FileSize = Int where 0 <= it <= max_file_size

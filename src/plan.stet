@@ -1,14 +1,14 @@
 // Works out a script, by asking the caller for checksums and searching the file for them.
 import /share/checksum { Scheme }
 import /share/instruction { Instruction }
-import /share/protocol { FileSize, Question, Run }
+import /share/protocol { BlockSize, FileSize, Question, Run }
 import ./index { Block, Index }
+import ./refine { Round, block_size_step }
 import ./script { Script }
 import ./search
 import ./served { ServedFile }
 
 const finest_block_size = 64
-const block_size_step = 4
 
 pub const scheme: Scheme = Scheme { seed: 0x9e3779b97f4a7c15, strong_size: 8 }
 
@@ -21,27 +21,45 @@ pub fn make_script<E>(
   claim if succeeds { result.size == file.size }
 
   var script = Script()
-  block_size = first_block_size(max(old_size, file.size))
-  if min(old_size, file.size) < block_size {
-    script.add(Instruction { size: file.size })
-    return script
+  script.add(Instruction { size: file.size })
+  for number, block_size in block_sizes(max(old_size, file.size)) {
+    invariant script.size == file.size
+
+    round = if number == 0 {
+      first_round(file.size, old_size, scheme, block_size)
+    } else {
+      refine.next_round(script, old_size, scheme, block_size)
+    }
+
+    Round { question, inserts } = round else continue
+    script = search.improve(script, inserts, file, index_of(question, ask(question)))
   }
 
-  question = Question {
-    scheme,
-    block_size,
-    runs: [Run { offset: 0, count: old_size / block_size }],
-  }
-
-  search.extend(edit script, file.size, file, index_of(question, ask(question)))
   script
 }
 
-// About the square root, which balances the checksums' size against what one edit spoils.
-fn first_block_size(file_size: FileSize) -> Size {
-  var size: Size = finest_block_size
-  while size * size < file_size { size *= block_size_step }
-  size
+// Asks about every block, to search the whole file, unless a block wouldn't fit in both files.
+fn first_round(
+  new_size: FileSize,
+  old_size: FileSize,
+  checksums: Scheme,
+  block_size: BlockSize,
+) -> Round? {
+  if min(old_size, new_size) < block_size { return none }
+  whole = Run { offset: 0, count: old_size / block_size }
+  Round {
+    question: Question { scheme: checksums, block_size, runs: [whole] },
+    inserts: Set.of([0]),
+  }
+}
+
+// Each round's block size. The first is about the square root of the file's size, which balances
+// the checksums' cost against what one edit spoils.
+fn block_sizes(file_size: FileSize) -> List<BlockSize> {
+  var sizes: List<BlockSize> = [finest_block_size]
+  while sizes[0] * sizes[0] < file_size { sizes.insert(0, sizes[0] * block_size_step) }
+
+  sizes
 }
 
 fn index_of(question: Question, answer: [u8]) -> Index {

@@ -7,6 +7,8 @@ data Outcome { script: Script, questions: List<Question> }
 
 fn Outcome.fresh_bytes(self) -> Int { @script.size - @script.saved }
 
+fn Outcome.checksum_bytes(self) -> Int { @questions.sum(question => question.answer_size()) }
+
 // Makes a script, and checks that following it gives the new file.
 fn refresh(old_copy: [u8], new_file: [u8]) -> Outcome {
   Fs.files["files/db"] = copy new_file
@@ -54,6 +56,66 @@ test "a block is found where two chunks meet" {
 test "nothing is asked if either file is shorter than any block" {
   (old_size, new_size) = each((0, 0), (0, 5000), (5000, 0), (63, 5000), (5000, 63))
   expect refresh(noise(1, old_size), noise(1, new_size)).questions.is_empty()
+}
+
+test "finer checksums close in on a changed byte" {
+  old_copy = noise(1, 1 << 17)
+  var new_file = copy old_copy
+  new_file[5000] ^= 1
+  outcome = refresh(old_copy, new_file)
+  expect outcome.fresh_bytes() == 64
+  expect outcome.questions.map(question => question.block_size) == [1024, 256, 64]
+  expect outcome.questions.flat_map(question => question.runs) == [
+    Run { offset: 0, count: 128 },
+    Run { offset: 4096, count: 4 },
+    Run { offset: 4864, count: 4 },
+  ]
+}
+
+test "only the edges of a large insertion or deletion are asked about again" {
+  short = noise(1, 1 << 17)
+  long = concat([short[..5000], noise(2, 64_000), short[5000..]])
+
+  insertion = refresh(short, long)
+  expect insertion.fresh_bytes() == 64_000 + 64
+  expect insertion.checksum_bytes() == (128 + 4 + 4) * 13
+
+  // A last round would cost 144 bytes for the two edges, and be expected to save 136.
+  deletion = refresh(long, short)
+  expect deletion.fresh_bytes() == 256
+  expect deletion.questions[1..].all(question => question.answer_size() <= 18 * 13)
+}
+
+test "nothing more is asked about bytes that were appended" {
+  old_copy = noise(1, 1 << 17)
+  outcome = refresh(old_copy, old_copy + noise(2, 50_000))
+  expect outcome.questions.size == 1 and outcome.fresh_bytes() == 50_000
+}
+
+test "an unrelated old copy costs under 2% in checksums" {
+  outcome = refresh(noise(1, 2 << 20), noise(2, 2 << 20))
+  expect outcome.script.saved == 0 and outcome.checksum_bytes() * 50 < 2 << 20
+}
+
+test "a database whose every page changed a little is still mostly copied" {
+  old_copy = noise(1, 2 << 20)
+  var new_file = copy old_copy
+  for page in 0..512 { new_file[page * 4096 + 8] ^= 1 }
+
+  expect refresh(old_copy, new_file).fresh_bytes() == 512 * 64
+}
+
+test "a question stays within its quota of blocks" {
+  var script = Script()
+  for page in 0..10 {
+    script.add(Instruction { size: 1024, from: page * 2048 })
+    script.add(Instruction { size: 1024 })
+  }
+
+  expect refine.next_round(script, 20_480, scheme, 256)?.inserts.size == 10
+  expect refine.next_round(script, 20_480, scheme, 256, max_blocks: 11)?.inserts == Set.of([1, 3])
+  expect protocol.max_file_size / block_sizes(protocol.max_file_size)[0]
+    <= protocol.max_question_blocks
 }
 
 type Length = Int where 0 <= it <= 3000

@@ -1,14 +1,32 @@
-// Searches a stretch of the served file for a caller's blocks, a chunk at a time.
+// Searches stretches of the served file for a caller's blocks, a chunk at a time.
 import /share/instruction { Instruction }
 import ./index { Index, Match }
-import ./script { Script }
+import ./script { Script, total_size }
 import ./served { ServedFile }
 
 // Bounds a script's memory. Once it's this long, what hasn't been found yet is sent as it is.
 pub const instruction_quota = 1 << 20
 
+// Searches the inserts at these positions of `draft`, and keeps its other instructions.
+pub fn improve(draft: Script, inserts: Set<Int>, file: ServedFile, index: Index) -> Script {
+  claim if succeeds { result.size == draft.size }
+
+  var script = Script()
+  for position, instruction in draft.instructions {
+    invariant script.size == total_size(draft.instructions[..position])
+
+    if inserts.has(position) {
+      extend(edit script, instruction.size, file, index)
+    } else {
+      script.add(instruction)
+    }
+  }
+
+  script
+}
+
 // Extends `script` over the next `size` bytes of the file.
-pub fn extend(edit script: Script, size: Size, file: ServedFile, index: Index) {
+fn extend(edit script: Script, size: Size, file: ServedFile, index: Index) {
   claim if succeeds { script.size == old script.size + size }
 
   end = script.size + size

@@ -1,0 +1,86 @@
+// Decides where finer checksums should pay.
+//
+// One changed byte spoils a whole block. What's left of that block is in an insert, and in the old
+// copy it lies unused, beside the blocks that were copied on either side of that insert.
+import /share/checksum { Scheme }
+import /share/instruction { Instruction }
+import /share/protocol { BlockSize, FileSize, Question, Run }
+import ./script { Script }
+import ./spans { Span }
+
+// Each round's blocks are this many times smaller than the last round's.
+pub const block_size_step = 4
+
+const typical_run_line_size = 20
+
+// A question, and the positions in the script of the inserts to search with its answer.
+pub data Round { question: Question, inserts: Set<Int> }
+
+// Returns none if no insert is worth searching for blocks of this size. The script's copies have to
+// be made of whole blocks of this size.
+pub fn next_round(
+  script: Script,
+  old_size: FileSize,
+  scheme: Scheme,
+  block_size: BlockSize,
+  max_blocks: Size = protocol.max_question_blocks,
+) -> Round? {
+  used = used_blocks(script, block_size)
+  var wanted = List<Span>(), inserts = Set<Int>(), room: Int = max_blocks
+  for position, instruction in script.instructions {
+    if instruction.from is not none or instruction.size < block_size { continue }
+    nearby =
+      blocks_around(script, position, old_size, block_size).flat_map(span => span.without(used))
+    count = nearby.sum(span => span.size())
+    cost = count * scheme.pair_size() + nearby.size * typical_run_line_size
+    if count <= room
+        and cost < likely_saving(min(instruction.size, count * block_size), block_size) {
+      wanted.append(nearby)
+      inserts.add(position)
+      room -= count
+    }
+  }
+
+  if inserts.is_empty() { return none }
+  runs =
+    spans.union(wanted).map(span => Run { offset: span.start * block_size, count: span.size() })
+  Round { question: Question { scheme, block_size, runs }, inserts }
+}
+
+// Guesses how much of `at_most` bytes will be found. Each end of an unmatched stretch hides half of
+// one of the last round's blocks, on average. Its middle is probably new, but it may be pages that
+// each changed a little, and that chance is worth a small bet.
+fn likely_saving(at_most: Int, block_size: BlockSize) -> Int {
+  min(at_most / 2, block_size * block_size_step) + at_most / 32
+}
+
+fn used_blocks(script: Script, block_size: BlockSize) -> List<Span> {
+  spans.union(script.instructions.filter_map(step => copied_blocks(step, block_size)))
+}
+
+fn copied_blocks(instruction: Instruction, block_size: BlockSize) -> Span? {
+  from = try instruction.from
+  Span { start: from / block_size, end: (from + instruction.size) / block_size }
+}
+
+// Returns the old blocks that follow the copy before an insert, and those that lead up to the copy
+// after it, as far as the insert is long. The old copy's ends stand in for a missing neighbor.
+fn blocks_around(
+  script: Script,
+  position: Int,
+  old_size: FileSize,
+  block_size: BlockSize,
+) -> List<Span> {
+  block_count = old_size / block_size
+  reach = script.instructions[position].size.ceil_div(block_size)
+  start = copied_at(script, position - 1, block_size)?.end else 0
+  end = copied_at(script, position + 1, block_size)?.start else block_count
+  spans.union([
+    Span { start, end: min(start + reach, block_count) },
+    Span { start: max(end - reach, 0), end },
+  ])
+}
+
+fn copied_at(script: Script, position: Int, block_size: BlockSize) -> Span? {
+  copied_blocks(try script.instructions.get(position), block_size)
+}
