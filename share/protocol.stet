@@ -1,4 +1,6 @@
 // The lines that a caller and the server exchange. PROTOCOL.md says what they mean.
+import codec
+import sha256 { Sha256 }
 import ./checksum { Scheme }
 import ./instruction { Instruction }
 
@@ -21,15 +23,25 @@ fn is_file_name(name: Str) -> Bool {
     and name.bytes.all(byte => byte >= ' ' and byte != '/' and byte != '\\')
 }
 
+// The SHA-256 of a whole file.
+pub type Digest = Text where is_hex(it, 64)
+
+fn is_hex(text: Str, size: Int) -> Bool {
+  text.size == size and text.bytes.all(byte => byte is '0'..='9' | 'a'..='f')
+}
+
+pub fn digest_of(hash: Sha256) -> Digest { codec.hex(hash.digest()) }
+
 pub data Wanted { name: FileName, old_size: FileSize }
 
-pub type Request = hello(token: Text) | fetch(Wanted) | from(offset: FileSize)
+pub type Request = hello(token: Text) | fetch(Wanted) | from(offset: FileSize) | check(Digest)
 
 pub fn Request.line(self) -> Text {
   match self {
     :hello(token) => "hello {token}\n"
     :fetch(wanted) => "fetch {wanted.old_size} {wanted.name}\n"
     :from(offset) => "from {offset}\n"
+    :check(digest) => "check {digest}\n"
   }
 }
 
@@ -42,6 +54,7 @@ pub fn parse_request(line: [u8]) -> Request? {
       :fetch(Wanted { name: try FileName.of(name), old_size: try parse_size(old_size) })
     }
     "from" => :from(try parse_size(arguments))
+    "check" => :check(try Digest.of(arguments))
     else => none
   }
 }
@@ -55,15 +68,25 @@ pub data Question { scheme: Scheme, block_size: BlockSize, runs: List<Run> }
 pub fn Question.answer_size(self) -> Int { @runs.sum(run => run.count) * @scheme.pair_size() }
 
 // What the server says of a script before it sends the instructions.
-pub data Offer { size: FileSize, instruction_count: Size, saved: FileSize }
+pub data Offer { size: FileSize, instruction_count: Size, saved: FileSize, digest: Digest }
 
-pub type Refusal = bad_request | denied | not_found | too_large | unreadable | changed | busy
+pub type Refusal =
+  | bad_request
+  | denied
+  | not_found
+  | too_large
+  | unreadable
+  | changed
+  | busy
+  | check_failed
 
 pub type Reply =
   | checksums(Scheme, BlockSize, run_count: FileSize)
   | run(Run)
   | script(Offer)
   | instruction(number: Int, Instruction)
+  | done
+  | retry
   | error(Refusal)
 
 pub fn Reply.line(self) -> Text {
@@ -71,9 +94,11 @@ pub fn Reply.line(self) -> Text {
     :checksums(scheme, block_size, run_count) =>
       "checksums {scheme.seed} {scheme.strong_size} {block_size} {run_count}\n"
     :run(run) => "run {run.offset} {run.count}\n"
-    :script(offer) => "script {offer.size} {offer.instruction_count} {offer.saved}\n"
+    :script(offer) => "script {offer.size} {offer.instruction_count} {offer.saved} {offer.digest}\n"
     :instruction(number, Instruction { size, from: some(from) }) => "copy {number} {size} {from}\n"
     :instruction(number, Instruction { size, from: none }) => "insert {number} {size}\n"
+    :done => "done\n"
+    :retry => "retry\n"
     :error(refusal) => "error {refusal.name}\n"
   }
 }

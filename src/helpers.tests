@@ -1,5 +1,9 @@
 import random
+import /share/checksum { Scheme }
 import /share/protocol { Question }
+import ./attempt { Attempt }
+
+pub fn scheme_of(attempt: Attempt) -> Scheme { attempt.scheme else panic("it has no checksums") }
 
 pub fn noise(seed: Int, size: Size) -> List<u8> {
   var generator = random.new(seed)

@@ -1,8 +1,9 @@
 // These tests speak the protocol by hand to the real main, on a simulated network, disk and clock.
-import server/scenarios { checkpoint, send_sigterm, write_bytes, write_file }
+import codec
+import sha256
+import server/scenarios { checkpoint, main_host, send_sigterm, write_bytes, write_file }
 import /share/protocol { Question, Run }
-import ./helpers { answer, noise }
-import ./plan
+import ./helpers { answer, noise, scheme_of }
 
 with scenarios
 
@@ -24,9 +25,20 @@ fn with_server(scenario: fn()) {
 }
 
 // Sends bytes on the named connection, which stays open, and returns what arrives within a second.
-fn send(connection: Str, bytes: [u8]) -> Text {
+fn exchange(connection: Str, bytes: [u8]) -> Text {
   write_bytes(connection, bytes, 1s).bytes().utf8_lossy()
 }
+
+// Like `exchange`, but keeps only the three counts of a `script` line.
+fn send(connection: Str, bytes: [u8]) -> Text {
+  exchange(connection, bytes).split('\n').map(line => abridged(line)).join("\n")
+}
+
+fn abridged(line: Str) -> Text {
+  if line.starts_with("script ") { line.words().list()[..4].join(" ") } else { line }
+}
+
+fn digest(file: [u8]) -> Text { codec.hex(sha256.sha256(file)) }
 
 fn fetch(connection: Str, arguments: Str) -> Text {
   send(connection, "hello {token}\nfetch {arguments}")
@@ -55,7 +67,12 @@ test "a caller's checksums turn into copies, and a count of the bytes saved" {
     old_copy = noise(1, 128)
     write_file("files/db", concat(["new", old_copy[64..], old_copy[..64], "end"]))
     expect fetch("a", "128 db\n") == "checksums 11400714819323198485 8 64 1\nrun 0 2\n"
-    question = Question { scheme: plan.scheme, block_size: 64, runs: [Run { offset: 0, count: 2 }] }
+    question = Question {
+      scheme: scheme_of(:first),
+      block_size: 64,
+      runs: [Run { offset: 0, count: 2 }],
+    }
+
     expect send("a", answer(question, old_copy)) == "script 134 4 128\n"
     expect send("a", "from 0\n") == "insert 1 3\nnewcopy 2 64 64\ncopy 3 64 0\ninsert 4 3\nend"
 
@@ -65,6 +82,57 @@ test "a caller's checksums turn into copies, and a count of the bytes saved" {
     pairs[25] ^= 1
     _ = fetch("b", "128 db\n")
     expect send("b", pairs) == "script 134 1 0\n"
+  })
+}
+
+test "the right digest is answered with done" {
+  with_server(() => {
+    poem = digest("so much depends")
+    expect exchange("a", "hello {token}\nfetch 0 a poem\n").starts_with("script 15 1 0 {poem}")
+    reply = write_bytes("a", "from 15\ncheck {poem}\n", 1s)
+    expect reply.bytes() == "done\n" and reply.is_closed()
+  })
+}
+
+test "a failed check brings different checksums, and then literal bytes" {
+  with_server(() => {
+    file = "x".repeat(64)
+    write_file("files/db", file)
+    first = Question {
+      scheme: scheme_of(:first),
+      block_size: 64,
+      runs: [Run { offset: 0, count: 1 }],
+    }
+
+    second = Question { ..first, scheme: scheme_of(:second) }
+    wrong = "check {digest("wrong")}\n"
+
+    _ = fetch("a", "64 db\n")
+    expect send("a", answer(first, file)) == "script 64 1 64\n"
+    expect send("a", "from 0\n") == "copy 1 64 0\n"
+    expect send("a", wrong) == "retry\nchecksums 15074714826142052245 16 64 1\nrun 0 1\n"
+    expect send("a", answer(second, file)) == "script 64 1 64\n"
+    expect send("a", "from 0\n") == "copy 1 64 0\n"
+    expect send("a", wrong) == "retry\nscript 64 1 0\n"
+    expect send("a", "from 0\n") == "insert 1 64\n{file}"
+    if each(true, false) {
+      expect send("a", "check {digest(file)}\n") == "done\n"
+    } else {
+      expect send("a", wrong) == "error check_failed\n"
+    }
+  })
+}
+
+test "a file that's written in place isn't mixed with its earlier version" {
+  with_server(() => {
+    write_file("files/db", noise(1, 64))
+    _ = fetch("searching", "64 db\n")
+    _ = fetch("sending", "0 db\n")
+    main_host().edit_disk(disk => { disk.files["files/db"] = noise(2, 65) })
+
+    expect send("searching", noise(3, 13)) == "error changed\n"
+    reply = write_bytes("sending", "from 0\n", 1s)
+    expect reply.bytes() == "insert 1 64\n" and reply.is_closed()
   })
 }
 

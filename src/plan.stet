@@ -2,6 +2,7 @@
 import /share/checksum { Scheme }
 import /share/instruction { Instruction }
 import /share/protocol { BlockSize, FileSize, Question, Run }
+import ./attempt { Attempt }
 import ./index { Block, Index }
 import ./refine { Round, block_size_step }
 import ./script { Script }
@@ -10,18 +11,19 @@ import ./served { ServedFile }
 
 const finest_block_size = 64
 
-pub const scheme: Scheme = Scheme { seed: 0x9e3779b97f4a7c15, strong_size: 8 }
-
 // `ask` returns the caller's checksums.
 pub fn make_script<E>(
   file: ServedFile,
   old_size: FileSize,
+  attempt: Attempt,
   ask: fn(Question) -> List<u8> fails E,
 ) -> Script {
   claim if succeeds { result.size == file.size }
+  claim if succeeds and attempt.scheme is none { result.saved == 0 }
 
   var script = Script()
   script.add(Instruction { size: file.size })
+  scheme = attempt.scheme else return script
   for number, block_size in block_sizes(max(old_size, file.size)) {
     invariant script.size == file.size
 
@@ -42,15 +44,12 @@ pub fn make_script<E>(
 fn first_round(
   new_size: FileSize,
   old_size: FileSize,
-  checksums: Scheme,
+  scheme: Scheme,
   block_size: BlockSize,
 ) -> Round? {
   if min(old_size, new_size) < block_size { return none }
   whole = Run { offset: 0, count: old_size / block_size }
-  Round {
-    question: Question { scheme: checksums, block_size, runs: [whole] },
-    inserts: Set.of([0]),
-  }
+  Round { question: Question { scheme, block_size, runs: [whole] }, inserts: Set.of([0]) }
 }
 
 // Each round's block size. The first is about the square root of the file's size, which balances

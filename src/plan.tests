@@ -1,5 +1,5 @@
 import system { FakeDisk }
-import ./helpers { answer, noise }
+import ./helpers { answer, noise, scheme_of }
 
 with Fs, Disk, FileInfo, FileControl = FakeDisk.new()
 
@@ -13,7 +13,7 @@ fn Outcome.checksum_bytes(self) -> Int { @questions.sum(question => question.ans
 fn refresh(old_copy: [u8], new_file: [u8]) -> Outcome {
   Fs.files["files/db"] = copy new_file
   var questions = List<Question>()
-  script = make_script(served.open("files", "db"), old_copy.size, question => {
+  script = make_script(served.open("files", "db"), old_copy.size, :first, question => {
     questions.push(question)
     answer(question, old_copy)
   })
@@ -112,8 +112,9 @@ test "a question stays within its quota of blocks" {
     script.add(Instruction { size: 1024 })
   }
 
-  expect refine.next_round(script, 20_480, scheme, 256)?.inserts.size == 10
-  expect refine.next_round(script, 20_480, scheme, 256, max_blocks: 11)?.inserts == Set.of([1, 3])
+  expect refine.next_round(script, 20_480, scheme_of(:first), 256)?.inserts.size == 10
+  expect refine.next_round(script, 20_480, scheme_of(:first), 256, max_blocks: 11)?.inserts
+    == Set.of([1, 3])
   expect protocol.max_file_size / block_sizes(protocol.max_file_size)[0]
     <= protocol.max_question_blocks
 }

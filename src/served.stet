@@ -2,8 +2,9 @@
 // disturbs nobody. If it's written in place, reads fail with `changed`.
 import file_details
 import io
+import sha256 { Sha256 }
 import tasks
-import /share/protocol { FileName, FileSize, Refusal }
+import /share/protocol { Digest, FileName, FileSize, Refusal }
 
 // How much of a file is in memory at once.
 pub const chunk_size = 1 << 20
@@ -27,6 +28,13 @@ pub fn ServedFile.read(self, offset: Size, size: Size) -> List<u8> fails Refusal
   stat = @file.stat() catch e { fail refusal_for(e) }
   if stat != @stat { fail :changed }
   bytes else fail :changed
+}
+
+pub fn ServedFile.digest(self) -> Digest fails Refusal {
+  var hash = Sha256()
+  for offset in 0..@size by chunk_size { hash.add(@read(offset, min(chunk_size, @size - offset))) }
+
+  protocol.digest_of(hash)
 }
 
 fn refusal_for(error: io.Error) -> Refusal {

@@ -3,7 +3,8 @@ import net
 import server/auth_throttle
 import server/config
 import server/listener { Connection, EndReason }
-import /share/protocol { Offer, Question, Refusal, Reply, Request }
+import /share/protocol { Digest, Offer, Question, Refusal, Reply, Request }
+import ./attempt { Attempt }
 import ./plan
 import ./script { Script }
 import ./served { ServedFile }
@@ -19,8 +20,8 @@ pub fn handle_connection(edit connection: Connection, root: Path, tokens: config
   }
 
   {
-    _ = sign_in(edit connection, tokens)
-    serve_member(edit connection, root)
+    member = sign_in(edit connection, tokens)
+    serve_member(edit connection, root, member)
   } catch Refusal(refusal) {
     send(edit connection, :error(refusal))
   }
@@ -36,11 +37,18 @@ fn sign_in(edit connection: Connection, tokens: config.Tokens) -> Text {
   }
 }
 
-fn serve_member(edit connection: Connection, root: Path) {
+fn serve_member(edit connection: Connection, root: Path, member: Str) {
   :fetch(wanted) = receive(edit connection) else fail Refusal.bad_request
   file = served.open(root, wanted.name)
-  script = plan.make_script(file, wanted.old_size, question => ask(edit connection, question))
-  send_script(edit connection, file, script)
+  var attempt: Attempt = :first
+  loop {
+    script =
+      plan.make_script(file, wanted.old_size, attempt, question => ask(edit connection, question))
+    if deliver(edit connection, file, script, file.digest()) { return send(edit connection, :done) }
+    Log.line("{member}'s copy of {wanted.name} failed the check after the {attempt.name} attempt")
+    attempt = attempt.next() else fail Refusal.check_failed
+    send(edit connection, :retry)
+  }
 }
 
 fn ask(edit connection: Connection, question: Question) -> List<u8> {
@@ -50,19 +58,26 @@ fn ask(edit connection: Connection, question: Question) -> List<u8> {
   connection.read_exact(question.answer_size())
 }
 
-fn send_script(edit connection: Connection, file: ServedFile, script: Script) {
+// Returns whether the caller ended up with the right file.
+fn deliver(edit connection: Connection, file: ServedFile, script: Script, digest: Digest) -> Bool {
   proved require script.size == file.size
 
   offer = Offer {
     size: script.size,
     instruction_count: script.instructions.size,
     saved: script.saved,
+    digest,
   }
 
   send(edit connection, :script(offer))
   :from(start) = receive(edit connection) else fail Refusal.bad_request
   if start > script.size { fail Refusal.bad_request }
+  send_instructions(edit connection, file, script, start)
+  :check(built) = receive(edit connection) else fail Refusal.bad_request
+  built == digest
+}
 
+fn send_instructions(edit connection: Connection, file: ServedFile, script: Script, start: Size) {
   remainder = script.remainder(start)
   var offset: Size = start
   for index, instruction in remainder.instructions {
