@@ -26,20 +26,23 @@ fn is_file_name(name: Str) -> Bool {
 // The SHA-256 of a whole file.
 pub type Digest = Text where is_hex(it, 64)
 
+// Names a script that the server remembers.
+pub type Ticket = Text where is_hex(it, 32)
+
 fn is_hex(text: Str, size: Int) -> Bool {
   text.size == size and text.bytes.all(byte => byte is '0'..='9' | 'a'..='f')
 }
 
 pub fn digest_of(hash: Sha256) -> Digest { codec.hex(hash.digest()) }
 
-pub data Wanted { name: FileName, old_size: FileSize }
+pub data Wanted { name: FileName, old_size: FileSize, ticket: Ticket? }
 
 pub type Request = hello(token: Text) | fetch(Wanted) | from(offset: FileSize) | check(Digest)
 
 pub fn Request.line(self) -> Text {
   match self {
     :hello(token) => "hello {token}\n"
-    :fetch(wanted) => "fetch {wanted.old_size} {wanted.name}\n"
+    :fetch(wanted) => "fetch {wanted.old_size} {wanted.ticket else "-"} {wanted.name}\n"
     :from(offset) => "from {offset}\n"
     :check(digest) => "check {digest}\n"
   }
@@ -50,8 +53,10 @@ pub fn parse_request(line: [u8]) -> Request? {
   match verb {
     "hello" => :hello(arguments)
     "fetch" => {
-      (old_size, name) = try first_word(arguments)
-      :fetch(Wanted { name: try FileName.of(name), old_size: try parse_size(old_size) })
+      (old_size, rest) = try first_word(arguments)
+      (word, name) = try first_word(rest)
+      ticket: Ticket? = if word == "-" { none } else { try Ticket.of(word) }
+      :fetch(Wanted { name: try FileName.of(name), old_size: try parse_size(old_size), ticket })
     }
     "from" => :from(try parse_size(arguments))
     "check" => :check(try Digest.of(arguments))
@@ -68,7 +73,13 @@ pub data Question { scheme: Scheme, block_size: BlockSize, runs: List<Run> }
 pub fn Question.answer_size(self) -> Int { @runs.sum(run => run.count) * @scheme.pair_size() }
 
 // What the server says of a script before it sends the instructions.
-pub data Offer { size: FileSize, instruction_count: Size, saved: FileSize, digest: Digest }
+pub data Offer {
+  size: FileSize,
+  instruction_count: Size,
+  saved: FileSize,
+  digest: Digest,
+  ticket: Ticket,
+}
 
 pub type Refusal =
   | bad_request
@@ -94,7 +105,8 @@ pub fn Reply.line(self) -> Text {
     :checksums(scheme, block_size, run_count) =>
       "checksums {scheme.seed} {scheme.strong_size} {block_size} {run_count}\n"
     :run(run) => "run {run.offset} {run.count}\n"
-    :script(offer) => "script {offer.size} {offer.instruction_count} {offer.saved} {offer.digest}\n"
+    :script(offer) =>
+      "script {offer.size} {offer.instruction_count} {offer.saved} {offer.digest} {offer.ticket}\n"
     :instruction(number, Instruction { size, from: some(from) }) => "copy {number} {size} {from}\n"
     :instruction(number, Instruction { size, from: none }) => "insert {number} {size}\n"
     :done => "done\n"

@@ -5,6 +5,7 @@ import net
 import tasks
 import server/config
 import server/listener
+import ./deliveries { Deliveries, Unfinished }
 import ./talk
 
 // Serves the files in a folder, and sends each caller only what its old copy lacks.
@@ -20,15 +21,17 @@ fn main() {
   tokens = config.tokens_from_env("TOKENS")
   root = folder.path()
   _ = io.Folder.open_to_read(root)  // A mistyped folder is reported now, and not to each caller.
-  cores.each(cores.count(), _ => {
-    has_listened = listener.serve(
-      address.host,
-      address.port,
-      talk.options,
-      port => Console.line("listening on {address.line_with_port(port)}"),
-      connection => talk.handle_connection(edit connection, root, tokens),
-      talk.send_goodbye,
-    )
-    if not has_listened { tasks.quit(1) }
-  })
+  with Deliveries = Unfinished() {
+    cores.each(cores.count(), _ => {
+      has_listened = listener.serve(
+        address.host,
+        address.port,
+        talk.options,
+        port => Console.line("listening on {address.line_with_port(port)}"),
+        connection => talk.handle_connection(edit connection, root, tokens),
+        talk.send_goodbye,
+      )
+      if not has_listened { tasks.quit(1) }
+    })
+  }
 }

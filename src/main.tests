@@ -1,7 +1,9 @@
 // These tests speak the protocol by hand to the real main, on a simulated network, disk and clock.
 import codec
 import sha256
-import server/scenarios { checkpoint, main_host, send_sigterm, write_bytes, write_file }
+import server/scenarios {
+  checkpoint, close, kill, main_host, send_sigterm, start, wait, write_bytes, write_file,
+}
 import /share/protocol { Question, Run }
 import ./helpers { answer, noise, scheme_of }
 
@@ -12,7 +14,7 @@ const token = "0123456789abcdef"
 fn with_server(scenario: fn()) {
   scenarios.run(
     main,
-    settings: ["TOKENS=ann:{token}", "--listen", "127.0.0.1:8090", "--root", "files"],
+    settings: ["TOKENS=ann:{token},bo:bo-{token}", "--listen", "127.0.0.1:8090", "--root", "files"],
     files: [
       ("files/a poem", "so much depends"),
       ("files/empty", ""),
@@ -46,19 +48,19 @@ fn fetch(connection: Str, arguments: Str) -> Text {
 
 test "a stranger gets nothing, and is disconnected" {
   with_server(() => {
-    expect send("a", "fetch 0 a poem\n") == "error bad_request\n"
-    reply = write_bytes("b", "hello {token}0\nfetch 0 a poem\n", 1s)
+    expect send("a", "fetch 0 - a poem\n") == "error bad_request\n"
+    reply = write_bytes("b", "hello {token}0\nfetch 0 - a poem\n", 1s)
     expect reply.bytes() == "error denied\n" and reply.is_closed()
   })
 }
 
 test "a caller with no old copy gets one insert, from any offset" {
   with_server(() => {
-    expect fetch("a", "0 a poem\nfrom 0\n") == "script 15 1 0\ninsert 1 15\nso much depends"
-    expect fetch("b", "0 a poem\nfrom 8\n") == "script 15 1 0\ninsert 1 7\ndepends"
-    expect fetch("c", "0 a poem\nfrom 15\n") == "script 15 1 0\n"
-    expect fetch("d", "0 a poem\nfrom 16\n") == "script 15 1 0\nerror bad_request\n"
-    expect fetch("e", "0 empty\nfrom 0\n") == "script 0 0 0\n"
+    expect fetch("a", "0 - a poem\nfrom 0\n") == "script 15 1 0\ninsert 1 15\nso much depends"
+    expect fetch("b", "0 - a poem\nfrom 8\n") == "script 15 1 0\ninsert 1 7\ndepends"
+    expect fetch("c", "0 - a poem\nfrom 15\n") == "script 15 1 0\n"
+    expect fetch("d", "0 - a poem\nfrom 16\n") == "script 15 1 0\nerror bad_request\n"
+    expect fetch("e", "0 - empty\nfrom 0\n") == "script 0 0 0\n"
   })
 }
 
@@ -66,7 +68,7 @@ test "a caller's checksums turn into copies, and a count of the bytes saved" {
   with_server(() => {
     old_copy = noise(1, 128)
     write_file("files/db", concat(["new", old_copy[64..], old_copy[..64], "end"]))
-    expect fetch("a", "128 db\n") == "checksums 11400714819323198485 8 64 1\nrun 0 2\n"
+    expect fetch("a", "128 - db\n") == "checksums 11400714819323198485 8 64 1\nrun 0 2\n"
     question = Question {
       scheme: scheme_of(:first),
       block_size: 64,
@@ -80,7 +82,7 @@ test "a caller's checksums turn into copies, and a count of the bytes saved" {
     var pairs = answer(question, old_copy)
     pairs[5] ^= 1
     pairs[25] ^= 1
-    _ = fetch("b", "128 db\n")
+    _ = fetch("b", "128 - db\n")
     expect send("b", pairs) == "script 134 1 0\n"
   })
 }
@@ -88,7 +90,7 @@ test "a caller's checksums turn into copies, and a count of the bytes saved" {
 test "the right digest is answered with done" {
   with_server(() => {
     poem = digest("so much depends")
-    expect exchange("a", "hello {token}\nfetch 0 a poem\n").starts_with("script 15 1 0 {poem}")
+    expect exchange("a", "hello {token}\nfetch 0 - a poem\n").starts_with("script 15 1 0 {poem}")
     reply = write_bytes("a", "from 15\ncheck {poem}\n", 1s)
     expect reply.bytes() == "done\n" and reply.is_closed()
   })
@@ -107,7 +109,7 @@ test "a failed check brings different checksums, and then literal bytes" {
     second = Question { ..first, scheme: scheme_of(:second) }
     wrong = "check {digest("wrong")}\n"
 
-    _ = fetch("a", "64 db\n")
+    _ = fetch("a", "64 - db\n")
     expect send("a", answer(first, file)) == "script 64 1 64\n"
     expect send("a", "from 0\n") == "copy 1 64 0\n"
     expect send("a", wrong) == "retry\nchecksums 15074714826142052245 16 64 1\nrun 0 1\n"
@@ -126,8 +128,8 @@ test "a failed check brings different checksums, and then literal bytes" {
 test "a file that's written in place isn't mixed with its earlier version" {
   with_server(() => {
     write_file("files/db", noise(1, 64))
-    _ = fetch("searching", "64 db\n")
-    _ = fetch("sending", "0 db\n")
+    _ = fetch("searching", "64 - db\n")
+    _ = fetch("sending", "0 - db\n")
     main_host().edit_disk(disk => { disk.files["files/db"] = noise(2, 65) })
 
     expect send("searching", noise(3, 13)) == "error changed\n"
@@ -136,19 +138,86 @@ test "a file that's written in place isn't mixed with its earlier version" {
   })
 }
 
+// Leaves a script of one copy and one insert unfinished, and returns its ticket.
+fn abandon_download() -> Text {
+  old_copy = "x".repeat(64)
+  write_file("files/db", "{old_copy}fresh")
+  _ = fetch("a", "64 - db\n")
+  question = Question {
+    scheme: scheme_of(:first),
+    block_size: 64,
+    runs: [Run { offset: 0, count: 1 }],
+  }
+
+  offer = exchange("a", answer(question, old_copy))
+  close("a")
+  offer.words().last() else panic("an offer ends with its ticket")
+}
+
+test "a ticket resumes a script without any checksums, until it's done" {
+  with_server(() => {
+    ticket = abandon_download()
+    wait(23h)
+    expect fetch("b", "64 {ticket} db\nfrom 60\n")
+      == "script 69 2 64\ncopy 1 4 60\ninsert 2 5\nfresh"
+    expect fetch("c", "64 {ticket} db\nfrom 66\n") == "script 69 2 64\ninsert 2 3\nesh"
+    expect send("c", "check {digest("{"x".repeat(64)}fresh")}\n") == "done\n"
+    expect fetch("d", "64 {ticket} db\n").starts_with("checksums ")
+  })
+}
+
+test "a ticket is ignored for another member, old copy or file" {
+  with_server(() => {
+    ticket = abandon_download()
+    write_file("files/other", noise(1, 69))
+    expect send("b", "hello bo-{token}\nfetch 64 {ticket} db\n").starts_with("checksums ")
+    expect fetch("c", "65 {ticket} db\n").starts_with("checksums ")
+    expect fetch("d", "64 {ticket} other\n").starts_with("checksums ")
+  })
+}
+
+test "a ticket is ignored after a new version, a day or a restart" {
+  with_server(() => {
+    ticket = abandon_download()
+    match each(0..3) {
+      0 => write_file("files/db", noise(1, 69))
+      1 => wait(25h)
+      else => {
+        kill()
+        start([])
+      }
+    }
+
+    expect fetch("b", "64 {ticket} db\n").starts_with("checksums ")
+  })
+}
+
+test "callers that use one ticket at once each get the whole script" {
+  with_server(() => {
+    ticket = abandon_download()
+    replies = simulate(
+      only: [],
+      () => tasks.map_index(3, i => fetch("caller {i}", "64 {ticket} db\nfrom 0\n")),
+    )
+    for reply in replies {
+      expect reply == "script 69 2 64\ncopy 1 64 0\ninsert 2 5\nfresh"
+    }
+  })
+}
+
 test "only the files in the served folder can be fetched" {
   with_server(() => {
     for name in ["../secret", "/secret", "..", ".draft", "more/x", "", "x".repeat(2000)] {
-      expect fetch("bad {name.size} {name.first_bytes(9)}", "0 {name}\n") == "error bad_request\n"
+      expect fetch("bad {name.size} {name.first_bytes(9)}", "0 - {name}\n") == "error bad_request\n"
     }
 
-    for name in ["secret", "more"] { expect fetch(name, "0 {name}\n") == "error not_found\n" }
+    for name in ["secret", "more"] { expect fetch(name, "0 - {name}\n") == "error not_found\n" }
   })
 }
 
 test "a shutdown doesn't wait for an idle caller" {
   with_server(() => {
-    _ = fetch("a", "0 empty\n")
+    _ = fetch("a", "0 - empty\n")
     since = checkpoint()
     send_sigterm()
     expect since.exit_codes() == [0] and checkpoint().at - since.at < 1000

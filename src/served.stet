@@ -10,6 +10,7 @@ import /share/protocol { Digest, FileName, FileSize, Refusal }
 pub const chunk_size = 1 << 20
 
 pub type ServedFile { file: io.File, pub readonly stat: io.Stat, pub readonly size: FileSize }
+  claim @size == @stat.size
 
 pub fn open(root: Path, name: FileName) -> ServedFile fails Refusal {
   file = file_details.open_regular_file("{root}/{name}") catch e { fail refusal_for(e) }

@@ -3,8 +3,9 @@ import net
 import server/auth_throttle
 import server/config
 import server/listener { Connection, EndReason }
-import /share/protocol { Digest, Offer, Question, Refusal, Reply, Request }
+import /share/protocol { Digest, Offer, Question, Refusal, Reply, Request, Ticket }
 import ./attempt { Attempt }
+import ./deliveries { Deliveries, Delivery, Purpose }
 import ./plan
 import ./script { Script }
 import ./served { ServedFile }
@@ -40,15 +41,37 @@ fn sign_in(edit connection: Connection, tokens: config.Tokens) -> Text {
 fn serve_member(edit connection: Connection, root: Path, member: Str) {
   :fetch(wanted) = receive(edit connection) else fail Refusal.bad_request
   file = served.open(root, wanted.name)
-  var attempt: Attempt = :first
+  purpose = Purpose { member, name: wanted.name, version: file.stat, old_size: wanted.old_size }
+  var delivery =
+    deliveries.recall(wanted.ticket, purpose) else prepare(edit connection, file, purpose, :first)
   loop {
-    script =
-      plan.make_script(file, wanted.old_size, attempt, question => ask(edit connection, question))
-    if deliver(edit connection, file, script, file.digest()) { return send(edit connection, :done) }
-    Log.line("{member}'s copy of {wanted.name} failed the check after the {attempt.name} attempt")
-    attempt = attempt.next() else fail Refusal.check_failed
+    invariant delivery.purpose == purpose
+
+    built = deliver(edit connection, file, delivery.value)
+    Deliveries.forget(delivery.ticket)
+    if built == delivery.digest { return send(edit connection, :done) }
+
+    Log.line("{member}'s {wanted.name} failed its check after the {delivery.attempt.name} attempt")
+    attempt = delivery.attempt.next() else fail Refusal.check_failed
     send(edit connection, :retry)
+    delivery = prepare(edit connection, file, purpose, attempt)
   }
+}
+
+fn prepare(
+  edit connection: Connection,
+  file: ServedFile,
+  purpose: Purpose,
+  attempt: Attempt,
+) -> Frozen<Delivery> {
+  proved require purpose.version == file.stat
+  claim if succeeds { result.purpose == purpose }
+
+  script =
+    plan.make_script(file, purpose.old_size, attempt, question => ask(edit connection, question))
+  delivery = Frozen.of(Delivery(purpose, attempt, script, file.digest()))
+  Deliveries.remember(delivery, Clock.monotonic())
+  delivery
 }
 
 fn ask(edit connection: Connection, question: Question) -> List<u8> {
@@ -58,23 +81,16 @@ fn ask(edit connection: Connection, question: Question) -> List<u8> {
   connection.read_exact(question.answer_size())
 }
 
-// Returns whether the caller ended up with the right file.
-fn deliver(edit connection: Connection, file: ServedFile, script: Script, digest: Digest) -> Bool {
-  proved require script.size == file.size
+// Returns the digest of the file that the caller built.
+fn deliver(edit connection: Connection, file: ServedFile, delivery: Delivery) -> Digest {
+  proved require delivery.script.size == file.size
 
-  offer = Offer {
-    size: script.size,
-    instruction_count: script.instructions.size,
-    saved: script.saved,
-    digest,
-  }
-
-  send(edit connection, :script(offer))
+  send(edit connection, :script(delivery.offer()))
   :from(start) = receive(edit connection) else fail Refusal.bad_request
-  if start > script.size { fail Refusal.bad_request }
-  send_instructions(edit connection, file, script, start)
+  if start > file.size { fail Refusal.bad_request }
+  send_instructions(edit connection, file, delivery.script, start)
   :check(built) = receive(edit connection) else fail Refusal.bad_request
-  built == digest
+  built
 }
 
 fn send_instructions(edit connection: Connection, file: ServedFile, script: Script, start: Size) {
