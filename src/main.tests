@@ -205,6 +205,21 @@ test "callers that use one ticket at once each get the whole script" {
   })
 }
 
+test "heartbeats keep a member's connection open, but not a stranger's" {
+  with_server(() => {
+    expect send("stranger", "\n") == "error bad_request\n"
+    _ = fetch("busy", "0 - empty\nfrom 0\n")
+    _ = fetch("silent", "0 - empty\nfrom 0\n")
+    for _ in 0..10 {
+      wait(30s)
+      expect send("busy", "\n") == ""
+    }
+
+    expect send("busy", "check {digest("")}\n") == "done\n"
+    expect write_bytes("silent", "", 1s).is_closed()
+  })
+}
+
 test "only the files in the served folder can be fetched" {
   with_server(() => {
     for name in ["../secret", "/secret", "..", ".draft", "more/x", "", "x".repeat(2000)] {

@@ -11,33 +11,46 @@ import ./served { ServedFile }
 
 const finest_block_size = 64
 
-// `ask` returns the caller's checksums.
-pub fn make_script<E>(
-  file: ServedFile,
+// Call `next_round` and `apply` in turn until there's no round left.
+pub type Planner {
+  pub readonly script: Script,
+  pub readonly attempt: Attempt,
   old_size: FileSize,
-  attempt: Attempt,
-  ask: fn(Question) -> List<u8> fails E,
-) -> Script {
-  claim if succeeds { result.size == file.size }
-  claim if succeeds and attempt.scheme is none { result.saved == 0 }
+  sizes_tried: Size = 0,
+}
+
+pub fn Planner.new(new_size: FileSize, old_size: FileSize, attempt: Attempt) -> Planner {
+  claim result.script.size == new_size and result.script.saved == 0
 
   var script = Script()
-  script.add(Instruction { size: file.size })
-  scheme = attempt.scheme else return script
-  for number, block_size in block_sizes(max(old_size, file.size)) {
-    invariant script.size == file.size
+  script.add(Instruction { size: new_size })
+  Planner { script, attempt, old_size }
+}
 
-    round = if number == 0 {
-      first_round(file.size, old_size, scheme, block_size)
+pub fn Planner.next_round(edit self) -> Round? {
+  claim if result is some(round) { @attempt.scheme == round.question.scheme }
+
+  scheme = try @attempt.scheme
+  sizes = block_sizes(max(@old_size, @script.size))
+  for block_size in sizes[@sizes_tried..] {
+    round = if @sizes_tried == 0 {
+      first_round(@script.size, @old_size, scheme, block_size)
     } else {
-      refine.next_round(script, old_size, scheme, block_size)
+      refine.next_round(@script, @old_size, scheme, block_size)
     }
 
-    Round { question, inserts } = round else continue
-    script = search.improve(script, inserts, file, index_of(question, ask(question)))
+    @sizes_tried += 1
+    if round is not none { return round }
   }
 
-  script
+  none
+}
+
+// Searches the file for the blocks whose checksums the caller sent.
+pub fn Planner.apply(edit self, round: Round, answer: [u8], file: ServedFile) {
+  claim @script.size == old @script.size
+
+  @script = search.improve(@script, round.inserts, file, index_of(round.question, answer))
 }
 
 // Asks about every block, to search the whole file, unless a block wouldn't fit in both files.

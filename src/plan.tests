@@ -13,11 +13,14 @@ fn Outcome.checksum_bytes(self) -> Int { @questions.sum(question => question.ans
 fn refresh(old_copy: [u8], new_file: [u8]) -> Outcome {
   Fs.files["files/db"] = copy new_file
   var questions = List<Question>()
-  script = make_script(served.open("files", "db"), old_copy.size, :first, question => {
-    questions.push(question)
-    answer(question, old_copy)
-  })
+  file = served.open("files", "db")
+  var planner = Planner(file.size, old_copy.size, :first)
+  while planner.next_round() is some(round) {
+    questions.push(round.question)
+    planner.apply(round, answer(round.question, old_copy), file)
+  }
 
+  script = planner.script
   var built = List<u8>()
   for step in script.instructions {
     source = if step.from is some(from) { old_copy[from..] } else { new_file[built.size..] }

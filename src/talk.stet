@@ -3,15 +3,17 @@ import net
 import server/auth_throttle
 import server/config
 import server/listener { Connection, EndReason }
+import /share/heartbeat
 import /share/protocol { Digest, Offer, Question, Refusal, Reply, Request, Ticket }
 import ./attempt { Attempt }
 import ./deliveries { Deliveries, Delivery, Purpose }
-import ./plan
+import ./plan { Planner }
 import ./script { Script }
 import ./served { ServedFile }
 
 pub const options: listener.Options = listener.Options {
   shutdown_timeout: 4s,
+  write_timeout: 10m,  // A caller reads nothing while it carries out a long copy.
   memory_per_connection: 2 * served.chunk_size,
 }
 
@@ -30,7 +32,9 @@ pub fn handle_connection(edit connection: Connection, root: Path, tokens: config
 
 // Returns the member's name.
 fn sign_in(edit connection: Connection, tokens: config.Tokens) -> Text {
-  :hello(token) = receive(edit connection) else fail Refusal.bad_request
+  connection.mark_idle()
+  line = connection.read_line(protocol.max_line_size)  // A stranger can't stay on by heartbeats.
+  some(:hello(token)) = protocol.parse_request(line) else fail Refusal.bad_request
   match auth_throttle.verify_token_text(connection.socket, token, tokens) {
     :valid(member) => member
     :invalid => fail Refusal.denied
@@ -66,10 +70,18 @@ fn prepare(
 ) -> Frozen<Delivery> {
   proved require purpose.version == file.stat
   claim if succeeds { result.purpose == purpose }
+  claim if succeeds and attempt is :literal { result.script.saved == 0 }
 
-  script =
-    plan.make_script(file, purpose.old_size, attempt, question => ask(edit connection, question))
-  delivery = Frozen.of(Delivery(purpose, attempt, script, file.digest()))
+  var planner = Planner(file.size, purpose.old_size, attempt)
+  while planner.next_round() is some(round) {
+    invariant planner.script.size == file.size
+
+    answer = ask(edit connection, round.question)
+    heartbeat.during(edit connection, () => planner.apply(round, answer, file))
+  }
+
+  digest = heartbeat.during(edit connection, () => file.digest())
+  delivery = Frozen.of(Delivery(purpose, attempt, planner.script, digest))
   Deliveries.remember(delivery, Clock.monotonic())
   delivery
 }
@@ -122,8 +134,7 @@ fn send(edit connection: Connection, reply: Reply) { connection.send(reply.line(
 
 fn receive(edit connection: Connection) -> Request {
   connection.mark_idle()
-  line = connection.read_line(protocol.max_line_size)
-  protocol.parse_request(line) else fail Refusal.bad_request
+  protocol.parse_request(heartbeat.next_line(edit connection)) else fail Refusal.bad_request
 }
 
 pub fn send_goodbye(socket: net.Conn, reason: EndReason) {

@@ -1,0 +1,27 @@
+// A pass over a large file can take minutes. Meanwhile the busy end sends empty lines, so that the
+// other can tell it from a dead connection, and so that the work stops if the other has gone.
+import tasks
+import server/listener { Connection }
+import ./protocol
+
+const interval = 10s
+
+pub fn during<R, E>(edit connection: Connection, work: fn() -> R fails E) -> R fails E {
+  tasks.cancel_when_with(edit connection, work, (edit beating) => beat(edit beating) catch _ {})
+}
+
+// A failure here cancels the work, and the connection's next use reports it.
+fn beat(edit connection: Connection) {
+  while tasks.sleep(interval) is :woke {
+    connection.send("\n")
+    connection.flush()
+  }
+}
+
+// Returns the next line that isn't a heartbeat.
+pub fn next_line(edit connection: Connection) -> List<u8> {
+  loop {
+    line = connection.read_line(protocol.max_line_size)
+    if not line.is_empty() { return line }
+  }
+}
