@@ -1,7 +1,7 @@
 // The lines that a caller and the server exchange. PROTOCOL.md says what they mean.
 import codec
 import sha256 { Sha256 }
-import ./checksum { Scheme }
+import ./checksum { Scheme, StrongSize }
 import ./instruction { Instruction }
 
 pub const max_line_size = 1024
@@ -81,15 +81,20 @@ pub data Offer {
   ticket: Ticket,
 }
 
-pub type Refusal =
-  | bad_request
-  | denied
-  | not_found
-  | too_large
-  | unreadable
-  | changed
-  | busy
-  | check_failed
+pub table Refusal | explanation: Literal {
+  bad_request     | "the server didn't understand the request"
+  denied          | "the token isn't a member's"
+  not_found       | "the server has no such file"
+  too_large       | "the server's file is too large to serve"
+  unreadable      | "the server can't read its file"
+  changed         | "the server's file changed while it was being read"
+  busy            | "the server is busy or stopping"
+  check_failed    | "the final check failed, even with literal bytes"
+}
+
+Refusal is Shown {
+  fn text(self) -> LogLine { "{@explanation}" }
+}
 
 pub type Reply =
   | checksums(Scheme, BlockSize, run_count: FileSize)
@@ -112,6 +117,38 @@ pub fn Reply.line(self) -> Text {
     :done => "done\n"
     :retry => "retry\n"
     :error(refusal) => "error {refusal.name}\n"
+  }
+}
+
+pub fn parse_reply(line: [u8]) -> Reply? {
+  match (try line.utf8()).words().list() {
+    ["checksums", seed, strong_size, block_size, run_count] => {
+      scheme = Scheme {
+        seed: try seed.to_u64(),
+        strong_size: try StrongSize.of(try parse_size(strong_size)),
+      }
+
+      :checksums(scheme, try BlockSize.of(try parse_size(block_size)), try parse_size(run_count))
+    }
+    ["run", offset, count] =>
+      :run(Run { offset: try parse_size(offset), count: try parse_size(count) })
+    ["script", size, count, saved, digest, ticket] => :script(Offer {
+      size: try parse_size(size),
+      instruction_count: try parse_size(count),
+      saved: try parse_size(saved),
+      digest: try Digest.of(digest),
+      ticket: try Ticket.of(ticket),
+    })
+    ["copy", number, size, from] => :instruction(try parse_size(number), Instruction {
+      size: try parse_size(size),
+      from: try parse_size(from),
+    })
+    ["insert", number, size] =>
+      :instruction(try parse_size(number), Instruction { size: try parse_size(size) })
+    ["done"] => :done
+    ["retry"] => :retry
+    ["error", name] => :error(try Refusal.from_name(name))
+    else => none
   }
 }
 

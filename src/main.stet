@@ -16,7 +16,7 @@ data Options is cli.Cli {
 }
 
 // The exit code is 2 for a bad option, and 1 for any other failure.
-fn main() {
+pub fn main() {
   Options { listen: address, root: folder } = cli.read<Options>("server")
   tokens = config.tokens_from_env("TOKENS")
   root = folder.path()

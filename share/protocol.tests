@@ -1,0 +1,45 @@
+const digest: Digest = "0f".repeat(32)
+const ticket: Ticket = "a1".repeat(16)
+
+fn without_end(line: Str) -> Str { line.trim_suffix("\n") }
+
+test "a request is read as it was written" (name: FileName, size: FileSize, has_ticket: Bool) {
+  wanted = Wanted { name, old_size: size, ticket: if has_ticket { ticket } else { none } }
+  requests: List<Request> = [:hello("a b"), :fetch(wanted), :from(size), :check(digest)]
+  for request in requests { expect parse_request(without_end(request.line())) == request }
+}
+
+test "a reply is read as it was written" (
+  scheme: Scheme,
+  block: BlockSize,
+  sizes: [FileSize; 3],
+  refusal: Refusal,
+) {
+  [a, b, c] = sizes
+  replies: List<Reply> = [
+    :checksums(scheme, block, a),
+    :run(Run { offset: a, count: b }),
+    :script(Offer { size: a, instruction_count: b, saved: c, digest, ticket }),
+    :instruction(a, Instruction { size: b, from: c }),
+    :instruction(a, Instruction { size: b }),
+    :done,
+    :retry,
+    :error(refusal),
+  ]
+  for reply in replies { expect parse_reply(without_end(reply.line())) == reply }
+}
+
+test "a malformed or out-of-range request is refused" {
+  line = each(
+    "",
+    "from",
+    "from -1",
+    "from 1 2",
+    "from 68719476737",
+    "from 99999999999999999999",
+    "check 0f",
+    "fetch 1 x db",
+    "fetch 1 -",
+  )
+  expect parse_request(line) is none
+}

@@ -1,0 +1,98 @@
+// The caller's side of one connection.
+import server/listener { Connection }
+import /share/heartbeat
+import /share/protocol { FileName, Offer, Question, Reply, Request, Run, Wanted }
+import ./draft as drafts { Draft }
+import ./old_copy as old_copies { OldCopy }
+
+// Checksums are sent this many bytes at a time, so that the server isn't left in silence.
+const batch_size = 2048
+const max_read_size = 64 << 10
+
+pub data BadReply {}
+
+BadReply is Shown {
+  fn text(self) -> LogLine { "the server broke the protocol" }
+}
+
+// Brings the file up to date, and returns the offer of the script that did it.
+pub fn refresh(edit connection: Connection, folder: Path, name: FileName) -> Offer {
+  old_copy = old_copies.open("{folder}/{name}")
+  var draft = drafts.open(folder, name)
+  send(edit connection, :fetch(Wanted { name, old_size: old_copy.size, ticket: none }))
+  loop {
+    offer = answer_questions(edit connection, old_copy)
+    draft.clear()
+    follow_script(edit connection, offer, old_copy, edit draft)
+    digest = heartbeat.during(edit connection, () => draft.digest())
+    send(edit connection, :check(digest))
+    if digest == offer.digest {
+      draft.install(old_copy)  // The file is right, so there's no need to wait for `done`.
+      return offer
+    }
+
+    if receive(edit connection) is not :retry { fail BadReply {} }
+    Log.line("the final check failed, so the server is trying again")
+  }
+}
+
+fn answer_questions(edit connection: Connection, old_copy: OldCopy) -> Offer {
+  loop {
+    match receive(edit connection) {
+      :script(offer) => return offer
+      :checksums(scheme, block_size, run_count) if run_count <= protocol.max_question_blocks => {
+        runs = List.filled_by(run_count, _ => receive_run(edit connection))
+        answer(edit connection, Question { scheme, block_size, runs }, old_copy)
+      }
+      else => fail BadReply {}
+    }
+  }
+}
+
+fn receive_run(edit connection: Connection) -> Run {
+  :run(run) = receive(edit connection) else fail BadReply {}
+  run
+}
+
+fn answer(edit connection: Connection, question: Question, old_copy: OldCopy) {
+  Question { scheme, block_size, runs } = question
+  var pairs = List<u8>()
+  for run in runs {
+    if run.offset + run.count * block_size > old_copy.size { fail BadReply {} }
+    old_copy.read_blocks(run.offset, run.count, block_size, bytes => {
+      for block in bytes.chunks(block_size) { scheme.write_pair(block, edit pairs) }
+      if pairs.size >= batch_size { connection.send(replace(edit pairs, [])) }
+    })
+  }
+
+  connection.send(pairs)
+}
+
+fn follow_script(edit connection: Connection, offer: Offer, old_copy: OldCopy, edit draft: Draft) {
+  send(edit connection, :from(draft.size))
+  var previous: Int? = none
+  while draft.size < offer.size {
+    :instruction(number, step) = receive(edit connection) else fail BadReply {}
+    if previous is some(last) and number != last + 1 { fail BadReply {} }
+    if step.size > offer.size - draft.size { fail BadReply {} }
+    previous = number
+
+    if step.from is some(from) {
+      if from + step.size > old_copy.size { fail BadReply {} }
+      old_copy.read_blocks(from, step.size, 1, bytes => draft.append(bytes))
+    } else {
+      end = draft.size + step.size
+      while draft.size < end {
+        draft.append(connection.read_some(min(end - draft.size, max_read_size)))
+      }
+    }
+  }
+}
+
+pub fn send(edit connection: Connection, request: Request) { connection.send(request.line()) }
+
+fn receive(edit connection: Connection) -> Reply {
+  reply = protocol.parse_reply(heartbeat.next_line(edit connection)) else fail BadReply {}
+  if reply is :error(refusal) { fail refusal }
+  reply
+}

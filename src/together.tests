@@ -1,0 +1,69 @@
+// These tests run the real server and the real client, each on a simulated machine of its own.
+import tasks
+import server/scenarios { CommandResult, TestHost, host, write_file }
+import ./fetch/main as client
+import ./helpers { noise }
+import ./main
+
+with scenarios
+
+const token = "0123456789abcdef"
+const command = "TOKEN={token} --server server:8090 --into copies db"
+
+fn home() -> TestHost { host("home") }
+
+fn with_files(old_copy: [u8], new_file: [u8], scenario: fn()) {
+  scenarios.run(
+    main.main,
+    settings: ["TOKENS=ann:{token}", "--listen", "0.0.0.0:8090", "--root", "files"],
+    files: [("files/db", new_file)],
+    other_programs: _ => client.main(),
+    () => {
+      home().write_file("copies/db", old_copy)
+      scenario()
+    },
+  )
+}
+
+fn fetch(arguments: Str = command) -> CommandResult {
+  home().run_command(arguments, program: "fetch")
+}
+
+fn has_at_home(bytes: [u8]) -> Bool { home().read_file_bytes("copies/db") == copy bytes }
+
+fn old_db() -> List<u8> { noise(1, 8192) }
+
+fn new_db() -> List<u8> { concat([old_db()[4096..], noise(2, 100), old_db()[..4000]]) }
+
+test "a member's copy is refreshed, and the saving is printed" {
+  with_files(old_db(), new_db(), () => {
+    expect fetch() == CommandResult { stdout: "db: 8,196 bytes, 8,064 saved, 4 instructions\n" }
+    expect has_at_home(new_db())
+
+    first_time = host("laptop").run_command(command, program: "fetch")
+    expect first_time == CommandResult { stdout: "db: 8,196 bytes, 0 saved, 1 instruction\n" }
+    expect host("laptop").read_file_bytes("copies/db") == new_db()
+
+    write_file("files/db", "")
+    expect fetch().exit_code == 0 and has_at_home("")
+  })
+}
+
+test "a refusal is explained, and leaves the old copy alone" {
+  with_files(old_db(), new_db(), () => {
+    expect fetch(command.replace(token, "guess"))
+      == CommandResult { exit_code: 1, stderr: "fetch: the token isn't a member's\n" }
+    expect fetch("{command}2")
+      == CommandResult { exit_code: 1, stderr: "fetch: the server has no such file\n" }
+    expect fetch("{command}/..").exit_code == 2
+    expect has_at_home(old_db())
+  })
+}
+
+test "two runs for one file both end with the right file" {
+  with_files(old_db(), new_db(), () => {
+    results = simulate(only: [], () => tasks.map_index(2, _ => fetch()))
+    expect results.all(result => result.exit_code == 0 and result.stderr == "")
+    expect has_at_home(new_db())
+  })
+}
