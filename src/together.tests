@@ -67,3 +67,14 @@ test "two runs for one file both end with the right file" {
     expect has_at_home(new_db())
   })
 }
+
+test "whatever fails, the member has the old file or the new one, and can finish later" {
+  set_time_limit(120s)
+  with_files(old_db(), new_db(), () => {
+    result = simulate(() => fetch())
+    expect has_at_home(new_db()) or (result.exit_code != 0 and has_at_home(old_db()))
+    expect fetch().exit_code == 0
+    home().power_loss()
+    expect has_at_home(new_db())
+  })
+}

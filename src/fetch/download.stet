@@ -2,8 +2,8 @@
 import server/listener { Connection }
 import /share/heartbeat
 import /share/protocol { FileName, Offer, Question, Reply, Request, Run, Wanted }
-import ./draft as drafts { Draft }
-import ./old_copy as old_copies { OldCopy }
+import ./draft { Draft }
+import ./old_copy { OldCopy }
 
 // Checksums are sent this many bytes at a time, so that the server isn't left in silence.
 const batch_size = 2048
@@ -15,24 +15,27 @@ BadReply is Shown {
   fn text(self) -> LogLine { "the server broke the protocol" }
 }
 
-// Brings the file up to date, and returns the offer of the script that did it.
-pub fn refresh(edit connection: Connection, folder: Path, name: FileName) -> Offer {
-  old_copy = old_copies.open("{folder}/{name}")
-  var draft = drafts.open(folder, name)
-  send(edit connection, :fetch(Wanted { name, old_size: old_copy.size, ticket: none }))
+// Builds the draft until it passes the final check, and returns the offer of the last script.
+pub fn complete(
+  edit connection: Connection,
+  name: FileName,
+  old_copy: OldCopy,
+  edit draft: Draft,
+) -> Offer {
+  claim if succeeds { last Draft.digest returned built and built == result.digest }
+
+  send(edit connection, :fetch(Wanted { name, old_size: old_copy.size, ticket: draft.ticket() }))
   loop {
     offer = answer_questions(edit connection, old_copy)
-    draft.clear()
+    draft.accept(offer)
     follow_script(edit connection, offer, old_copy, edit draft)
     digest = heartbeat.during(edit connection, () => draft.digest())
     send(edit connection, :check(digest))
-    if digest == offer.digest {
-      draft.install(old_copy)  // The file is right, so there's no need to wait for `done`.
-      return offer
-    }
+    if digest == offer.digest { return offer }  // There's no need to wait for `done`.
 
     if receive(edit connection) is not :retry { fail BadReply {} }
     Log.line("the final check failed, so the server is trying again")
+    draft.clear()
   }
 }
 

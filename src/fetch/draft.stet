@@ -1,18 +1,52 @@
 // The new file while it's being built, in a hidden file beside the old copy.
+import bytes { Bytes }
 import file_details
 import io
 import sha256 { Sha256 }
 import tasks
 import server/listener { EndReason }
-import /share/protocol { Digest, FileName }
+import /share/protocol { Digest, FileName, Offer, Ticket }
 import ./old_copy { OldCopy }
 
-pub type Draft { folder: Path, name: FileName, file: io.File, pub readonly size: Size }
+// Says which file a draft is the start of. How far it has got is just its size. If a power cut
+// leaves wrong bytes in it, the final check finds them.
+data Label { digest: Digest, ticket: Ticket }
 
+Label is Bytes { is_saved = true }
+
+pub type Draft {
+  folder: Path,
+  name: FileName,
+  file: io.File,
+  label: Label?,
+  pub readonly size: Size,
+}
+
+fn part_path(folder: Path, name: FileName) -> Path { "{folder}/.{name}.part" }
+
+fn label_path(folder: Path, name: FileName) -> Path { "{folder}/.{name}.label" }
+
+// Opens what an earlier download left, or else an empty draft.
 pub fn open(folder: Path, name: FileName) -> Draft {
-  file = io.open_to_write("{folder}/.{name}.part")
+  file = io.open_to_write(part_path(folder, name))
   size = file.size()
-  Draft { folder, name, file, size }
+  Draft { folder, name, file, label: read_label(label_path(folder, name)), size }
+}
+
+// A damaged label counts as none, so the download starts over.
+fn read_label(path: Path) -> Label? {
+  saved = io.read(path) catch io.Error { reason: :missing, .. } { return none }
+  bytes.try_decode<Label>(saved)
+}
+
+pub fn Draft.ticket(self) -> Ticket? { @label?.ticket }
+
+// Keeps what's been built if it's the start of the offered file, whichever script built it.
+pub fn Draft.accept(edit self, offer: Offer) {
+  if @label?.digest != offer.digest or @size > offer.size { @clear() }
+  label = Label { digest: offer.digest, ticket: offer.ticket }
+  io.save(label_path(@folder, @name), bytes.encode(label))
+  @label = label
 }
 
 pub fn Draft.clear(edit self) {
@@ -21,9 +55,9 @@ pub fn Draft.clear(edit self) {
   @size = 0
 }
 
-pub fn Draft.append(edit self, bytes: [u8]) {
-  @file.write_at(@size, bytes)
-  @size += bytes.size
+pub fn Draft.append(edit self, piece: [u8]) {
+  @file.write_at(@size, piece)
+  @size += piece.size
 }
 
 // Reads the file back, so that the check covers what's really there.
@@ -43,5 +77,6 @@ pub fn Draft.install(take self, replaced: OldCopy) {
   file.sync()
   if replaced.file is some(old_file) { _ = file_details.copy_permissions(old_file, file) }
   file.close()
-  io.rename("{folder}/.{name}.part", "{folder}/{name}")
+  io.rename(part_path(folder, name), "{folder}/{name}")
+  io.remove(label_path(folder, name))
 }

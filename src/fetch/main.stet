@@ -1,10 +1,13 @@
+import backoff { Backoff }
 import cli
 import io
 import net
 import settings { Peer, Secret }
-import server/listener
-import /share/protocol { FileName, Offer }
+import server/listener { EndReason }
+import /share/protocol { FileName, Offer, Refusal }
 import ./download
+import ./draft { Draft }
+import ./old_copy { OldCopy }
 
 const max_silence = 60s
 
@@ -34,10 +37,63 @@ pub fn main() -> u8 {
 }
 
 fn fetch(server: Peer, token: Secret, folder: Path, name: FileName) -> Offer {
+  claim before Draft.install { last download.complete returned _ }
+
   io.make_folders(folder)
   _lock = io.lock("{folder}/.{name}.lock")  // Two runs for one file take turns.
-  socket = net.connect(server.host, server.port)
+  previous = old_copy.open("{folder}/{name}")
+  var next = draft.open(folder, name)
+  var retries = Backoff(max_attempts: 12, first_delay: 1s, max_delay: 1m)
+  loop {
+    size_before = next.size
+    offer = connect_once(
+      server,
+      token,
+      name,
+      previous,
+      edit next,
+    ) catch Interruption(interruption) {
+      if next.size > size_before { retries.reset() }
+      Log.line("{interruption}, with {next.size} bytes built")
+      if retries.wait() { continue }
+      fail interruption
+    }
+
+    next.install(previous)
+    return offer
+  }
+}
+
+// A failure that another connection may get past.
+type Interruption = unreachable | connection_lost | refused(Refusal)
+
+Interruption is Shown {
+  fn text(self) -> LogLine {
+    match self {
+      :unreachable => "the server can't be reached"
+      :connection_lost => "the connection was lost"
+      :refused(refusal) => "{refusal}"
+    }
+  }
+}
+
+fn connect_once(
+  server: Peer,
+  token: Secret,
+  name: FileName,
+  previous: OldCopy,
+  edit next: Draft,
+) -> Offer {
+  socket = net.connect(server.host, server.port) catch _ { fail Interruption.unreachable }
   var connection = listener.wrap_outgoing(socket.id(), max_silence)
-  download.send(edit connection, :hello(copy Str(token.expose())))
-  download.refresh(edit connection, folder, name)
+  {
+    download.send(edit connection, :hello(copy Str(token.expose())))
+    download.complete(edit connection, name, previous, edit next)
+  } catch e {
+    match e {
+      EndReason(_) => fail Interruption.connection_lost
+      Refusal(refusal) if refusal is :busy | :changed => fail Interruption.refused(refusal)
+      else => fail e
+    }
+  }
 }

@@ -1,0 +1,120 @@
+// These tests play the server by hand, against the real client.
+import codec
+import sha256
+import server/scenarios {
+  HostProcess, close, listen_at, read_file, start_command, write_bytes, write_file,
+}
+
+with scenarios
+
+const ticket: Text = "ab".repeat(16)
+const first_request = "hello secret\nfetch 8 - db\n"
+const resumed_request: Text = "hello secret\nfetch 8 {ticket} db\n"
+
+fn start_fetch() -> HostProcess {
+  start_command("TOKEN=secret --server 127.0.0.1:9000 --into copies db")
+}
+
+// Runs `scenario` once the client has asked for the file.
+fn with_client(scenario: fn(HostProcess)) {
+  scenarios.run(main, autostart: false, files: [("copies/db", "old rows")], () => {
+    listen_at("server", 9000)
+    client = start_fetch()
+    expect send("") == first_request
+    scenario(client)
+  })
+}
+
+// Sends text to the client, and returns its reply.
+fn send(text: Str) -> Text { write_bytes("server", text, 5s).bytes().utf8_lossy() }
+
+fn digest(file: Str) -> Text { codec.hex(sha256.sha256(file)) }
+
+fn offer(file: Str) -> Text { send("script {file.size} 2 5 {digest(file)} {ticket}\n") }
+
+fn expect_refreshed(client: HostProcess, file: Str) {
+  expect client.wait_for_exit(1s) == 0
+  expect read_file("copies/db") == file
+  expect read_file("copies/.db.part") is none and read_file("copies/.db.label") is none
+}
+
+test "a download carries on from its last byte, after a lost connection or a kill" {
+  with_client(first_run => {
+    expect offer("newer rows") == "from 0\n"
+    _ = send("insert 1 5\nnew")
+    is_killed = each(false, true)
+    if is_killed { first_run.signal(:kill) }
+    close("server")
+    client = if is_killed { start_fetch() } else { first_run }
+
+    expect send("") == resumed_request
+    expect offer("newer rows") == "from 3\n"
+    expect send("insert 1 2\ner\n\ncopy 2 5 3\n") == "check {digest("newer rows")}\n"
+    expect_refreshed(client, "newer rows")
+  })
+}
+
+test "a connection that drops after every byte still gets there" {
+  with_client(client => {
+    file = "x".repeat(30)
+    for offset in 0..29 {
+      expect offer(file) == "from {offset}\n"
+      _ = send("insert 1 {30 - offset}\nx")
+      close("server")
+      expect send("") == resumed_request
+    }
+
+    _ = offer(file)
+    _ = send("insert 1 1\nx")
+    expect_refreshed(client, file)
+  })
+}
+
+test "the start of one version isn't used for another" {
+  with_client(_ => {
+    _ = offer("newer rows")
+    _ = send("insert 1 5\nnew")
+    close("server")
+    expect send("") == resumed_request
+    expect offer("other rows") == "from 0\n"
+  })
+}
+
+test "a file that fails its check is built again, and never replaces the old copy" {
+  with_client(client => {
+    _ = offer("new rows")
+    expect send("copy 1 8 0\n") == "check {digest("old rows")}\n"
+    _ = send("retry\n")
+    expect offer("new rows") == "from 0\n"
+    if each(true, false) {
+      _ = send("insert 1 8\nnew rows")
+      expect_refreshed(client, "new rows")
+    } else {
+      _ = send("insert 1 8\nbad rowserror check_failed\n")
+      expect client.wait_for_exit(1s) == 1 and read_file("copies/db") == "old rows"
+    }
+  })
+}
+
+test "a server that oversteps either file or skips a number is refused" {
+  with_client(client => {
+    if each(true, false) {
+      _ = send("checksums 1 8 4 1\nrun 1 2\n")
+    } else {
+      _ = offer("new")
+      _ = send(each("copy 1 3 6\n", "insert 1 4\nnews", "copy 1 1 0\ncopy 3 1 0\n", "done\n"))
+    }
+
+    expect client.wait_for_exit(1s) == 1 and read_file("copies/db") == "old rows"
+    expect client.stderr() == "fetch: the server broke the protocol\n"
+  })
+}
+
+test "a busy server is tried again, and a silent one is given up on in the end" {
+  with_client(client => {
+    _ = send("error busy\n")
+    close("server")
+    expect send("") == first_request
+    expect client.wait_for_exit(30m) == 1
+  })
+}
