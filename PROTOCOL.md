@@ -1,0 +1,49 @@
+# Protocol
+
+One TCP connection fetches one file. A line ends with LF and has at most 1,024 bytes. Numbers are decimal, and sizes and offsets count bytes.
+
+    caller: hello TOKEN
+    caller: fetch OLD_SIZE TICKET NAME            TICKET is - if there's none
+
+    server: checksums SEED STRONG_SIZE BLOCK_SIZE RUN_COUNT    \
+    server: run OFFSET BLOCK_COUNT                 (RUN_COUNT)  > any number of rounds
+    caller: <the checksums of those blocks>                    /
+
+    server: script SIZE INSTRUCTION_COUNT SAVED DIGEST TICKET
+    caller: from OFFSET                           0, unless it's resuming
+    server: copy NUMBER LENGTH OLD_OFFSET         \ until the lengths add up
+    server: insert NUMBER LENGTH, <LENGTH bytes>  / to SIZE - OFFSET
+    caller: check DIGEST                          of the file that it built
+    server: done, or retry
+
+## Checksums
+For each block of each run, in order, the caller sends 5 bytes of quick checksum and then STRONG_SIZE bytes of strong checksum, with nothing around them.
+
+- **Quick:** start with `sum = 0`, and for each byte set `sum = (sum + byte) * SEED mod 2^64`. Send the first 5 of its 8 big-endian bytes.
+- **Strong:** the first bytes of the SHA-256 of SEED's 8 big-endian bytes followed by the block.
+
+The first round covers every whole block of the old copy. Its block size is the smallest of 64, 256, 1024… whose square is at least the larger file's size. Each later round has smaller blocks, down to 64 bytes, and covers only unused parts of the old copy beside unmatched stretches. A round is left out if its blocks don't fit, or if it should cost more than it saves.
+
+## The script
+Instructions are numbered from 1, and each adds LENGTH bytes to the end of the new file. SAVED is the total length of the copies. A DIGEST is a whole file's SHA-256, in lower-case hex.
+
+If the caller's digest is wrong, the server says `retry` and starts the rounds again, with another seed and 16-byte strong checksums. If it's wrong again, `retry` is followed by a script of one insert. After that comes `error check_failed`.
+
+## Resuming
+A caller that was cut off connects again and sends the script's TICKET. If the server still has that script, and the file is unchanged, it skips the rounds. Otherwise it makes a new script as usual.
+
+Either way, if DIGEST is the same as before, the caller keeps what it has built and sends that size as OFFSET. If that's partway through an instruction, the rest of it comes first, under its own number.
+
+## Silence and errors
+Each end gives up after 60 seconds of silence. After `hello`, an end that's busy may send empty lines before any line, and the other ignores them.
+
+In place of any line, the server may send `error REASON`, and close the connection. If it has to stop in the middle of an insert, it just cuts the connection.
+
+| Reason | Meaning |
+|-|-|
+| `bad_request` | A line is malformed, out of range or out of turn |
+| `denied` | The token isn't a member's |
+| `not_found`, `too_large`, `unreadable` | The file is missing, is over 64 GiB or can't be read |
+| `changed` | The file was written to during the session. Try again |
+| `busy` | The server is full or stopping, or this address has sent too many wrong tokens. Try again |
+| `check_failed` | The check failed even with literal bytes |
