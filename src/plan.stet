@@ -1,7 +1,8 @@
 // Works out a script, by asking the caller for checksums and searching the file for them.
+import cores
 import /share/checksum { Scheme }
 import /share/instruction { Instruction }
-import /share/protocol { BlockSize, FileSize, Question, Run }
+import /share/protocol { BlockSize, FileSize, Question, Refusal, Run }
 import ./attempt { Attempt }
 import ./index { Block, Index }
 import ./refine { Round, block_size_step }
@@ -11,35 +12,46 @@ import ./served { ServedFile }
 
 const finest_block_size = 64
 
-// Call `next_round` and `apply` in turn until there's no round left.
+// Bounds a script's memory. Once it's this long, what hasn't been found yet is sent as it is.
+const instruction_quota = 1 << 20
+
+// Call `next_round` and `apply` in turn until there's no round left. Both may sort a million items,
+// which they do on a helper thread so as not to hold up other callers.
 pub type Planner {
   pub readonly script: Script,
   pub readonly attempt: Attempt,
   old_size: FileSize,
-  sizes_tried: Size = 0,
+  quota: Size,
+  last_block_size: BlockSize? = none,
 }
 
-pub fn Planner.new(new_size: FileSize, old_size: FileSize, attempt: Attempt) -> Planner {
+pub fn Planner.new(
+  new_size: FileSize,
+  old_size: FileSize,
+  attempt: Attempt,
+  quota: Size = instruction_quota,
+) -> Planner {
   claim result.script.size == new_size and result.script.saved == 0
 
   var script = Script()
   script.add(Instruction { size: new_size })
-  Planner { script, attempt, old_size }
+  Planner { script, attempt, old_size, quota }
 }
 
-pub fn Planner.next_round(edit self) -> Round? {
-  claim if result is some(round) { @attempt.scheme == round.question.scheme }
+pub fn Planner.next_round(self) -> Round? {
+  claim if succeeds and result is some(round) { @attempt.scheme == round.question.scheme }
 
   scheme = try @attempt.scheme
-  sizes = block_sizes(max(@old_size, @script.size))
-  for block_size in sizes[@sizes_tried..] {
-    round = if @sizes_tried == 0 {
+  if @script.instructions.size >= @quota { return none }
+  for number, block_size in block_sizes(max(@old_size, @script.size)) {
+    if @last_block_size is some(last) and block_size >= last { continue }
+    round = if number == 0 {
       first_round(@script.size, @old_size, scheme, block_size)
     } else {
-      refine.next_round(@script, @old_size, scheme, block_size)
+      cores.compute(() => refine.next_round(@script, @old_size, scheme, block_size))
+        else fail Refusal.busy
     }
 
-    @sizes_tried += 1
     if round is not none { return round }
   }
 
@@ -50,7 +62,9 @@ pub fn Planner.next_round(edit self) -> Round? {
 pub fn Planner.apply(edit self, round: Round, answer: [u8], file: ServedFile) {
   claim @script.size == old @script.size
 
-  @script = search.improve(@script, round.inserts, file, index_of(round.question, answer))
+  blocks = cores.compute(() => Frozen.of(index_of(round.question, answer))) else fail Refusal.busy
+  @script = search.improve(@script, round.inserts, file, blocks.value, @quota)
+  @last_block_size = round.question.block_size
 }
 
 // Asks about every block, to search the whole file, unless a block wouldn't fit in both files.

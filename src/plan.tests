@@ -10,11 +10,11 @@ fn Outcome.fresh_bytes(self) -> Int { @script.size - @script.saved }
 fn Outcome.checksum_bytes(self) -> Int { @questions.sum(question => question.answer_size()) }
 
 // Makes a script, and checks that following it gives the new file.
-fn refresh(old_copy: [u8], new_file: [u8]) -> Outcome {
+fn refresh(old_copy: [u8], new_file: [u8], quota: Size = instruction_quota) -> Outcome {
   Fs.files["files/db"] = copy new_file
   var questions = List<Question>()
   file = served.open("files", "db")
-  var planner = Planner(file.size, old_copy.size, :first)
+  var planner = Planner(file.size, old_copy.size, :first, quota)
   while planner.next_round() is some(round) {
     questions.push(round.question)
     planner.apply(round, answer(round.question, old_copy), file)
@@ -120,6 +120,21 @@ test "a question stays within its quota of blocks" {
     == Set.of([1, 3])
   expect protocol.max_file_size / block_sizes(protocol.max_file_size)[0]
     <= protocol.max_question_blocks
+}
+
+test "at its quota of instructions, a script stops getting finer but is still right" {
+  old_copy = noise(1, 1 << 17)
+  var new_file = copy old_copy
+  for page in 0..32 { new_file[page * 4096] ^= 1 }
+
+  // Each page takes two instructions, however fine the blocks are.
+  expect refresh(old_copy, new_file, quota: 65).fresh_bytes() == 32 * 64
+  limited = refresh(old_copy, new_file, quota: 64)
+  expect limited.fresh_bytes() == 32 * 1024 and limited.questions.size == 1
+
+  block = noise(1, 4096)
+  expect refresh(block, List.filled(512, block).join([]), quota: 2).script.saved
+    == served.chunk_size + 4096
 }
 
 type Length = Int where 0 <= it <= 3000

@@ -4,11 +4,15 @@ import ./index { Index, Match }
 import ./script { Script, total_size }
 import ./served { ServedFile }
 
-// Bounds a script's memory. Once it's this long, what hasn't been found yet is sent as it is.
-pub const instruction_quota = 1 << 20
-
-// Searches the inserts at these positions of `draft`, and keeps its other instructions.
-pub fn improve(draft: Script, inserts: Set<Int>, file: ServedFile, index: Index) -> Script {
+// Searches the inserts at these positions of `draft`, and keeps its other instructions. It starts
+// on no more chunks once it has `quota` instructions.
+pub fn improve(
+  draft: Script,
+  inserts: Set<Int>,
+  file: ServedFile,
+  index: Index,
+  quota: Size,
+) -> Script {
   claim if succeeds { result.size == draft.size }
 
   var script = Script()
@@ -16,7 +20,7 @@ pub fn improve(draft: Script, inserts: Set<Int>, file: ServedFile, index: Index)
     invariant script.size == total_size(draft.instructions[..position])
 
     if inserts.has(position) {
-      extend(edit script, instruction.size, file, index)
+      extend(edit script, instruction.size, file, index, quota)
     } else {
       script.add(instruction)
     }
@@ -26,11 +30,11 @@ pub fn improve(draft: Script, inserts: Set<Int>, file: ServedFile, index: Index)
 }
 
 // Extends `script` over the next `size` bytes of the file.
-fn extend(edit script: Script, size: Size, file: ServedFile, index: Index) {
+fn extend(edit script: Script, size: Size, file: ServedFile, index: Index, quota: Size) {
   claim if succeeds { script.size == old script.size + size }
 
   end = script.size + size
-  while end - script.size >= index.block_size and script.instructions.size < instruction_quota {
+  while end - script.size >= index.block_size and script.instructions.size < quota {
     invariant script.size <= end
 
     chunk = file.read(script.size, min(end - script.size, served.chunk_size + index.block_size))

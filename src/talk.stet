@@ -1,10 +1,11 @@
 // One connection, which fetches one file.
 import net
+import tasks
 import server/auth_throttle
 import server/config
 import server/listener { Connection, EndReason }
 import /share/heartbeat
-import /share/protocol { Digest, Offer, Question, Refusal, Reply, Request, Ticket }
+import /share/protocol { Digest, Question, Refusal, Reply, Request }
 import ./attempt { Attempt }
 import ./deliveries { Deliveries, Delivery, Purpose }
 import ./plan { Planner }
@@ -14,7 +15,9 @@ import ./served { ServedFile }
 pub const options: listener.Options = listener.Options {
   shutdown_timeout: 4s,
   write_timeout: 10m,  // A caller reads nothing while it carries out a long copy.
-  memory_per_connection: 2 * served.chunk_size,
+  // Most sessions take a few megabytes. One that reaches the quotas takes about 200.
+  memory_per_connection: 32 << 20,
+  limits: tasks.Limits { cpu: :per_slice(30s), memory: 512 << 20 },
 }
 
 pub fn handle_connection(edit connection: Connection, root: Path, tokens: config.Tokens) {
