@@ -18,11 +18,25 @@ spec fn inserted_size(instructions: [Instruction]) -> Int {
   instructions.sum(instruction => if instruction.from is none { instruction.size } else { 0 })
 }
 
+// The offset in the old copy that the new file's byte at `offset` is copied from, if it's copied.
+spec fn origin(instructions: [Instruction], offset: Int) -> Int? {
+  last = instructions.last() else return none
+  earlier = instructions[..instructions.size - 1]
+  if offset < total_size(earlier) { return origin(earlier, offset) }
+  from = last.from else return none
+  from + offset - total_size(earlier)
+}
+
 pub fn Script.new() -> Script { Script {} }
 
 // Appends an instruction, or lengthens the last one if this just carries it on.
 pub fn Script.add(edit self, next: Instruction) {
   claim @size == old @size + next.size
+
+  // Joining never makes a byte come from somewhere else, or turns a fresh one into a copy.
+  claim every offset in 0..@size {
+    origin(@instructions, offset) == origin(old @instructions + [next], offset)
+  }
 
   if next.size == 0 { return }
   if @instructions.last() is some(last) and continues(last, next) {

@@ -48,6 +48,17 @@ fn extend(edit script: Script, size: Size, file: ServedFile, index: Index, quota
 fn search_chunk(edit script: Script, chunk: [u8], index: Index) {
   claim script.size <= old script.size + chunk.size
 
+  // A block is only copied to a place whose bytes have that block's strong checksum.
+  claim before Script.add(so_far, next) {
+    at = so_far.size - old script.size
+    if next.from is some(from) {
+      next.size == index.block_size
+        and 0 <= at
+        and at + next.size <= chunk.size
+        and index.vouches_for(chunk[at..at + next.size], from)
+    }
+  }
+
   var rest = chunk
   while rest.size >= index.block_size {
     invariant script.size + rest.size == old script.size + chunk.size

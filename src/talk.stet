@@ -46,6 +46,13 @@ fn sign_in(edit connection: Connection, tokens: config.Tokens) -> Text {
 }
 
 fn serve_member(edit connection: Connection, root: Path, member: Str) {
+  // A caller is only told that it's done if it built the file that it was offered.
+  claim before send(_, reply) {
+    if reply is :done {
+      any deliver(_, _, offered) returned built { built == offered.digest }
+    }
+  }
+
   :fetch(wanted) = receive(edit connection) else fail Refusal.bad_request
   file = served.open(root, wanted.name)
   purpose = Purpose { member, name: wanted.name, version: file.stat, old_size: wanted.old_size }
