@@ -7,15 +7,33 @@ import ./protocol
 const interval = 10s
 
 pub fn during<R, E>(edit connection: Connection, work: fn() -> R fails E) -> R fails E {
-  tasks.cancel_when_with(edit connection, work, (edit beating) => beat(edit beating) catch _ {})
+  tasks.cancel_when_with(
+    edit connection,
+    work,
+    (edit beating) => keep_beating(edit beating) catch _ {},
+  )
 }
 
 // A failure here cancels the work, and the connection's next use reports it.
+fn keep_beating(edit connection: Connection) {
+  while tasks.sleep(interval) is :woke { beat(edit connection) }
+}
+
+// For work that uses the connection itself, and so has to beat between its own steps.
+pub type Pulse { last_beat: MonotonicTime }
+
+pub fn Pulse.new() -> Pulse { Pulse { last_beat: Clock.monotonic() } }
+
+pub fn Pulse.beat_if_due(edit self, edit connection: Connection) {
+  now = Clock.monotonic()
+  if now - @last_beat < interval { return }
+  beat(edit connection)
+  @last_beat = now
+}
+
 fn beat(edit connection: Connection) {
-  while tasks.sleep(interval) is :woke {
-    connection.send("\n")
-    connection.flush()
-  }
+  connection.send("\n")
+  connection.flush()
 }
 
 // Returns the next line that isn't a heartbeat.

@@ -100,6 +100,7 @@ fn ask(edit connection: Connection, question: Question) -> List<u8> {
   var lines = Reply.checksums(question.scheme, question.block_size, question.runs.size).line()
   for run in question.runs { lines.add(Reply.run(run).line()) }
   connection.send(lines)
+  connection.read_timeout = 10m  // A long question may still be in a slow tunnel's buffers.
   connection.read_exact(question.answer_size())
 }
 

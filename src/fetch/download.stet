@@ -1,6 +1,6 @@
 // The caller's side of one connection.
 import server/listener { Connection }
-import /share/heartbeat
+import /share/heartbeat { Pulse }
 import /share/protocol { FileName, Offer, Question, Reply, Request, Run, Wanted }
 import ./draft { Draft }
 import ./old_copy { OldCopy }
@@ -73,7 +73,9 @@ fn answer(edit connection: Connection, question: Question, old_copy: OldCopy) {
 
 fn follow_script(edit connection: Connection, offer: Offer, old_copy: OldCopy, edit draft: Draft) {
   send(edit connection, :from(draft.size))
-  var previous: Int? = none
+
+  // The server may have sent everything, and be waiting for the check, long before this ends.
+  var pulse = Pulse(), previous: Int? = none
   while draft.size < offer.size {
     :instruction(number, step) = receive(edit connection) else fail BadReply {}
     if previous is some(last) and number != last + 1 { fail BadReply {} }
@@ -82,11 +84,15 @@ fn follow_script(edit connection: Connection, offer: Offer, old_copy: OldCopy, e
 
     if step.from is some(from) {
       if from + step.size > old_copy.size { fail BadReply {} }
-      old_copy.read_blocks(from, step.size, 1, bytes => draft.append(bytes))
+      old_copy.read_blocks(from, step.size, 1, bytes => {
+        draft.append(bytes)
+        pulse.beat_if_due(edit connection)
+      })
     } else {
       end = draft.size + step.size
       while draft.size < end {
         draft.append(connection.read_some(min(end - draft.size, max_read_size)))
+        pulse.beat_if_due(edit connection)
       }
     }
   }

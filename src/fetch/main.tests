@@ -2,7 +2,7 @@
 import codec
 import sha256
 import server/scenarios {
-  HostProcess, close, listen_at, read_file, start_command, write_bytes, write_file,
+  HostProcess, close, listen_at, read_file, start_command, wait, write_bytes, write_file,
 }
 
 with scenarios
@@ -67,6 +67,17 @@ test "a connection that drops after every byte still gets there" {
     _ = offer(file)
     _ = send("insert 1 1\nx")
     expect_refreshed(client, file)
+  })
+}
+
+test "the server hears heartbeats while a script takes its time" {
+  with_client(client => {
+    _ = offer("new")
+    _ = send("insert 1 3\nn")
+    wait(40s)
+    expect send("e") == "\n"
+    expect send("w") == "check {digest("new")}\n"
+    expect_refreshed(client, "new")
   })
 }
 
