@@ -138,6 +138,17 @@ test "a file that's written in place isn't mixed with its earlier version" {
   })
 }
 
+test "renaming a new version into place doesn't disturb a download" {
+  with_server(() => {
+    _ = fetch("a", "0 - a poem\n")
+    main_host()
+      .run_function(() => io.rename("files/.draft", "files/a poem") catch e { panic("{e}") })
+    expect send("a", "from 0\ncheck {digest("so much depends")}\n")
+      == "insert 1 15\nso much dependsdone\n"
+    expect fetch("b", "0 - a poem\nfrom 0\n") == "script 1 1 0\ninsert 1 1\nx"
+  })
+}
+
 // Leaves a script of one copy and one insert unfinished, and returns its ticket.
 fn abandon_download() -> Text {
   old_copy = "x".repeat(64)
