@@ -12,3 +12,16 @@
 4. My old copy is only ever replaced by a file that passed the final check.
 5. When my connection drops, I carry on where I stopped, and don't download the same bytes again.
 6. Only members get anything, and only files from the served folder.
+
+## Other rules
+- A file's name has at most 240 bytes, with no slash, backslash or byte below a space, and doesn't begin with a dot. Subfolders aren't served.
+- A link is followed only if it stays inside the folder, at either end.
+- Only whole blocks have checksums, so up to 63 bytes at the end of an unchanged file are sent again.
+- A round asks about at most 1,048,576 blocks, and an unmatched stretch that doesn't fit isn't searched in that round. So a stretch of over 1 GiB in which every 4 KiB page changed is sent whole.
+- Once a script has about 1,048,576 instructions, the search stops and the rest is sent as it is.
+- A ticket lasts a day, and works only for the same member, version of the file and size of old copy. Tickets are kept in memory: 10,000 of them, or 256 MiB of scripts. Losing one costs the checksums again, but not what was downloaded.
+- Resuming begins with the script. A connection that's lost during the rounds of checksums repeats them.
+- If a new version is renamed into place, open connections finish the old one. A download that resumes after that starts over.
+- A file that's written in place ends the sessions that are reading it, and `fetch` tries again.
+- `fetch` gives up after 12 connections in a row that build nothing, waiting up to a minute between them. It exits with 1 then or on any other failure, and with 2 for a bad option or no token.
+- `fetch` needs room for both copies. It builds in `.NAME.part`, with `.NAME.label` beside it, and keeps the old copy's permissions. Two runs for one file take turns by `.NAME.lock`, which stays.
