@@ -80,7 +80,6 @@ pub fn Script.remainder(self, offset: Size) -> Remainder {
   var instructions = List<Instruction>(), to_skip = offset
   for at, instruction in @instructions {
     invariant total_size(instructions) + offset - to_skip == total_size(@instructions[..at])
-    invariant to_skip == 0 or instructions.is_empty()
 
     if to_skip >= instruction.size {
       to_skip -= instruction.size

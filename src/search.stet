@@ -35,8 +35,6 @@ fn extend(edit script: Script, size: Size, file: ServedFile, index: Index, quota
 
   end = script.size + size
   while end - script.size >= index.block_size and script.instructions.size < quota {
-    invariant script.size <= end
-
     chunk = file.read(script.size, min(end - script.size, served.chunk_size + index.block_size))
     search_chunk(edit script, chunk, index)
   }

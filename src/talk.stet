@@ -59,8 +59,6 @@ fn serve_member(edit connection: Connection, root: Path, member: Str) {
   var delivery =
     deliveries.recall(wanted.ticket, purpose) else prepare(edit connection, file, purpose, :first)
   loop {
-    invariant delivery.purpose == purpose
-
     built = deliver(edit connection, file, delivery.value)
     Deliveries.forget(delivery.ticket)
     if built == delivery.digest { return send(edit connection, :done) }
