@@ -25,3 +25,4 @@
 - A file that's written in place ends the sessions that are reading it, and `fetch` tries again.
 - `fetch` gives up after 12 connections in a row that build nothing, waiting up to a minute between them. It exits with 1 then or on any other failure, and with 2 for a bad option or no token.
 - `fetch` needs room for both copies. It builds in `.NAME.part`, with `.NAME.label` beside it, and keeps the old copy's permissions. Two runs for one file take turns by `.NAME.lock`, which stays.
+- If `fetch` fails or is stopped during its last step, which syncs the finished file and renames it, the next run starts over.

@@ -74,9 +74,12 @@ pub fn Draft.digest(self) -> Digest {
 // Replaces the old copy in one step, and keeps its permissions.
 pub fn Draft.install(take self, replaced: OldCopy) {
   Draft { folder, name, file, .. } = take self
+
+  // The label goes first. After a failed sync, a draft still reads back whole though it may never
+  // reach the disk, so no later run may resume it.
+  io.remove(label_path(folder, name))
   file.sync()
   if replaced.file is some(old_file) { _ = file_details.copy_permissions(old_file, file) }
   file.close()
   io.rename(part_path(folder, name), "{folder}/{name}")
-  io.remove(label_path(folder, name))
 }
