@@ -6,8 +6,8 @@ import sha256 { Sha256 }
 import tasks
 import /share/protocol { Digest, FileName, FileSize, Refusal }
 
-// How much of a file is in memory at once.
-pub const chunk_size = 1 << 20
+// How much of a file is handled at once. Searching this much holds a core for a few milliseconds.
+pub const chunk_size = 256 << 10
 
 pub type ServedFile { file: io.File, pub readonly stat: io.Stat, pub readonly size: FileSize }
   claim @size == @stat.size
