@@ -5,6 +5,7 @@ import server/scenarios {
   checkpoint, close, kill, main_host, send_sigterm, start, wait, write_bytes, write_file,
 }
 import /share/protocol { Question, Run }
+import ./attempt { Attempt }
 import ./helpers { answer, noise, scheme_of }
 
 with scenarios
@@ -44,6 +45,11 @@ fn digest(file: [u8]) -> Text { codec.hex(sha256.sha256(file)) }
 
 fn fetch(connection: Str, arguments: Str) -> Text {
   send(connection, "hello {token}\nfetch {arguments}")
+}
+
+// What's asked about an old copy of 64 bytes.
+fn one_block(attempt: Attempt) -> Question {
+  Question { scheme: scheme_of(attempt), block_size: 64, runs: [Run { offset: 0, count: 1 }] }
 }
 
 test "a stranger gets nothing, and is disconnected" {
@@ -100,20 +106,13 @@ test "a failed check brings different checksums, and then literal bytes" {
   with_server(() => {
     file = "x".repeat(64)
     write_file("files/db", file)
-    first = Question {
-      scheme: scheme_of(:first),
-      block_size: 64,
-      runs: [Run { offset: 0, count: 1 }],
-    }
-
-    second = Question { ..first, scheme: scheme_of(:second) }
     wrong = "check {digest("wrong")}\n"
 
     _ = fetch("a", "64 - db\n")
-    expect send("a", answer(first, file)) == "script 64 1 64\n"
+    expect send("a", answer(one_block(:first), file)) == "script 64 1 64\n"
     expect send("a", "from 0\n") == "copy 1 64 0\n"
     expect send("a", wrong) == "retry\nchecksums 15074714826142052245 16 64 1\nrun 0 1\n"
-    expect send("a", answer(second, file)) == "script 64 1 64\n"
+    expect send("a", answer(one_block(:second), file)) == "script 64 1 64\n"
     expect send("a", "from 0\n") == "copy 1 64 0\n"
     expect send("a", wrong) == "retry\nscript 64 1 0\n"
     expect send("a", "from 0\n") == "insert 1 64\n{file}"
@@ -154,14 +153,12 @@ fn abandon_download() -> Text {
   old_copy = "x".repeat(64)
   write_file("files/db", "{old_copy}fresh")
   _ = fetch("a", "64 - db\n")
-  question = Question {
-    scheme: scheme_of(:first),
-    block_size: 64,
-    runs: [Run { offset: 0, count: 1 }],
-  }
-
-  offer = exchange("a", answer(question, old_copy))
+  offer = exchange("a", answer(one_block(:first), old_copy))
   close("a")
+  ticket_in(offer)
+}
+
+fn ticket_in(offer: Str) -> Text {
   offer.words().last() else panic("an offer ends with its ticket")
 }
 
@@ -174,6 +171,31 @@ test "a ticket resumes a script without any checksums, until it's done" {
     expect fetch("c", "64 {ticket} db\nfrom 66\n") == "script 69 2 64\ninsert 2 3\nesh"
     expect send("c", "check {digest("{"x".repeat(64)}fresh")}\n") == "done\n"
     expect fetch("d", "64 {ticket} db\n").starts_with("checksums ")
+  })
+}
+
+test "a retry that's cut off is resumed by its ticket, and its own retry comes next" {
+  with_server(() => {
+    first_ticket = abandon_download()
+    wrong = "from 69\ncheck {digest("wrong")}\n"
+    _ = fetch("b", "64 {first_ticket} db\n")
+    expect send("b", wrong) == "retry\nchecksums 15074714826142052245 16 64 1\nrun 0 1\n"
+    second_ticket = ticket_in(exchange("b", answer(one_block(:second), "x".repeat(64))))
+    close("b")
+
+    expect fetch("c", "64 {second_ticket} db\nfrom 60\n")
+      == "script 69 2 64\ncopy 1 4 60\ninsert 2 5\nfresh"
+    literal_offer = exchange("c", "check {digest("wrong")}\n")
+    expect literal_offer.starts_with("retry\nscript 69 1 0 ")
+    close("c")
+
+    expect fetch("d", "64 {ticket_in(literal_offer)} db\n") == "script 69 1 0\n"
+    expect send("d", wrong) == "error check_failed\n"
+
+    // A script that failed its check is never offered again.
+    for ticket in [first_ticket, second_ticket, ticket_in(literal_offer)] {
+      expect fetch(ticket, "64 {ticket} db\n").starts_with("checksums 11400714819323198485 ")
+    }
   })
 }
 

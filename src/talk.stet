@@ -53,6 +53,31 @@ fn serve_member(edit connection: Connection, root: Path, member: Str) {
     }
   }
 
+  // A session begins with the first attempt, unless a ticket resumes a later one.
+  claim before prepare(_, _, _, attempt) { deliver called or attempt is :first }
+
+  // Each script after that follows a failed check and `retry`, and is of the next attempt.
+  claim before deliver(_, _, next) {
+    if deliver called {
+      last deliver(_, _, offered) returned built
+        and built != offered.digest
+        and offered.attempt.next() == next.attempt
+        and last send(_, :retry) returned _
+    }
+  }
+
+  // It never stops short. It ends with `done`, or a step fails, or even literal bytes were wrong.
+  claim if succeeds { send(_, :done) returned _ }
+  claim if fails {
+    deliver never called
+      or deliver failed _
+      or prepare failed _
+      or send failed _
+      or (last deliver(_, _, offered) returned built
+        and built != offered.digest
+        and offered.attempt is :literal)
+  }
+
   :fetch(wanted) = receive(edit connection) else fail Refusal.bad_request
   file = served.open(root, wanted.name)
   purpose = Purpose { member, name: wanted.name, version: file.stat, old_size: wanted.old_size }
@@ -77,8 +102,12 @@ fn prepare(
   attempt: Attempt,
 ) -> Frozen<Delivery> {
   proved require purpose.version == file.stat
-  claim if succeeds { result.purpose == purpose }
+  claim if succeeds { result.purpose == purpose and result.attempt == attempt }
+  claim before ask(_, question) { attempt.scheme == question.scheme }
   claim if succeeds and attempt is :literal { result.script.saved == 0 }
+
+  // Every attempt's script is remembered, so that its ticket can resume it.
+  claim if succeeds { Deliveries.remember(result) called }
 
   var planner = Planner(file.size, purpose.old_size, attempt)
   while planner.next_round() is some(round) {
