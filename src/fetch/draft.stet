@@ -43,6 +43,16 @@ pub fn Draft.ticket(self) -> Ticket? { @label?.ticket }
 
 // Keeps what's been built if it's the start of the offered file, whichever script built it.
 pub fn Draft.accept(edit self, offer: Offer) {
+  spec is_its_start = old @label?.digest == offer.digest and old @size <= offer.size
+  claim if succeeds {
+    @size == if is_its_start { old @size } else { 0 }
+  }
+
+  claim if succeeds { @ticket() == offer.ticket }
+
+  // The label never names a new file while the bytes of another are still on the disk.
+  claim before io.save { is_its_start or Draft.clear returned _ }
+
   if @label?.digest != offer.digest or @size > offer.size { @clear() }
   label = Label { digest: offer.digest, ticket: offer.ticket }
   io.save(label_path(@folder, @name), bytes.encode(label))
@@ -50,6 +60,14 @@ pub fn Draft.accept(edit self, offer: Offer) {
 }
 
 pub fn Draft.clear(edit self) {
+  // Without the sync, a power cut could bring the old bytes back under the next label.
+  claim if succeeds { @size == 0 and io.File.resize(_, 0) returned _ }
+  claim if succeeds {
+    after io.File.resize(cut, _) returned _ {
+      any io.File.sync(synced) returned _ { synced.name == cut.name }
+    }
+  }
+
   @file.resize(0)
   @file.sync()
   @size = 0

@@ -2,7 +2,8 @@
 import codec
 import sha256
 import server/scenarios {
-  HostProcess, close, listen_at, read_file, start_command, wait, write_bytes, write_file,
+  HostProcess, close, listen_at, main_host, power_loss, read_file, start_command, wait, write_bytes,
+  write_file,
 }
 
 with scenarios
@@ -88,6 +89,33 @@ test "the start of one version isn't used for another" {
     close("server")
     expect send("") == resumed_request
     expect offer("other rows") == "from 0\n"
+  })
+}
+
+test "a power cut doesn't bring back the bytes of a draft that was cleared" {
+  with_client(_ => {
+    _ = offer("newer rows")
+    _ = send("insert 1 10\nwrong")
+    main_host().run_function(() => io.sync("copies/.db.part") catch e { panic("{e}") })
+
+    // The draft is cleared either for another version, or after a failed check.
+    file = each("other rows", "newer rows")
+    if file == "other rows" {
+      close("server")
+      expect send("") == resumed_request
+    } else {
+      expect send(" rows") == "check {digest("wrong rows")}\n"
+      _ = send("retry\n")
+    }
+
+    expect offer(file) == "from 0\n"
+    power_loss()
+    close("server")
+    client = start_fetch()
+    expect send("") == resumed_request
+    expect offer(file) == "from 0\n"
+    _ = send("insert 1 10\n{file}")
+    expect_refreshed(client, file)
   })
 }
 
