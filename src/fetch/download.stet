@@ -24,6 +24,14 @@ pub fn complete(
 ) -> Offer {
   claim if succeeds { last Draft.digest returned built and built == result.digest }
 
+  // Nothing changes the draft after its last check.
+  claim never uses files except [files.read, Draft.accept, Draft.append, Draft.clear]
+  claim if succeeds {
+    after Draft.digest returned _ {
+      Draft.digest returned _ or (Draft.append never called and Draft.clear never called)
+    }
+  }
+
   send(edit connection, :fetch(Wanted { name, old_size: old_copy.size, ticket: draft.ticket() }))
   loop {
     offer = answer_questions(edit connection, old_copy)
@@ -72,6 +80,10 @@ fn answer(edit connection: Connection, question: Question, old_copy: OldCopy) {
 }
 
 fn follow_script(edit connection: Connection, offer: Offer, old_copy: OldCopy, edit draft: Draft) {
+  // It asks for exactly what it lacks, and adds to what it has.
+  claim before send(_, request) { request == :from(old draft.size) }
+  claim Draft.clear never called
+
   send(edit connection, :from(draft.size))
 
   // The server may have sent everything, and be waiting for the check, long before this ends.

@@ -39,6 +39,14 @@ pub fn main() -> u8 {
 fn fetch(server: Peer, token: Secret, folder: Path, name: FileName) -> Offer {
   claim before Draft.install { last download.complete returned _ }
   claim never uses io.rename except [Draft.install]
+  claim never uses files except [
+    files.read,
+    io.make_folders,
+    io.lock,
+    draft.open,
+    download.complete,
+    Draft.install,
+  ]
 
   io.make_folders(folder)
   _lock = io.lock("{folder}/.{name}.lock")  // Two runs for one file take turns.
