@@ -19,9 +19,27 @@ pub fn Scheme.pair_size(self) -> Size { quick_size + @strong_size }
 
 pub fn Scheme.quick(self, block: [u8]) -> Quick { quick_of(@polynomial(block)) }
 
+// A block's strong checksum, as PROTOCOL.md defines it.
+pub spec fn Scheme.strong_bytes(self, block: [u8]) -> [u8] {
+  opaque
+
+  claim result.size == @strong_size
+
+  sha256.sha256_of(big_endian_bytes(@seed, 8) + block)[..@strong_size]
+}
+
+// The bytes that a Strong stands for.
+pub spec fn Scheme.bytes_of(self, strong: Strong) -> [u8] {
+  (big_endian_bytes(strong.0, 8) + big_endian_bytes(strong.1, 8))[..@strong_size]
+}
+
 pub fn Scheme.strong(self, block: [u8]) -> Strong {
+  claim @bytes_of(result) == @strong_bytes(block)
+
   var hash = sha256.Sha256.new()
   hash.add(@seed.be_bytes())
+  proof hash.add_appends_input(sha256.Sha256.new(), [], @seed.be_bytes())
+  proof hash.digest_after_matches_spec(big_endian_bytes(@seed, 8), block)
   strong_of(hash.digest_with(block)[..@strong_size])
 }
 
@@ -34,6 +52,7 @@ pub fn Scheme.write_pair(self, block: [u8], edit out: List<u8>) {
 
 pub fn Scheme.read_pair(self, pair: [u8]) -> (Quick, Strong) {
   require pair.size == @pair_size()
+  claim @bytes_of(result.1) == pair[quick_size..]
 
   (quick_of(pair.load_be64(0)), strong_of(pair[quick_size..]))
 }
@@ -48,6 +67,10 @@ fn Scheme.polynomial(self, block: [u8]) -> u64 {
 fn quick_of(sum: u64) -> Quick { Int(sum >> (64 - 8 * quick_size)) }
 
 fn strong_of(bytes: [u8]) -> Strong {
+  claim if bytes.size <= 16 {
+    (big_endian_bytes(result.0, 8) + big_endian_bytes(result.1, 8))[..bytes.size] == bytes
+  }
+
   var padded = [u8(0); max_strong_size]
   padded[..bytes.size].copy_from(bytes)
   (padded.load_be64(0), padded.load_be64(8))

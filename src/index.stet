@@ -40,7 +40,7 @@ fn filter_bits(quick: Quick) -> u64 { (u64(1) << (quick & 63)) | (u64(1) << ((qu
 // The caller's block at `from` has the same strong checksum as `window`.
 pub spec fn Index.vouches_for(self, window: [u8], from: Int) -> Bool {
   any block in @blocks {
-    block.offset == from and block.strong == @scheme.strong(window)
+    block.offset == from and @scheme.bytes_of(block.strong) == @scheme.strong_bytes(window)
   }
 }
 

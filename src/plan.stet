@@ -1,9 +1,10 @@
 // Works out a script, by asking the caller for checksums and searching the file for them.
 import cores
-import /share/checksum { Scheme }
+import /share/checksum { Scheme, quick_size }
 import /share/instruction { Instruction }
 import /share/protocol { BlockSize, FileSize, Question, Refusal, Run }
 import ./attempt { Attempt }
+import ./evidence { block_offsets, was_sent }
 import ./index { Block, Index }
 import ./refine { Round, block_size_step }
 import ./script { Script }
@@ -90,15 +91,41 @@ fn block_sizes(file_size: FileSize) -> List<BlockSize> {
 
 fn index_of(question: Question, answer: [u8]) -> Index {
   require answer.size == question.answer_size()
+  claim result.scheme == question.scheme and result.block_size == question.block_size
+
+  // The index has only what the caller sent, each checksum with the block that it was sent for.
+  claim every block in result.blocks {
+    was_sent(question, answer, block.offset, question.scheme.bytes_of(block.strong))
+  }
 
   pair_size = question.scheme.pair_size()
   var blocks = List<Block>()
-  for run in question.runs {
+  for position, run in question.runs {
+    invariant blocks.map(block => Int(block.offset))
+      == block_offsets(question.runs[..position], question.block_size)
+    invariant are_in_order(blocks, question.scheme, answer)
+
     for number in 0..run.count {
+      invariant blocks.map(block => Int(block.offset))
+        == block_offsets(question.runs[..position], question.block_size)
+          + range_list(0, number).map(each => run.offset + each * question.block_size)
+      invariant are_in_order(blocks, question.scheme, answer)
+
       (quick, strong) = question.scheme.read_pair(answer.chunk(blocks.size, pair_size))
       blocks.push(Block { quick, strong, offset: run.offset + number * question.block_size })
     }
   }
 
   Index(question.scheme, question.block_size, blocks)
+}
+
+// Each block has the strong checksum that's at its own position in the answer.
+spec fn are_in_order(blocks: [Block], scheme: Scheme, answer: [u8]) -> Bool {
+  every number, block in blocks {
+    appears_at(
+      answer,
+      scheme.bytes_of(block.strong),
+      number * (quick_size + scheme.strong_size) + quick_size,
+    )
+  }
 }
