@@ -44,6 +44,15 @@ pub spec fn Index.vouches_for(self, window: [u8], from: Int) -> Bool {
   }
 }
 
+// The byte of `file` at `offset` is in a window that's vouched for, by a block that has its
+// matching byte at `from`.
+pub spec fn Index.vouches_for_byte(self, file: [u8], offset: Int, from: Int) -> Bool {
+  any start in 0..=file.size - @block_size {
+    start <= offset < start + @block_size
+      and @vouches_for(file[start..start + @block_size], from - (offset - start))
+  }
+}
+
 // The old copy's block at `from` is in the searched bytes at `at`.
 pub data Match { at: Size, from: Size }
 

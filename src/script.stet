@@ -27,6 +27,41 @@ spec fn origin(instructions: [Instruction], offset: Int) -> Int? {
   from + offset - total_size(earlier)
 }
 
+// The same of a script, and none for an offset that's outside it.
+pub spec fn Script.origin_of(self, offset: Int) -> Int? {
+  if 0 <= offset < @size { origin(@instructions, offset) } else { none }
+}
+
+// Each of an instruction's bytes comes from where that instruction says.
+pub proof fn Script.follows_instruction(self, position: Int) {
+  require 0 <= position < @instructions.size
+
+  spec start = total_size(@instructions[..position])
+  claim every offset in start..start + @instructions[position].size {
+    @origin_of(offset) == origin_within(@instructions[position], offset - start)
+  }
+
+  origin_in_part(@instructions, position)
+}
+
+proof fn origin_in_part(instructions: [Instruction], position: Int) {
+  require 0 <= position < instructions.size
+
+  spec start = total_size(instructions[..position])
+  claim every offset in start..start + instructions[position].size {
+    origin(instructions, offset) == origin_within(instructions[position], offset - start)
+  }
+
+  if position < instructions.size - 1 {
+    origin_in_part(instructions[..instructions.size - 1], position)
+  }
+}
+
+pub spec fn origin_within(instruction: Instruction, distance: Int) -> Int? {
+  from = instruction.from else return none
+  from + distance
+}
+
 pub fn Script.new() -> Script { Script {} }
 
 // Appends an instruction, or lengthens the last one if this just carries it on.
@@ -36,6 +71,15 @@ pub fn Script.add(edit self, next: Instruction) {
   // Joining never makes a byte come from somewhere else, or turns a fresh one into a copy.
   claim every offset in 0..@size {
     origin(@instructions, offset) == origin(old @instructions + [next], offset)
+  }
+
+  claim every offset: Int {
+    @origin_of(offset)
+      == if old @size <= offset < @size {
+        origin_within(next, offset - old @size)
+      } else {
+        (old self).origin_of(offset)
+      }
   }
 
   if next.size == 0 { return }

@@ -4,6 +4,16 @@ import ./index { Index, Match }
 import ./script { Script, total_size }
 import ./served { ServedFile }
 
+// Each byte that `later` copies is one that `earlier` copied from the same place, or else one that
+// the index vouches for at that very offset of the file.
+pub spec fn adds_only_vouched(earlier: Script, later: Script, index: Index, file: [u8]) -> Bool {
+  every offset in 0..later.size {
+    if later.origin_of(offset) is some(from) {
+      earlier.origin_of(offset) == from or index.vouches_for_byte(file, offset, from)
+    }
+  }
+}
+
 // Searches the inserts at these positions of `draft`, and keeps its other instructions. It starts
 // on no more chunks once it has `quota` instructions.
 pub fn improve(
@@ -14,11 +24,18 @@ pub fn improve(
   quota: Size,
 ) -> Script {
   claim if succeeds { result.size == draft.size }
+  claim every contents: List<u8> {
+    if succeeds and file.holds(contents) { adds_only_vouched(draft, result, index, contents) }
+  }
 
   var script = Script()
   for position, instruction in draft.instructions {
     invariant script.size == total_size(draft.instructions[..position])
+    invariant every contents: List<u8> {
+      if file.holds(contents) { adds_only_vouched(draft, script, index, contents) }
+    }
 
+    proof draft.follows_instruction(position)
     if inserts.has(position) {
       extend(edit script, instruction.size, file, index, quota)
     } else {
@@ -32,9 +49,16 @@ pub fn improve(
 // Extends `script` over the next `size` bytes of the file.
 fn extend(edit script: Script, size: Size, file: ServedFile, index: Index, quota: Size) {
   claim if succeeds { script.size == old script.size + size }
+  claim every contents: List<u8> {
+    if succeeds and file.holds(contents) { adds_only_vouched(old script, script, index, contents) }
+  }
 
   end = script.size + size
   while end - script.size >= index.block_size and script.instructions.size < quota {
+    invariant every contents: List<u8> {
+      if file.holds(contents) { adds_only_vouched(old script, script, index, contents) }
+    }
+
     chunk = file.read(script.size, min(end - script.size, served.chunk_size + index.block_size))
     search_chunk(edit script, chunk, index)
   }
@@ -57,9 +81,20 @@ fn search_chunk(edit script: Script, chunk: [u8], index: Index) {
     }
   }
 
+  claim every contents: List<u8> {
+    if appears_at(contents, chunk, old script.size) {
+      adds_only_vouched(old script, script, index, contents)
+    }
+  }
+
   var rest = chunk
   while rest.size >= index.block_size {
     invariant script.size + rest.size == old script.size + chunk.size
+    invariant every contents: List<u8> {
+      if appears_at(contents, chunk, old script.size) {
+        adds_only_vouched(old script, script, index, contents)
+      }
+    }
 
     Match { at, from } = index.first_match(rest, script.expected_from())
       else return script.add(Instruction { size: rest.size - index.block_size + 1 })

@@ -12,6 +12,12 @@ pub const chunk_size = 256 << 10
 pub type ServedFile { file: io.File, pub readonly stat: io.Stat, pub readonly size: FileSize }
   claim @size == @stat.size
 
+// Every read so far has agreed with `contents`. A proof can't know that nobody writes to the file,
+// so this is the condition of each claim about its bytes.
+pub spec fn ServedFile.holds(self, contents: [u8]) -> Bool {
+  contents.size == @size and io.holds(@file.name, contents)
+}
+
 pub fn open(root: Path, name: FileName) -> ServedFile fails Refusal {
   file = file_details.open_regular_file("{root}/{name}") catch e { fail refusal_for(e) }
   stat = file.stat() catch e { fail refusal_for(e) }
@@ -23,6 +29,9 @@ pub fn open(root: Path, name: FileName) -> ServedFile fails Refusal {
 pub fn ServedFile.read(self, offset: Size, size: Size) -> List<u8> fails Refusal {
   require offset + size <= @size
   claim if succeeds { result.size == size }
+  claim every contents: List<u8> {
+    if succeeds and @holds(contents) { result == contents[offset..offset + size] }
+  }
 
   if not tasks.yield_now() { fail :busy }
   bytes = @file.read_exact(offset, size) catch e { fail refusal_for(e) }
