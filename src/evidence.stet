@@ -19,3 +19,19 @@ pub spec fn was_sent(question: Question, answer: [u8], from: Int, strong: [u8]) 
       )
   }
 }
+
+// The byte of `file` at `offset` may be copied from `from`. It's in a block-sized window whose
+// strong checksum the caller sent, for the block that has the matching byte at `from`.
+pub spec fn vouches_for_byte(
+  question: Question,
+  answer: [u8],
+  file: [u8],
+  offset: Int,
+  from: Int,
+) -> Bool {
+  any start in 0..=file.size - question.block_size {
+    strong = question.scheme.strong_bytes(file[start..start + question.block_size])
+    start <= offset < start + question.block_size
+      and was_sent(question, answer, from - (offset - start), strong)
+  }
+}

@@ -4,7 +4,7 @@ import /share/checksum { Scheme, quick_size }
 import /share/instruction { Instruction }
 import /share/protocol { BlockSize, FileSize, Question, Refusal, Run }
 import ./attempt { Attempt }
-import ./evidence { block_offsets, was_sent }
+import ./evidence { block_offsets, vouches_for_byte, was_sent }
 import ./index { Block, Index }
 import ./refine { Round, block_size_step }
 import ./script { Script }
@@ -33,6 +33,7 @@ pub fn Planner.new(
   quota: Size = instruction_quota,
 ) -> Planner {
   claim result.script.size == new_size and result.script.saved == 0
+  claim every offset: Int { result.script.origin_of(offset) is none }
 
   var script = Script()
   script.add(Instruction { size: new_size })
@@ -63,7 +64,20 @@ pub fn Planner.next_round(self) -> Round? {
 pub fn Planner.apply(edit self, round: Round, answer: [u8], file: ServedFile) {
   claim @script.size == old @script.size
 
+  // Each copied byte is either kept from an earlier round, or vouched for by this answer.
+  claim every contents: List<u8> {
+    if succeeds and file.holds(contents) {
+      every offset in 0..@script.size {
+        if @script.origin_of(offset) is some(from) {
+          (old @script).origin_of(offset) == from
+            or vouches_for_byte(round.question, answer, contents, offset, from)
+        }
+      }
+    }
+  }
+
   blocks = cores.compute(() => Frozen.of(index_of(round.question, answer))) else fail Refusal.busy
+  prove has_only_what_was_sent(blocks.value, round.question, answer)
   @script = search.improve(@script, round.inserts, file, blocks.value, @quota)
   @last_block_size = round.question.block_size
 }
@@ -89,14 +103,34 @@ fn block_sizes(file_size: FileSize) -> List<BlockSize> {
   sizes
 }
 
+// Each of the index's strong checksums is one that the caller sent, for that very block.
+spec fn has_only_what_was_sent(index: Index, question: Question, answer: [u8]) -> Bool {
+  index.scheme == question.scheme
+    and index.block_size == question.block_size
+    and every block in index.blocks {
+      was_sent(question, answer, block.offset, question.scheme.bytes_of(block.strong))
+    }
+}
+
+proof fn index_speaks_for_answer(
+  index: Index,
+  question: Question,
+  answer: [u8],
+  file: [u8],
+  offset: Int,
+  from: Int,
+) {
+  about has_only_what_was_sent(index, question, answer), index.vouches_for_byte(file, offset, from)
+
+  require has_only_what_was_sent(index, question, answer)
+  require index.vouches_for_byte(file, offset, from)
+
+  claim vouches_for_byte(question, answer, file, offset, from)
+}
+
 fn index_of(question: Question, answer: [u8]) -> Index {
   require answer.size == question.answer_size()
-  claim result.scheme == question.scheme and result.block_size == question.block_size
-
-  // The index has only what the caller sent, each checksum with the block that it was sent for.
-  claim every block in result.blocks {
-    was_sent(question, answer, block.offset, question.scheme.bytes_of(block.strong))
-  }
+  claim has_only_what_was_sent(result, question, answer)
 
   pair_size = question.scheme.pair_size()
   var blocks = List<Block>()

@@ -8,6 +8,7 @@ import /share/heartbeat
 import /share/protocol { Digest, Question, Refusal, Reply, Request }
 import ./attempt { Attempt }
 import ./deliveries { Deliveries, Delivery, Purpose }
+import ./evidence
 import ./plan { Planner }
 import ./script { Script }
 import ./served { ServedFile }
@@ -106,12 +107,21 @@ fn prepare(
   claim before ask(_, question) { attempt.scheme == question.scheme }
   claim if succeeds and attempt is :literal { result.script.saved == 0 }
 
+  // A match on the quick checksum alone never causes a copy. A write would make `holds` false.
+  claim never uses files except [files.read]
+  claim every contents: List<u8> {
+    if succeeds and file.holds(contents) { is_vouched_for(result.script, contents) }
+  }
+
   // Every attempt's script is remembered, so that its ticket can resume it.
   claim if succeeds { Deliveries.remember(result) called }
 
   var planner = Planner(file.size, purpose.old_size, attempt)
   while planner.next_round() is some(round) {
     invariant planner.script.size == file.size
+    invariant every contents: List<u8> {
+      if file.holds(contents) { is_vouched_for(planner.script, contents) }
+    }
 
     answer = ask(edit connection, round.question)
     heartbeat.during(edit connection, () => planner.apply(round, answer, file))
@@ -123,7 +133,20 @@ fn prepare(
   delivery
 }
 
+// Each byte that the script copies is vouched for by one of the caller's answers so far.
+spec fn is_vouched_for(script: Script, contents: [u8]) -> Bool {
+  every offset in 0..script.size {
+    if script.origin_of(offset) is some(from) {
+      any ask(_, question) returned answer {
+        evidence.vouches_for_byte(question, answer, contents, offset, from)
+      }
+    }
+  }
+}
+
 fn ask(edit connection: Connection, question: Question) -> List<u8> {
+  claim if succeeds { connection.consumed == old connection.consumed + result }
+
   var lines = Reply.checksums(question.scheme, question.block_size, question.runs.size).line()
   for run in question.runs { lines.add(Reply.run(run).line()) }
   connection.send(lines)
