@@ -1,10 +1,10 @@
 // Works out a script, by asking the caller for checksums and searching the file for them.
 import cores
-import /share/checksum { Scheme, quick_size }
+import /share/checksum { Scheme }
 import /share/instruction { Instruction }
 import /share/protocol { BlockSize, FileSize, Question, Refusal, Run }
 import ./attempt { Attempt }
-import ./evidence { block_offsets, vouches_for_byte, was_sent }
+import ./evidence { block_offsets, strong_position, vouches_for_byte, was_sent }
 import ./index { Block, Index }
 import ./refine { Round, block_size_step }
 import ./script { Script }
@@ -156,10 +156,6 @@ fn index_of(question: Question, answer: [u8]) -> Index {
 // Each block has the strong checksum that's at its own position in the answer.
 spec fn are_in_order(blocks: [Block], scheme: Scheme, answer: [u8]) -> Bool {
   every number, block in blocks {
-    appears_at(
-      answer,
-      scheme.bytes_of(block.strong),
-      number * (quick_size + scheme.strong_size) + quick_size,
-    )
+    appears_at(answer, scheme.bytes_of(block.strong), strong_position(scheme, number))
   }
 }

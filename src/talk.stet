@@ -113,6 +113,15 @@ fn prepare(
     if succeeds and file.holds(contents) { is_vouched_for(result.script, contents) }
   }
 
+  // An honest caller never copies a wrong byte, unless strong checksums collide.
+  claim every contents: List<u8>, old_copy: List<u8> {
+    if succeeds and file.holds(contents) and answers_can_be_trusted(old_copy, contents) {
+      every offset in 0..file.size {
+        if result.script.origin_of(offset) is some(from) { old_copy.get(from) == contents[offset] }
+      }
+    }
+  }
+
   // Every attempt's script is remembered, so that its ticket can resume it.
   claim if succeeds { Deliveries.remember(result) called }
 
@@ -141,6 +150,13 @@ spec fn is_vouched_for(script: Script, contents: [u8]) -> Bool {
         evidence.vouches_for_byte(question, answer, contents, offset, from)
       }
     }
+  }
+}
+
+spec fn answers_can_be_trusted(old_copy: [u8], contents: [u8]) -> Bool {
+  every ask(_, question) returned answer {
+    evidence.is_honest(question, answer, old_copy)
+      and not evidence.has_collision(question, old_copy, contents)
   }
 }
 
