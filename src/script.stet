@@ -115,15 +115,31 @@ pub fn Script.expected_from(self) -> Size {
 // The end of a script. Instructions are numbered from 1.
 pub data Remainder { first_number: Int, instructions: List<Instruction> }
 
+// `rest` has each instruction of `whole` that reaches past `offset`, less any part before that.
+pub spec fn is_rest_of(rest: [Instruction], whole: [Instruction], offset: Int) -> Bool {
+  skipped = whole.size - rest.size
+  skipped >= 0 and total_size(whole[..skipped]) <= offset and every index, instruction in rest {
+    original = whole[skipped + index]
+    cut = max(offset - total_size(whole[..skipped + index]), 0)
+    instruction.size > 0
+      and instruction.size == original.size - cut
+      and instruction.from == origin_within(original, cut)
+  }
+}
+
 // Returns what's left for a caller who has the new file up to `offset`. If that's partway through
 // an instruction, the rest of it comes first and keeps its number.
 pub fn Script.remainder(self, offset: Size) -> Remainder {
   require offset <= @size
   claim offset + total_size(result.instructions) == @size
+  claim result.first_number + result.instructions.size == @instructions.size + 1
+  claim is_rest_of(result.instructions, @instructions, offset)
 
   var instructions = List<Instruction>(), to_skip = offset
   for at, instruction in @instructions {
     invariant total_size(instructions) + offset - to_skip == total_size(@instructions[..at])
+    invariant is_rest_of(instructions, @instructions[..at], offset)
+    invariant instructions.is_empty() or to_skip == 0
 
     if to_skip >= instruction.size {
       to_skip -= instruction.size
