@@ -12,6 +12,8 @@ import ./evidence
 import ./plan { Planner }
 import ./script { Script }
 import ./served { ServedFile }
+import ./transcript { Transcript }
+import ./transfer
 
 pub const options: listener.Options = listener.Options {
   shutdown_timeout: 4s,
@@ -177,34 +179,10 @@ fn deliver(edit connection: Connection, file: ServedFile, delivery: Delivery) ->
   send(edit connection, :script(delivery.offer()))
   :from(start) = receive(edit connection) else fail Refusal.bad_request
   if start > file.size { fail Refusal.bad_request }
-  send_instructions(edit connection, file, delivery.script, start)
+  var transcript = Transcript()
+  transfer.send_instructions(edit connection, edit transcript, file, delivery.script, start)
   :check(built) = receive(edit connection) else fail Refusal.bad_request
   built
-}
-
-fn send_instructions(edit connection: Connection, file: ServedFile, script: Script, start: Size) {
-  remainder = script.remainder(start)
-  var offset: Size = start
-  for index, instruction in remainder.instructions {
-    send(edit connection, :instruction(remainder.first_number + index, instruction))
-    if instruction.from is none {
-      send_fresh_bytes(edit connection, file, offset, instruction.size)
-    }
-
-    offset += instruction.size
-  }
-}
-
-fn send_fresh_bytes(edit connection: Connection, file: ServedFile, start: Size, size: Size) {
-  end = start + size
-  for offset in start..end by served.chunk_size {
-    // The caller would take an error line for part of the file, so the connection is cut instead.
-    bytes = file.read(offset, min(served.chunk_size, end - offset)) catch _ {
-      fail EndReason.aborted
-    }
-
-    connection.send(bytes)
-  }
 }
 
 fn send(edit connection: Connection, reply: Reply) { connection.send(reply.line()) }

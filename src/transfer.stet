@@ -1,0 +1,106 @@
+// Sends a script's instructions, with the bytes of its inserts.
+import server/listener { Connection, EndReason }
+import /share/instruction { Instruction }
+import /share/protocol { Reply }
+import ./script { Script, total_size }
+import ./served { ServedFile }
+import ./transcript { Transcript }
+
+// What PROTOCOL.md says is sent of these instructions, to a caller who has `file` up to `start`.
+spec fn wire_form(instructions: [Instruction], start: Int, file: [u8]) -> [u8] {
+  last = instructions.last() else return []
+  earlier = instructions[..instructions.size - 1]
+  begin = max(total_size(earlier), start)
+  end = total_size(instructions)
+  if end <= start { return [] }
+  if not 0 <= begin <= end <= file.size { return [] }
+
+  number_and_size = signed_decimal(instructions.size) + " ".bytes + signed_decimal(end - begin)
+  wire_form(earlier, start, file) + match last.from {
+    some(from) => "copy ".bytes
+      + number_and_size
+      + " ".bytes
+      + signed_decimal(from + begin - total_size(earlier))
+      + "\n".bytes
+    none => "insert ".bytes + number_and_size + "\n".bytes + file[begin..end]
+  }
+}
+
+// It never fails with a Refusal, since the caller would take an error line for part of the file.
+pub fn send_instructions(
+  edit connection: Connection,
+  edit transcript: Transcript,
+  file: ServedFile,
+  script: Script,
+  start: Size,
+) fails EndReason {
+  proved require script.size == file.size and start <= file.size
+
+  // Exactly the rest of the script is sent, and each insert has the file's bytes at its place.
+  claim every contents: List<u8> {
+    if succeeds and file.holds(contents) {
+      transcript.sent == old transcript.sent + wire_form(script.instructions, start, contents)
+    }
+  }
+
+  // Nothing is sent that this transcript leaves out, and no write makes `holds` false.
+  claim never uses network.io except [Transcript.send]
+  claim Transcript.new never called
+  claim never uses files except [files.read]
+
+  remainder = script.remainder(start)
+  var offset: Size = start
+  for index, instruction in remainder.instructions {
+    spec done = script.instructions[..remainder.first_number - 1 + index]
+
+    invariant offset == max(total_size(done), start)
+    invariant every contents: List<u8> {
+      if file.holds(contents) {
+        transcript.sent == old transcript.sent + wire_form(done, start, contents)
+      }
+    }
+
+    transcript.send(
+      edit connection,
+      Reply.instruction(remainder.first_number + index, instruction).line(),
+    )
+    if instruction.from is none {
+      send_fresh_bytes(edit connection, edit transcript, file, offset, instruction.size)
+    }
+
+    offset += instruction.size
+  }
+}
+
+fn send_fresh_bytes(
+  edit connection: Connection,
+  edit transcript: Transcript,
+  file: ServedFile,
+  start: Size,
+  size: Size,
+) {
+  proved require start + size <= file.size
+  claim every contents: List<u8> {
+    if succeeds and file.holds(contents) {
+      transcript.sent == old transcript.sent + contents[start..start + size]
+    }
+  }
+
+  end = start + size
+  var offset = start
+  while offset < end {
+    invariant start <= offset <= end
+    invariant every contents: List<u8> {
+      if file.holds(contents) {
+        transcript.sent == old transcript.sent + contents[start..offset]
+      }
+    }
+
+    bytes = file.read(offset, min(served.chunk_size, end - offset)) catch _ {
+      fail EndReason.aborted
+    }
+
+    transcript.send(edit connection, bytes)
+    offset += bytes.size
+  }
+}
