@@ -14,7 +14,7 @@ pub spec fn total_size(instructions: [Instruction]) -> Int {
   instructions.sum(instruction => instruction.size)
 }
 
-spec fn inserted_size(instructions: [Instruction]) -> Int {
+pub spec fn inserted_size(instructions: [Instruction]) -> Int {
   instructions.sum(instruction => if instruction.from is none { instruction.size } else { 0 })
 }
 

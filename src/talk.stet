@@ -10,7 +10,7 @@ import ./attempt { Attempt }
 import ./deliveries { Deliveries, Delivery, Purpose }
 import ./evidence
 import ./plan { Planner }
-import ./script { Script }
+import ./script { Script, inserted_size, total_size }
 import ./served { ServedFile }
 import ./transcript { Transcript }
 import ./transfer
@@ -175,6 +175,30 @@ fn ask(edit connection: Connection, question: Question) -> List<u8> {
 // Returns the digest of the file that the caller built.
 fn deliver(edit connection: Connection, file: ServedFile, delivery: Delivery) -> Digest {
   proved require delivery.script.size == file.size
+
+  // The offer describes this delivery, and counts as saved exactly the bytes that aren't inserted.
+  claim before send(_, reply) {
+    reply is :script(offer)
+      and offer.size == total_size(delivery.script.instructions)
+      and offer.saved == offer.size - inserted_size(delivery.script.instructions)
+      and offer.instruction_count == delivery.script.instructions.size
+      and offer.digest == delivery.digest
+      and offer.ticket == delivery.ticket
+  }
+
+  // Then its script is sent, once, from the offset that the caller asked for.
+  claim before transfer.send_instructions(_, _, source, script, start) {
+    identical(source, file)
+      and script == delivery.script
+      and send returned _
+      and last receive returned :from(start)
+  }
+
+  claim send.calls.size <= 1 and transfer.send_instructions.calls.size <= 1
+  claim never uses Connection.send except [send, transfer.send_instructions]
+  claim if succeeds {
+    transfer.send_instructions returned _ and last receive returned :check(result)
+  }
 
   send(edit connection, :script(delivery.offer()))
   :from(start) = receive(edit connection) else fail Refusal.bad_request

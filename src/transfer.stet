@@ -26,6 +26,16 @@ spec fn wire_form(instructions: [Instruction], start: Int, file: [u8]) -> [u8] {
   }
 }
 
+proof fn wire_form_grows(instructions: [Instruction], count: Int, start: Int, file: [u8]) {
+  require 0 <= count <= instructions.size and total_size(instructions) <= file.size
+  claim wire_form(instructions[..count], start, file)
+    .is_prefix_of(wire_form(instructions, start, file))
+
+  if count < instructions.size {
+    wire_form_grows(instructions[..instructions.size - 1], count, start, file)
+  }
+}
+
 // It never fails with a Refusal, since the caller would take an error line for part of the file.
 pub fn send_instructions(
   edit connection: Connection,
@@ -40,6 +50,15 @@ pub fn send_instructions(
   claim every contents: List<u8> {
     if succeeds and file.holds(contents) {
       transcript.sent == old transcript.sent + wire_form(script.instructions, start, contents)
+    }
+  }
+
+  // If it's cut off, the caller has a true beginning of that, and so can resume after it.
+  claim every contents: List<u8> {
+    if file.holds(contents) {
+      transcript.sent.is_prefix_of(
+        old transcript.sent + wire_form(script.instructions, start, contents)
+      )
     }
   }
 
@@ -58,6 +77,15 @@ pub fn send_instructions(
       if file.holds(contents) {
         transcript.sent == old transcript.sent + wire_form(done, start, contents)
       }
+    }
+
+    prove every contents: List<u8> {
+      if contents.size == script.size {
+        wire_form(script.instructions[..done.size + 1], start, contents)
+          .is_prefix_of(wire_form(script.instructions, start, contents))
+      }
+    } by {
+      wire_form_grows(script.instructions, done.size + 1, start, contents)
     }
 
     transcript.send(
@@ -83,6 +111,12 @@ fn send_fresh_bytes(
   claim every contents: List<u8> {
     if succeeds and file.holds(contents) {
       transcript.sent == old transcript.sent + contents[start..start + size]
+    }
+  }
+
+  claim every contents: List<u8> {
+    if file.holds(contents) {
+      transcript.sent.is_prefix_of(old transcript.sent + contents[start..start + size])
     }
   }
 
