@@ -1,5 +1,6 @@
 // A file in the served folder. It stays open for a whole session, so renaming a new version over it
 // disturbs nobody. If it's written in place, reads fail with `changed`.
+import codec
 import file_details
 import io
 import sha256 { Sha256 }
@@ -41,8 +42,34 @@ pub fn ServedFile.read(self, offset: Size, size: Size) -> List<u8> fails Refusal
 }
 
 pub fn ServedFile.digest(self) -> Digest fails Refusal {
-  var hash = Sha256()
-  for offset in 0..@size by chunk_size { hash.add(@read(offset, min(chunk_size, @size - offset))) }
+  claim every contents: List<u8> {
+    if succeeds and @holds(contents) { codec.hex_decoded(result) == sha256.sha256_of(contents) }
+  }
+
+  var hash = Sha256(), offset: Size = 0
+  while offset < @size {
+    invariant offset <= @size
+    invariant every contents: List<u8> {
+      if @holds(contents) { hash.has_input(contents[..offset]) }
+    }
+
+    chunk = @read(offset, min(chunk_size, @size - offset))
+    spec earlier = hash
+    hash.add(chunk)
+    prove every contents: List<u8> {
+      if @holds(contents) { hash.has_input(contents[..offset + chunk.size]) }
+    } by {
+      hash.add_appends_input(earlier, contents[..offset], chunk)
+    }
+
+    offset += chunk.size
+  }
+
+  prove every contents: List<u8> {
+    if @holds(contents) { hash.digest_spec() == sha256.sha256_of(contents) }
+  } by {
+    hash.digest_matches_spec(contents)
+  }
 
   protocol.digest_of(hash)
 }

@@ -1,5 +1,7 @@
 // One connection, which fetches one file.
+import codec
 import net
+import sha256
 import tasks
 import server/auth_throttle
 import server/config
@@ -55,6 +57,26 @@ fn serve_member(edit connection: Connection, root: Path, member: Str) {
       any deliver(_, _, offered) returned built { built == offered.digest }
     }
   }
+
+  // What's delivered is the file that was asked for, by a script that was made for this purpose.
+  claim before deliver(_, source, delivery) {
+    any receive returned :fetch(wanted) {
+      (any served.open(folder, name) returned opened {
+        folder == root and name == wanted.name and identical(opened, source)
+      })
+        and delivery.purpose.member == member
+        and delivery.purpose.name == wanted.name
+        and delivery.purpose.old_size == wanted.old_size
+        and delivery.purpose.version == source.stat
+    }
+  }
+
+  claim before prepare(_, source, _, _) {
+    any served.open returned opened { identical(opened, source) }
+  }
+
+  claim served.open.calls.size <= 1
+  claim never uses Delivery.new except [prepare]
 
   // A session begins with the first attempt, unless a ticket resumes a later one.
   claim before prepare(_, _, _, attempt) { deliver called or attempt is :first }
@@ -121,6 +143,13 @@ fn prepare(
       every offset in 0..file.size {
         if result.script.origin_of(offset) is some(from) { old_copy.get(from) == contents[offset] }
       }
+    }
+  }
+
+  // The final check is against the SHA-256 of the whole file.
+  claim every contents: List<u8> {
+    if succeeds and file.holds(contents) {
+      codec.hex_decoded(result.digest) == sha256.sha256_of(contents)
     }
   }
 
