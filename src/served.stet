@@ -20,11 +20,23 @@ pub spec fn ServedFile.holds(self, contents: [u8]) -> Bool {
 }
 
 pub fn open(root: Path, name: FileName) -> ServedFile fails Refusal {
-  file = file_details.open_regular_file("{root}/{name}") catch e { fail refusal_for(e) }
+  // The name can't lead to another folder, or to a hidden file. Links are left to package.stet.
+  claim before file_details.open_regular_file(path) {
+    path == path_of(root, name)
+      and not name.bytes.has('/')
+      and name.size > 0
+      and name.bytes[0] != '.'
+  }
+
+  claim never uses files except [file_details.open_regular_file, io.File.stat]
+
+  file = file_details.open_regular_file(path_of(root, name)) catch e { fail refusal_for(e) }
   stat = file.stat() catch e { fail refusal_for(e) }
   size = FileSize.of(stat.size) else fail :too_large
   ServedFile { file, stat, size }
 }
+
+fn path_of(root: Path, name: FileName) -> Path { "{root}/{name}" }
 
 // Other sessions get a turn before each read, so a pass over a large file doesn't hold them up.
 pub fn ServedFile.read(self, offset: Size, size: Size) -> List<u8> fails Refusal {

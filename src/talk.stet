@@ -26,8 +26,15 @@ pub const options: listener.Options = listener.Options {
 }
 
 pub fn handle_connection(edit connection: Connection, root: Path, tokens: config.Tokens) {
-  claim before served.open {
-    any auth_throttle.verify_token_text returned outcome { outcome is :valid(_) }
+  // No file is touched for a stranger, who's sent nothing but an error.
+  claim before served.open(folder, _) { is_member() and folder == root }
+  claim never uses files except [served.open, ServedFile.read]
+  claim before send(_, reply) { is_member() or reply is :error(_) }
+  claim never uses Connection.send except [send, serve_member]
+
+  // A session is under the name of the token's owner, so nobody gets another member's tickets.
+  claim before serve_member(_, _, member) {
+    last auth_throttle.verify_token_text returned :valid(member)
   }
 
   {
@@ -36,6 +43,10 @@ pub fn handle_connection(edit connection: Connection, root: Path, tokens: config
   } catch Refusal(refusal) {
     send(edit connection, :error(refusal))
   }
+}
+
+spec fn is_member() -> Bool {
+  any auth_throttle.verify_token_text returned outcome { outcome is :valid(_) }
 }
 
 // Returns the member's name.
