@@ -1,11 +1,11 @@
 // The scripts that callers are partway through. One who comes back with a ticket needn't send its
 // checksums again. This is only a cache: without it, a caller gets a new script and resumes that.
 import codec
-import io
 import lru { Lru }
 import /share/protocol { Digest, FileName, FileSize, Offer, Ticket }
 import ./attempt { Attempt }
 import ./script { Script }
+import ./served { Version }
 
 const max_deliveries = 10_000
 const max_memory = 256 << 20
@@ -13,7 +13,7 @@ const memory_per_instruction = 24
 const lifetime = 24h
 
 // Everything that has to be the same for a script to be used again.
-pub data Purpose { member: Text, name: FileName, version: io.Stat, old_size: FileSize }
+pub data Purpose { member: Text, name: FileName, version: Version, old_size: FileSize }
 
 pub type Delivery {
   pub readonly ticket: Ticket,
@@ -22,7 +22,7 @@ pub type Delivery {
   pub readonly script: Script,
   pub readonly digest: Digest,
 }
-  claim @script.size == @purpose.version.size
+  claim @script.size == @purpose.version.stat.size
 
 pub fn Delivery.new(
   purpose: Purpose,
@@ -30,7 +30,7 @@ pub fn Delivery.new(
   take script: Script,
   digest: Digest,
 ) -> Delivery {
-  proved require script.size == purpose.version.size
+  proved require script.size == purpose.version.stat.size
 
   Delivery { ticket: codec.hex(Random.bytes(16)), purpose, attempt, script, digest }
 }

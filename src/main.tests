@@ -1,5 +1,6 @@
 // These tests speak the protocol by hand to the real main, on a simulated network, disk and clock.
 import codec
+import file_details
 import sha256
 import server/scenarios {
   checkpoint, close, kill, main_host, send_sigterm, start, wait, write_bytes, write_file,
@@ -220,6 +221,25 @@ test "a ticket is ignored after a new version, a day or a restart" {
         start([])
       }
     }
+
+    expect fetch("b", "64 {ticket} db\n").starts_with("checksums ")
+  })
+}
+
+// Overwrites a file and puts its times back, as `cp -p` does with the output of a repeatable build.
+fn overwrite_keeping_times(path: Path, contents: [u8]) {
+  file = io.open_to_write(path)
+  earlier = file_details.metadata_of(file)
+  file.write_at(0, contents)
+  file_details.set_times(path, earlier.modified, earlier.accessed)
+}
+
+test "a ticket is ignored after a new version that has the same size and time" {
+  with_server(() => {
+    ticket = abandon_download()
+    main_host().run_function(() => overwrite_keeping_times("files/db", "y".repeat(69)) catch e {
+      panic("{e}")
+    })
 
     expect fetch("b", "64 {ticket} db\n").starts_with("checksums ")
   })

@@ -4,14 +4,19 @@ import codec
 import file_details
 import io
 import sha256 { Sha256 }
+import system { FileTime }
 import tasks
 import /share/protocol { Digest, FileName, FileSize, Refusal }
 
 // How much of a file is handled at once. Searching this much holds a core for a few milliseconds.
 pub const chunk_size = 256 << 10
 
-pub type ServedFile { file: io.File, pub readonly stat: io.Stat, pub readonly size: FileSize }
-  claim @size == @stat.size
+// Tells one version of a file from another. A Stat isn't enough, since `cp -p` and repeatable
+// builds set the time that it has, and a new file may be given a removed one's inode.
+pub data Version { stat: io.Stat, status_changed: FileTime }
+
+pub type ServedFile { file: io.File, pub readonly version: Version, pub readonly size: FileSize }
+  claim @size == @version.stat.size
 
 // Every read so far has agreed with `contents`. A proof can't know that nobody writes to the file,
 // so this is the condition of each claim about its bytes.
@@ -28,12 +33,17 @@ pub fn open(root: Path, name: FileName) -> ServedFile fails Refusal {
       and name.bytes[0] != '.'
   }
 
-  claim never uses files except [file_details.open_regular_file, io.File.stat]
+  claim never uses files except [
+    file_details.open_regular_file,
+    io.File.stat,
+    file_details.metadata_of,
+  ]
 
   file = file_details.open_regular_file(path_of(root, name)) catch e { fail refusal_for(e) }
   stat = file.stat() catch e { fail refusal_for(e) }
+  metadata = file_details.metadata_of(file) catch e { fail refusal_for(e) }
   size = FileSize.of(stat.size) else fail :too_large
-  ServedFile { file, stat, size }
+  ServedFile { file, version: Version { stat, status_changed: metadata.changed }, size }
 }
 
 fn path_of(root: Path, name: FileName) -> Path { "{root}/{name}" }
@@ -49,7 +59,10 @@ pub fn ServedFile.read(self, offset: Size, size: Size) -> List<u8> fails Refusal
   if not tasks.yield_now() { fail :busy }
   bytes = @file.read_exact(offset, size) catch e { fail refusal_for(e) }
   stat = @file.stat() catch e { fail refusal_for(e) }
-  if stat != @stat { fail :changed }
+
+  // The time of the last status change is left out, since renaming a new version over it moves
+  // that.
+  if stat != @version.stat { fail :changed }
   bytes else fail :changed
 }
 

@@ -78,7 +78,7 @@ fn serve_member(edit connection: Connection, root: Path, member: Str) {
         and delivery.purpose.member == member
         and delivery.purpose.name == wanted.name
         and delivery.purpose.old_size == wanted.old_size
-        and delivery.purpose.version == source.stat
+        and delivery.purpose.version == source.version
     }
   }
 
@@ -116,7 +116,7 @@ fn serve_member(edit connection: Connection, root: Path, member: Str) {
 
   :fetch(wanted) = receive(edit connection) else fail Refusal.bad_request
   file = served.open(root, wanted.name)
-  purpose = Purpose { member, name: wanted.name, version: file.stat, old_size: wanted.old_size }
+  purpose = Purpose { member, name: wanted.name, version: file.version, old_size: wanted.old_size }
   var delivery =
     deliveries.recall(wanted.ticket, purpose) else prepare(edit connection, file, purpose, :first)
   loop {
@@ -137,7 +137,7 @@ fn prepare(
   purpose: Purpose,
   attempt: Attempt,
 ) -> Frozen<Delivery> {
-  proved require purpose.version == file.stat
+  proved require purpose.version == file.version
   claim if succeeds { result.purpose == purpose and result.attempt == attempt }
   claim before ask(_, question) { attempt.scheme == question.scheme }
   claim if succeeds and attempt is :literal { result.script.saved == 0 }
