@@ -43,3 +43,10 @@ test "a malformed or out-of-range request is refused" {
   )
   expect parse_request(line) is none
 }
+
+test "a name has at most 240 bytes, and no folder, leading dot or control byte" {
+  for name in ["a", "a b.db", "a..b", "é", "x".repeat(240)] { expect FileName.of(name) is not none }
+  for name in ["", ".a", "a/b", `a\b`, "a\nb", "a\0", "x".repeat(241)] {
+    expect FileName.of(name) is none
+  }
+}

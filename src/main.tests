@@ -3,11 +3,13 @@ import codec
 import file_details
 import sha256
 import server/scenarios {
-  checkpoint, close, kill, main_host, send_sigterm, start, wait, write_bytes, write_file,
+  checkpoint, close, kill, main_host, send_sigterm, set_disk_fault, start, wait, write_bytes,
+  write_file,
 }
 import /share/protocol { Question, Run }
 import ./attempt { Attempt }
 import ./helpers { answer, noise, scheme_of }
+import ./served
 
 with scenarios
 
@@ -56,7 +58,8 @@ fn one_block(attempt: Attempt) -> Question {
 test "a stranger gets nothing, and is disconnected" {
   with_server(() => {
     expect send("a", "fetch 0 - a poem\n") == "error bad_request\n"
-    reply = write_bytes("b", "hello {token}0\nfetch 0 - a poem\n", 1s)
+    guess = each("{token}0", token[1..], "", "ann:{token}")
+    reply = write_bytes("b", "hello {guess}\nfetch 0 - {each("a poem", "missing")}\n", 1s)
     expect reply.bytes() == "error denied\n" and reply.is_closed()
   })
 }
@@ -130,7 +133,13 @@ test "a file that's written in place isn't mixed with its earlier version" {
     write_file("files/db", noise(1, 64))
     _ = fetch("searching", "64 - db\n")
     _ = fetch("sending", "0 - db\n")
-    main_host().edit_disk(disk => { disk.files["files/db"] = noise(2, 65) })
+    if each(true, false) {
+      main_host().edit_disk(disk => { disk.files["files/db"] = noise(2, 65) })
+    } else {
+      main_host().run_function(() => io.open_to_write("files/db").write_at(0, "same size") catch e {
+        panic("{e}")
+      })
+    }
 
     expect send("searching", noise(3, 13)) == "error changed\n"
     reply = write_bytes("sending", "from 0\n", 1s)
@@ -245,6 +254,18 @@ test "a ticket is ignored after a new version that has the same size and time" {
   })
 }
 
+test "a ticket outlasts other callers' unfinished scripts" {
+  with_server(() => {
+    ticket = abandon_download()
+    for _ in 0..50 {
+      expect fetch("other", "0 - a poem\n") == "script 15 1 0\n"
+      close("other")
+    }
+
+    expect fetch("b", "64 {ticket} db\n") == "script 69 2 64\n"
+  })
+}
+
 test "callers that use one ticket at once each get the whole script" {
   with_server(() => {
     ticket = abandon_download()
@@ -270,6 +291,54 @@ test "heartbeats keep a member's connection open, but not a stranger's" {
 
     expect send("busy", "check {digest("")}\n") == "done\n"
     expect write_bytes("silent", "", 1s).is_closed()
+  })
+}
+
+// Makes the pass over the file that this message starts take 15 seconds, and returns the reply.
+fn send_to_slow_disk(connection: Str, bytes: [u8]) -> Text {
+  set_disk_fault(:stalled("files/db"))
+  early = send(connection, bytes)
+  wait(15s)
+  set_disk_fault(:ok)
+  early + send(connection, "")
+}
+
+test "a caller hears heartbeats during a slow search, or a slow digest" {
+  with_server(() => {
+    size = 2 * served.chunk_size
+    write_file("files/db", List.filled(size, u8(0)))
+    expect fetch("a", "1024 - db\n").ends_with(" 1024 1\nrun 0 1\n")
+    question = Question { ..one_block(:first), block_size: 1024 }
+    expect send_to_slow_disk("a", answer(question, List.filled(1024, u8(0))))
+      == "\nscript {size} 512 {size}\n"
+
+    _ = fetch("b", "0 - db\nfrom {size}\n")
+    expect send_to_slow_disk("b", "check {digest("wrong")}\n") == "retry\n\nscript {size} 1 0\n"
+  })
+}
+
+test "a caller has ten minutes to send its checksums, but only one for its next line" {
+  with_server(() => {
+    write_file("files/db", "x".repeat(64))
+    _ = fetch("slow", "64 - db\n")
+    _ = fetch("gone", "64 - db\n")
+    wait(590s)
+    expect send("slow", answer(one_block(:first), "x".repeat(64))) == "script 64 1 64\n"
+    wait(61s)
+    for name in ["slow", "gone"] { expect write_bytes(name, "", 1s).is_closed() }
+  })
+}
+
+test "a caller may stop reading for nearly ten minutes, and gets every byte of a long insert" {
+  with_server(() => {
+    file = noise(1, 2 * served.chunk_size + 100)
+    write_file("files/db", file)
+    _ = fetch("a", "0 - db\n")
+    set_disk_fault(:stalled("files/db"))  // Otherwise this `send` would read it all.
+    expect send("a", "from 7\n") == "insert 1 {file.size - 7}\n"
+    set_disk_fault(:ok)
+    wait(590s)
+    expect write_bytes("a", "", 1s).bytes() == file[7..]
   })
 }
 
