@@ -88,3 +88,15 @@ test "a draft whose sync failed isn't installed by the next run" {
     expect has_at_home(new_db())
   })
 }
+
+test "a draft that was damaged between two runs fails its check, and the retry mends it" {
+  with_files(old_db(), new_db(), () => {
+    expect simulate(replay: "error(Disk.write_at, 3, failed(full))", () => fetch()).exit_code == 1
+    expect home().read_file_bytes("copies/.db.part") is some(part) and part.size > 0
+    home().write_file("copies/.db.part", "damaged")
+
+    result = fetch()
+    expect result.exit_code == 0 and result.stderr.contains("the final check failed")
+    expect has_at_home(new_db())
+  })
+}

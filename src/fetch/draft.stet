@@ -91,7 +91,10 @@ pub fn Draft.digest(self) -> Digest {
 
 // Replaces the old copy in one step, and keeps its permissions.
 pub fn Draft.install(take self, replaced: OldCopy) {
-  claim before io.File.sync { io.remove(label_path(@folder, @name)) returned _ }
+  claim before io.File.sync {
+    io.remove(label_path(@folder, @name), durable: true) returned _
+  }
+
   claim before io.rename(from, _) {
     from == part_path(@folder, @name) and io.File.sync returned _
   }

@@ -2,8 +2,8 @@
 import codec
 import sha256
 import server/scenarios {
-  HostProcess, close, listen_at, main_host, power_loss, read_file, start_command, wait, write_bytes,
-  write_file,
+  HostProcess, close, listen_at, main_host, power_loss, read_file, set_disk_fault, start_command,
+  wait, write_bytes, write_file,
 }
 
 with scenarios
@@ -82,6 +82,52 @@ test "the server hears heartbeats while a script takes its time" {
   })
 }
 
+test "the server hears heartbeats during a slow copy, or a slow check" {
+  with_client(client => {
+    _ = offer("rows")
+    is_copying = each(true, false)
+    set_disk_fault(:stalled("copies"))
+    _ = send(if is_copying { "copy 1 4 4\n" } else { "insert 1 4\nrows" })
+    wait(15s)
+    set_disk_fault(:ok)
+    expect send("") == "\ncheck {digest("rows")}\n"
+    expect_refreshed(client, "rows")
+  })
+}
+
+test "a draft starts over if its label is damaged, or if it's longer than the file" {
+  with_client(first_run => {
+    _ = offer("new")
+    _ = send("insert 1 3\nn")
+    first_run.signal(:kill)
+    close("server")
+    is_label_damaged = each(true, false)
+    write_file(if is_label_damaged { "copies/.db.label" } else { "copies/.db.part" }, "news")
+
+    client = start_fetch()
+    expect send("") == if is_label_damaged { first_request } else { resumed_request }
+    expect offer("new") == "from 0\n"
+    _ = send("insert 1 3\nnew")
+    expect_refreshed(client, "new")
+  })
+}
+
+test "the final check is of what's on the disk, and not of what arrived" {
+  with_client(client => {
+    _ = offer("new")
+    _ = send("insert 1 3\nn")
+    main_host().run_function(() => io.open_to_write("copies/.db.part").write_at(0, "f") catch e {
+      panic("{e}")
+    })
+
+    expect send("ew") == "check {digest("few")}\n"
+
+    // Nor does a server's word make it right.
+    _ = send("done\n")
+    expect client.wait_for_exit(1s) == 1 and read_file("copies/db") == "old rows"
+  })
+}
+
 test "the start of one version isn't used for another" {
   with_client(_ => {
     _ = offer("newer rows")
@@ -149,11 +195,23 @@ test "a server that oversteps either file or skips a number is refused" {
   })
 }
 
-test "a busy server is tried again, and a silent one is given up on in the end" {
+test "a busy server or a changed file is tried again, and silence is given up on in the end" {
   with_client(client => {
-    _ = send("error busy\n")
+    _ = send(each("error busy\n", "error changed\n"))
     close("server")
     expect send("") == first_request
     expect client.wait_for_exit(30m) == 1
+  })
+}
+
+test "it gives up after 12 connections in a row that build nothing" {
+  with_client(client => {
+    for _ in 1..12 {
+      close("server")
+      expect write_bytes("server", "", 61s).bytes() == first_request
+    }
+
+    close("server")
+    expect client.wait_for_exit(1s) == 1 and read_file("copies/db") == "old rows"
   })
 }
