@@ -82,16 +82,35 @@ test "the server hears heartbeats while a script takes its time" {
   })
 }
 
-test "the server hears heartbeats during a slow copy, or a slow check" {
+test "the server hears heartbeats during a slow copy" {
   with_client(client => {
     _ = offer("rows")
-    is_copying = each(true, false)
     set_disk_fault(:stalled("copies"))
-    _ = send(if is_copying { "copy 1 4 4\n" } else { "insert 1 4\nrows" })
+    _ = send("copy 1 4 4\n")
     wait(15s)
     set_disk_fault(:ok)
     expect send("") == "\ncheck {digest("rows")}\n"
     expect_refreshed(client, "rows")
+  })
+}
+
+test "the server hears heartbeats during a slow check" {
+  with_client(client => {
+    _ = offer("new")
+    _ = send("insert 1 3\nn")
+
+    // The next run finds a whole draft, so reading it back is all that can stall.
+    client.signal(:kill)
+    close("server")
+    write_file("copies/.db.part", "new")
+    next_run = start_fetch()
+    expect send("") == resumed_request
+    set_disk_fault(:stalled("copies/.db.part"))
+    expect offer("new") == "from 3\n"
+    wait(15s)
+    set_disk_fault(:ok)
+    expect send("") == "\ncheck {digest("new")}\n"
+    expect_refreshed(next_run, "new")
   })
 }
 
