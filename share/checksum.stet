@@ -38,7 +38,6 @@ pub fn Scheme.strong(self, block: [u8]) -> Strong {
 
   var hash = sha256.Sha256.new()
   hash.add(@seed.be_bytes())
-  proof hash.add_appends_input(sha256.Sha256.new(), [], @seed.be_bytes())
   proof hash.digest_after_matches_spec(big_endian_bytes(@seed, 8), block)
   strong_of(hash.digest_with(block)[..@strong_size])
 }

@@ -88,29 +88,5 @@ proof fn vouched_byte_is_right(
         ) {
       0 <= from < old_copy.size and old_copy[from] == file[offset]
     }
-  } by {
-    vouched_window_is_right(question, answer, old_copy, file, start, from - (offset - start))
   }
-}
-
-proof fn vouched_window_is_right(
-  question: Question,
-  answer: [u8],
-  old_copy: [u8],
-  file: [u8],
-  start: Int,
-  from: Int,
-) {
-  spec size = question.block_size
-
-  require 0 <= start <= file.size - size
-  require was_sent(question, answer, from, question.scheme.strong_bytes(file[start..start + size]))
-  require is_honest(question, answer, old_copy), not has_collision(question, old_copy, file)
-
-  claim 0 <= from <= old_copy.size - size
-    and old_copy[from..from + size] == file[start..start + size]
-
-  prove 0 <= from <= old_copy.size - size
-  prove question.scheme.strong_bytes(file[start..start + size])
-    == question.scheme.strong_bytes(old_copy[from..from + size])
 }

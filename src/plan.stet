@@ -143,7 +143,6 @@ fn index_of(question: Question, answer: [u8]) -> Index {
       invariant blocks.map(block => Int(block.offset))
         == block_offsets(question.runs[..position], question.block_size)
           + range_list(0, number).map(each => run.offset + each * question.block_size)
-      invariant are_in_order(blocks, question.scheme, answer)
 
       (quick, strong) = question.scheme.read_pair(answer.chunk(blocks.size, pair_size))
       blocks.push(Block { quick, strong, offset: run.offset + number * question.block_size })

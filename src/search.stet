@@ -31,9 +31,6 @@ pub fn improve(
   var script = Script()
   for position, instruction in draft.instructions {
     invariant script.size == total_size(draft.instructions[..position])
-    invariant every contents: List<u8> {
-      if file.holds(contents) { adds_only_vouched(draft, script, index, contents) }
-    }
 
     proof draft.follows_instruction(position)
     if inserts.has(position) {
@@ -90,11 +87,6 @@ fn search_chunk(edit script: Script, chunk: [u8], index: Index) {
   var rest = chunk
   while rest.size >= index.block_size {
     invariant script.size + rest.size == old script.size + chunk.size
-    invariant every contents: List<u8> {
-      if appears_at(contents, chunk, old script.size) {
-        adds_only_vouched(old script, script, index, contents)
-      }
-    }
 
     Match { at, from } = index.first_match(rest, script.expected_from())
       else return script.add(Instruction { size: rest.size - index.block_size + 1 })

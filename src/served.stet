@@ -73,27 +73,17 @@ pub fn ServedFile.digest(self) -> Digest fails Refusal {
 
   var hash = Sha256(), offset: Size = 0
   while offset < @size {
-    invariant offset <= @size
     invariant every contents: List<u8> {
       if @holds(contents) { hash.has_input(contents[..offset]) }
     }
 
     chunk = @read(offset, min(chunk_size, @size - offset))
-    spec earlier = hash
     hash.add(chunk)
-    prove every contents: List<u8> {
-      if @holds(contents) { hash.has_input(contents[..offset + chunk.size]) }
-    } by {
-      hash.add_appends_input(earlier, contents[..offset], chunk)
-    }
-
     offset += chunk.size
   }
 
   prove every contents: List<u8> {
     if @holds(contents) { hash.digest_spec() == sha256.sha256_of(contents) }
-  } by {
-    hash.digest_matches_spec(contents)
   }
 
   protocol.digest_of(hash)

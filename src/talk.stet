@@ -170,6 +170,8 @@ fn prepare(
   var planner = Planner(file.size, purpose.old_size, attempt)
   while planner.next_round() is some(round) {
     invariant planner.script.size == file.size
+
+    // A round keeps copies that earlier answers vouched for, and adds those that its own does.
     invariant every contents: List<u8> {
       if file.holds(contents) { is_vouched_for(planner.script, contents) }
     }

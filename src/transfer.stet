@@ -123,7 +123,6 @@ fn send_fresh_bytes(
   end = start + size
   var offset = start
   while offset < end {
-    invariant start <= offset <= end
     invariant every contents: List<u8> {
       if file.holds(contents) {
         transcript.sent == old transcript.sent + contents[start..offset]
