@@ -317,6 +317,20 @@ test "a caller hears heartbeats during a slow search, or a slow digest" {
   })
 }
 
+test "a caller hears heartbeats while its checksums are still arriving" {
+  with_server(() => {
+    write_file("files/db", "x".repeat(64))
+    _ = fetch("a", "64 - db\n")
+    pair = answer(one_block(:first), "x".repeat(64))
+    for byte in pair[..4] {
+      wait(30s)
+      expect send("a", [byte]) == "\n"
+    }
+
+    expect send("a", pair[4..]) == "script 64 1 64\n"
+  })
+}
+
 test "a caller has ten minutes to send its checksums, but only one for its next line" {
   with_server(() => {
     write_file("files/db", "x".repeat(64))
