@@ -1,6 +1,8 @@
 // These tests run the real server and the real client, each on a simulated machine of its own.
 import tasks
-import server/scenarios { CommandResult, TestHost, host, write_file }
+import server/scenarios {
+  CommandResult, HostProcess, TestHost, host, listen_at, wait, write_bytes, write_file,
+}
 import ./fetch/main as client
 import ./helpers { noise }
 import ./main
@@ -98,5 +100,42 @@ test "a draft that was damaged between two runs fails its check, and the retry m
     result = fetch()
     expect result.exit_code == 0 and result.stderr.contains("the final check failed")
     expect has_at_home(new_db())
+  })
+}
+
+// How many bytes a link carries in five seconds.
+type Pace = Int where 25 <= it <= 400
+
+// Takes at once whatever either end sends, as ssh does, and passes it on at its own pace.
+type Tunnel { up_pace: Pace, down_pace: Pace, up: List<u8> = [], down: List<u8> = [] }
+
+fn start_fetch_by_tunnel() -> HostProcess {
+  home().start_command(command.replace("8090", "9000"), program: "fetch")
+}
+
+fn Tunnel.carry(edit self) {
+  @up.append(write_bytes("near end", take_first(edit @down, @down_pace), 100ms).bytes())
+  @down.append(write_bytes("far end", take_first(edit @up, @up_pace), 100ms).bytes())
+  wait(5s)
+}
+
+fn take_first(edit bytes: List<u8>, count: Size) -> List<u8> {
+  rest = bytes.split_off(min(count, bytes.size))
+  replace(edit bytes, rest)
+}
+
+test "however slow each direction is, a link that keeps moving is never given up on" (
+  up_pace: Pace,
+  down_pace: Pace,
+) {
+  set_time_limit(120s)
+  new_file = concat([old_db()[..4000], noise(2, 600), old_db()[4000..]])
+  with_files(old_db(), new_file, () => {
+    listen_at("near end", 9000)
+    run = start_fetch_by_tunnel()
+    var tunnel = Tunnel { up_pace, down_pace }
+    while run.exit_code() is none and run.stderr() == "" { tunnel.carry() }
+
+    expect run.stderr() == "" and run.exit_code() == 0 and has_at_home(new_file)
   })
 }
