@@ -211,7 +211,7 @@ fn ask(edit connection: Connection, question: Question) -> List<u8> {
   for run in question.runs { lines.add(Reply.run(run).line()) }
   connection.send(lines)
   connection.read_timeout = 10m  // A long question may still be in a slow tunnel's buffers.
-  connection.read_exact(question.answer_size())
+  heartbeat.read_exact(edit connection, question.answer_size())
 }
 
 // Returns the digest of the file that the caller built.
