@@ -254,6 +254,17 @@ test "a ticket is ignored after a new version that has the same size and time" {
   })
 }
 
+test "an open session notices a write that keeps the file's size and time" {
+  with_server(() => {
+    write_file("files/db", "x".repeat(64))
+    _ = fetch("a", "64 - db\n")
+    main_host()
+      .run_function(() => overwrite_keeping_times("files/db", "y") catch e { panic("{e}") })
+
+    expect send("a", answer(one_block(:first), "x".repeat(64))) == "error changed\n"
+  })
+}
+
 test "a ticket outlasts other callers' unfinished scripts" {
   with_server(() => {
     ticket = abandon_download()
