@@ -22,7 +22,7 @@
 - A ticket lasts a day, and works only for the same member, version of the file and size of old copy. Any change to the file counts as a new version, even one to its permissions or one that puts its time back. Tickets are kept in memory: 10,000 of them, or 256 MiB of scripts. Losing one costs the checksums again, but not what was downloaded.
 - Resuming begins with the script. A connection that's lost during the rounds of checksums repeats them. If they were a retry's rounds, it goes back to the first attempt, since a failed check ends a ticket.
 - If a new version is renamed into place, open connections finish the old one. A download that resumes after that starts over.
-- A file that's written in place ends the sessions that are reading it, and `fetch` tries again. They notice by its size and modification time, so a write that leaves both as they were only counts for later sessions.
+- A file that's written in place ends the sessions that are reading it, and `fetch` tries again. So does any other change that ends a ticket, as long as the file still has its name. `fetch` keeps what it has built if the bytes are the same.
 - `fetch` gives up after 12 connections in a row that build nothing, waiting up to a minute between them. It exits with 1 then or on any other failure, and with 2 for a bad option or no token.
 - `fetch` needs room for both copies. It builds in `.NAME.part`, with `.NAME.label` beside it, and keeps the old copy's permissions. Two runs for one file take turns by `.NAME.lock`, which stays.
 - If `fetch` fails or is stopped during its last step, which syncs the finished file and renames it, the next run starts over.

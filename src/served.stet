@@ -15,7 +15,12 @@ pub const chunk_size = 256 << 10
 // builds set the time that it has, and a new file may be given a removed one's inode.
 pub data Version { stat: io.Stat, status_changed: FileTime }
 
-pub type ServedFile { file: io.File, pub readonly version: Version, pub readonly size: FileSize }
+pub type ServedFile {
+  path: Path,
+  file: io.File,
+  pub readonly version: Version,
+  pub readonly size: FileSize,
+}
   claim @size == @version.stat.size
 
 // Every read so far has agreed with `contents`. A proof can't know that nobody writes to the file,
@@ -40,10 +45,13 @@ pub fn open(root: Path, name: FileName) -> ServedFile fails Refusal {
   ]
 
   file = file_details.open_regular_file(path_of(root, name)) catch e { fail refusal_for(e) }
-  stat = file.stat() catch e { fail refusal_for(e) }
-  metadata = file_details.metadata_of(file) catch e { fail refusal_for(e) }
-  size = FileSize.of(stat.size) else fail :too_large
-  ServedFile { file, version: Version { stat, status_changed: metadata.changed }, size }
+  version = version_of(file) catch e { fail refusal_for(e) }
+  size = FileSize.of(version.stat.size) else fail :too_large
+  ServedFile { path: path_of(root, name), file, version, size }
+}
+
+fn version_of(file: io.File) -> Version {
+  Version { stat: file.stat(), status_changed: file_details.metadata_of(file).changed }
 }
 
 fn path_of(root: Path, name: FileName) -> Path { "{root}/{name}" }
@@ -58,12 +66,17 @@ pub fn ServedFile.read(self, offset: Size, size: Size) -> List<u8> fails Refusal
 
   if not tasks.yield_now() { fail :busy }
   bytes = @file.read_exact(offset, size) catch e { fail refusal_for(e) }
-  stat = @file.stat() catch e { fail refusal_for(e) }
-
-  // The time of the last status change is left out, since renaming a new version over it moves
-  // that.
-  if stat != @version.stat { fail :changed }
+  has_changed = @has_changed() catch e { fail refusal_for(e) }
+  if has_changed { fail :changed }
   bytes else fail :changed
+}
+
+fn ServedFile.has_changed(self) -> Bool {
+  now = version_of(@file)
+  if now == @version { return false }
+
+  // Losing its name to a new version moves the time of its last status change too.
+  now.stat != @version.stat or (io.stat(@path) is some(named) and named.is_same_file(now.stat))
 }
 
 pub fn ServedFile.digest(self) -> Digest fails Refusal {
