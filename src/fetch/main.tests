@@ -55,6 +55,29 @@ test "a download carries on from its last byte, after a lost connection or a kil
   })
 }
 
+// Changes the old copy in place, as a program that uses the database does.
+fn use_old_copy() {
+  main_host()
+    .run_function(() => io.open_to_write("copies/db").write_at(4, "R") catch e { panic("{e}") })
+}
+
+test "once the old copy has changed, the draft is carried on by a new script" {
+  with_client(first_run => {
+    _ = offer("newer rows")
+    _ = send("insert 1 5\nnew")
+    is_killed = each(false, true)
+    if is_killed { first_run.signal(:kill) }
+    use_old_copy()
+    close("server")
+    client = if is_killed { start_fetch() } else { first_run }
+
+    expect send("") == first_request
+    expect offer("newer rows") == "from 3\n"
+    _ = send("insert 1 7\ner rows")
+    expect_refreshed(client, "newer rows")
+  })
+}
+
 test "a connection that drops after every byte still gets there" {
   with_client(client => {
     file = "x".repeat(30)
