@@ -1,7 +1,8 @@
 // These tests run the real server and the real client, each on a simulated machine of its own.
+import io
 import tasks
 import server/scenarios {
-  CommandResult, HostProcess, TestHost, host, listen_at, wait, write_bytes, write_file,
+  CommandResult, HostProcess, TestHost, close, host, listen_at, wait, write_bytes, write_file,
 }
 import ./fetch/main as client
 import ./helpers { noise }
@@ -137,5 +138,52 @@ test "however slow each direction is, a link that keeps moving is never given up
     while run.exit_code() is none and run.stderr() == "" { tunnel.carry() }
 
     expect run.stderr() == "" and run.exit_code() == 0 and has_at_home(new_file)
+  })
+}
+
+// What a member may do with the old copy while a download is stopped.
+type Use = write(at: u16) | cut_to(u16) | replace_by_copy | remove
+
+fn use_old_copy(use: Use) {
+  match use {
+    :write(at) => io.open_to_write("copies/db").write_at(at % 9000, "a test's row")
+    :cut_to(size) => io.open_to_write("copies/db").resize(size % 9000)
+    :replace_by_copy => io.save("copies/db", old_db().reversed())
+    :remove => io.remove("copies/db")
+  }
+}
+
+fn has_started() -> Bool {
+  home().read_file_bytes("copies/.db.part") is some(part) and not part.is_empty()
+}
+
+test "whatever becomes of the old copy, a resumed download keeps what it built" (
+  uses: List<Use>,
+  is_killed: Bool,
+) {
+  set_time_limit(120s)
+  new_file = noise(2, 600) + old_db()
+  with_files(old_db(), new_file, () => {
+    listen_at("near end", 9000)
+    run = start_fetch_by_tunnel()
+    var tunnel = Tunnel { up_pace: 400, down_pace: 400 }
+    while not has_started() { tunnel.carry() }
+
+    if is_killed { run.signal(:kill) }
+    for use in uses {
+      home().run_function(() => use_old_copy(use) catch e { panic("{e}") })
+    }
+
+    for end in ["near end", "far end"] { close(end) }
+
+    next_run = if is_killed { start_fetch_by_tunnel() } else { run }
+    tunnel = Tunnel { up_pace: 400, down_pace: 400 }
+    while next_run.exit_code() is none {
+      tunnel.carry()
+      expect has_started() or has_at_home(new_file)
+    }
+
+    expect not next_run.stderr().contains("the final check failed")
+    expect next_run.exit_code() == 0 and has_at_home(new_file)
   })
 }
