@@ -20,6 +20,7 @@
 - A round asks about at most 1,048,576 blocks, and an unmatched stretch that doesn't fit isn't searched in that round. So a stretch of over 1 GiB in which every 4 KiB page changed is sent whole.
 - Once a script has about 1,048,576 instructions, the search stops and the rest is sent as it is.
 - A ticket lasts a day, and works only for the same member, version of the file and size of old copy. Any change to the file counts as a new version, even one to its permissions or one that puts its time back. Tickets are kept in memory: 10,000 of them, or 256 MiB of scripts. Losing one costs the checksums again, but not what was downloaded.
+- If the old copy has changed when `fetch` reconnects, it sends its checksums again and keeps what it has built. A retry is resumed regardless.
 - Resuming begins with the script. A connection that's lost during the rounds of checksums repeats them. If they were a retry's rounds, it goes back to the first attempt, since a failed check ends a ticket.
 - If a new version is renamed into place, open connections finish the old one. A download that resumes after that starts over.
 - A file that's written in place ends the sessions that are reading it, and `fetch` tries again. So does any other change that ends a ticket, as long as the file still has its name. `fetch` keeps what it has built if the bytes are the same.

@@ -30,7 +30,7 @@ Instructions are numbered from 1, and each adds LENGTH bytes to the end of the n
 If the caller's digest is wrong, the server says `retry` and starts the rounds again, with another seed and 16-byte strong checksums. If it's wrong again, `retry` is followed by a script of one insert. After that comes `error check_failed`.
 
 ## Resuming
-A caller that was cut off connects again and sends the script's TICKET. If the server still has that script, and the file is unchanged, it skips the rounds. Otherwise it makes a new script as usual.
+A caller that was cut off connects again and sends the script's TICKET. If the server still has that script, and the file is unchanged, it skips the rounds. Otherwise it makes a new script as usual. The server can only compare the old copy's size, so a caller whose old copy has changed should send no ticket.
 
 Either way, if DIGEST is the same as before, the caller keeps what it has built and sends that size as OFFSET. If that's partway through an instruction, the rest of it comes first, under its own number.
 

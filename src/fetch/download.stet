@@ -32,10 +32,12 @@ pub fn complete(
     }
   }
 
-  send(edit connection, :fetch(Wanted { name, old_size: old_copy.size, ticket: draft.ticket() }))
+  var old_version = old_copy.version
+  ticket = draft.ticket(old_version)
+  send(edit connection, :fetch(Wanted { name, old_size: old_copy.size, ticket }))
   loop {
     offer = answer_questions(edit connection, old_copy)
-    draft.accept(offer)
+    draft.accept(offer, old_version)
     follow_script(edit connection, offer, old_copy, edit draft)
     digest = heartbeat.during(edit connection, () => draft.digest())
     send(edit connection, :check(digest))
@@ -44,6 +46,10 @@ pub fn complete(
     if receive(edit connection) is not :retry { fail BadReply {} }
     Log.line("the final check failed, so the server is trying again")
     draft.clear()
+
+    // Dropping a retry's ticket would go back to the first attempt, so an old copy that's always in
+    // use might never get as far as literal bytes.
+    old_version = none
   }
 }
 

@@ -3,6 +3,7 @@ import bytes { Bytes }
 import file_details
 import io
 import sha256 { Sha256 }
+import system { FileTime }
 import tasks
 import server/listener { EndReason }
 import /share/protocol { Digest, FileName, Offer, Ticket }
@@ -10,7 +11,11 @@ import ./old_copy { OldCopy }
 
 // Says which file a draft is the start of. How far it has got is just its size. If a power cut
 // leaves wrong bytes in it, the final check finds them.
-data Label { digest: Digest, ticket: Ticket }
+data Label {
+  digest: Digest,
+  ticket: Ticket,
+  old_version: FileTime? = none,  // if the ticket is only for one version of the old copy
+}
 
 Label is Bytes { is_saved = true }
 
@@ -39,22 +44,32 @@ fn read_label(path: Path) -> Label? {
   bytes.try_decode<Label>(saved)
 }
 
-pub fn Draft.ticket(self) -> Ticket? { @label?.ticket }
+// A script that was made for another version of the old copy would copy wrong bytes.
+pub fn Draft.ticket(self, old_version: FileTime?) -> Ticket? {
+  label = try @label
+  if label.old_version is none or label.old_version == old_version { label.ticket } else { none }
+}
 
 // Keeps what's been built if it's the start of the offered file, whichever script built it.
-pub fn Draft.accept(edit self, offer: Offer) {
+pub fn Draft.accept(edit self, offer: Offer, old_version: FileTime?) {
   spec is_its_start = old @label?.digest == offer.digest and old @size <= offer.size
   claim if succeeds {
     @size == if is_its_start { old @size } else { 0 }
   }
 
-  claim if succeeds { @ticket() == offer.ticket }
+  claim if succeeds { @label?.ticket == offer.ticket }
 
   // The label never names a new file while the bytes of another are still on the disk.
   claim before io.save { is_its_start or Draft.clear returned _ }
 
   if @label?.digest != offer.digest or @size > offer.size { @clear() }
-  label = Label { digest: offer.digest, ticket: offer.ticket }
+  is_same_script = @label?.ticket == offer.ticket
+  label = Label {
+    digest: offer.digest,
+    ticket: offer.ticket,
+    old_version: if is_same_script { @label?.old_version } else { old_version },
+  }
+
   io.save(label_path(@folder, @name), bytes.encode(label))
   @label = label
 }

@@ -50,10 +50,10 @@ fn fetch(server: Peer, token: Secret, folder: Path, name: FileName) -> Offer {
 
   io.make_folders(folder)
   _lock = io.lock("{folder}/.{name}.lock")  // Two runs for one file take turns.
-  previous = old_copy.open("{folder}/{name}")
   var next = draft.open(folder, name)
   var retries = Backoff(max_attempts: 12, first_delay: 1s, max_delay: 1m)
   loop {
+    previous = old_copy.open("{folder}/{name}")
     size_before = next.size
     offer = connect_once(
       server,

@@ -78,6 +78,20 @@ test "once the old copy has changed, the draft is carried on by a new script" {
   })
 }
 
+test "a retry is resumed by its ticket, however often the old copy changes" {
+  with_client(_ => {
+    _ = offer("new")
+    _ = send("copy 1 3 0\nretry\n")
+    retry_ticket = "cd".repeat(16)
+    for _ in 0..2 {
+      expect send("script 3 1 0 {digest("new")} {retry_ticket}\n") == "from 0\n"
+      use_old_copy()
+      close("server")
+      expect send("") == "hello secret\nfetch 8 {retry_ticket} db\n"
+    }
+  })
+}
+
 test "a connection that drops after every byte still gets there" {
   with_client(client => {
     file = "x".repeat(30)

@@ -1,19 +1,25 @@
 // The member's old copy, which is only read. A missing one counts as empty.
 import file_details
 import io
+import system { FileTime }
 import /share/protocol { BlockSize, FileSize }
 
 const chunk_size = 1 << 20
 
-pub type OldCopy { pub readonly file: io.File?, pub readonly size: FileSize }
+pub type OldCopy {
+  pub readonly file: io.File?,
+  pub readonly size: FileSize,
+  pub readonly version: FileTime?,  // when its status last changed
+}
 
 pub fn open(path: Path) -> OldCopy {
   file = file_details.open_regular_file(path) catch io.Error { reason: :missing, .. } {
-    return OldCopy { file: none, size: 0 }
+    return OldCopy { file: none, size: 0, version: none }
   }
 
   size = FileSize.of(file.size()) else fail file.error(:too_large)
-  OldCopy { file, size }
+  version = file_details.metadata_of(file).changed
+  OldCopy { file, size, version }
 }
 
 // Passes on `count` blocks from `start`, several whole ones at a time.
