@@ -108,6 +108,18 @@ test "a connection that drops after every byte still gets there" {
   })
 }
 
+test "checksums may wait nearly ten minutes for room in a slow tunnel" {
+  with_client(client => {
+    set_disk_fault(:stalled("copies/db"))  // Otherwise this `send` would read them all.
+    expect send("checksums 1 16 1 1000\n" + "run 0 8\n".repeat(1000)) == ""
+    set_disk_fault(:ok)
+    wait(590s)
+    expect client.stderr() == ""
+    expect write_bytes("server", "", 5s).bytes().size == 1000 * 8 * 21
+    expect offer("new") == "from 0\n"
+  })
+}
+
 test "the server hears heartbeats while a script takes its time" {
   with_client(client => {
     _ = offer("new")
