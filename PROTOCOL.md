@@ -35,7 +35,7 @@ A caller that was cut off connects again and sends the script's TICKET. If the s
 Either way, if DIGEST is the same as before, the caller keeps what it has built and sends that size as OFFSET. If that's partway through an instruction, the rest of it comes first, under its own number.
 
 ## Silence and errors
-Each end gives up after 60 seconds of silence, except that the server waits 10 minutes for checksums, or for the caller to read. After `hello`, an end that's busy may send empty lines before any line, and the other ignores them. The server also sends them while checksums are arriving.
+Each end gives up after 60 seconds of silence, except that the server waits 10 minutes for checksums, and each end waits as long for the other to read. After `hello`, an end that's busy may send empty lines before any line, and the other ignores them. The server also sends them while checksums are arriving.
 
 In place of any line, the server may send `error REASON`, and close the connection. If it has to stop in the middle of an insert, it just cuts the connection.
 

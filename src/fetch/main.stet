@@ -95,6 +95,7 @@ fn connect_once(
 ) -> Offer {
   socket = net.connect(server.host, server.port) catch _ { fail Interruption.unreachable }
   var connection = listener.wrap_outgoing(socket.id(), max_silence)
+  connection.write_timeout = 10m  // A slow tunnel makes room for checksums in large, rare steps.
   {
     download.send(edit connection, :hello(copy Str(token.expose())))
     download.complete(edit connection, name, previous, edit next)
