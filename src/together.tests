@@ -1,4 +1,5 @@
 // These tests run the real server and the real client, each on a simulated machine of its own.
+import file_details
 import io
 import tasks
 import server/scenarios {
@@ -185,5 +186,15 @@ test "whatever becomes of the old copy, a resumed download keeps what it built" 
 
     expect not next_run.stderr().contains("the final check failed")
     expect next_run.exit_code() == 0 and has_at_home(new_file)
+  })
+}
+
+test "a link in the draft's place doesn't destroy the old copy" {
+  with_files(old_db(), new_db(), () => {
+    home().run_function(() => file_details.make_symlink("db", "copies/.db.part") catch e {
+      panic("{e}")
+    })
+
+    expect fetch().exit_code == 0 and has_at_home(new_db())
   })
 }
