@@ -198,3 +198,25 @@ test "a link in the draft's place doesn't destroy the old copy" {
     expect fetch().exit_code == 0 and has_at_home(new_db())
   })
 }
+
+fn make_link(name: Str, target: Str, is_hard: Bool) {
+  if is_hard {
+    return file_details.make_hard_link("copies/{target}", "copies/{name}")
+  }
+
+  file_details.make_symlink(if target == "db" { "db" } else { "other" }, "copies/{name}")
+}
+
+test "whatever the hidden files are linked to, only the fetched file changes" {
+  with_files(old_db(), new_db(), () => {
+    home().write_file("copies/other", "other rows")
+    name = each(".db.part", ".db.label", ".db.lock")
+    (target, is_hard) = (each("db", "other"), each(true, false))
+    home().run_function(() => make_link(name, target, is_hard) catch e { panic("{e}") })
+
+    is_refused = name == ".db.label" and not is_hard  // A save won't follow a link.
+    expect fetch().exit_code == if is_refused { 1 } else { 0 }
+    expect has_at_home(if is_refused { old_db() } else { new_db() })
+    expect home().read_file("copies/other") == "other rows"
+  })
+}
