@@ -33,7 +33,15 @@ fn label_path(folder: Path, name: FileName) -> Path { "{folder}/.{name}.label" }
 
 // Opens what an earlier download left, or else an empty draft.
 pub fn open(folder: Path, name: FileName) -> Draft {
-  file = io.open_to_write(part_path(folder, name))
+  path = part_path(folder, name)
+
+  // Writing through a link would change another file, and perhaps the old copy.
+  if file_details.metadata(path, follow: false) is some(found)
+      and (found.kind is not :file or found.links > 1) {
+    io.remove(path)
+  }
+
+  file = io.open_to_write(path)
   size = file.size()
   Draft { folder, name, file, label: read_label(label_path(folder, name)), size }
 }
