@@ -1,5 +1,6 @@
 // These tests play the server by hand, against the real client.
 import codec
+import file_details
 import sha256
 import server/scenarios {
   HostProcess, close, listen_at, main_host, power_loss, read_file, set_disk_fault, start_command,
@@ -17,8 +18,9 @@ fn start_fetch() -> HostProcess {
 }
 
 // Runs `scenario` once the client has asked for the file.
-fn with_client(scenario: fn(HostProcess)) {
+fn with_client(mode: Int = 0o644, scenario: fn(HostProcess)) {
   scenarios.run(main, autostart: false, files: [("copies/db", "old rows")], () => {
+    set_mode("copies/db", mode)
     listen_at("server", 9000)
     client = start_fetch()
     expect send("") == first_request
@@ -281,5 +283,24 @@ test "it gives up after 12 connections in a row that build nothing" {
 
     close("server")
     expect client.wait_for_exit(1s) == 1 and read_file("copies/db") == "old rows"
+  })
+}
+
+fn set_mode(path: Path, mode: Int) {
+  main_host().run_function(() => file_details.chmod(path, mode) catch e { panic("{e}") })
+}
+
+fn mode_of(path: Path) -> Int? {
+  found = main_host()
+    .run_function(() => file_details.metadata(path, follow: false) catch e { panic("{e}") })
+
+  found?.mode
+}
+
+test "a private old copy's rows aren't copied into a draft that others can read" {
+  with_client(mode: 0o600, _ => {
+    _ = offer("old rows and new")
+    _ = send("copy 1 8 0\n")
+    expect read_file("copies/.db.part") == "old rows" and mode_of("copies/.db.part") == 0o600
   })
 }
