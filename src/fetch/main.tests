@@ -304,3 +304,18 @@ test "a private old copy's rows aren't copied into a draft that others can read"
     expect read_file("copies/.db.part") == "old rows" and mode_of("copies/.db.part") == 0o600
   })
 }
+
+test "a draft that was left with a read-only old copy's permissions doesn't stop the next run" {
+  with_client(mode: 0o444, first_run => {
+    first_run.signal(:kill)
+    close("server")
+    set_mode("copies/.db.part", 0o444)  // The last step does this just before its rename.
+
+    client = start_fetch()
+    expect send("") == first_request
+    _ = offer("new")
+    _ = send("insert 1 3\nnew")
+    expect_refreshed(client, "new")
+    expect mode_of("copies/db") == 0o444
+  })
+}
