@@ -220,3 +220,29 @@ test "whatever the hidden files are linked to, only the fetched file changes" {
     expect home().read_file("copies/other") == "other rows"
   })
 }
+
+fn set_mode(path: Path, mode: Int) {
+  file_details.chmod(path, mode)
+  io.sync(path)
+}
+
+fn mode_at_home(path: Path) -> Int? {
+  home()
+    .run_function(() => file_details.metadata(path, follow: false) catch e { panic("{e}") })?.mode
+}
+
+test "whatever fails, the old copy's permissions hold, and don't stop the next run" {
+  set_time_limit(120s)
+  with_files(old_db(), new_db(), () => {
+    mode = each(0o600, 0o440)
+    home().run_function(() => set_mode("copies/db", mode) catch e { panic("{e}") })
+    _ = simulate(() => fetch())
+
+    if mode_at_home("copies/.db.part") is some(draft_mode) {
+      expect (draft_mode & 0o077 & ~mode) == 0
+    }
+
+    expect fetch().exit_code == 0 and has_at_home(new_db())
+    expect mode_at_home("copies/db") == mode
+  })
+}
