@@ -15,7 +15,7 @@
 
 ## Other rules
 - A file's name has at most 240 bytes, with no slash, backslash or byte below a space, and doesn't begin with a dot. Subfolders aren't served.
-- A link is followed only if it stays inside the folder, at either end.
+- A link is followed only if it stays inside the folder, at either end. If the old copy is a link, `fetch` replaces the link, and leaves the file that it led to.
 - Only whole blocks have checksums, so up to 63 bytes at the end of an unchanged file are sent again.
 - A round asks about at most 1,048,576 blocks, and an unmatched stretch that doesn't fit isn't searched in that round. So a stretch of over 1 GiB in which every 4 KiB page changed is sent whole.
 - Once a script has about 1,048,576 instructions, the search stops and the rest is sent as it is.
@@ -25,5 +25,5 @@
 - If a new version is renamed into place, open connections finish the old one. A download that resumes after that starts over.
 - A file that's written in place ends the sessions that are reading it, and `fetch` tries again. So does any other change that ends a ticket, as long as the file still has its name. `fetch` keeps what it has built if the bytes are the same.
 - `fetch` gives up after 12 connections in a row that build nothing, waiting up to a minute between them. It exits with 1 then or on any other failure, and with 2 for a bad option or no token.
-- `fetch` needs room for both copies. It builds in `.NAME.part`, with `.NAME.label` beside it, and keeps the old copy's permissions. A draft that's a link, or has a second name, is removed and begun again. Two runs for one file take turns by `.NAME.lock`, which stays.
+- `fetch` needs room for both copies. It builds in `.NAME.part`, with `.NAME.label` beside it, and the draft has the old copy's permissions from the start. A draft that's a link, or has a second name, is removed and begun again. Two runs for one file take turns by `.NAME.lock`, which stays.
 - If `fetch` fails or is stopped during its last step, which syncs the finished file and renames it, the next run starts over.

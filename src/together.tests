@@ -246,3 +246,21 @@ test "whatever fails, the old copy's permissions hold, and don't stop the next r
     expect mode_at_home("copies/db") == mode
   })
 }
+
+test "an old copy that's a link is read through it, and then the link is replaced" {
+  with_files(old_db(), new_db(), () => {
+    is_dangling = each(false, true)
+    home()
+      .run_function(
+        () => {
+          io.rename("copies/db", "copies/v1")
+          file_details.make_symlink(if is_dangling { "nothing" } else { "v1" }, "copies/db")
+        } catch e {
+          panic("{e}")
+        }
+      )
+
+    expect fetch().stdout.contains(if is_dangling { " 0 saved" } else { " 8,064 saved" })
+    expect has_at_home(new_db()) and home().read_file_bytes("copies/v1") == old_db()
+  })
+}

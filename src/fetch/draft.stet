@@ -9,6 +9,8 @@ import server/listener { EndReason }
 import /share/protocol { Digest, FileName, Offer, Ticket }
 import ./old_copy { OldCopy }
 
+const owner_may_write = 0o200
+
 // Says which file a draft is the start of. How far it has got is just its size. If a power cut
 // leaves wrong bytes in it, the final check finds them.
 data Label {
@@ -33,17 +35,32 @@ fn label_path(folder: Path, name: FileName) -> Path { "{folder}/.{name}.label" }
 
 // Opens what an earlier download left, or else an empty draft.
 pub fn open(folder: Path, name: FileName) -> Draft {
+  file = open_part(folder, name)
+  size = file.size()
+  Draft { folder, name, file, label: read_label(label_path(folder, name)), size }
+}
+
+// A draft has the old copy's permissions from the start, except that its owner may write to it.
+fn open_part(folder: Path, name: FileName) -> io.File {
   path = part_path(folder, name)
 
   // Writing through a link would change another file, and perhaps the old copy.
-  if file_details.metadata(path, follow: false) is some(found)
-      and (found.kind is not :file or found.links > 1) {
-    io.remove(path)
+  found = file_details.metadata(path, follow: false)
+  if found is some(part) and (part.kind is not :file or part.links > 1) { io.remove(path) }
+  if not io.exists(path) {
+    io.create_new(path, replacing: old_path(folder, name)).close()
   }
 
-  file = io.open_to_write(path)
-  size = file.size()
-  Draft { folder, name, file, label: read_label(label_path(folder, name)), size }
+  mode = file_details.metadata_of(io.open(path)).mode
+  if (mode & owner_may_write) == 0 { file_details.chmod(path, mode | owner_may_write) }
+  io.open_to_write(path)
+}
+
+// `create_new` refuses a link, so this follows it. A link to nothing is a missing old copy.
+fn old_path(folder: Path, name: FileName) -> Path? {
+  file_details.resolve_inside(folder, name, :follow) catch io.Error { reason: :missing, .. } {
+    none
+  }
 }
 
 // A damaged label counts as none, so the download starts over.
