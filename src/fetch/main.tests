@@ -3,8 +3,8 @@ import codec
 import file_details
 import sha256
 import server/scenarios {
-  HostProcess, close, listen_at, main_host, power_loss, read_file, set_disk_fault, start_command,
-  wait, write_bytes, write_file,
+  HostProcess, becomes_true, close, listen_at, main_host, power_loss, read_file, set_disk_fault,
+  start_command, wait, write_bytes, write_file,
 }
 
 with scenarios
@@ -317,5 +317,19 @@ test "a draft that was left with a read-only old copy's permissions doesn't stop
     _ = send("insert 1 3\nnew")
     expect_refreshed(client, "new")
     expect mode_of("copies/db") == 0o444
+  })
+}
+
+test "Ctrl-C or a shutdown during the last step doesn't lose the download" {
+  with_client(client => {
+    _ = offer("new")
+    set_disk_fault(:slow(20s))
+    _ = send("insert 1 3\nnew")
+    expect becomes_true(1m, () => read_file("copies/.db.label") is none)
+
+    client.signal(each(:int, :term, :hup))
+    set_disk_fault(:ok)
+    wait(1m)
+    expect_refreshed(client, "new")
   })
 }
