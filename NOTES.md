@@ -26,4 +26,4 @@
 - A file that's written in place ends the sessions that are reading it, and `fetch` tries again. So does any other change that ends a ticket, as long as the file still has its name. `fetch` keeps what it has built if the bytes are the same.
 - `fetch` gives up after 12 connections in a row that build nothing, waiting up to a minute between them. It exits with 1 then or on any other failure, and with 2 for a bad option or no token.
 - `fetch` needs room for both copies. It builds in `.NAME.part`, with `.NAME.label` beside it, and the draft has the old copy's permissions from the start. A draft that's a link, or has a second name, is removed and begun again. Two runs for one file take turns by `.NAME.lock`, which stays.
-- If `fetch` fails or is stopped during its last step, which syncs the finished file and renames it, the next run starts over.
+- `fetch` ignores Ctrl-C, SIGTERM and a hangup during its last step, which syncs the finished file and renames it. If that step fails or is killed, the next run starts over.

@@ -3,6 +3,7 @@ import cli
 import io
 import net
 import settings { Peer, Secret }
+import sockets
 import server/listener { EndReason }
 import /share/protocol { FileName, Offer, Refusal }
 import ./download
@@ -68,7 +69,12 @@ fn fetch(server: Peer, token: Secret, folder: Path, name: FileName) -> Offer {
       fail interruption
     }
 
-    next.install(previous)
+    // The draft can't be resumed from here on, so stopping would lose the whole download.
+    var finished: Draft? = next
+    sockets.ignore_signals([:int, :term, :hup], () => {
+      (finished.take() else panic("this runs once")).install(previous)
+    })
+
     return offer
   }
 }
