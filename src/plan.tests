@@ -122,6 +122,13 @@ test "a question stays within its quota of blocks" {
     <= protocol.max_question_blocks
 }
 
+test "a stretch with more blocks than a question may have is still searched" {
+  var script = Script()
+  script.add(Instruction { size: 11 * 1024 })
+  round = refine.next_round(script, script.size, scheme_of(:first), 1024, max_blocks: 10)
+  expect round?.question.runs == [Run { offset: 0, count: 10 }]
+}
+
 test "at its quota of instructions, a script stops getting finer but is still right" {
   old_copy = noise(1, 1 << 17)
   var new_file = copy old_copy
