@@ -129,6 +129,26 @@ test "a stretch with more blocks than a question may have is still searched" {
   expect round?.question.runs == [Run { offset: 0, count: 10 }]
 }
 
+type BlockCount = Int where 1 <= it <= 40
+
+fn block_count(round: Round?) -> Int { round?.question.runs.sum(run => run.count) else 0 }
+
+test "a question asks about all the blocks that should pay, or as many as its quota allows" (
+  stretches: List<BlockCount>,
+  max_blocks: BlockCount,
+) {
+  block_size = each(64, 256, 1024)
+  var script = Script()
+  for count in stretches {
+    script.add(Instruction { size: count * block_size })
+    script.add(Instruction { size: block_size, from: script.size })
+  }
+
+  unlimited = refine.next_round(script, script.size, scheme_of(:first), block_size)
+  limited = refine.next_round(script, script.size, scheme_of(:first), block_size, max_blocks)
+  expect block_count(limited) == min(block_count(unlimited), max_blocks)
+}
+
 test "at its quota of instructions, a script stops getting finer but is still right" {
   old_copy = noise(1, 1 << 17)
   var new_file = copy old_copy
