@@ -17,7 +17,7 @@
 - A file's name has at most 240 bytes, with no slash, backslash or byte below a space, and doesn't begin with a dot. Subfolders aren't served.
 - A link is followed only if it stays inside the folder, at either end. If the old copy is a link, `fetch` replaces the link, and leaves the file that it led to.
 - Only whole blocks have checksums, so up to 63 bytes at the end of an unchanged file are sent again.
-- A round asks about at most 1,048,576 blocks, and an unmatched stretch that doesn't fit isn't searched in that round. So a stretch of over 1 GiB in which every 4 KiB page changed is sent whole.
+- A round asks about at most 1,048,576 blocks, and the first unmatched stretch that doesn't fit gets the room that's left. So if every 4 KiB page changed, only about 1 GiB is saved, however large the file is.
 - Once a script has about 1,048,576 instructions, the search stops and the rest is sent as it is.
 - A ticket lasts a day, and works only for the same member, version of the file and size of old copy. Any change to the file counts as a new version, even one to its permissions or one that puts its time back. Tickets are kept in memory: 10,000 of them, or 256 MiB of scripts. Losing one costs the checksums again, but not what was downloaded.
 - If the old copy has changed when `fetch` reconnects, it sends its checksums again and keeps what it has built. A retry is resumed regardless.

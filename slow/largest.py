@@ -57,7 +57,7 @@ def false_alarm_at_every_offset(port):
 
 
 def refresh(port, mebibytes, spacing):
-    """Fetches a random file in which one byte of every `spacing` has changed."""
+    """Fetches a random file in which one byte of every `spacing` has changed. Returns the saving."""
     with open("copies/db", "wb") as old, open("files/db", "wb") as new:
         for _ in range(mebibytes):
             chunk = bytearray(os.urandom(1 << 20))
@@ -65,8 +65,10 @@ def refresh(port, mebibytes, spacing):
             chunk[8::spacing] = os.urandom(len(chunk[8::spacing]))
             new.write(chunk)
     command = [FETCH, f"--server=127.0.0.1:{port}", "--into=copies", "db"]
-    subprocess.run(command, env={"TOKEN": TOKEN}, check=True)
+    report = subprocess.check_output(command, env={"TOKEN": TOKEN}, text=True)
+    print(report, end="")
     assert filecmp.cmp("copies/db", "files/db", shallow=False)
+    return int(report.split()[3].replace(",", ""))
 
 
 def few_changes(port):
@@ -80,6 +82,10 @@ def nothing_in_common(port):
 def more_changes_than_the_quota(port):
     refresh(port, 1024, 2048)
     refresh(port, 4096, 8192)
+
+
+def more_blocks_than_a_question_has(port):
+    assert refresh(port, 1100, 4096) > 1000 << 20
 
 
 def main():
@@ -97,6 +103,7 @@ def main():
             false_alarm_at_every_offset,
             nothing_in_common,
             more_changes_than_the_quota,
+            more_blocks_than_a_question_has,
         ):
             start = time.monotonic()
             case(port)

@@ -116,8 +116,8 @@ test "a question stays within its quota of blocks" {
   }
 
   expect refine.next_round(script, 20_480, scheme_of(:first), 256)?.inserts.size == 10
-  expect refine.next_round(script, 20_480, scheme_of(:first), 256, max_blocks: 11)?.inserts
-    == Set.of([1, 3])
+  limited = refine.next_round(script, 20_480, scheme_of(:first), 256, max_blocks: 11)
+  expect limited?.inserts == Set.of([1, 3, 5]) and block_count(limited) == 11
   expect protocol.max_file_size / block_sizes(protocol.max_file_size)[0]
     <= protocol.max_question_blocks
 }

@@ -27,18 +27,27 @@ pub fn next_round(
 ) -> Round? {
   used = used_blocks(script, block_size)
   var wanted = List<Span>(), inserts = Set<Int>(), room: Int = max_blocks
+  var left_out: (Int, List<Span>)? = none
   for position, instruction in script.instructions {
     if instruction.from is not none or instruction.size < block_size { continue }
     nearby =
       blocks_around(script, position, old_size, block_size).flat_map(span => span.without(used))
     count = nearby.sum(span => span.size())
     cost = count * scheme.pair_size() + nearby.size * typical_run_line_size
-    if count <= room
-        and cost < likely_saving(min(instruction.size, count * block_size), block_size) {
+    if cost >= likely_saving(min(instruction.size, count * block_size), block_size) { continue }
+    if count <= room {
       wanted.append(nearby)
       inserts.add(position)
       room -= count
+    } else if left_out is none {
+      left_out = (position, nearby)
     }
+  }
+
+  // A stretch that's too long gets the room that's left, so it doesn't crowd out the short ones.
+  if left_out is some((position, nearby)) and room > 0 {
+    wanted.append(spans.first(nearby, room))
+    inserts.add(position)
   }
 
   if inserts.is_empty() { return none }

@@ -33,3 +33,15 @@ pub fn Span.without(self, set: [Span]) -> List<Span> {
   if start < @end { parts.push(Span { start, end: @end }) }
   parts
 }
+
+// Returns the lowest `count` numbers of a set.
+pub fn first(set: [Span], count: Int) -> List<Span> {
+  var parts = List<Span>(), left = count
+  for span in set {
+    if left <= 0 { break }
+    parts.push(Span { start: span.start, end: min(span.end, span.start + left) })
+    left -= span.size()
+  }
+
+  parts
+}

@@ -12,4 +12,5 @@ test "spans behave as sets of numbers do" (pairs: List<(Small, Small)>, low: Sma
 
   span = Span { start: low, end: high }
   expect numbers(span.without(set)) == numbers([span]).filter(n => not numbers(spans).has(n))
+  expect numbers(first(set, high)) == numbers(set).first_items(max(high, 0))
 }
