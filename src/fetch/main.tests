@@ -274,15 +274,30 @@ test "a busy server or a changed file is tried again, and silence is given up on
   })
 }
 
+// Cuts the connection, and returns what the client sends on its next one.
+fn reconnect() -> Text {
+  close("server")
+  write_bytes("server", "", 61s).bytes().utf8_lossy()
+}
+
 test "it gives up after 12 connections in a row that build nothing" {
   with_client(client => {
-    for _ in 1..12 {
-      close("server")
-      expect write_bytes("server", "", 61s).bytes() == first_request
-    }
+    for _ in 1..12 { expect reconnect() == first_request }
 
     close("server")
     expect client.wait_for_exit(1s) == 1 and read_file("copies/db") == "old rows"
+  })
+}
+
+test "a connection that builds the start of a new version counts as progress" {
+  with_client(client => {
+    _ = offer("first version")
+    _ = send("insert 1 13\nfirst")
+    for _ in 0..11 { expect reconnect() == resumed_request }
+
+    _ = offer("second version")
+    _ = send("insert 1 14\nsec")
+    expect reconnect() == resumed_request and client.exit_code() is none
   })
 }
 
