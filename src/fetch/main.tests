@@ -301,6 +301,26 @@ test "a connection that builds the start of a new version counts as progress" {
   })
 }
 
+type EmptyConnections = Int where 0 <= it < 12
+type Progress = Int where 1 <= it <= 5
+
+test "whatever came before, it gives up at the 12th connection in a row that builds nothing" (
+  history: List<(EmptyConnections, Progress)>,
+) {
+  set_time_limit(120s)
+  with_client(client => {
+    for version, (empty, progress) in history.first_items(3) {
+      for _ in 0..empty { expect reconnect() != "" }
+      expect offer("version {version}") == "from 0\n"
+      _ = send("insert 1 9\n{"version".first_bytes(progress)}")
+      expect reconnect() == resumed_request
+    }
+
+    for _ in 1..12 { expect reconnect() != "" }
+    expect reconnect() == "" and client.exit_code() == 1
+  })
+}
+
 fn set_mode(path: Path, mode: Int) {
   main_host().run_function(() => file_details.chmod(path, mode) catch e { panic("{e}") })
 }
