@@ -24,6 +24,6 @@
 - Resuming begins with the script. A connection that's lost during the rounds of checksums repeats them. If they were a retry's rounds, it goes back to the first attempt, since a failed check ends a ticket.
 - If a new version is renamed into place, open connections finish the old one. A download that resumes after that starts over.
 - A file that's written in place ends the sessions that are reading it, and `fetch` tries again. So does any other change that ends a ticket, as long as the file still has its name. `fetch` keeps what it has built if the bytes are the same.
-- `fetch` gives up after 12 connections in a row that build nothing, waiting up to a minute between them. It exits with 1 then or on any other failure, and with 2 for a bad option or no token.
+- `fetch` gives up after 12 connections in a row that add nothing to its draft, waiting up to a minute between them. It exits with 1 then or on any other failure, and with 2 for a bad option or no token.
 - `fetch` needs room for both copies. It builds in `.NAME.part`, with `.NAME.label` beside it, and the draft has the old copy's permissions from the start. A draft that's a link, or has a second name, is removed and begun again. Two runs for one file take turns by `.NAME.lock`, which stays.
 - `fetch` ignores Ctrl-C, SIGTERM and a hangup during its last step, which syncs the finished file and renames it. If that step fails or is killed, the next run starts over.

@@ -27,6 +27,7 @@ pub type Draft {
   file: io.File,
   label: Label?,
   pub readonly size: Size,
+  pub readonly appended: Size = 0,  // in this run, counting any that were cleared since
 }
 
 fn part_path(folder: Path, name: FileName) -> Path { "{folder}/.{name}.part" }
@@ -116,6 +117,7 @@ pub fn Draft.clear(edit self) {
 pub fn Draft.append(edit self, piece: [u8]) {
   @file.write_at(@size, piece)
   @size += piece.size
+  @appended += piece.size
 }
 
 // Reads the file back, so that the check covers what's really there.

@@ -4,6 +4,7 @@ import io
 import net
 import settings { Peer, Secret }
 import sockets
+import tasks
 import server/listener { EndReason }
 import /share/protocol { FileName, Offer, Refusal }
 import ./download
@@ -11,6 +12,7 @@ import ./draft { Draft }
 import ./old_copy { OldCopy }
 
 const max_silence = 60s
+const first_delay = 1s
 
 // Brings a file up to date from a server, and downloads only what the old copy lacks.
 // TOKEN is the member's token.
@@ -52,10 +54,10 @@ fn fetch(server: Peer, token: Secret, folder: Path, name: FileName) -> Offer {
   io.make_folders(folder)
   _lock = io.lock("{folder}/.{name}.lock")  // Two runs for one file take turns.
   var next = draft.open(folder, name)
-  var retries = Backoff(max_attempts: 12, first_delay: 1s, max_delay: 1m)
+  var retries = Backoff(max_attempts: 12, first_delay, max_delay: 1m)
   loop {
     previous = old_copy.open("{folder}/{name}")
-    size_before = next.size
+    appended_before = next.appended
     offer = connect_once(
       server,
       token,
@@ -63,10 +65,15 @@ fn fetch(server: Peer, token: Secret, folder: Path, name: FileName) -> Offer {
       previous,
       edit next,
     ) catch Interruption(interruption) {
-      if next.size > size_before { retries.reset() }
       Log.line("{interruption}, with {next.size} bytes built")
-      if retries.wait() { continue }
-      fail interruption
+      if next.appended > appended_before and next.size > 0 {
+        retries.reset()
+        _ = tasks.sleep(first_delay)  // `wait` would count this connection as a failure.
+      } else if not retries.wait() {
+        fail interruption
+      }
+
+      continue
     }
 
     // The draft can't be resumed from here on, so stopping would lose the whole download.
