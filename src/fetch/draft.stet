@@ -30,12 +30,16 @@ pub type Draft {
   pub readonly appended: Size = 0,  // in this run, counting any that were cleared since
 }
 
+fn final_path(folder: Path, name: FileName) -> Path { "{folder}/{name}" }
+
 fn part_path(folder: Path, name: FileName) -> Path { "{folder}/.{name}.part" }
 
 fn label_path(folder: Path, name: FileName) -> Path { "{folder}/.{name}.label" }
 
 // Opens what an earlier download left, or else an empty draft.
 pub fn open(folder: Path, name: FileName) -> Draft {
+  claim never uses files except [files.read, open_part]
+
   file = open_part(folder, name)
   size = file.size()
   Draft { folder, name, file, label: read_label(label_path(folder, name)), size }
@@ -43,6 +47,20 @@ pub fn open(folder: Path, name: FileName) -> Draft {
 
 // A draft has the old copy's permissions from the start, except that its owner may write to it.
 fn open_part(folder: Path, name: FileName) -> io.File {
+  // Only the draft's name is removed, created or opened for writing.
+  claim before io.remove(changed, _) { changed == part_path(folder, name) }
+  claim before io.create_new(changed, _) { changed == part_path(folder, name) }
+  claim before file_details.chmod(changed, _) { changed == part_path(folder, name) }
+  claim before io.open_to_write(changed) { changed == part_path(folder, name) }
+  claim never uses files except [
+    files.read,
+    io.remove,
+    io.create_new,
+    io.File.close,
+    file_details.chmod,
+    io.open_to_write,
+  ]
+
   path = part_path(folder, name)
 
   // Writing through a link would change another file, and perhaps the old copy.
@@ -83,7 +101,11 @@ pub fn Draft.accept(edit self, offer: Offer, old_version: FileTime?) {
     @size == if is_its_start { old @size } else { 0 }
   }
 
-  claim if succeeds { @label?.ticket == offer.ticket }
+  claim if succeeds {
+    @label?.digest == offer.digest and @label?.ticket == offer.ticket
+  }
+
+  claim before io.save(path, _) { path == label_path(old @folder, old @name) }
 
   // The label never names a new file while the bytes of another are still on the disk.
   claim before io.save { is_its_start or Draft.clear returned _ }
@@ -137,8 +159,11 @@ pub fn Draft.install(take self, replaced: OldCopy) {
     io.remove(label_path(@folder, @name), durable: true) returned _
   }
 
-  claim before io.rename(from, _) {
-    from == part_path(@folder, @name) and io.File.sync returned _
+  // What's renamed is the draft, once that very file is synced, and it takes the old copy's name.
+  claim before io.rename(from, to) {
+    from == part_path(@folder, @name)
+      and to == final_path(@folder, @name)
+      and any io.File.sync(synced) returned _ { synced.name == old @file.name }
   }
 
   Draft { folder, name, file, .. } = take self
@@ -149,5 +174,5 @@ pub fn Draft.install(take self, replaced: OldCopy) {
   file.sync()
   if replaced.file is some(old_file) { _ = file_details.copy_permissions(old_file, file) }
   file.close()
-  io.rename(part_path(folder, name), "{folder}/{name}")
+  io.rename(part_path(folder, name), final_path(folder, name))
 }
