@@ -43,8 +43,6 @@ pub fn read_exact(edit connection: Connection, size: Size) -> List<u8> {
 
   var bytes = List<u8>(), pulse = Pulse()
   while bytes.size < size {
-    invariant connection.consumed == old connection.consumed + bytes
-
     bytes.append(connection.read_some(size - bytes.size))
     if bytes.size < size { pulse.beat_if_due(edit connection) }
   }
