@@ -4,6 +4,11 @@
 - **Who is a member?** The spec doesn't say. A member is whoever has a token that the operator listed, and every member may fetch every file.
 - **Is the data secret?** The spec calls it test data, so nothing is encrypted, not even the token. Across the Internet, put the server behind a VPN or a tunnel.
 - **Do checksums count against the bytes saved?** Here they don't. The count is the bytes of the new file that are copied and not sent.
+- **May a file be served while a program has it open for writing?** Here it is, and a member can then get a file that's half written, with no warning: if the writer pauses for a whole session, or writes through a memory mapping. Publishing by a rename avoids that. The alternative is to answer `changed` until the writer closes it, which would never serve a database that stays open.
+- **Should a download that's thrown away be used as an old copy?** After a failed check, a new version, or a failed or killed last step, everything is downloaded again. So a member whose connection drops never finishes a file that's replaced more often than it can be downloaded. Searching the draft too would save most of that, and needs room for a third copy.
+- **Should the rounds of checksums be resumable?** Here only the script is. A connection that never lasts through the rounds and the digest, which take minutes for the largest files, gets nowhere. Resuming them means keeping half-made scripts on the server.
+- **Is about 1 GiB enough to save when every page has changed?** The limits on a question and a script keep a session under 200 MB. Saving more takes more memory.
+- **Should an old copy that's a link stay one?** Here the link is replaced. The alternative is to replace the file that it leads to.
 
 ## Rules that must always hold
 1. A match on the quick checksum alone never causes a copy.
