@@ -1,14 +1,8 @@
 # Notes
 
 ## Open questions
-- **Who is a member?** The spec doesn't say. A member is whoever has a token that the operator listed, and every member may fetch every file.
-- **Is the data secret?** The spec calls it test data, so nothing is encrypted, not even the token. Across the Internet, put the server behind a VPN or a tunnel.
-- **Do checksums count against the bytes saved?** Here they don't. The count is the bytes of the new file that are copied and not sent.
-- **May a file be served while a program has it open for writing?** Here it is, and a member can then get a file that's half written, with no warning: if the writer pauses for a whole session, or writes through a memory mapping. Publishing by a rename avoids that. The alternative is to answer `changed` until the writer closes it, which would never serve a database that stays open.
 - **Should a download that's thrown away be used as an old copy?** After a failed check, a new version, or a failed or killed last step, everything is downloaded again. So a member whose connection drops never finishes a file that's replaced more often than it can be downloaded. Searching the draft too would save most of that, and needs room for a third copy.
 - **Should the rounds of checksums be resumable?** Here only the script is. A connection that never lasts through the rounds and the digest, which take minutes for the largest files, gets nowhere. Resuming them means keeping half-made scripts on the server.
-- **Is about 1 GiB enough to save when every page has changed?** The limits on a question and a script keep a session under 200 MB. Saving more takes more memory.
-- **Should an old copy that's a link stay one?** Here the link is replaced. The alternative is to replace the file that it leads to.
 
 ## Rules that must always hold
 1. A match on the quick checksum alone never causes a copy.
@@ -19,10 +13,14 @@
 6. Only members get anything, and only files from the served folder.
 
 ## Other rules
+- A member is whoever has a token that the operator listed, and every member may fetch every file.
+- Nothing is encrypted, not even the token.
+- Checksums don't count against the bytes saved.
+- A file that's open for writing is served, so publishers must rename. Otherwise a member can get a file that's half written, with no warning, if the writer pauses for a whole session or writes through a memory mapping.
 - A file's name has at most 240 bytes, with no slash, backslash or byte below a space, and doesn't begin with a dot. Subfolders aren't served.
 - A link is followed only if it stays inside the folder, at either end. If the old copy is a link, `fetch` replaces the link, and leaves the file that it led to.
 - Only whole blocks have checksums, so up to 63 bytes at the end of an unchanged file are sent again.
-- A round asks about at most 1,048,576 blocks, and the first unmatched stretch that doesn't fit gets the room that's left. So if every 4 KiB page changed, only about 1 GiB is saved, however large the file is.
+- A round asks about at most 1,048,576 blocks, and the first unmatched stretch that doesn't fit gets the room that's left. So if every 4 KiB page changed, about 1 GiB is saved, however large the file is, and that's enough.
 - Once a script has about 1,048,576 instructions, the search stops and the rest is sent as it is.
 - A ticket lasts a day, and works only for the same member, version of the file and size of old copy. Any change to the file counts as a new version, even one to its permissions or one that puts its time back. Tickets are kept in memory: 10,000 of them, or 256 MiB of scripts. Losing one costs the checksums again, but not what was downloaded.
 - If the old copy has changed when `fetch` reconnects, it sends its checksums again and keeps what it has built. A retry is resumed regardless.
