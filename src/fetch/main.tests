@@ -301,6 +301,19 @@ test "a connection that builds the start of a new version counts as progress" {
   })
 }
 
+test "it gives up after 12 connections whose downloads all fail their check" {
+  with_client(client => {
+    for number in 1..=12 {
+      expect send("script 8 1 0 {digest("new rows")} {number.hex(32)}\n") == "from 0\n"
+      expect send("insert 1 8\nbad rows") == "check {digest("bad rows")}\n"
+      _ = write_bytes("server", "retry\n", 10ms)
+      expect (reconnect() != "") == (number < 12)
+    }
+
+    expect client.exit_code() == 1 and read_file("copies/db") == "old rows"
+  })
+}
+
 type EmptyConnections = Int where 0 <= it < 12
 type Progress = Int where 1 <= it <= 5
 
