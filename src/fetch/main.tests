@@ -334,6 +334,33 @@ test "whatever came before, it gives up at the 12th connection in a row that bui
   })
 }
 
+// The ways in which a connection can leave the member no further on.
+type Waste = silence | refusal | bare_offer | bad_insert | bad_copy
+
+fn waste_connection(waste: Waste) {
+  if waste is :bare_offer | :bad_insert | :bad_copy { expect offer("new rows") == "from 0\n" }
+  ending = match waste {
+    :silence | :bare_offer => ""
+    :refusal => "error busy\n"
+    :bad_insert => "insert 1 8\nbad rowsretry\n"
+    :bad_copy => "copy 1 8 0\nretry\n"
+  }
+
+  _ = write_bytes("server", ending, 10ms)
+}
+
+test "however its connections are wasted, it gives up at the 12th" (wastes: [Waste; 12]) {
+  set_time_limit(120s)
+  with_client(client => {
+    for earlier, waste in wastes {
+      waste_connection(waste)
+      expect (reconnect() != "") == (earlier < 11)
+    }
+
+    expect client.exit_code() == 1 and read_file("copies/db") == "old rows"
+  })
+}
+
 fn set_mode(path: Path, mode: Int) {
   main_host().run_function(() => file_details.chmod(path, mode) catch e { panic("{e}") })
 }
