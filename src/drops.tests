@@ -1,0 +1,104 @@
+// These tests count what the real programs send each other over a line that drops.
+import server/scenarios { HostProcess, TestHost, close, host, listen_at, write_bytes }
+import ./fetch/main as client
+import ./helpers { noise }
+import ./main
+
+with scenarios
+
+const token = "0123456789abcdef"
+
+// What a caller may send on a connection besides checksums, with one that's cut in two.
+const upward_overhead = 190
+
+fn home() -> TestHost { host("home") }
+
+fn with_files(old_copy: [u8], new_file: [u8], scenario: fn()) {
+  scenarios.run(
+    main.main,
+    settings: ["TOKENS=ann:{token}", "--listen", "0.0.0.0:8090", "--root", "files"],
+    files: [("files/db", new_file)],
+    other_programs: _ => client.main(),
+    () => {
+      home().write_file("copies/db", old_copy)
+      listen_at("near end", 9000)
+      scenario()
+    },
+  )
+}
+
+fn start_fetch() -> HostProcess {
+  home().start_command("TOKEN={token} --server server:9000 --into copies db", program: "fetch")
+}
+
+// A run of fetch, and all that has crossed the line to it and from it.
+type Line { run: HostProcess, up: List<u8> = [], down: List<u8> = [], connections: Int = 0 }
+
+fn Line.new() -> Line { Line { run: start_fetch() } }
+
+// Carries one connection, until fetch hangs up or `limit` bytes have crossed, counting both ways.
+fn Line.carry(edit self, limit: Size = 1 << 30) {
+  var left = limit, near = write_bytes("near end", "", 61s)
+  if near.bytes().is_empty() { return }
+  @connections += 1
+  loop {
+    far = write_bytes("far end", pass(near.bytes(), edit left, edit @up), 1s)
+    if near.is_closed() { break }
+    near = write_bytes("near end", pass(far.bytes(), edit left, edit @down), 1s)
+    if left == 0 { break }
+  }
+
+  for end in ["near end", "far end"] { close(end) }
+}
+
+fn pass(bytes: [u8], edit left: Size, edit crossed: List<u8>) -> List<u8> {
+  passed = bytes.first_items(left)
+  left -= passed.size
+  crossed.extend(passed)
+  copy passed
+}
+
+fn Line.stop_and_run_again(edit self) {
+  @run.signal(:kill)
+  @run = start_fetch()
+}
+
+fn Line.finish(edit self, new_file: [u8], limit: Size = 1 << 30) {
+  while @run.exit_code() is none { @carry(limit) }
+
+  expect @run.exit_code() == 0 and home().read_file_bytes("copies/db") == copy new_file
+}
+
+fn Line.count(self, line_start: Str) -> Int { @down.utf8_lossy().count(line_start) }
+
+fn old_db() -> List<u8> { noise(1, 1 << 17) }
+
+// Every other KiB has changed, so there are three rounds, and the last two have 64 runs.
+fn new_db() -> List<u8> {
+  var file = old_db()
+  for offset in 500..file.size by 2048 { file[offset] ^= 1 }
+  file
+}
+
+const checksum_bytes = (128 + 256 + 256) * 13
+
+type Limit = Int where 1 <= it <= 8000
+data Drop { limit: Limit, is_stopped: Bool }
+
+test "wherever the line drops or fetch is stopped, no checksum crosses it twice" (
+  drops: List<Drop>,
+) {
+  set_time_limit(120s)
+  with_files(old_db(), new_db(), () => {
+    var line = Line()
+    for drop in drops.first_items(6) {
+      line.carry(drop.limit)
+      if line.run.exit_code() is not none { break }
+      if drop.is_stopped { line.stop_and_run_again() }
+    }
+
+    line.finish(new_db())
+    expect line.up.size <= checksum_bytes + line.connections * upward_overhead
+    expect line.count("retry\n") == 0
+  })
+}
