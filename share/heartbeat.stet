@@ -36,20 +36,6 @@ fn beat(edit connection: Connection) {
   connection.flush()
 }
 
-// Beats while the bytes arrive, since the other end may have handed them all to a tunnel long ago.
-pub fn read_exact(edit connection: Connection, size: Size) -> List<u8> {
-  claim if succeeds { result.size == size }
-  claim if succeeds { connection.consumed == old connection.consumed + result }
-
-  var bytes = List<u8>(), pulse = Pulse()
-  while bytes.size < size {
-    bytes.append(connection.read_some(size - bytes.size))
-    if bytes.size < size { pulse.beat_if_due(edit connection) }
-  }
-
-  bytes
-}
-
 // Returns the next line that isn't a heartbeat.
 pub fn next_line(edit connection: Connection) -> List<u8> {
   loop {

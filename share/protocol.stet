@@ -72,6 +72,20 @@ pub data Question { scheme: Scheme, block_size: BlockSize, runs: List<Run> }
 
 pub fn Question.answer_size(self) -> Int { @runs.sum(run => run.count) * @scheme.pair_size() }
 
+// Leaves out the first `count` blocks.
+pub fn Question.after(self, count: Size) -> Question {
+  var runs = List<Run>(), to_skip = count
+  for run in @runs {
+    skipped = min(to_skip, run.count)
+    to_skip -= skipped
+    if skipped < run.count {
+      runs.push(Run { offset: run.offset + skipped * @block_size, count: run.count - skipped })
+    }
+  }
+
+  Question { scheme: @scheme, block_size: @block_size, runs }
+}
+
 // What the server says of a script before it sends the instructions.
 pub data Offer {
   size: FileSize,

@@ -1,22 +1,27 @@
-// The scripts that callers are partway through. One who comes back with a ticket needn't send its
-// checksums again. This is only a cache: without it, a caller gets a new script and resumes that.
+// The scripts and the rounds that callers are partway through. One who comes back with a ticket
+// needn't send its checksums again. This is only a cache: without it, the rounds begin again.
 import codec
 import lru { Lru }
-import /share/protocol { Digest, FileName, FileSize, Offer, Ticket }
+import /share/protocol { BlockSize, Digest, FileName, FileSize, Offer, Ticket }
 import ./attempt { Attempt }
 import ./script { Script }
 import ./served { Version }
 
-const max_deliveries = 10_000
+const max_tickets = 10_000
 const max_memory = 256 << 20
 const memory_per_instruction = 24
 const lifetime = 24h
 
-// Everything that has to be the same for a script to be used again.
+// Everything that has to be the same for a script or an answer to be used again.
 pub data Purpose { member: Text, name: FileName, version: Version, old_size: FileSize }
+
+// The rounds of one attempt. Their answers are kept under a ticket that the caller already has,
+// if there is one.
+pub data Rounds { ticket: Ticket?, purpose: Purpose, attempt: Attempt }
 
 pub type Delivery {
   pub readonly ticket: Ticket,
+  pub readonly rounds_ticket: Ticket?,
   pub readonly purpose: Purpose,
   pub readonly attempt: Attempt,
   pub readonly script: Script,
@@ -24,15 +29,11 @@ pub type Delivery {
 }
   claim @script.size == @purpose.version.stat.size
 
-pub fn Delivery.new(
-  purpose: Purpose,
-  attempt: Attempt,
-  take script: Script,
-  digest: Digest,
-) -> Delivery {
-  proved require script.size == purpose.version.stat.size
+pub fn Delivery.new(rounds: Rounds, take script: Script, digest: Digest) -> Delivery {
+  proved require script.size == rounds.purpose.version.stat.size
 
-  Delivery { ticket: codec.hex(Random.bytes(16)), purpose, attempt, script, digest }
+  Rounds { ticket: rounds_ticket, purpose, attempt } = rounds
+  Delivery { ticket: codec.hex(Random.bytes(16)), rounds_ticket, purpose, attempt, script, digest }
 }
 
 pub fn Delivery.offer(self) -> Offer {
@@ -45,24 +46,94 @@ pub fn Delivery.offer(self) -> Offer {
   }
 }
 
-pub locked port Deliveries = Unfinished { remember, look_up, forget }
+pub locked port Deliveries = Unfinished {
+  remember,
+  look_up,
+  forget,
+  begin_rounds,
+  answer_so_far,
+  add_to_answer,
+  forget_rounds,
+}
 
-pub type Unfinished { by_ticket: Lru<Text, Frozen<Delivery>> }
+// A caller may choose the ticket of its rounds, so each member has tickets of its own for those.
+type Key = script(Ticket) | rounds(member: Text, Ticket)
+
+type Entry = script(Frozen<Delivery>) | rounds(Rounds, answers: Map<BlockSize, List<u8>>)
+
+fn Entry.weight(self) -> Int {
+  match self {
+    :script(delivery) => delivery.script.instructions.size * memory_per_instruction
+    :rounds(_, answers) => answers.map((_, answer) => answer.size).sum()
+  }
+}
+
+fn Rounds.key(self) -> Key? { :rounds(@purpose.member, try @ticket) }
+
+pub type Unfinished { entries: Lru<Key, Entry> }
 
 pub fn Unfinished.new() -> Unfinished {
-  Unfinished { by_ticket: Lru.new(max_entries: max_deliveries, max_weight: max_memory) }
+  Unfinished { entries: Lru.new(max_entries: max_tickets, max_weight: max_memory) }
+}
+
+fn Unfinished.put(edit self, key: Key, take entry: Entry, now: MonotonicTime) {
+  weight = entry.weight()
+  _ = @entries.put(key, entry, weight, expires: now + lifetime)
 }
 
 pub fn Unfinished.remember(edit self, delivery: Frozen<Delivery>, now: MonotonicTime) {
-  weight = delivery.script.instructions.size * memory_per_instruction
-  _ = @by_ticket.put(delivery.ticket, delivery, weight, expires: now + lifetime)
+  @put(:script(delivery.ticket), :script(delivery), now)
 }
 
 pub fn Unfinished.look_up(edit self, ticket: Ticket, now: MonotonicTime) -> Frozen<Delivery>? {
-  @by_ticket.get(ticket, now)
+  some(:script(delivery)) = @entries.lookup(:script(ticket), now) else return none
+  delivery
 }
 
-pub fn Unfinished.forget(edit self, ticket: Ticket) { @by_ticket.remove(ticket) }
+pub fn Unfinished.forget(edit self, ticket: Ticket) { @entries.remove(:script(ticket)) }
+
+// Keeps the ticket's answers only if they belong to these very rounds.
+pub fn Unfinished.begin_rounds(edit self, rounds: Rounds, now: MonotonicTime) {
+  key = rounds.key() else return
+  if @entries.lookup(key, now) is some(:rounds(kept, _)) and kept == rounds { return }
+  @put(key, :rounds(rounds, Map()), now)
+}
+
+pub fn Unfinished.answer_so_far(
+  edit self,
+  rounds: Rounds,
+  block_size: BlockSize,
+  now: MonotonicTime,
+) -> List<u8> {
+  key = rounds.key() else return []
+  some(:rounds(kept, answers)) = @entries.lookup(key, now) else return []
+  if kept == rounds and answers.get(block_size) is some(answer) { answer } else { [] }
+}
+
+// `answer` is all that one connection knows of it. A connection that was given up on may still be
+// receiving, so this only ever adds what no other has.
+pub fn Unfinished.add_to_answer(
+  edit self,
+  rounds: Rounds,
+  block_size: BlockSize,
+  answer: [u8],
+  now: MonotonicTime,
+) {
+  key = rounds.key() else return
+  edit entry = @entries.lookup(key, now) else return
+  if edit entry is :rounds(kept, answers) and kept == rounds {
+    edit known = answers.get_or_insert(block_size, [])
+    if known.size < answer.size { known.extend(answer[known.size..]) }
+
+    // Only `put` changes an entry's weight.
+    grown = Entry.rounds(rounds, replace(edit answers, Map()))
+    @put(key, grown, now)
+  }
+}
+
+pub fn Unfinished.forget_rounds(edit self, member: Str, ticket: Ticket) {
+  @entries.remove(:rounds(member, ticket))
+}
 
 pub fn recall(ticket: Ticket?, purpose: Purpose) -> Frozen<Delivery>? {
   claim if result is some(delivery) { delivery.purpose == purpose }

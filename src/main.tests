@@ -290,6 +290,84 @@ test "callers that use one ticket at once each get the whole script" {
   })
 }
 
+const chosen_ticket: Text = "ab".repeat(16)
+
+fn three_blocks() -> Question {
+  Question { ..one_block(:first), runs: [Run { offset: 0, count: 3 }] }
+}
+
+fn three_pairs() -> List<u8> { answer(three_blocks(), noise(1, 192)) }
+
+fn asks_for(run: Str) -> Text { "checksums 11400714819323198485 8 64 1\nrun {run}\n" }
+
+// Sends one block's checksums and part of the next one's, and leaves the connection open.
+fn abandon_round() {
+  write_file("files/db", noise(1, 192))
+  expect fetch("a", "192 {chosen_ticket} db\n") == asks_for("0 3")
+  expect send("a", three_pairs()[..20]) == ""
+}
+
+test "a ticket that the caller chose resumes a round, until the caller has taken the script" {
+  with_server(() => {
+    abandon_round()
+    if each(true, false) {
+      close("a")
+      wait(23h)
+    }
+
+    expect fetch("b", "192 {chosen_ticket} db\n") == asks_for("64 2")
+    expect send("b", three_pairs()[13..]) == "script 192 1 192\n"
+    expect fetch("c", "192 {chosen_ticket} db\nfrom 0\n") == "script 192 1 192\ncopy 1 192 0\n"
+    expect fetch("d", "192 {chosen_ticket} db\n") == asks_for("0 3")
+  })
+}
+
+test "rounds begin again for another old copy, file or version, or after a day or a restart" {
+  with_server(() => {
+    abandon_round()
+    var arguments = "192 {chosen_ticket} db\n"
+    match each(0..6) {
+      0 => arguments = "193 {chosen_ticket} db\n"
+      1 => arguments = "192 - db\n"
+      2 => {
+        write_file("files/other", noise(1, 192))
+        arguments = "192 {chosen_ticket} other\n"
+      }
+      3 => write_file("files/db", noise(2, 192))
+      4 => wait(25h)
+      else => {
+        kill()
+        start([])
+      }
+    }
+
+    expect fetch("b", arguments) == asks_for("0 3")
+  })
+}
+
+test "another member neither gets nor disturbs a ticket's rounds" {
+  with_server(() => {
+    abandon_round()
+    expect send("bo", "hello bo-{token}\nfetch 192 {chosen_ticket} db\n") == asks_for("0 3")
+    expect send("bo", noise(2, 39) + "from 192\n".bytes) == "script 192 1 0\n"
+    expect fetch("b", "192 {chosen_ticket} db\n") == asks_for("64 2")
+  })
+}
+
+test "connections that answer one round at once don't garble it" {
+  with_server(() => {
+    abandon_round()
+    for name in ["b", "c"] { _ = fetch(name, "192 {chosen_ticket} db\n") }
+
+    pieces = [("a", 20, 30), ("b", 13, 39), ("c", 13, 26)]
+    _ = simulate(
+      only: [],
+      () => tasks.map(pieces, ((name, from, to)) => send(name, three_pairs()[from..to])),
+    )
+    expect fetch("d", "192 {chosen_ticket} db\n") == "script 192 1 192\n"
+  })
+}
+
 test "heartbeats keep a member's connection open, but not a stranger's" {
   with_server(() => {
     expect send("stranger", "\n") == "error bad_request\n"

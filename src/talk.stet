@@ -6,10 +6,10 @@ import tasks
 import server/auth_throttle
 import server/config
 import server/listener { Connection, EndReason }
-import /share/heartbeat
+import /share/heartbeat { Pulse }
 import /share/protocol { Digest, Question, Refusal, Reply, Request }
 import ./attempt { Attempt }
-import ./deliveries { Deliveries, Delivery, Purpose }
+import ./deliveries { Deliveries, Delivery, Purpose, Rounds }
 import ./evidence
 import ./plan { Planner }
 import ./script { Script, inserted_size, total_size }
@@ -82,7 +82,7 @@ fn serve_member(edit connection: Connection, root: Path, member: Str) {
     }
   }
 
-  claim before prepare(_, source, _, _) {
+  claim before prepare(_, source, _) {
     any served.open returned opened { identical(opened, source) }
   }
 
@@ -90,7 +90,7 @@ fn serve_member(edit connection: Connection, root: Path, member: Str) {
   claim never uses Delivery.new except [prepare]
 
   // A session begins with the first attempt, unless a ticket resumes a later one.
-  claim before prepare(_, _, _, attempt) { deliver called or attempt is :first }
+  claim before prepare(_, _, rounds) { deliver called or rounds.attempt is :first }
 
   // Each script after that follows a failed check and `retry`, and is of the next attempt.
   claim before deliver(_, _, next) {
@@ -117,8 +117,8 @@ fn serve_member(edit connection: Connection, root: Path, member: Str) {
   :fetch(wanted) = receive(edit connection) else fail Refusal.bad_request
   file = served.open(root, wanted.name)
   purpose = Purpose { member, name: wanted.name, version: file.version, old_size: wanted.old_size }
-  var delivery =
-    deliveries.recall(wanted.ticket, purpose) else prepare(edit connection, file, purpose, :first)
+  var delivery = deliveries.recall(wanted.ticket, purpose)
+    else prepare(edit connection, file, Rounds { ticket: wanted.ticket, purpose, attempt: :first })
   loop {
     built = deliver(edit connection, file, delivery.value)
     Deliveries.forget(delivery.ticket)
@@ -127,20 +127,21 @@ fn serve_member(edit connection: Connection, root: Path, member: Str) {
     Log.line("{member}'s {wanted.name} failed its check after the {delivery.attempt.name} attempt")
     attempt = delivery.attempt.next() else fail Refusal.check_failed
     send(edit connection, :retry)
-    delivery = prepare(edit connection, file, purpose, attempt)
+    delivery = prepare(edit connection, file, Rounds { ticket: none, purpose, attempt })
   }
 }
 
-fn prepare(
-  edit connection: Connection,
-  file: ServedFile,
-  purpose: Purpose,
-  attempt: Attempt,
-) -> Frozen<Delivery> {
-  proved require purpose.version == file.version
-  claim if succeeds { result.purpose == purpose and result.attempt == attempt }
-  claim before ask(_, question) { attempt.scheme == question.scheme }
-  claim if succeeds and attempt is :literal { result.script.saved == 0 }
+fn prepare(edit connection: Connection, file: ServedFile, rounds: Rounds) -> Frozen<Delivery> {
+  proved require rounds.purpose.version == file.version
+  claim if succeeds {
+    result.purpose == rounds.purpose and result.attempt == rounds.attempt
+  }
+
+  claim before ask(_, question, asked) {
+    asked == rounds and rounds.attempt.scheme == question.scheme
+  }
+
+  claim if succeeds and rounds.attempt is :literal { result.script.saved == 0 }
 
   // A match on the quick checksum alone never causes a copy. A write would make `holds` false.
   claim never uses files except [files.read]
@@ -167,7 +168,8 @@ fn prepare(
   // Every attempt's script is remembered, so that its ticket can resume it.
   claim if succeeds { Deliveries.remember(result) called }
 
-  var planner = Planner(file.size, purpose.old_size, attempt)
+  Deliveries.begin_rounds(rounds, Clock.monotonic())
+  var planner = Planner(file.size, rounds.purpose.old_size, rounds.attempt)
   while planner.next_round() is some(round) {
     invariant planner.script.size == file.size
 
@@ -176,12 +178,12 @@ fn prepare(
       if file.holds(contents) { is_vouched_for(planner.script, contents) }
     }
 
-    answer = ask(edit connection, round.question)
+    answer = ask(edit connection, round.question, rounds)
     heartbeat.during(edit connection, () => planner.apply(round, answer, file))
   }
 
   digest = heartbeat.during(edit connection, () => file.digest())
-  delivery = Frozen.of(Delivery(purpose, attempt, planner.script, digest))
+  delivery = Frozen.of(Delivery(rounds, planner.script, digest))
   Deliveries.remember(delivery, Clock.monotonic())
   delivery
 }
@@ -190,7 +192,7 @@ fn prepare(
 spec fn is_vouched_for(script: Script, contents: [u8]) -> Bool {
   every offset in 0..script.size {
     if script.origin_of(offset) is some(from) {
-      any ask(_, question) returned answer {
+      any ask(_, question, _) returned answer {
         evidence.vouches_for_byte(question, answer, contents, offset, from)
       }
     }
@@ -198,20 +200,46 @@ spec fn is_vouched_for(script: Script, contents: [u8]) -> Bool {
 }
 
 spec fn answers_can_be_trusted(old_copy: [u8], contents: [u8]) -> Bool {
-  every ask(_, question) returned answer {
+  every ask(_, question, _) returned answer {
     evidence.is_honest(question, answer, old_copy)
       and not evidence.has_collision(question, old_copy, contents)
   }
 }
 
-fn ask(edit connection: Connection, question: Question) -> List<u8> {
-  claim if succeeds { connection.consumed == old connection.consumed + result }
+// Returns the whole answer, but only asks for the part that no earlier connection brought.
+fn ask(edit connection: Connection, question: Question, rounds: Rounds) -> List<u8> {
+  claim if succeeds {
+    last Deliveries.answer_so_far(rounds, question.block_size, _) returned kept
+      and kept + connection.consumed[(old connection.consumed).size..] == result
+  }
 
+  pair_size = question.scheme.pair_size()
+  var answer = Deliveries.answer_so_far(rounds, question.block_size, Clock.monotonic())
+  size = question.answer_size()
+  answer.truncate(size)
+  if answer.size < size {
+    send_question(edit connection, question.after(answer.size / pair_size))
+  }
+
+  // The caller may have handed all of its answer to a tunnel long ago, so it needs heartbeats.
+  var pulse = Pulse()
+  while answer.size < size {
+    answer.append(connection.read_some(size - answer.size))
+
+    // This can't wait for the connection to fail, since the caller often notices that first.
+    whole_pairs = answer[..answer.size - answer.size % pair_size]
+    Deliveries.add_to_answer(rounds, question.block_size, whole_pairs, Clock.monotonic())
+    if answer.size < size { pulse.beat_if_due(edit connection) }
+  }
+
+  answer
+}
+
+fn send_question(edit connection: Connection, question: Question) {
   var lines = Reply.checksums(question.scheme, question.block_size, question.runs.size).line()
   for run in question.runs { lines.add(Reply.run(run).line()) }
   connection.send(lines)
   connection.read_timeout = 10m  // A long question may still be in a slow tunnel's buffers.
-  heartbeat.read_exact(edit connection, question.answer_size())
 }
 
 // Returns the digest of the file that the caller built.
@@ -245,6 +273,12 @@ fn deliver(edit connection: Connection, file: ServedFile, delivery: Delivery) ->
   send(edit connection, :script(delivery.offer()))
   :from(start) = receive(edit connection) else fail Refusal.bad_request
   if start > file.size { fail Refusal.bad_request }
+
+  // Only now is the caller known to have the script's ticket.
+  if delivery.rounds_ticket is some(ticket) {
+    Deliveries.forget_rounds(delivery.purpose.member, ticket)
+  }
+
   var transcript = Transcript()
   transfer.send_instructions(edit connection, edit transcript, file, delivery.script, start)
   :check(built) = receive(edit connection) else fail Refusal.bad_request
