@@ -26,8 +26,10 @@ fn is_file_name(name: Str) -> Bool {
 // The SHA-256 of a whole file.
 pub type Digest = Text where is_hex(it, 64)
 
-// Names a script that the server remembers.
+// Names a script or unfinished rounds that the server remembers.
 pub type Ticket = Text where is_hex(it, 32)
+
+pub fn new_ticket() -> Ticket { codec.hex(Random.bytes(16)) }
 
 fn is_hex(text: Str, size: Int) -> Bool {
   text.size == size and text.bytes.all(byte => byte is '0'..='9' | 'a'..='f')

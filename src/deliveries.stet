@@ -1,6 +1,5 @@
 // The scripts and the rounds that callers are partway through. One who comes back with a ticket
 // needn't send its checksums again. This is only a cache: without it, the rounds begin again.
-import codec
 import lru { Lru }
 import /share/protocol { BlockSize, Digest, FileName, FileSize, Offer, Ticket }
 import ./attempt { Attempt }
@@ -33,7 +32,7 @@ pub fn Delivery.new(rounds: Rounds, take script: Script, digest: Digest) -> Deli
   proved require script.size == rounds.purpose.version.stat.size
 
   Rounds { ticket: rounds_ticket, purpose, attempt } = rounds
-  Delivery { ticket: codec.hex(Random.bytes(16)), rounds_ticket, purpose, attempt, script, digest }
+  Delivery { ticket: protocol.new_ticket(), rounds_ticket, purpose, attempt, script, digest }
 }
 
 pub fn Delivery.offer(self) -> Offer {

@@ -1,5 +1,5 @@
 // These tests count what the real programs send each other over a line that drops.
-import server/scenarios { HostProcess, TestHost, close, host, listen_at, write_bytes }
+import server/scenarios { HostProcess, TestHost, close, host, listen_at, wait, write_bytes }
 import ./fetch/main as client
 import ./helpers { noise }
 import ./main
@@ -49,6 +49,7 @@ fn Line.carry(edit self, limit: Size = 1 << 30) {
   }
 
   for end in ["near end", "far end"] { close(end) }
+  wait(500ms)  // If it has the whole file, it takes its last step.
 }
 
 fn pass(bytes: [u8], edit left: Size, edit crossed: List<u8>) -> List<u8> {
@@ -99,6 +100,20 @@ test "wherever the line drops or fetch is stopped, no checksum crosses it twice"
 
     line.finish(new_db())
     expect line.up.size <= checksum_bytes + line.connections * upward_overhead
+    expect line.count("retry\n") == 0
+  })
+}
+
+test "checksums of an old copy that has changed since aren't used" (drop: Drop) {
+  set_time_limit(120s)
+  with_files(old_db(), new_db(), () => {
+    var line = Line()
+    line.carry(drop.limit)
+    if drop.is_stopped { line.run.signal(:kill) }
+    home().write_file("copies/db", old_db()[64..] + old_db()[..64])
+    if drop.is_stopped { line.run = start_fetch() }
+
+    line.finish(new_db())
     expect line.count("retry\n") == 0
   })
 }

@@ -95,7 +95,7 @@ test "a draft whose sync failed isn't installed by the next run" {
 
 test "a draft that was damaged between two runs fails its check, and the retry mends it" {
   with_files(old_db(), new_db(), () => {
-    expect simulate(replay: "error(Disk.write_at, 3, failed(full))", () => fetch()).exit_code == 1
+    expect simulate(replay: "error(Disk.write_at, 4, failed(full))", () => fetch()).exit_code == 1
     expect home().read_file_bytes("copies/.db.part") is some(part) and part.size > 0
     home().write_file("copies/.db.part", "damaged")
 

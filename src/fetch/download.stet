@@ -1,7 +1,7 @@
 // The caller's side of one connection.
 import server/listener { Connection }
 import /share/heartbeat { Pulse }
-import /share/protocol { FileName, Offer, Question, Reply, Request, Run, Wanted }
+import /share/protocol { FileName, Offer, Question, Reply, Request, Run, Ticket, Wanted }
 import ./draft { Draft }
 import ./old_copy { OldCopy }
 
@@ -25,7 +25,13 @@ pub fn complete(
   claim if succeeds { last Draft.digest returned built and built == result.digest }
 
   // Nothing changes the draft after its last check.
-  claim never uses files except [files.read, Draft.accept, Draft.append, Draft.clear]
+  claim never uses files except [
+    files.read,
+    Draft.begin_rounds,
+    Draft.accept,
+    Draft.append,
+    Draft.clear,
+  ]
   claim if succeeds {
     after Draft.digest returned _ {
       Draft.digest returned _ or (Draft.append never called and Draft.clear never called)
@@ -36,7 +42,7 @@ pub fn complete(
   ticket = draft.ticket(old_version)
   send(edit connection, :fetch(Wanted { name, old_size: old_copy.size, ticket }))
   loop {
-    offer = answer_questions(edit connection, old_copy)
+    offer = answer_questions(edit connection, old_copy, ticket, edit draft)
     draft.accept(offer, old_version)
     follow_script(edit connection, offer, old_copy, edit draft)
     digest = heartbeat.during(edit connection, () => draft.digest())
@@ -53,12 +59,18 @@ pub fn complete(
   }
 }
 
-fn answer_questions(edit connection: Connection, old_copy: OldCopy) -> Offer {
+fn answer_questions(
+  edit connection: Connection,
+  old_copy: OldCopy,
+  ticket: Ticket,
+  edit draft: Draft,
+) -> Offer {
   loop {
     match receive(edit connection) {
       :script(offer) => return offer
       :checksums(scheme, block_size, run_count) if run_count <= protocol.max_question_blocks => {
         runs = List.filled_by(run_count, _ => receive_run(edit connection))
+        draft.begin_rounds(ticket, old_copy.version)
         answer(edit connection, Question { scheme, block_size, runs }, old_copy)
       }
       else => fail BadReply {}

@@ -14,8 +14,8 @@ const owner_may_write = 0o200
 // Says which file a draft is the start of. How far it has got is just its size. If a power cut
 // leaves wrong bytes in it, the final check finds them.
 data Label {
-  digest: Digest,
-  ticket: Ticket,
+  digest: Digest?,                // none until the first offer
+  ticket: Ticket,                 // of a script, or of the rounds that lead to one
   old_version: FileTime? = none,  // if the ticket is only for one version of the old copy
 }
 
@@ -88,10 +88,27 @@ fn read_label(path: Path) -> Label? {
   bytes.try_decode<Label>(saved)
 }
 
-// A script that was made for another version of the old copy would copy wrong bytes.
-pub fn Draft.ticket(self, old_version: FileTime?) -> Ticket? {
-  label = try @label
-  if label.old_version is none or label.old_version == old_version { label.ticket } else { none }
+// Returns the ticket to resume by, or else a new one for the rounds. Checksums or a script of
+// another version of the old copy would copy wrong bytes.
+pub fn Draft.ticket(self, old_version: FileTime?) -> Ticket {
+  if @label is some(label) and (label.old_version is none or label.old_version == old_version) {
+    return label.ticket
+  }
+
+  protocol.new_ticket()
+}
+
+// Call this before sending checksums, which the server keeps under `ticket`.
+pub fn Draft.begin_rounds(edit self, ticket: Ticket, old_version: FileTime?) {
+  claim @size == old @size and @label?.digest == old @label?.digest
+  claim before io.save(path, _) { path == label_path(old @folder, old @name) }
+
+  label = Label { digest: @label?.digest, ticket, old_version }
+  if @label == label { return }
+
+  // An empty draft has too little to lose in a power cut to wait for the disk.
+  io.save(label_path(@folder, @name), bytes.encode(label), durable: @size > 0)
+  @label = label
 }
 
 // Keeps what's been built if it's the start of the offered file, whichever script built it.

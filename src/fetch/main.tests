@@ -10,7 +10,8 @@ import server/scenarios {
 with scenarios
 
 const ticket: Text = "ab".repeat(16)
-const first_request = "hello secret\nfetch 8 - db\n"
+const retry_ticket: Text = "cd".repeat(16)
+const first_request = "hello secret\nfetch 8 CHOSEN db\n"
 const resumed_request: Text = "hello secret\nfetch 8 {ticket} db\n"
 
 fn start_fetch() -> HostProcess {
@@ -29,7 +30,12 @@ fn with_client(mode: Int = 0o644, scenario: fn(HostProcess)) {
 }
 
 // Sends text to the client, and returns its reply.
-fn send(text: Str) -> Text { write_bytes("server", text, 5s).bytes().utf8_lossy() }
+fn send(text: Str, timeout: Duration = 5s) -> Text {
+  reply = write_bytes("server", text, timeout).bytes().utf8_lossy()
+  ["hello", _, "fetch", _, given, _] = reply.words().list() else return reply
+  is_chosen = given.size == ticket.size and given != ticket and given != retry_ticket
+  if is_chosen { reply.replace(given, "CHOSEN") } else { reply }
+}
 
 fn digest(file: Str) -> Text { codec.hex(sha256.sha256(file)) }
 
@@ -84,7 +90,6 @@ test "a retry is resumed by its ticket, however often the old copy changes" {
   with_client(_ => {
     _ = offer("new")
     _ = send("copy 1 3 0\nretry\n")
-    retry_ticket = "cd".repeat(16)
     for _ in 0..2 {
       expect send("script 3 1 0 {digest("new")} {retry_ticket}\n") == "from 0\n"
       use_old_copy()
@@ -277,7 +282,7 @@ test "a busy server or a changed file is tried again, and silence is given up on
 // Cuts the connection, and returns what the client sends on its next one.
 fn reconnect() -> Text {
   close("server")
-  write_bytes("server", "", 61s).bytes().utf8_lossy()
+  send("", 61s)
 }
 
 test "it gives up after 12 connections in a row that build nothing" {
