@@ -1,5 +1,7 @@
 // These tests count what the real programs send each other over a line that drops.
-import server/scenarios { HostProcess, TestHost, close, host, listen_at, wait, write_bytes }
+import server/scenarios {
+  HostProcess, TestHost, close, host, kill, listen_at, start, wait, write_bytes,
+}
 import ./fetch/main as client
 import ./helpers { noise }
 import ./main
@@ -115,5 +117,18 @@ test "checksums of an old copy that has changed since aren't used" (drop: Drop) 
 
     line.finish(new_db())
     expect line.count("retry\n") == 0
+  })
+}
+
+test "fetch ends if the server forgets its checksums every time" {
+  with_files(old_db(), new_db(), () => {
+    var line = Line()
+    while line.run.exit_code() is none {
+      line.carry(3000)
+      kill()
+      start([])
+    }
+
+    expect line.run.exit_code() == 1 and line.connections == 1 + 12
   })
 }

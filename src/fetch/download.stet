@@ -4,6 +4,7 @@ import /share/heartbeat { Pulse }
 import /share/protocol { FileName, Offer, Question, Reply, Request, Run, Ticket, Wanted }
 import ./draft { Draft }
 import ./old_copy { OldCopy }
+import ./progress { Progress }
 
 // Checksums are sent this many bytes at a time, so that the server isn't left in silence.
 const batch_size = 2048
@@ -21,6 +22,7 @@ pub fn complete(
   name: FileName,
   old_copy: OldCopy,
   edit draft: Draft,
+  edit progress: Progress,
 ) -> Offer {
   claim if succeeds { last Draft.digest returned built and built == result.digest }
 
@@ -42,7 +44,7 @@ pub fn complete(
   ticket = draft.ticket(old_version)
   send(edit connection, :fetch(Wanted { name, old_size: old_copy.size, ticket }))
   loop {
-    offer = answer_questions(edit connection, old_copy, ticket, edit draft)
+    offer = answer_questions(edit connection, old_copy, ticket, edit draft, edit progress)
     draft.accept(offer, old_version)
     follow_script(edit connection, offer, old_copy, edit draft)
     digest = heartbeat.during(edit connection, () => draft.digest())
@@ -64,6 +66,7 @@ fn answer_questions(
   old_copy: OldCopy,
   ticket: Ticket,
   edit draft: Draft,
+  edit progress: Progress,
 ) -> Offer {
   loop {
     match receive(edit connection) {
@@ -71,7 +74,9 @@ fn answer_questions(
       :checksums(scheme, block_size, run_count) if run_count <= protocol.max_question_blocks => {
         runs = List.filled_by(run_count, _ => receive_run(edit connection))
         draft.begin_rounds(ticket, old_copy.version)
-        answer(edit connection, Question { scheme, block_size, runs }, old_copy)
+        question = Question { scheme, block_size, runs }
+        progress.note_question(question)
+        answer(edit connection, question, old_copy)
       }
       else => fail BadReply {}
     }

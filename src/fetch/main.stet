@@ -10,6 +10,7 @@ import /share/protocol { FileName, Offer, Refusal }
 import ./download
 import ./draft { Draft }
 import ./old_copy { OldCopy }
+import ./progress { Progress }
 
 const max_silence = 60s
 const first_delay = 1s
@@ -55,18 +56,20 @@ fn fetch(server: Peer, token: Secret, folder: Path, name: FileName) -> Offer {
   _lock = io.lock("{folder}/.{name}.lock")  // Two runs for one file take turns.
   var next = draft.open(folder, name)
   var retries = Backoff(max_attempts: 12, first_delay, max_delay: 1m)
+  var progress = Progress()
   loop {
     previous = old_copy.open("{folder}/{name}")
-    appended_before = next.appended
+    (appended_before, steps_before) = (next.appended, progress.steps)
     offer = connect_once(
       server,
       token,
       name,
       previous,
       edit next,
+      edit progress,
     ) catch Interruption(interruption) {
       Log.line("{interruption}, with {next.size} bytes built")
-      if next.appended > appended_before and next.size > 0 {
+      if progress.steps > steps_before or (next.appended > appended_before and next.size > 0) {
         retries.reset()
         _ = tasks.sleep(first_delay)  // `wait` would count this connection as a failure.
       } else if not retries.wait() {
@@ -105,13 +108,14 @@ fn connect_once(
   name: FileName,
   previous: OldCopy,
   edit next: Draft,
+  edit progress: Progress,
 ) -> Offer {
   socket = net.connect(server.host, server.port) catch _ { fail Interruption.unreachable }
   var connection = listener.wrap_outgoing(socket.id(), max_silence)
   connection.write_timeout = 10m  // A slow tunnel makes room for checksums in large, rare steps.
   {
     download.send(edit connection, :hello(copy Str(token.expose())))
-    download.complete(edit connection, name, previous, edit next)
+    download.complete(edit connection, name, previous, edit next, edit progress)
   } catch e {
     match e {
       EndReason(_) => fail Interruption.connection_lost

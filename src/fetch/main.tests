@@ -320,10 +320,10 @@ test "it gives up after 12 connections whose downloads all fail their check" {
 }
 
 type EmptyConnections = Int where 0 <= it < 12
-type Progress = Int where 1 <= it <= 5
+type BytesBuilt = Int where 1 <= it <= 5
 
 test "whatever came before, it gives up at the 12th connection in a row that builds nothing" (
-  history: List<(EmptyConnections, Progress)>,
+  history: List<(EmptyConnections, BytesBuilt)>,
 ) {
   set_time_limit(120s)
   with_client(client => {
@@ -336,6 +336,39 @@ test "whatever came before, it gives up at the 12th connection in a row that bui
 
     for _ in 1..12 { expect reconnect() != "" }
     expect reconnect() == "" and client.exit_code() == 1
+  })
+}
+
+type Offset = Int where 0 <= it <= 3
+
+test "only a question that's further on than all before it counts as progress" (
+  offsets: [Offset; 4],
+  is_retry: Bool,
+) {
+  set_time_limit(120s)
+  with_client(client => {
+    var asked = List<Int>(), empty = 0
+    for offset in offsets {
+      _ = send("checksums 1 8 2 1\nrun {offset} 1\n")
+      empty = if asked.all(earlier => earlier < offset) { 0 } else { empty + 1 }
+      asked.push(offset)
+      expect reconnect() == first_request
+    }
+
+    // A later round and a retry both begin at the start of the old copy.
+    for _ in empty..11 { expect reconnect() == first_request }
+    question = if is_retry {
+      "checksums 2 16 4 1\nrun 0 1\n"
+    } else {
+      "checksums 1 8 1 1\nrun 0 1\n"
+    }
+
+    for repeats in 0..=12 {
+      expect send(question) != ""
+      expect (reconnect() != "") == (repeats < 12)
+    }
+
+    expect client.exit_code() == 1
   })
 }
 
