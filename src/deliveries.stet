@@ -91,11 +91,15 @@ pub fn Unfinished.look_up(edit self, ticket: Ticket, now: MonotonicTime) -> Froz
 
 pub fn Unfinished.forget(edit self, ticket: Ticket) { @entries.remove(:script(ticket)) }
 
-// Keeps the ticket's answers only if they belong to these very rounds.
-pub fn Unfinished.begin_rounds(edit self, rounds: Rounds, now: MonotonicTime) {
-  key = rounds.key() else return
-  if @entries.lookup(key, now) is some(:rounds(kept, _)) and kept == rounds { return }
+// Keeps the ticket's answers only if they belong to these very rounds. Returns true if it has some.
+pub fn Unfinished.begin_rounds(edit self, rounds: Rounds, now: MonotonicTime) -> Bool {
+  key = rounds.key() else return false
+  if @entries.lookup(key, now) is some(:rounds(kept, answers)) and kept == rounds {
+    return not answers.is_empty()
+  }
+
   @put(key, :rounds(rounds, Map()), now)
+  false
 }
 
 pub fn Unfinished.answer_so_far(

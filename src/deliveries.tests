@@ -27,7 +27,7 @@ test "answers count toward the same limits as scripts" {
   for number in 0..2 {
     expect unfinished.entries.size() == number + 1
     rounds = Rounds { ticket: number.hex(32), purpose, attempt: :first }
-    unfinished.begin_rounds(rounds, now)
+    expect not unfinished.begin_rounds(rounds, now)
     for block_size in [256, 64] {
       unfinished.add_to_answer(rounds, block_size, List.filled(25, u8(1)), now)
     }

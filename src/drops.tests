@@ -120,6 +120,26 @@ test "checksums of an old copy that has changed since aren't used" (drop: Drop) 
   })
 }
 
+type ShortLimit = Int where 450 <= it <= 800
+
+test "a line that never lasts through a whole question still gets there" (limit: ShortLimit) {
+  set_time_limit(120s)
+  with_files(old_db(), new_db(), () => {
+    var line = Line()
+    line.finish(new_db(), limit)
+    expect line.connections > 12
+    expect line.up.size <= checksum_bytes + line.connections * upward_overhead
+  })
+}
+
+test "with no drop, each round is one question" {
+  with_files(old_db(), new_db(), () => {
+    var line = Line()
+    line.finish(new_db())
+    expect line.connections == 1 and line.count("checksums ") == 3
+  })
+}
+
 test "fetch ends if the server forgets its checksums every time" {
   with_files(old_db(), new_db(), () => {
     var line = Line()

@@ -17,6 +17,8 @@ import ./served { ServedFile }
 import ./transcript { Transcript }
 import ./transfer
 
+const first_part_runs = 16
+
 pub const options: listener.Options = listener.Options {
   shutdown_timeout: 4s,
   write_timeout: 10m,  // A caller reads nothing while it carries out a long copy.
@@ -137,7 +139,7 @@ fn prepare(edit connection: Connection, file: ServedFile, rounds: Rounds) -> Fro
     result.purpose == rounds.purpose and result.attempt == rounds.attempt
   }
 
-  claim before ask(_, question, asked) {
+  claim before ask(_, question, asked, _) {
     asked == rounds and rounds.attempt.scheme == question.scheme
   }
 
@@ -168,7 +170,7 @@ fn prepare(edit connection: Connection, file: ServedFile, rounds: Rounds) -> Fro
   // Every attempt's script is remembered, so that its ticket can resume it.
   claim if succeeds { Deliveries.remember(result) called }
 
-  Deliveries.begin_rounds(rounds, Clock.monotonic())
+  is_resumed = Deliveries.begin_rounds(rounds, Clock.monotonic())
   var planner = Planner(file.size, rounds.purpose.old_size, rounds.attempt)
   while planner.next_round() is some(round) {
     invariant planner.script.size == file.size
@@ -178,7 +180,7 @@ fn prepare(edit connection: Connection, file: ServedFile, rounds: Rounds) -> Fro
       if file.holds(contents) { is_vouched_for(planner.script, contents) }
     }
 
-    answer = ask(edit connection, round.question, rounds)
+    answer = ask(edit connection, round.question, rounds, is_resumed)
     heartbeat.during(edit connection, () => planner.apply(round, answer, file))
   }
 
@@ -192,7 +194,7 @@ fn prepare(edit connection: Connection, file: ServedFile, rounds: Rounds) -> Fro
 spec fn is_vouched_for(script: Script, contents: [u8]) -> Bool {
   every offset in 0..script.size {
     if script.origin_of(offset) is some(from) {
-      any ask(_, question, _) returned answer {
+      any ask(_, question, _, _) returned answer {
         evidence.vouches_for_byte(question, answer, contents, offset, from)
       }
     }
@@ -200,46 +202,57 @@ spec fn is_vouched_for(script: Script, contents: [u8]) -> Bool {
 }
 
 spec fn answers_can_be_trusted(old_copy: [u8], contents: [u8]) -> Bool {
-  every ask(_, question, _) returned answer {
+  every ask(_, question, _, _) returned answer {
     evidence.is_honest(question, answer, old_copy)
       and not evidence.has_collision(question, old_copy, contents)
   }
 }
 
 // Returns the whole answer, but only asks for the part that no earlier connection brought.
-fn ask(edit connection: Connection, question: Question, rounds: Rounds) -> List<u8> {
+fn ask(
+  edit connection: Connection,
+  question: Question,
+  rounds: Rounds,
+  is_resumed: Bool,
+) -> List<u8> {
   claim if succeeds {
     last Deliveries.answer_so_far(rounds, question.block_size, _) returned kept
       and kept + connection.consumed[(old connection.consumed).size..] == result
   }
 
-  pair_size = question.scheme.pair_size()
   var answer = Deliveries.answer_so_far(rounds, question.block_size, Clock.monotonic())
   size = question.answer_size()
   answer.truncate(size)
-  if answer.size < size {
-    send_question(edit connection, question.after(answer.size / pair_size))
-  }
 
-  // The caller may have handed all of its answer to a tunnel long ago, so it needs heartbeats.
-  var pulse = Pulse()
+  // A line that has dropped once may not last through a long question, so it gets growing parts.
+  var max_runs = if is_resumed { first_part_runs } else { question.runs.size }
   while answer.size < size {
-    answer.append(connection.read_some(size - answer.size))
-
-    // This can't wait for the connection to fail, since the caller often notices that first.
-    whole_pairs = answer[..answer.size - answer.size % pair_size]
-    Deliveries.add_to_answer(rounds, question.block_size, whole_pairs, Clock.monotonic())
-    if answer.size < size { pulse.beat_if_due(edit connection) }
+    var part = question.after(answer.size / question.scheme.pair_size())
+    part.runs.truncate(max_runs)
+    ask_part(edit connection, part, rounds, edit answer)
+    max_runs *= 2
   }
 
   answer
 }
 
-fn send_question(edit connection: Connection, question: Question) {
-  var lines = Reply.checksums(question.scheme, question.block_size, question.runs.size).line()
-  for run in question.runs { lines.add(Reply.run(run).line()) }
+fn ask_part(edit connection: Connection, part: Question, rounds: Rounds, edit answer: List<u8>) {
+  var lines = Reply.checksums(part.scheme, part.block_size, part.runs.size).line()
+  for run in part.runs { lines.add(Reply.run(run).line()) }
   connection.send(lines)
   connection.read_timeout = 10m  // A long question may still be in a slow tunnel's buffers.
+
+  // The caller may have handed all of its answer to a tunnel long ago, so it needs heartbeats.
+  var pulse = Pulse()
+  end = answer.size + part.answer_size()
+  while answer.size < end {
+    answer.append(connection.read_some(end - answer.size))
+
+    // This can't wait for the connection to fail, since the caller often notices that first.
+    whole_pairs = answer[..answer.size - answer.size % part.scheme.pair_size()]
+    Deliveries.add_to_answer(rounds, part.block_size, whole_pairs, Clock.monotonic())
+    if answer.size < end { pulse.beat_if_due(edit connection) }
+  }
 }
 
 // Returns the digest of the file that the caller built.
