@@ -50,6 +50,7 @@ pub locked port Deliveries = Unfinished {
   look_up,
   forget,
   begin_rounds,
+  look_up_rounds,
   answer_so_far,
   add_to_answer,
   forget_rounds,
@@ -102,6 +103,16 @@ pub fn Unfinished.begin_rounds(edit self, rounds: Rounds, now: MonotonicTime) ->
   false
 }
 
+pub fn Unfinished.look_up_rounds(
+  edit self,
+  member: Str,
+  ticket: Ticket,
+  now: MonotonicTime,
+) -> Rounds? {
+  some(:rounds(rounds, _)) = @entries.lookup(:rounds(member, ticket), now) else return none
+  rounds
+}
+
 pub fn Unfinished.answer_so_far(
   edit self,
   rounds: Rounds,
@@ -143,4 +154,25 @@ pub fn recall(ticket: Ticket?, purpose: Purpose) -> Frozen<Delivery>? {
 
   delivery = try Deliveries.look_up(try ticket, Clock.monotonic())
   if delivery.purpose == purpose { delivery } else { none }
+}
+
+// Returns the attempt that a ticket's rounds belong to, or else the first. Another size of old copy
+// spoils their answers, but is no reason to go back to an attempt that failed.
+pub fn attempt_reached(ticket: Ticket?, purpose: Purpose) -> Attempt {
+  claim result is :first
+    or any Deliveries.look_up_rounds(member, given, _) returned some(rounds) {
+      member == purpose.member
+        and given == ticket
+        and rounds.attempt == result
+        and rounds.purpose.name == purpose.name
+        and rounds.purpose.version == purpose.version
+    }
+
+  given = ticket else return :first
+  rounds = Deliveries.look_up_rounds(purpose.member, given, Clock.monotonic()) else return :first
+  if Purpose { ..rounds.purpose, old_size: purpose.old_size } == purpose {
+    rounds.attempt
+  } else {
+    :first
+  }
 }

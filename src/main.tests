@@ -368,6 +368,31 @@ test "connections that answer one round at once don't garble it" {
   })
 }
 
+test "a drop in a retry's rounds resumes that attempt, by the ticket of the script that failed" {
+  with_server(() => {
+    abandon_round()
+    ticket = ticket_in(exchange("a", three_pairs()[20..]))
+    retry = "checksums 15074714826142052245 16 64 1\n"
+    expect send("a", "from 192\ncheck {digest("wrong")}\n") == "retry\n{retry}run 0 3\n"
+    pairs = answer(Question { ..three_blocks(), scheme: scheme_of(:second) }, noise(1, 192))
+    _ = send("a", pairs[..30])
+    close("a")
+
+    expect fetch("b", "192 {ticket} db\n") == "{retry}run 64 2\n"
+    match each(0..3) {
+      0 => {
+        expect send("b", pairs[21..]) == "script 192 1 192\n"
+        expect send("b", "from 192\ncheck {digest("wrong")}\n") == "retry\nscript 192 1 0\n"
+      }
+      1 => expect fetch("c", "256 {ticket} db\n") == "{retry}run 0 4\n"
+      else => {
+        write_file("files/db", noise(2, 192))
+        expect fetch("c", "192 {ticket} db\n") == asks_for("0 3")
+      }
+    }
+  })
+}
+
 test "heartbeats keep a member's connection open, but not a stranger's" {
   with_server(() => {
     expect send("stranger", "\n") == "error bad_request\n"

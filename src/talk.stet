@@ -92,7 +92,9 @@ fn serve_member(edit connection: Connection, root: Path, member: Str) {
   claim never uses Delivery.new except [prepare]
 
   // A session begins with the first attempt, unless a ticket resumes a later one.
-  claim before prepare(_, _, rounds) { deliver called or rounds.attempt is :first }
+  claim before prepare(_, _, rounds) {
+    deliver called or last deliveries.attempt_reached(_, rounds.purpose) returned rounds.attempt
+  }
 
   // Each script after that follows a failed check and `retry`, and is of the next attempt.
   claim before deliver(_, _, next) {
@@ -120,7 +122,12 @@ fn serve_member(edit connection: Connection, root: Path, member: Str) {
   file = served.open(root, wanted.name)
   purpose = Purpose { member, name: wanted.name, version: file.version, old_size: wanted.old_size }
   var delivery = deliveries.recall(wanted.ticket, purpose)
-    else prepare(edit connection, file, Rounds { ticket: wanted.ticket, purpose, attempt: :first })
+    else prepare(edit connection, file, Rounds {
+      ticket: wanted.ticket,
+      purpose,
+      attempt: deliveries.attempt_reached(wanted.ticket, purpose),
+    })
+
   loop {
     built = deliver(edit connection, file, delivery.value)
     Deliveries.forget(delivery.ticket)
@@ -128,8 +135,12 @@ fn serve_member(edit connection: Connection, root: Path, member: Str) {
 
     Log.line("{member}'s {wanted.name} failed its check after the {delivery.attempt.name} attempt")
     attempt = delivery.attempt.next() else fail Refusal.check_failed
+
+    // The failed script's ticket names the retry's rounds, even if `retry` never arrives.
+    rounds = Rounds { ticket: delivery.ticket, purpose, attempt }
+    _ = Deliveries.begin_rounds(rounds, Clock.monotonic())
     send(edit connection, :retry)
-    delivery = prepare(edit connection, file, Rounds { ticket: none, purpose, attempt })
+    delivery = prepare(edit connection, file, rounds)
   }
 }
 

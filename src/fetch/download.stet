@@ -32,20 +32,19 @@ pub fn complete(
     Draft.begin_rounds,
     Draft.accept,
     Draft.append,
-    Draft.clear,
+    Draft.reject,
   ]
   claim if succeeds {
     after Draft.digest returned _ {
-      Draft.digest returned _ or (Draft.append never called and Draft.clear never called)
+      Draft.digest returned _ or (Draft.append never called and Draft.reject never called)
     }
   }
 
-  var old_version = old_copy.version
-  ticket = draft.ticket(old_version)
+  var ticket = draft.ticket(old_copy.version)
   send(edit connection, :fetch(Wanted { name, old_size: old_copy.size, ticket }))
   loop {
     offer = answer_questions(edit connection, old_copy, ticket, edit draft, edit progress)
-    draft.accept(offer, old_version)
+    draft.accept(offer, old_copy.version)
     follow_script(edit connection, offer, old_copy, edit draft)
     digest = heartbeat.during(edit connection, () => draft.digest())
     send(edit connection, :check(digest))
@@ -53,11 +52,8 @@ pub fn complete(
 
     if receive(edit connection) is not :retry { fail BadReply {} }
     Log.line("the final check failed, so the server is trying again")
-    draft.clear()
-
-    // Dropping a retry's ticket would go back to the first attempt, so an old copy that's always in
-    // use might never get as far as literal bytes.
-    old_version = none
+    draft.reject(offer)
+    ticket = offer.ticket
   }
 }
 
@@ -105,7 +101,7 @@ fn answer(edit connection: Connection, question: Question, old_copy: OldCopy) {
 fn follow_script(edit connection: Connection, offer: Offer, old_copy: OldCopy, edit draft: Draft) {
   // It asks for exactly what it lacks, and adds to what it has.
   claim before send(_, request) { request == :from(old draft.size) }
-  claim Draft.clear never called
+  claim Draft.reject never called
 
   send(edit connection, :from(draft.size))
 

@@ -17,6 +17,7 @@ data Label {
   digest: Digest?,                // none until the first offer
   ticket: Ticket,                 // of a script, or of the rounds that lead to one
   old_version: FileTime? = none,  // if the ticket is only for one version of the old copy
+  is_retry: Bool = false,         // if the ticket follows a failed check
 }
 
 Label is Bytes { is_saved = true }
@@ -103,7 +104,8 @@ pub fn Draft.begin_rounds(edit self, ticket: Ticket, old_version: FileTime?) {
   claim @size == old @size and @label?.digest == old @label?.digest
   claim before io.save(path, _) { path == label_path(old @folder, old @name) }
 
-  label = Label { digest: @label?.digest, ticket, old_version }
+  is_retry = @label?.ticket == ticket and @label?.is_retry == true
+  label = Label { digest: @label?.digest, ticket, old_version, is_retry }
   if @label == label { return }
 
   // An empty draft has too little to lose in a power cut to wait for the disk.
@@ -128,18 +130,38 @@ pub fn Draft.accept(edit self, offer: Offer, old_version: FileTime?) {
   claim before io.save { is_its_start or Draft.clear returned _ }
 
   if @label?.digest != offer.digest or @size > offer.size { @clear() }
-  is_same_script = @label?.ticket == offer.ticket
+
+  // Dropping a retry's ticket would go back to the first attempt, so an old copy that's always in
+  // use might never get as far as literal bytes.
+  is_retry = @label?.digest == offer.digest and @label?.is_retry == true
   label = Label {
     digest: offer.digest,
     ticket: offer.ticket,
-    old_version: if is_same_script { @label?.old_version } else { old_version },
+    old_version: if @label?.ticket == offer.ticket {
+      @label?.old_version
+    } else if is_retry {
+      none
+    } else {
+      old_version
+    },
+    is_retry,
   }
 
   io.save(label_path(@folder, @name), bytes.encode(label))
   @label = label
 }
 
-pub fn Draft.clear(edit self) {
+// Gives up a draft that failed its check. The offer's ticket now leads to the next attempt.
+pub fn Draft.reject(edit self, offer: Offer) {
+  claim before io.save(path, _) { path == label_path(old @folder, old @name) }
+
+  @clear()
+  label = Label { digest: offer.digest, ticket: offer.ticket, is_retry: true }
+  io.save(label_path(@folder, @name), bytes.encode(label))
+  @label = label
+}
+
+fn Draft.clear(edit self) {
   // Without the sync, a power cut could bring the old bytes back under the next label.
   claim if succeeds { @size == 0 and io.File.resize(_, 0) returned _ }
   claim if succeeds {

@@ -99,6 +99,25 @@ test "a retry is resumed by its ticket, however often the old copy changes" {
   })
 }
 
+test "a retry's rounds are resumed, unless the old copy has changed since they were answered" {
+  with_client(first_run => {
+    _ = offer("new")
+    _ = send("copy 1 3 0\nretry\nchecksums 2 16 4 1\nrun 0 2\n")
+    (is_killed, is_used) = (each(false, true), each(false, true))
+    if is_killed { first_run.signal(:kill) }
+    if is_used { use_old_copy() }
+    close("server")
+    if is_killed { _ = start_fetch() }
+    expect send("") == if is_used { first_request } else { resumed_request }
+    if is_used { return }
+
+    // Its script is then a retry's, though this connection didn't see the check fail.
+    _ = send("script 3 1 0 {digest("new")} {retry_ticket}\n")
+    use_old_copy()
+    expect reconnect() == "hello secret\nfetch 8 {retry_ticket} db\n"
+  })
+}
+
 test "a connection that drops after every byte still gets there" {
   with_client(client => {
     file = "x".repeat(30)
