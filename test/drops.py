@@ -103,6 +103,50 @@ def finish(home, drop_after=1 << 40, failed_checks=0):
     return run
 
 
+def home_stopped_at(size, old_copy=None):
+    publish(A)
+    home = new_home(old_copy)
+    fetch(home, drop_after=size, stop=True)
+    return home
+
+
+def test_a_new_version_is_built_from_the_draft():
+    home = home_stopped_at(12 * MIB)
+    publish(changed(A, MIB))
+    run = finish(home)
+    assert run.down < 4.5 * MIB
+    assert int(run.stdout.split()[3].replace(",", "")) > 11.5 * MIB
+
+
+def test_the_draft_is_searched_along_with_the_old_copy():
+    home = home_stopped_at(6 * MIB, old_copy=A[8 * MIB :])
+    publish(changed(A, MIB))
+    assert finish(home).down < 2.5 * MIB
+
+
+def test_a_short_draft_does_not_push_out_a_long_one():
+    home = home_stopped_at(12 * MIB)
+    second = random.Random(2).randbytes(2 * MIB) + A
+    publish(second)
+    fetch(home, drop_after=MIB, stop=True)
+    publish(changed(second, 3 * MIB))
+    assert finish(home).down < 6.5 * MIB
+
+
+def test_a_damaged_draft_is_mended():
+    home = home_stopped_at(12 * MIB)
+    draft = home / ".db.part"
+    draft.write_bytes(changed(draft.read_bytes(), MIB))
+    assert finish(home, failed_checks=1).down < 4.5 * MIB
+
+
+def test_a_killed_last_step_costs_little():
+    publish(A)
+    home = new_home()
+    (home / ".db.part").write_bytes(A)
+    assert finish(home).down < 0.1 * MIB
+
+
 def home_before_every_page_changed():
     publish(changed(A, *range(2000, len(A), 4096)))
     return new_home(A)
