@@ -1,6 +1,7 @@
 // These tests count what the real programs send each other over a line that drops.
+import io
 import server/scenarios {
-  HostProcess, TestHost, close, host, kill, listen_at, start, wait, write_bytes,
+  HostProcess, TestHost, close, host, kill, listen_at, start, wait, write_bytes, write_file,
 }
 import ./fetch/main as client
 import ./helpers { noise }
@@ -150,5 +151,58 @@ test "fetch ends if the server forgets its checksums every time" {
     }
 
     expect line.run.exit_code() == 1 and line.connections == 1 + 12
+  })
+}
+
+// What may happen while fetch is stopped.
+type Mishap = nothing | new_version(at: u16) | damaged_draft(at: u16) | lost_label
+type LongLimit = Int where 1 <= it <= 20_000
+
+// What the server may send besides fresh bytes: a connection's lines, and a block around a change.
+const downward_overhead = 700
+
+fn files_at_home() -> List<Text> {
+  home().run_function(() => io.list_names("copies") catch e { panic("{e}") }).sorted()
+}
+
+fn damage_draft(at: u16) {
+  var draft = home().read_file_bytes("copies/.db.part") else return
+  if draft.is_empty() { return }
+  draft[at % draft.size] ^= 1
+  home().write_file("copies/.db.part", draft)
+}
+
+test "whatever becomes of the file or the draft, nothing is downloaded twice" (
+  stops: List<(LongLimit, Mishap)>,
+  has_old_copy: Bool,
+) {
+  set_time_limit(120s)
+  var file = noise(1, 1 << 16)
+  old_copy = if has_old_copy { file[40_000..] } else { file[..0] }
+  lacking = file.size - old_copy.size
+  with_files(copy old_copy, copy file, () => {
+    var line = Line(), was_damaged = false
+    for (limit, mishap) in stops.first_items(4) {
+      line.carry(limit)
+      if line.run.exit_code() is not none { break }
+      line.run.signal(:kill)
+      match mishap {
+        :nothing => {}
+        :new_version(at) => {
+          file[at] ^= 1
+          write_file("files/db", file)
+        }
+        // A second failed check would lead to the literal attempt, which sends everything.
+        :damaged_draft(at) => if not replace(edit was_damaged, true) { damage_draft(at) }
+        :lost_label =>
+          home().run_function(() => io.remove("copies/.db.label") catch e { panic("{e}") })
+      }
+
+      line.run = start_fetch()
+    }
+
+    line.finish(file)
+    expect line.down.size <= lacking + line.connections * downward_overhead
+    expect files_at_home() == [".db.lock", "db"]
   })
 }
