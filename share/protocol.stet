@@ -11,6 +11,9 @@ pub const max_question_blocks = 1 << 20
 // A size of a file, or an offset in one.
 pub type FileSize = Int where 0 <= it <= max_file_size
 
+// The same of what a caller has to copy from, which may be two files end to end.
+pub type OldSize = Int where 0 <= it <= 2 * max_file_size
+
 pub type BlockSize = Int where 1 <= it <= 1 << 20
 
 // Names that begin with a dot are kept for unfinished files, at both ends.
@@ -37,7 +40,7 @@ fn is_hex(text: Str, size: Int) -> Bool {
 
 pub fn digest_of(hash: Sha256) -> Digest { codec.hex(hash.digest()) }
 
-pub data Wanted { name: FileName, old_size: FileSize, ticket: Ticket? }
+pub data Wanted { name: FileName, old_size: OldSize, ticket: Ticket? }
 
 pub type Request = hello(token: Text) | fetch(Wanted) | from(offset: FileSize) | check(Digest)
 
@@ -58,7 +61,7 @@ pub fn parse_request(line: [u8]) -> Request? {
       (old_size, rest) = try first_word(arguments)
       (word, name) = try first_word(rest)
       ticket: Ticket? = if word == "-" { none } else { try Ticket.of(word) }
-      :fetch(Wanted { name: try FileName.of(name), old_size: try parse_size(old_size), ticket })
+      :fetch(Wanted { name: try FileName.of(name), old_size: try parse_old_size(old_size), ticket })
     }
     "from" => :from(try parse_size(arguments))
     "check" => :check(try Digest.of(arguments))
@@ -67,7 +70,7 @@ pub fn parse_request(line: [u8]) -> Request? {
 }
 
 // Blocks that follow one another in the old copy.
-pub data Run { offset: FileSize, count: FileSize }
+pub data Run { offset: OldSize, count: FileSize }
 
 // Asks for the checksums of some blocks of the old copy.
 pub data Question { scheme: Scheme, block_size: BlockSize, runs: List<Run> }
@@ -147,7 +150,7 @@ pub fn parse_reply(line: [u8]) -> Reply? {
       :checksums(scheme, try BlockSize.of(try parse_size(block_size)), try parse_size(run_count))
     }
     ["run", offset, count] =>
-      :run(Run { offset: try parse_size(offset), count: try parse_size(count) })
+      :run(Run { offset: try parse_old_size(offset), count: try parse_size(count) })
     ["script", size, count, saved, digest, ticket] => :script(Offer {
       size: try parse_size(size),
       instruction_count: try parse_size(count),
@@ -157,7 +160,7 @@ pub fn parse_reply(line: [u8]) -> Reply? {
     })
     ["copy", number, size, from] => :instruction(try parse_size(number), Instruction {
       size: try parse_size(size),
-      from: try parse_size(from),
+      from: try parse_old_size(from),
     })
     ["insert", number, size] =>
       :instruction(try parse_size(number), Instruction { size: try parse_size(size) })
@@ -174,3 +177,5 @@ fn first_word(text: Str) -> (Str, Str)? {
 }
 
 fn parse_size(word: Str) -> FileSize? { FileSize.of(try word.parse_digits(10)) }
+
+fn parse_old_size(word: Str) -> OldSize? { OldSize.of(try word.parse_digits(10)) }

@@ -3,8 +3,13 @@ const ticket: Ticket = "a1".repeat(16)
 
 fn without_end(line: Str) -> Str { line.trim_suffix("\n") }
 
-test "a request is read as it was written" (name: FileName, size: FileSize, has_ticket: Bool) {
-  wanted = Wanted { name, old_size: size, ticket: if has_ticket { ticket } else { none } }
+test "a request is read as it was written" (
+  name: FileName,
+  size: FileSize,
+  old_size: OldSize,
+  has_ticket: Bool,
+) {
+  wanted = Wanted { name, old_size, ticket: if has_ticket { ticket } else { none } }
   requests: List<Request> = [:hello("a b"), :fetch(wanted), :from(size), :check(digest)]
   for request in requests { expect parse_request(without_end(request.line())) == request }
 }
@@ -13,14 +18,15 @@ test "a reply is read as it was written" (
   scheme: Scheme,
   block: BlockSize,
   sizes: [FileSize; 3],
+  old_offset: OldSize,
   refusal: Refusal,
 ) {
   [a, b, c] = sizes
   replies: List<Reply> = [
     :checksums(scheme, block, a),
-    :run(Run { offset: a, count: b }),
+    :run(Run { offset: old_offset, count: b }),
     :script(Offer { size: a, instruction_count: b, saved: c, digest, ticket }),
-    :instruction(a, Instruction { size: b, from: c }),
+    :instruction(a, Instruction { size: b, from: old_offset }),
     :instruction(a, Instruction { size: b }),
     :done,
     :retry,
@@ -40,6 +46,7 @@ test "a malformed or out-of-range request is refused" {
     "check 0f",
     "fetch 1 x db",
     "fetch 1 -",
+    "fetch 137438953473 - db",
   )
   expect parse_request(line) is none
 }

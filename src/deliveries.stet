@@ -1,7 +1,7 @@
 // The scripts and the rounds that callers are partway through. One who comes back with a ticket
 // needn't send its checksums again. This is only a cache: without it, the rounds begin again.
 import lru { Lru }
-import /share/protocol { BlockSize, Digest, FileName, FileSize, Offer, Ticket }
+import /share/protocol { BlockSize, Digest, FileName, Offer, OldSize, Ticket }
 import ./attempt { Attempt }
 import ./script { Script }
 import ./served { Version }
@@ -12,7 +12,7 @@ const memory_per_instruction = 24
 const lifetime = 24h
 
 // Everything that has to be the same for a script or an answer to be used again.
-pub data Purpose { member: Text, name: FileName, version: Version, old_size: FileSize }
+pub data Purpose { member: Text, name: FileName, version: Version, old_size: OldSize }
 
 // The rounds of one attempt. Their answers are kept under a ticket that the caller already has,
 // if there is one.

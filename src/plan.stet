@@ -2,7 +2,7 @@
 import cores
 import /share/checksum { Scheme }
 import /share/instruction { Instruction }
-import /share/protocol { BlockSize, FileSize, Question, Refusal, Run }
+import /share/protocol { BlockSize, FileSize, OldSize, Question, Refusal, Run }
 import ./attempt { Attempt }
 import ./evidence { block_offsets, strong_position, vouches_for_byte, was_sent }
 import ./index { Block, Index }
@@ -21,14 +21,14 @@ const instruction_quota = 1 << 20
 pub type Planner {
   pub readonly script: Script,
   pub readonly attempt: Attempt,
-  old_size: FileSize,
+  old_size: OldSize,
   quota: Size,
   last_block_size: BlockSize? = none,
 }
 
 pub fn Planner.new(
   new_size: FileSize,
-  old_size: FileSize,
+  old_size: OldSize,
   attempt: Attempt,
   quota: Size = instruction_quota,
 ) -> Planner {
@@ -85,7 +85,7 @@ pub fn Planner.apply(edit self, round: Round, answer: [u8], file: ServedFile) {
 // Asks about every block, to search the whole file, unless a block wouldn't fit in both files.
 fn first_round(
   new_size: FileSize,
-  old_size: FileSize,
+  old_size: OldSize,
   scheme: Scheme,
   block_size: BlockSize,
 ) -> Round? {
@@ -96,7 +96,7 @@ fn first_round(
 
 // Each round's block size. The first is about the square root of the file's size, which balances
 // the checksums' cost against what one edit spoils.
-fn block_sizes(file_size: FileSize) -> List<BlockSize> {
+fn block_sizes(file_size: OldSize) -> List<BlockSize> {
   var sizes: List<BlockSize> = [finest_block_size]
   while sizes[0] * sizes[0] < file_size { sizes.insert(0, sizes[0] * block_size_step) }
 

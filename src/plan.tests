@@ -118,8 +118,9 @@ test "a question stays within its quota of blocks" {
   expect refine.next_round(script, 20_480, scheme_of(:first), 256)?.inserts.size == 10
   limited = refine.next_round(script, 20_480, scheme_of(:first), 256, max_blocks: 11)
   expect limited?.inserts == Set.of([1, 3, 5]) and block_count(limited) == 11
-  expect protocol.max_file_size / block_sizes(protocol.max_file_size)[0]
-    <= protocol.max_question_blocks
+  for size in [protocol.max_file_size, 2 * protocol.max_file_size] {
+    expect size / block_sizes(size)[0] <= protocol.max_question_blocks
+  }
 }
 
 test "a stretch with more blocks than a question may have is still searched" {

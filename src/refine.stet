@@ -4,7 +4,7 @@
 // copy it lies unused, beside the blocks that were copied on either side of that insert.
 import /share/checksum { Scheme }
 import /share/instruction { Instruction }
-import /share/protocol { BlockSize, FileSize, Question, Run }
+import /share/protocol { BlockSize, OldSize, Question, Run }
 import ./script { Script }
 import ./spans { Span }
 
@@ -20,7 +20,7 @@ pub data Round { question: Question, inserts: Set<Int> }
 // be made of whole blocks of this size.
 pub fn next_round(
   script: Script,
-  old_size: FileSize,
+  old_size: OldSize,
   scheme: Scheme,
   block_size: BlockSize,
   max_blocks: Size = protocol.max_question_blocks,
@@ -77,7 +77,7 @@ fn copied_blocks(instruction: Instruction, block_size: BlockSize) -> Span? {
 fn blocks_around(
   script: Script,
   position: Int,
-  old_size: FileSize,
+  old_size: OldSize,
   block_size: BlockSize,
 ) -> List<Span> {
   block_count = old_size / block_size
