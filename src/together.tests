@@ -210,7 +210,8 @@ fn make_link(name: Str, target: Str, is_hard: Bool) {
 test "whatever the hidden files are linked to, only the fetched file changes" {
   with_files(old_db(), new_db(), () => {
     home().write_file("copies/other", "other rows")
-    name = each(".db.part", ".db.label", ".db.lock")
+    name = each(".db.part", ".db.label", ".db.lock", ".db.spare")
+    if name == ".db.spare" and each(true, false) { home().write_file("copies/.db.part", "a draft") }
     (target, is_hard) = (each("db", "other"), each(true, false))
     home().run_function(() => make_link(name, target, is_hard) catch e { panic("{e}") })
 
@@ -238,8 +239,10 @@ test "whatever fails, the old copy's permissions hold, and don't stop the next r
     home().run_function(() => set_mode("copies/db", mode) catch e { panic("{e}") })
     _ = simulate(() => fetch())
 
-    if mode_at_home("copies/.db.part") is some(draft_mode) {
-      expect (draft_mode & 0o077 & ~mode) == 0
+    for name in [".db.part", ".db.spare"] {
+      if mode_at_home("copies/{name}") is some(hidden_mode) {
+        expect (hidden_mode & 0o077 & ~mode) == 0
+      }
     }
 
     expect fetch().exit_code == 0 and has_at_home(new_db())

@@ -2,8 +2,8 @@
 import server/listener { Connection }
 import /share/heartbeat { Pulse }
 import /share/protocol { FileName, Offer, Question, Reply, Request, Run, Ticket, Wanted }
+import ./basis { Basis }
 import ./draft { Draft }
-import ./old_copy { OldCopy }
 import ./progress { Progress }
 
 // Checksums are sent this many bytes at a time, so that the server isn't left in silence.
@@ -20,7 +20,7 @@ BadReply is Shown {
 pub fn complete(
   edit connection: Connection,
   name: FileName,
-  old_copy: OldCopy,
+  basis: Basis,
   edit draft: Draft,
   edit progress: Progress,
 ) -> Offer {
@@ -40,12 +40,12 @@ pub fn complete(
     }
   }
 
-  var ticket = draft.ticket(old_copy.version)
-  send(edit connection, :fetch(Wanted { name, old_size: old_copy.size, ticket }))
+  var ticket = draft.ticket(basis)
+  send(edit connection, :fetch(Wanted { name, old_size: basis.size(), ticket }))
   loop {
-    offer = answer_questions(edit connection, old_copy, ticket, edit draft, edit progress)
-    draft.accept(offer, old_copy.version)
-    follow_script(edit connection, offer, old_copy, edit draft)
+    offer = answer_questions(edit connection, basis, ticket, edit draft, edit progress)
+    draft.accept(offer, basis)
+    follow_script(edit connection, offer, basis, edit draft)
     digest = heartbeat.during(edit connection, () => draft.digest())
     send(edit connection, :check(digest))
     if digest == offer.digest { return offer }  // There's no need to wait for `done`.
@@ -59,7 +59,7 @@ pub fn complete(
 
 fn answer_questions(
   edit connection: Connection,
-  old_copy: OldCopy,
+  basis: Basis,
   ticket: Ticket,
   edit draft: Draft,
   edit progress: Progress,
@@ -69,10 +69,10 @@ fn answer_questions(
       :script(offer) => return offer
       :checksums(scheme, block_size, run_count) if run_count <= protocol.max_question_blocks => {
         runs = List.filled_by(run_count, _ => receive_run(edit connection))
-        draft.begin_rounds(ticket, old_copy.version)
+        draft.begin_rounds(ticket, basis)
         question = Question { scheme, block_size, runs }
         progress.note_question(question)
-        answer(edit connection, question, old_copy)
+        answer(edit connection, question, basis)
       }
       else => fail BadReply {}
     }
@@ -84,12 +84,12 @@ fn receive_run(edit connection: Connection) -> Run {
   run
 }
 
-fn answer(edit connection: Connection, question: Question, old_copy: OldCopy) {
+fn answer(edit connection: Connection, question: Question, basis: Basis) {
   Question { scheme, block_size, runs } = question
   var pairs = List<u8>()
   for run in runs {
-    if run.offset + run.count * block_size > old_copy.size { fail BadReply {} }
-    old_copy.read_blocks(run.offset, run.count, block_size, bytes => {
+    if run.offset + run.count * block_size > basis.size() { fail BadReply {} }
+    basis.read_blocks(run.offset, run.count, block_size, bytes => {
       for block in bytes.chunks(block_size) { scheme.write_pair(block, edit pairs) }
       if pairs.size >= batch_size { connection.send(replace(edit pairs, [])) }
     })
@@ -98,7 +98,7 @@ fn answer(edit connection: Connection, question: Question, old_copy: OldCopy) {
   connection.send(pairs)
 }
 
-fn follow_script(edit connection: Connection, offer: Offer, old_copy: OldCopy, edit draft: Draft) {
+fn follow_script(edit connection: Connection, offer: Offer, basis: Basis, edit draft: Draft) {
   // It asks for exactly what it lacks, and adds to what it has.
   claim before send(_, request) { request == :from(old draft.size) }
   claim Draft.reject never called
@@ -114,8 +114,8 @@ fn follow_script(edit connection: Connection, offer: Offer, old_copy: OldCopy, e
     previous = number
 
     if step.from is some(from) {
-      if from + step.size > old_copy.size { fail BadReply {} }
-      old_copy.read_blocks(from, step.size, 1, bytes => {
+      if from + step.size > basis.size() { fail BadReply {} }
+      basis.read_blocks(from, step.size, 1, bytes => {
         draft.append(bytes)
         pulse.beat_if_due(edit connection)
       })

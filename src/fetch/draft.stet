@@ -7,6 +7,7 @@ import system { FileTime }
 import tasks
 import server/listener { EndReason }
 import /share/protocol { Digest, FileName, Offer, Ticket }
+import ./basis { Basis }
 import ./old_copy { OldCopy }
 
 const owner_may_write = 0o200
@@ -14,13 +15,18 @@ const owner_may_write = 0o200
 // Says which file a draft is the start of. How far it has got is just its size. If a power cut
 // leaves wrong bytes in it, the final check finds them.
 data Label {
-  digest: Digest?,                // none until the first offer
-  ticket: Ticket,                 // of a script, or of the rounds that lead to one
-  old_version: FileTime? = none,  // if the ticket is only for one version of the old copy
-  is_retry: Bool = false,         // if the ticket follows a failed check
+  digest: Digest?,                  // none until the first offer
+  ticket: Ticket,                   // of a script, or of the rounds that lead to one
+  old_version: FileTime? = none,    // if the ticket is only for one version of the old copy
+  spare_version: FileTime? = none,  // and of the spare
+  is_retry: Bool = false,           // if the ticket follows a failed check
 }
 
 Label is Bytes { is_saved = true }
+
+fn Label.only_for(self, basis: Basis) -> Label {
+  Label { ..self, old_version: basis.old_copy.version, spare_version: basis.spare.version }
+}
 
 pub type Draft {
   folder: Path,
@@ -37,13 +43,28 @@ fn part_path(folder: Path, name: FileName) -> Path { "{folder}/.{name}.part" }
 
 fn label_path(folder: Path, name: FileName) -> Path { "{folder}/.{name}.label" }
 
+fn spare_path(folder: Path, name: FileName) -> Path { "{folder}/.{name}.spare" }
+
 // Opens what an earlier download left, or else an empty draft.
 pub fn open(folder: Path, name: FileName) -> Draft {
-  claim never uses files except [files.read, open_part]
+  claim never uses files except [files.read, open_part, Draft.give_up]
 
   file = open_part(folder, name)
   size = file.size()
-  Draft { folder, name, file, label: read_label(label_path(folder, name)), size }
+  var draft = Draft { folder, name, file, label: read_label(label_path(folder, name)), size }
+  if size > 0 and draft.label?.digest is none { draft.give_up() }
+  draft
+}
+
+pub fn Draft.open_basis(self) -> Basis {
+  Basis { spare: @open_spare(), old_copy: old_copy.open(final_path(@folder, @name)) }
+}
+
+// A link is nothing that fetch set aside, so it isn't read.
+fn Draft.open_spare(self) -> OldCopy {
+  path = spare_path(@folder, @name)
+  is_file = file_details.metadata(path, follow: false)?.kind == :file
+  if is_file { old_copy.open(path) } else { old_copy.missing() }
 }
 
 // A draft has the old copy's permissions from the start, except that its owner may write to it.
@@ -83,16 +104,18 @@ fn old_path(folder: Path, name: FileName) -> Path? {
   }
 }
 
-// A damaged label counts as none, so the download starts over.
+// A damaged label counts as none, so the draft is only searched.
 fn read_label(path: Path) -> Label? {
   saved = io.read(path) catch io.Error { reason: :missing, .. } { return none }
   bytes.try_decode<Label>(saved)
 }
 
 // Returns the ticket to resume by, or else a new one for the rounds. Checksums or a script of
-// another version of the old copy would copy wrong bytes.
-pub fn Draft.ticket(self, old_version: FileTime?) -> Ticket {
-  if @label is some(label) and (label.old_version is none or label.old_version == old_version) {
+// another basis would copy wrong bytes.
+pub fn Draft.ticket(self, basis: Basis) -> Ticket {
+  if @label is some(label)
+      and (label.old_version is none or label.old_version == basis.old_copy.version)
+      and (label.spare_version is none or label.spare_version == basis.spare.version) {
     return label.ticket
   }
 
@@ -100,21 +123,19 @@ pub fn Draft.ticket(self, old_version: FileTime?) -> Ticket {
 }
 
 // Call this before sending checksums, which the server keeps under `ticket`.
-pub fn Draft.begin_rounds(edit self, ticket: Ticket, old_version: FileTime?) {
+pub fn Draft.begin_rounds(edit self, ticket: Ticket, basis: Basis) {
   claim @size == old @size and @label?.digest == old @label?.digest
   claim before io.save(path, _) { path == label_path(old @folder, old @name) }
 
   is_retry = @label?.ticket == ticket and @label?.is_retry == true
-  label = Label { digest: @label?.digest, ticket, old_version, is_retry }
-  if @label == label { return }
+  label = Label { digest: @label?.digest, ticket, is_retry }.only_for(basis)
 
   // An empty draft has too little to lose in a power cut to wait for the disk.
-  io.save(label_path(@folder, @name), bytes.encode(label), durable: @size > 0)
-  @label = label
+  if @label != label { @save_label(label, durable: @size > 0) }
 }
 
 // Keeps what's been built if it's the start of the offered file, whichever script built it.
-pub fn Draft.accept(edit self, offer: Offer, old_version: FileTime?) {
+pub fn Draft.accept(edit self, offer: Offer, basis: Basis) {
   spec is_its_start = old @label?.digest == offer.digest and old @size <= offer.size
   claim if succeeds {
     @size == if is_its_start { old @size } else { 0 }
@@ -130,24 +151,17 @@ pub fn Draft.accept(edit self, offer: Offer, old_version: FileTime?) {
   claim before io.save { is_its_start or Draft.clear returned _ }
 
   if @label?.digest != offer.digest or @size > offer.size { @clear() }
+  if @label?.digest == offer.digest and @label?.ticket == offer.ticket { return }
 
   // Dropping a retry's ticket would go back to the first attempt, so an old copy that's always in
   // use might never get as far as literal bytes.
   is_retry = @label?.digest == offer.digest and @label?.is_retry == true
-  label = Label {
-    digest: offer.digest,
-    ticket: offer.ticket,
-    old_version: if @label?.ticket == offer.ticket {
-      @label?.old_version
-    } else if is_retry {
-      none
-    } else {
-      old_version
-    },
-    is_retry,
-  }
+  label = Label { digest: offer.digest, ticket: offer.ticket, is_retry }
+  @save_label(if is_retry { label } else { label.only_for(basis) })
+}
 
-  io.save(label_path(@folder, @name), bytes.encode(label))
+fn Draft.save_label(edit self, label: Label, durable: Bool = true) {
+  io.save(label_path(@folder, @name), bytes.encode(label), durable)
   @label = label
 }
 
@@ -156,9 +170,28 @@ pub fn Draft.reject(edit self, offer: Offer) {
   claim before io.save(path, _) { path == label_path(old @folder, old @name) }
 
   @clear()
-  label = Label { digest: offer.digest, ticket: offer.ticket, is_retry: true }
-  io.save(label_path(@folder, @name), bytes.encode(label))
-  @label = label
+  @save_label(Label { digest: offer.digest, ticket: offer.ticket, is_retry: true })
+}
+
+// Empties a draft that can't be carried on. There's room for one spare, so the longer is kept.
+fn Draft.give_up(edit self) {
+  if @open_spare().size <= @size <= protocol.max_file_size { @set_aside() } else { @clear() }
+}
+
+// Makes the draft the spare, in place of any other, and begins a new one.
+pub fn Draft.set_aside(edit self) {
+  claim if succeeds { @size == 0 and io.rename returned _ }
+  claim before io.rename(from, to) {
+    from == part_path(old @folder, old @name) and to == spare_path(old @folder, old @name)
+  }
+
+  claim never uses files except [io.rename, io.sync_parent, open_part]
+
+  // Its bytes needn't be durable, since they're only copied if their checksums match.
+  io.rename(part_path(@folder, @name), spare_path(@folder, @name), durable: false)
+  io.sync_parent(spare_path(@folder, @name))
+  @file = open_part(@folder, @name)
+  @size = 0
 }
 
 fn Draft.clear(edit self) {
@@ -207,8 +240,10 @@ pub fn Draft.install(take self, replaced: OldCopy) {
 
   Draft { folder, name, file, .. } = take self
 
-  // The label goes first. After a failed sync, a draft still reads back whole though it may never
-  // reach the disk, so no later run may resume it.
+  io.remove(spare_path(folder, name), durable: false)  // The next removal syncs the folder.
+
+  // The label goes before the sync. After a failed sync, a draft still reads back whole though it
+  // may never reach the disk, so no later run may resume it.
   io.remove(label_path(folder, name))
   file.sync()
   if replaced.file is some(old_file) { _ = file_details.copy_permissions(old_file, file) }

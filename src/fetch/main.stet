@@ -7,9 +7,9 @@ import sockets
 import tasks
 import server/listener { EndReason }
 import /share/protocol { FileName, Offer, Refusal }
+import ./basis { Basis }
 import ./download
 import ./draft { Draft }
-import ./old_copy { OldCopy }
 import ./progress { Progress }
 
 const max_silence = 60s
@@ -42,7 +42,7 @@ pub fn main() -> u8 {
 
 fn fetch(server: Peer, token: Secret, folder: Path, name: FileName) -> Offer {
   claim before Draft.install { last download.complete returned _ }
-  claim never uses io.rename except [Draft.install]
+  claim never uses io.rename except [Draft.install, Draft.set_aside]
   claim never uses files except [
     files.read,
     io.make_folders,
@@ -58,13 +58,13 @@ fn fetch(server: Peer, token: Secret, folder: Path, name: FileName) -> Offer {
   var retries = Backoff(max_attempts: 12, first_delay, max_delay: 1m)
   var progress = Progress()
   loop {
-    previous = old_copy.open("{folder}/{name}")
+    basis = next.open_basis()
     (appended_before, steps_before) = (next.appended, progress.steps)
     offer = connect_once(
       server,
       token,
       name,
-      previous,
+      basis,
       edit next,
       edit progress,
     ) catch Interruption(interruption) {
@@ -82,7 +82,7 @@ fn fetch(server: Peer, token: Secret, folder: Path, name: FileName) -> Offer {
     // The draft can't be resumed from here on, so stopping would lose the whole download.
     var finished: Draft? = next
     sockets.ignore_signals([:int, :term, :hup], () => {
-      (finished.take() else panic("this runs once")).install(previous)
+      (finished.take() else panic("this runs once")).install(basis.old_copy)
     })
 
     return offer
@@ -106,7 +106,7 @@ fn connect_once(
   server: Peer,
   token: Secret,
   name: FileName,
-  previous: OldCopy,
+  basis: Basis,
   edit next: Draft,
   edit progress: Progress,
 ) -> Offer {
@@ -115,7 +115,7 @@ fn connect_once(
   connection.write_timeout = 10m  // A slow tunnel makes room for checksums in large, rare steps.
   {
     download.send(edit connection, :hello(copy Str(token.expose())))
-    download.complete(edit connection, name, previous, edit next, edit progress)
+    download.complete(edit connection, name, basis, edit next, edit progress)
   } catch e {
     match e {
       EndReason(_) => fail Interruption.connection_lost

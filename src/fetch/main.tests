@@ -6,6 +6,9 @@ import server/scenarios {
   HostProcess, becomes_true, close, listen_at, main_host, power_loss, read_file, set_disk_fault,
   start_command, wait, write_bytes, write_file,
 }
+import /share/checksum { Scheme }
+import /share/protocol { Question, Run }
+import ../helpers { answer }
 
 with scenarios
 
@@ -13,6 +16,10 @@ const ticket: Text = "ab".repeat(16)
 const retry_ticket: Text = "cd".repeat(16)
 const first_request = "hello secret\nfetch 8 CHOSEN db\n"
 const resumed_request: Text = "hello secret\nfetch 8 {ticket} db\n"
+
+fn request_with_spare(size: Int, given: Str = "CHOSEN") -> Text {
+  "hello secret\nfetch {size + 8} {given} db\n"
+}
 
 fn start_fetch() -> HostProcess {
   start_command("TOKEN=secret --server 127.0.0.1:9000 --into copies db")
@@ -44,7 +51,7 @@ fn offer(file: Str) -> Text { send("script {file.size} 2 5 {digest(file)} {ticke
 fn expect_refreshed(client: HostProcess, file: Str) {
   expect client.wait_for_exit(1s) == 0
   expect read_file("copies/db") == file
-  expect read_file("copies/.db.part") is none and read_file("copies/.db.label") is none
+  for kind in ["part", "label", "spare"] { expect read_file("copies/.db.{kind}") is none }
 }
 
 test "a download carries on from its last byte, after a lost connection or a kill" {
@@ -199,10 +206,59 @@ test "a draft starts over if its label is damaged, or if it's longer than the fi
     write_file(if is_label_damaged { "copies/.db.label" } else { "copies/.db.part" }, "news")
 
     client = start_fetch()
-    expect send("") == if is_label_damaged { first_request } else { resumed_request }
+    expect send("") == if is_label_damaged { request_with_spare(1) } else { resumed_request }
     expect offer("new") == "from 0\n"
     _ = send("insert 1 3\nnew")
     expect_refreshed(client, "new")
+  })
+}
+
+// Stops the client, leaves it a draft with no label, and runs it again.
+fn run_again_with_draft(client: HostProcess, draft: Str) -> HostProcess {
+  client.signal(:kill)
+  close("server")
+  write_file("copies/.db.part", draft)
+  start_fetch()
+}
+
+test "a draft with no label is searched and copied as if the old copy followed it" {
+  with_client(first_run => {
+    client = run_again_with_draft(first_run, "new")
+    expect send("") == request_with_spare(3)
+    scheme = Scheme { seed: 1, strong_size: 8 }
+    question = Question { scheme, block_size: 2, runs: [Run { offset: 0, count: 5 }] }
+    expect write_bytes("server", "checksums 1 8 2 1\nrun 0 5\n", 5s).bytes()
+      == answer(question, "newold rows")
+
+    _ = offer("new rowswo")
+    _ = send("copy 1 3 0\ncopy 2 5 6\ncopy 3 2 2\n")
+    expect_refreshed(client, "new rowswo")
+  })
+}
+
+test "of the drafts that were given up, the latest of the longest is kept" (
+  sizes: [BytesBuilt; 3],
+) {
+  with_client(first_run => {
+    var client = first_run, longest = ""
+    for number, size in sizes {
+      contents = "{number}".repeat(size)
+      if size >= longest.size { longest = contents }
+      client = run_again_with_draft(client, contents)
+      expect send("") == request_with_spare(longest.size)
+      expect read_file("copies/.db.spare") == longest and read_file("copies/.db.part") == ""
+    }
+  })
+}
+
+test "a ticket isn't used once the spare has changed" {
+  with_client(first_run => {
+    _ = run_again_with_draft(first_run, "new")
+    _ = send("")
+    _ = offer("newer rows")
+    expect reconnect() == request_with_spare(3, ticket)
+    write_file("copies/.db.spare", "few")
+    expect reconnect() == request_with_spare(3)
   })
 }
 
