@@ -105,6 +105,26 @@ test "a draft that was damaged between two runs fails its check, and the retry m
   })
 }
 
+test "whatever fails while a draft is set aside and searched, the member can finish later" {
+  set_time_limit(120s)
+  with_files(old_db(), new_db(), () => {
+    _ = simulate(replay: "error(Disk.write_at, 4, failed(full))", () => fetch())
+    is_damaged = each(true, false)
+    file = if is_damaged { new_db() } else { new_db() + old_db() }
+    if is_damaged {
+      home().write_file("copies/.db.part", "damaged")
+    } else {
+      write_file("files/db", file)
+    }
+
+    result = simulate(() => fetch())
+    expect has_at_home(file) or (result.exit_code != 0 and has_at_home(old_db()))
+    expect fetch().exit_code == 0
+    home().power_loss()
+    expect has_at_home(file) and home().read_file_bytes("copies/.db.spare") is none
+  })
+}
+
 // How many bytes a link carries in five seconds.
 type Pace = Int where 25 <= it <= 400
 

@@ -16,7 +16,10 @@ BadReply is Shown {
   fn text(self) -> LogLine { "the server broke the protocol" }
 }
 
-// Builds the draft until it passes the final check, and returns the offer of the last script.
+// The draft was given up, so the basis may have changed, and only a new connection can say so.
+pub type Restart = other_version | failed_check
+
+// Builds the draft, and returns the offer if it passes the final check.
 pub fn complete(
   edit connection: Connection,
   name: FileName,
@@ -26,35 +29,41 @@ pub fn complete(
 ) -> Offer {
   claim if succeeds { last Draft.digest returned built and built == result.digest }
 
-  // Nothing changes the draft after its last check.
+  // Nothing changes the draft after its check.
   claim never uses files except [
     files.read,
     Draft.begin_rounds,
+    Draft.give_up,
     Draft.accept,
     Draft.append,
     Draft.reject,
   ]
   claim if succeeds {
-    after Draft.digest returned _ {
-      Draft.digest returned _ or (Draft.append never called and Draft.reject never called)
-    }
+    Draft.give_up never called
+      and Draft.reject never called
+      and after Draft.digest returned _ { Draft.append never called and Draft.accept never called }
   }
 
-  var ticket = draft.ticket(basis)
+  ticket = draft.ticket(basis)
   send(edit connection, :fetch(Wanted { name, old_size: basis.size(), ticket }))
-  loop {
-    offer = answer_questions(edit connection, basis, ticket, edit draft, edit progress)
-    draft.accept(offer, basis)
-    follow_script(edit connection, offer, basis, edit draft)
-    digest = heartbeat.during(edit connection, () => draft.digest())
-    send(edit connection, :check(digest))
-    if digest == offer.digest { return offer }  // There's no need to wait for `done`.
-
-    if receive(edit connection) is not :retry { fail BadReply {} }
-    Log.line("the final check failed, so the server is trying again")
-    draft.reject(offer)
-    ticket = offer.ticket
+  offer = answer_questions(edit connection, basis, ticket, edit draft, edit progress)
+  if draft.size > 0 and not draft.is_start_of(offer) {
+    draft.give_up()
+    fail Restart.other_version
   }
+
+  draft.accept(offer, basis)
+  follow_script(edit connection, offer, basis, edit draft)
+  digest = heartbeat.during(edit connection, () => draft.digest())
+
+  // If this waited for `retry` and the line dropped, the same bytes would use up the next attempt.
+  if digest != offer.digest { draft.reject(offer) }
+  send(edit connection, :check(digest))
+  if digest == offer.digest { return offer }  // There's no need to wait for `done`.
+
+  if receive(edit connection) is not :retry { fail BadReply {} }
+  Log.line("the final check failed, so the server is trying again")
+  fail Restart.failed_check
 }
 
 fn answer_questions(
@@ -101,7 +110,7 @@ fn answer(edit connection: Connection, question: Question, basis: Basis) {
 fn follow_script(edit connection: Connection, offer: Offer, basis: Basis, edit draft: Draft) {
   // It asks for exactly what it lacks, and adds to what it has.
   claim before send(_, request) { request == :from(old draft.size) }
-  claim Draft.reject never called
+  claim never uses files except [files.read, Draft.append]
 
   send(edit connection, :from(draft.size))
 

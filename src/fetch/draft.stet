@@ -134,6 +134,10 @@ pub fn Draft.begin_rounds(edit self, ticket: Ticket, basis: Basis) {
   if @label != label { @save_label(label, durable: @size > 0) }
 }
 
+pub fn Draft.is_start_of(self, offer: Offer) -> Bool {
+  @label?.digest == offer.digest and @size <= offer.size
+}
+
 // Keeps what's been built if it's the start of the offered file, whichever script built it.
 pub fn Draft.accept(edit self, offer: Offer, basis: Basis) {
   spec is_its_start = old @label?.digest == offer.digest and old @size <= offer.size
@@ -150,7 +154,7 @@ pub fn Draft.accept(edit self, offer: Offer, basis: Basis) {
   // The label never names a new file while the bytes of another are still on the disk.
   claim before io.save { is_its_start or Draft.clear returned _ }
 
-  if @label?.digest != offer.digest or @size > offer.size { @clear() }
+  if not @is_start_of(offer) { @clear() }
   if @label?.digest == offer.digest and @label?.ticket == offer.ticket { return }
 
   // Dropping a retry's ticket would go back to the first attempt, so an old copy that's always in
@@ -165,16 +169,17 @@ fn Draft.save_label(edit self, label: Label, durable: Bool = true) {
   @label = label
 }
 
-// Gives up a draft that failed its check. The offer's ticket now leads to the next attempt.
+// Sets aside a draft that failed its check. It's whole, so it has all that the spare could give it.
+// The offer's ticket now leads to the next attempt.
 pub fn Draft.reject(edit self, offer: Offer) {
   claim before io.save(path, _) { path == label_path(old @folder, old @name) }
 
-  @clear()
+  @set_aside()
   @save_label(Label { digest: offer.digest, ticket: offer.ticket, is_retry: true })
 }
 
 // Empties a draft that can't be carried on. There's room for one spare, so the longer is kept.
-fn Draft.give_up(edit self) {
+pub fn Draft.give_up(edit self) {
   if @open_spare().size <= @size <= protocol.max_file_size { @set_aside() } else { @clear() }
 }
 

@@ -8,7 +8,7 @@ import tasks
 import server/listener { EndReason }
 import /share/protocol { FileName, Offer, Refusal }
 import ./basis { Basis }
-import ./download
+import ./download { Restart }
 import ./draft { Draft }
 import ./progress { Progress }
 
@@ -68,7 +68,13 @@ fn fetch(server: Peer, token: Secret, folder: Path, name: FileName) -> Offer {
       edit next,
       edit progress,
     ) catch Interruption(interruption) {
-      Log.line("{interruption}, with {next.size} bytes built")
+      // This isn't the line's fault, and only happens once for each draft that was begun.
+      if interruption is :other_version { continue }
+
+      if interruption is not :failed_check {
+        Log.line("{interruption}, with {next.size} bytes built")
+      }
+
       if progress.steps > steps_before or (next.appended > appended_before and next.size > 0) {
         retries.reset()
         _ = tasks.sleep(first_delay)  // `wait` would count this connection as a failure.
@@ -90,7 +96,7 @@ fn fetch(server: Peer, token: Secret, folder: Path, name: FileName) -> Offer {
 }
 
 // A failure that another connection may get past.
-type Interruption = unreachable | connection_lost | refused(Refusal)
+type Interruption = unreachable | connection_lost | refused(Refusal) | other_version | failed_check
 
 Interruption is Shown {
   fn text(self) -> LogLine {
@@ -98,6 +104,8 @@ Interruption is Shown {
       :unreachable => "the server can't be reached"
       :connection_lost => "the connection was lost"
       :refused(refusal) => "{refusal}"
+      :other_version => "the server has another version"
+      :failed_check => "the file failed its check"
     }
   }
 }
@@ -118,6 +126,8 @@ fn connect_once(
     download.complete(edit connection, name, basis, edit next, edit progress)
   } catch e {
     match e {
+      Restart(:other_version) => fail Interruption.other_version
+      Restart(:failed_check) => fail Interruption.failed_check
       EndReason(_) => fail Interruption.connection_lost
       Refusal(refusal) if refusal is :busy | :changed => fail Interruption.refused(refusal)
       else => fail e

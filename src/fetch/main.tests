@@ -46,7 +46,15 @@ fn send(text: Str, timeout: Duration = 5s) -> Text {
 
 fn digest(file: Str) -> Text { codec.hex(sha256.sha256(file)) }
 
-fn offer(file: Str) -> Text { send("script {file.size} 2 5 {digest(file)} {ticket}\n") }
+fn offer_line(file: Str) -> Text { "script {file.size} 2 5 {digest(file)} {ticket}\n" }
+
+fn offer(file: Str) -> Text { send(offer_line(file)) }
+
+// The client hangs up once it has given up a draft. Returns what it sends on its next connection.
+fn restart_by(text: Str) -> Text {
+  expect write_bytes("server", text, 5s).is_closed()
+  send("", 61s)
+}
 
 fn expect_refreshed(client: HostProcess, file: Str) {
   expect client.wait_for_exit(1s) == 0
@@ -96,12 +104,12 @@ test "once the old copy has changed, the draft is carried on by a new script" {
 test "a retry is resumed by its ticket, however often the old copy changes" {
   with_client(_ => {
     _ = offer("new")
-    _ = send("copy 1 3 0\nretry\n")
+    expect restart_by("copy 1 3 0\nretry\n") == request_with_spare(3, ticket)
     for _ in 0..2 {
       expect send("script 3 1 0 {digest("new")} {retry_ticket}\n") == "from 0\n"
       use_old_copy()
       close("server")
-      expect send("") == "hello secret\nfetch 8 {retry_ticket} db\n"
+      expect send("") == request_with_spare(3, retry_ticket)
     }
   })
 }
@@ -109,19 +117,20 @@ test "a retry is resumed by its ticket, however often the old copy changes" {
 test "a retry's rounds are resumed, unless the old copy has changed since they were answered" {
   with_client(first_run => {
     _ = offer("new")
-    _ = send("copy 1 3 0\nretry\nchecksums 2 16 4 1\nrun 0 2\n")
+    _ = restart_by("copy 1 3 0\nretry\n")
+    _ = send("checksums 2 16 4 1\nrun 0 2\n")
     (is_killed, is_used) = (each(false, true), each(false, true))
     if is_killed { first_run.signal(:kill) }
     if is_used { use_old_copy() }
     close("server")
     if is_killed { _ = start_fetch() }
-    expect send("") == if is_used { first_request } else { resumed_request }
+    expect send("") == request_with_spare(3, if is_used { "CHOSEN" } else { ticket })
     if is_used { return }
 
     // Its script is then a retry's, though this connection didn't see the check fail.
     _ = send("script 3 1 0 {digest("new")} {retry_ticket}\n")
     use_old_copy()
-    expect reconnect() == "hello secret\nfetch 8 {retry_ticket} db\n"
+    expect reconnect() == request_with_spare(3, retry_ticket)
   })
 }
 
@@ -207,6 +216,10 @@ test "a draft starts over if its label is damaged, or if it's longer than the fi
 
     client = start_fetch()
     expect send("") == if is_label_damaged { request_with_spare(1) } else { resumed_request }
+    if not is_label_damaged {
+      expect restart_by(offer_line("new")) == request_with_spare(4, ticket)
+    }
+
     expect offer("new") == "from 0\n"
     _ = send("insert 1 3\nnew")
     expect_refreshed(client, "new")
@@ -278,40 +291,56 @@ test "the final check is of what's on the disk, and not of what arrived" {
   })
 }
 
-test "the start of one version isn't used for another" {
+test "the start of one version isn't carried on as another, but is set aside" {
   with_client(_ => {
     _ = offer("newer rows")
     _ = send("insert 1 5\nnew")
     close("server")
     expect send("") == resumed_request
-    expect offer("other rows") == "from 0\n"
+    expect restart_by(offer_line("other rows")) == request_with_spare(3, ticket)
+    expect offer("other rows") == "from 0\n" and read_file("copies/.db.spare") == "new"
   })
 }
 
-test "a power cut doesn't bring back the bytes of a draft that was cleared" {
+test "a power cut doesn't bring back the bytes of a draft that was given up" {
   with_client(_ => {
+    // An unfinished draft is emptied, and not set aside, if the spare is longer.
+    spare = each("", "a long spare")
+    write_file("copies/.db.spare", spare)
+    _ = reconnect()
     _ = offer("newer rows")
     _ = send("insert 1 10\nwrong")
     main_host().run_function(() => io.sync("copies/.db.part") catch e { panic("{e}") })
 
-    // The draft is cleared either for another version, or after a failed check.
+    // The draft is given up either for another version, or after a failed check.
     file = each("other rows", "newer rows")
     if file == "other rows" {
-      close("server")
-      expect send("") == resumed_request
+      expect reconnect() == request_with_spare(spare.size, ticket)
+      _ = restart_by(offer_line(file))
     } else {
       expect send(" rows") == "check {digest("wrong rows")}\n"
-      _ = send("retry\n")
+      expect restart_by("retry\n").starts_with("hello secret\nfetch 18 ")
     }
 
     expect offer(file) == "from 0\n"
     power_loss()
     close("server")
     client = start_fetch()
-    expect send("") == resumed_request
+
+    // A draft that has just become the spare wasn't synced, so it may not be what was searched.
+    is_spare_unsure = file == "other rows" and spare == ""
+    expect send("").ends_with(" {if is_spare_unsure { "CHOSEN" } else { ticket }} db\n")
     expect offer(file) == "from 0\n"
     _ = send("insert 1 10\n{file}")
     expect_refreshed(client, file)
+  })
+}
+
+test "a draft that failed its check is set aside even if `retry` never arrives" {
+  with_client(_ => {
+    _ = offer("new")
+    _ = send("insert 1 3\nfew")
+    expect reconnect() == request_with_spare(3, ticket) and offer("new") == "from 0\n"
   })
 }
 
@@ -319,7 +348,7 @@ test "a file that fails its check is built again, and never replaces the old cop
   with_client(client => {
     _ = offer("new rows")
     expect send("copy 1 8 0\n") == "check {digest("old rows")}\n"
-    _ = send("retry\n")
+    expect restart_by("retry\n") == request_with_spare(8, ticket)
     expect offer("new rows") == "from 0\n"
     if each(true, false) {
       _ = send("insert 1 8\nnew rows")
@@ -375,9 +404,10 @@ test "a connection that builds the start of a new version counts as progress" {
     _ = send("insert 1 13\nfirst")
     for _ in 0..11 { expect reconnect() == resumed_request }
 
+    _ = restart_by(offer_line("second version"))
     _ = offer("second version")
     _ = send("insert 1 14\nsec")
-    expect reconnect() == resumed_request and client.exit_code() is none
+    expect reconnect() == request_with_spare(5, ticket) and client.exit_code() is none
   })
 }
 
@@ -404,9 +434,10 @@ test "whatever came before, it gives up at the 12th connection in a row that bui
   with_client(client => {
     for version, (empty, progress) in history.first_items(3) {
       for _ in 0..empty { expect reconnect() != "" }
+      if version > 0 { _ = restart_by(offer_line("version {version}")) }
       expect offer("version {version}") == "from 0\n"
       _ = send("insert 1 9\n{"version".first_bytes(progress)}")
-      expect reconnect() == resumed_request
+      expect reconnect().ends_with(" {ticket} db\n")
     }
 
     for _ in 1..12 { expect reconnect() != "" }
@@ -490,6 +521,9 @@ test "a private old copy's rows aren't copied into a draft that others can read"
     _ = offer("old rows and new")
     _ = send("copy 1 8 0\n")
     expect read_file("copies/.db.part") == "old rows" and mode_of("copies/.db.part") == 0o600
+
+    _ = restart_by("copy 2 8 0\nretry\n")
+    for kind in ["part", "spare"] { expect mode_of("copies/.db.{kind}") == 0o600 }
   })
 }
 
