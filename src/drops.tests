@@ -206,3 +206,28 @@ test "whatever becomes of the file or the draft, nothing is downloaded twice" (
     expect files_at_home() == [".db.lock", "db"]
   })
 }
+
+test "a draft costs only its own checksums, and only if there's a new version" {
+  with_files(old_db(), new_db(), () => {
+    var line = Line()
+    line.carry(checksum_bytes + 3000)
+    line.run.signal(:kill)
+    built = home().read_file_bytes("copies/.db.part")?.size else 0
+    expect 0 < built < new_db().size / 2
+
+    var file = new_db()
+    is_new_version = each(true, false)
+    if is_new_version {
+      file[0] ^= 1
+      write_file("files/db", file)
+    } else {
+      kill()
+      start([])
+    }
+
+    line = Line()
+    line.finish(file)
+    draft_checksums = if is_new_version { built / 1024 * 13 } else { 0 }
+    expect line.up.size <= checksum_bytes + draft_checksums + line.connections * upward_overhead
+  })
+}

@@ -16,8 +16,8 @@ BadReply is Shown {
   fn text(self) -> LogLine { "the server broke the protocol" }
 }
 
-// The draft was given up, so the basis may have changed, and only a new connection can say so.
-pub type Restart = other_version | failed_check
+// Why fetch hangs up and connects again, which is the only way to give another size of basis.
+pub type Restart = version_check | other_version | failed_check
 
 // Builds the draft, and returns the offer if it passes the final check.
 pub fn complete(
@@ -44,15 +44,21 @@ pub fn complete(
       and after Draft.digest returned _ { Draft.append never called and Draft.accept never called }
   }
 
+  if draft.standing is :in_doubt {
+    // With nothing to copy from, a caller is made an offer without being asked for checksums.
+    send(edit connection, :fetch(Wanted { name, old_size: 0, ticket: none }))
+    :script(offer) = receive(edit connection) else fail BadReply {}
+    draft.standing = :confirmed
+    check_version(offer, edit draft)
+    fail Restart.version_check
+  }
+
   ticket = draft.ticket(basis)
   send(edit connection, :fetch(Wanted { name, old_size: basis.size(), ticket }))
   offer = answer_questions(edit connection, basis, ticket, edit draft, edit progress)
-  if draft.size > 0 and not draft.is_start_of(offer) {
-    draft.give_up()
-    fail Restart.other_version
-  }
-
+  check_version(offer, edit draft)
   draft.accept(offer, basis)
+  draft.standing = :assumed
   follow_script(edit connection, offer, basis, edit draft)
   digest = heartbeat.during(edit connection, () => draft.digest())
 
@@ -66,6 +72,13 @@ pub fn complete(
   fail Restart.failed_check
 }
 
+fn check_version(offer: Offer, edit draft: Draft) {
+  if draft.size > 0 and not draft.is_start_of(offer) {
+    draft.give_up()
+    fail Restart.other_version
+  }
+}
+
 fn answer_questions(
   edit connection: Connection,
   basis: Basis,
@@ -77,6 +90,12 @@ fn answer_questions(
     match receive(edit connection) {
       :script(offer) => return offer
       :checksums(scheme, block_size, run_count) if run_count <= protocol.max_question_blocks => {
+        // If the draft is of another version, checksums that left it out would be for nothing.
+        if draft.size > 0 and draft.standing is :assumed {
+          draft.standing = :in_doubt
+          fail Restart.version_check
+        }
+
         runs = List.filled_by(run_count, _ => receive_run(edit connection))
         draft.begin_rounds(ticket, basis)
         question = Question { scheme, block_size, runs }

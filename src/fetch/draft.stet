@@ -28,6 +28,9 @@ fn Label.only_for(self, basis: Basis) -> Label {
   Label { ..self, old_version: basis.old_copy.version, spare_version: basis.spare.version }
 }
 
+// Whether the draft is known to be of the version that's served. While its ticket works, it is.
+pub type Standing = assumed | in_doubt | confirmed
+
 pub type Draft {
   folder: Path,
   name: FileName,
@@ -35,6 +38,7 @@ pub type Draft {
   label: Label?,
   pub readonly size: Size,
   pub readonly appended: Size = 0,  // in this run, counting any that were cleared since
+  pub standing: Standing = :assumed,
 }
 
 fn final_path(folder: Path, name: FileName) -> Path { "{folder}/{name}" }

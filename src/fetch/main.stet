@@ -68,10 +68,10 @@ fn fetch(server: Peer, token: Secret, folder: Path, name: FileName) -> Offer {
       edit next,
       edit progress,
     ) catch Interruption(interruption) {
-      // This isn't the line's fault, and only happens once for each draft that was begun.
-      if interruption is :other_version { continue }
+      // These aren't the line's fault, and only happen once after each script that was begun.
+      if interruption is :restart(:version_check | :other_version) { continue }
 
-      if interruption is not :failed_check {
+      if interruption is not :restart(_) {
         Log.line("{interruption}, with {next.size} bytes built")
       }
 
@@ -96,7 +96,7 @@ fn fetch(server: Peer, token: Secret, folder: Path, name: FileName) -> Offer {
 }
 
 // A failure that another connection may get past.
-type Interruption = unreachable | connection_lost | refused(Refusal) | other_version | failed_check
+type Interruption = unreachable | connection_lost | refused(Refusal) | restart(Restart)
 
 Interruption is Shown {
   fn text(self) -> LogLine {
@@ -104,8 +104,7 @@ Interruption is Shown {
       :unreachable => "the server can't be reached"
       :connection_lost => "the connection was lost"
       :refused(refusal) => "{refusal}"
-      :other_version => "the server has another version"
-      :failed_check => "the file failed its check"
+      :restart(_) => "the download keeps having to start again"
     }
   }
 }
@@ -126,8 +125,7 @@ fn connect_once(
     download.complete(edit connection, name, basis, edit next, edit progress)
   } catch e {
     match e {
-      Restart(:other_version) => fail Interruption.other_version
-      Restart(:failed_check) => fail Interruption.failed_check
+      Restart(restart) => fail Interruption.restart(restart)
       EndReason(_) => fail Interruption.connection_lost
       Refusal(refusal) if refusal is :busy | :changed => fail Interruption.refused(refusal)
       else => fail e
