@@ -505,6 +505,32 @@ test "however its connections are wasted, it gives up at the 12th" (wastes: [Was
   })
 }
 
+// Sends up to `size` more bytes of a file, all wrong, and waits for the client's next connection.
+fn send_some_of(file: Str, size: Size) {
+  var reply = offer(file)
+  if reply == "" {
+    _ = send("", 61s)  // It has given up a draft of another version, or has ended.
+    reply = offer(file)
+  }
+
+  offset = reply.trim().trim_prefix("from ").to_int() else return
+  left = file.size - offset
+  ending = if size < left { "?".repeat(size) } else { "{"?".repeat(left)}retry\n" }
+  if not write_bytes("server", "insert 1 {left}\n{ending}", 10ms).is_closed() { close("server") }
+  _ = send("", 61s)
+}
+
+test "it gives up if every download is overtaken by a new version, and gets no further" {
+  with_client(client => {
+    for version in 0..100 {
+      if client.exit_code() is not none { break }
+      send_some_of("version {version}", 3)
+    }
+
+    expect client.exit_code() == 1 and read_file("copies/db") == "old rows"
+  })
+}
+
 fn set_mode(path: Path, mode: Int) {
   main_host().run_function(() => file_details.chmod(path, mode) catch e { panic("{e}") })
 }
