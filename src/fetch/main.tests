@@ -531,6 +531,25 @@ test "it gives up if every download is overtaken by a new version, and gets no f
   })
 }
 
+data Turn { is_other_version: Bool, has_question: Bool, size: BytesBuilt }
+
+test "whatever a server keeps repeating, fetch ends" (turns: [Turn; 3]) {
+  set_time_limit(120s)
+  with_client(client => {
+    for number in 0..100 {
+      if client.exit_code() is not none { break }
+      turn = turns[number % turns.size]
+      if turn.has_question and read_file("copies/.db.part") == "" {
+        _ = send("checksums 1 8 4 1\nrun 0 1\n")
+      }
+
+      send_some_of(if turn.is_other_version { "other" } else { "first" }, turn.size)
+    }
+
+    expect client.exit_code() == 1 and read_file("copies/db") == "old rows"
+  })
+}
+
 fn set_mode(path: Path, mode: Int) {
   main_host().run_function(() => file_details.chmod(path, mode) catch e { panic("{e}") })
 }
