@@ -75,7 +75,8 @@ fn fetch(server: Peer, token: Secret, folder: Path, name: FileName) -> Offer {
         Log.line("{interruption}, with {next.size} bytes built")
       }
 
-      if progress.steps > steps_before or (next.appended > appended_before and next.size > 0) {
+      if next.appended > appended_before and next.size > 0 { progress.note_draft(next.size) }
+      if progress.steps > steps_before {
         retries.reset()
         _ = tasks.sleep(first_delay)  // `wait` would count this connection as a failure.
       } else if not retries.wait() {

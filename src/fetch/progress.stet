@@ -1,6 +1,10 @@
 // Decides whether a connection got further than the earlier ones of this run.
 import /share/protocol { Question }
 
+// A new version or a failed check begins the draft again, and building that is progress too. But
+// it can't be for ever, so after this many, a draft has to outgrow all the earlier ones.
+const max_setbacks = 12
+
 // Where a question begins. Rounds go through the old copy in order, each has smaller blocks than
 // the last, and a retry's have longer checksums.
 data Place { strong_size: Int, fineness: Int, offset: Int }
@@ -10,6 +14,9 @@ Place is Ordered
 pub type Progress {
   pub readonly steps: Size = 0,  // goes up whenever fetch gets further
   furthest: Place? = none,
+  latest: Size = 0,  // the draft's size when it was last added to
+  longest: Size = 0,
+  setbacks: Size = 0,  // since the longest draft
 }
 
 pub fn Progress.new() -> Progress { Progress {} }
@@ -26,4 +33,17 @@ pub fn Progress.note_question(edit self, question: Question) {
   if @furthest is some(furthest) and place <= furthest { return }
   @furthest = place
   @steps += 1
+}
+
+// Call this when a connection has left new bytes in the draft.
+pub fn Progress.note_draft(edit self, size: Size) {
+  if size > @longest {
+    @longest = size
+    @setbacks = 0
+  } else if size <= @latest {
+    @setbacks += 1
+  }
+
+  @latest = size
+  if @setbacks < max_setbacks { @steps += 1 }
 }
