@@ -133,6 +133,17 @@ test "a line that never lasts through a whole question still gets there" (limit:
   })
 }
 
+test "a new version's checksums are progress, though they're no further on than the last one's" {
+  with_files(old_db(), new_db(), () => {
+    var line = Line()
+    line.carry(checksum_bytes + 3000)
+    var file = new_db()
+    file[0] ^= 1
+    write_file("files/db", file)
+    line.finish(file, 600)
+  })
+}
+
 test "with no drop, each round is one question" {
   with_files(old_db(), new_db(), () => {
     var line = Line()

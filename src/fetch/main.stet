@@ -68,6 +68,8 @@ fn fetch(server: Peer, token: Secret, folder: Path, name: FileName) -> Offer {
       edit next,
       edit progress,
     ) catch Interruption(interruption) {
+      if interruption is :restart(:other_version) { progress.note_other_version() }
+
       // These aren't the line's fault, and only happen once after each script that was begun.
       if interruption is :restart(:version_check | :other_version) { continue }
 

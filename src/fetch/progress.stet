@@ -47,3 +47,8 @@ pub fn Progress.note_draft(edit self, size: Size) {
   @latest = size
   if @setbacks < max_setbacks { @steps += 1 }
 }
+
+// Another version needs rounds of its own, which repeat nothing.
+pub fn Progress.note_other_version(edit self) {
+  if @setbacks < max_setbacks { @furthest = none }
+}
