@@ -228,7 +228,8 @@ fn ask(
 ) -> List<u8> {
   claim if succeeds {
     last Deliveries.answer_so_far(rounds, question.block_size, _) returned kept
-      and kept + connection.consumed[(old connection.consumed).size..] == result
+      and kept.first_items(result.size) + connection.consumed[(old connection.consumed).size..]
+        == result
   }
 
   var answer = Deliveries.answer_so_far(rounds, question.block_size, Clock.monotonic())

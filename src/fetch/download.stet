@@ -73,6 +73,8 @@ pub fn complete(
 }
 
 fn check_version(offer: Offer, edit draft: Draft) {
+  claim if (old draft).is_start_of(offer) { succeeds and Draft.give_up never called }
+
   if draft.size > 0 and not draft.is_start_of(offer) {
     draft.give_up()
     fail Restart.other_version

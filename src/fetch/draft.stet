@@ -184,6 +184,18 @@ pub fn Draft.reject(edit self, offer: Offer) {
 
 // Empties a draft that can't be carried on. There's room for one spare, so the longer is kept.
 pub fn Draft.give_up(edit self) {
+  claim if succeeds { @size == 0 }
+  claim before Draft.set_aside {
+    any Draft.open_spare returned spare { spare.size <= old @size }
+  }
+
+  claim before Draft.clear {
+    any Draft.open_spare returned spare { spare.size > old @size }
+      or old @size > protocol.max_file_size
+  }
+
+  claim never uses files except [files.read, Draft.set_aside, Draft.clear]
+
   if @open_spare().size <= @size <= protocol.max_file_size { @set_aside() } else { @clear() }
 }
 
@@ -239,6 +251,8 @@ pub fn Draft.install(take self, replaced: OldCopy) {
   claim before io.File.sync {
     io.remove(label_path(@folder, @name), durable: true) returned _
   }
+
+  claim before io.rename { io.remove(spare_path(@folder, @name), _) returned _ }
 
   // What's renamed is the draft, once that very file is synced, and it takes the old copy's name.
   claim before io.rename(from, to) {

@@ -37,6 +37,15 @@ pub fn Progress.note_question(edit self, question: Question) {
 
 // Call this when a connection has left new bytes in the draft.
 pub fn Progress.note_draft(edit self, size: Size) {
+  claim if size > old @longest { @steps > old @steps }
+
+  // Each step uses up something that can run out.
+  claim if @steps > old @steps {
+    @longest > old @longest
+      or (old @setbacks < @setbacks < max_setbacks)
+      or (@setbacks == old @setbacks and @latest > old @latest)
+  }
+
   if size > @longest {
     @longest = size
     @setbacks = 0
