@@ -19,13 +19,13 @@ TOKEN = "0123456789abcdef"
 MAX_SIZE = 64 << 30
 
 
-def offer_for_zeros(port, size, pair):
+def offer_for_zeros(port, size, pair, old_size=MAX_SIZE):
     """Answers for every block with `pair`, and returns the words of the offer or the error."""
     with open("files/zeros", "wb") as file:
         file.truncate(size)
     # The timeout is far shorter than a pass over the file, so this relies on heartbeats.
     with socket.create_connection(("127.0.0.1", port), 20).makefile("rwb") as stream:
-        stream.write(f"hello {TOKEN}\nfetch {MAX_SIZE} - zeros\n".encode())
+        stream.write(f"hello {TOKEN}\nfetch {old_size} {os.urandom(16).hex()} zeros\n".encode())
         while True:
             stream.flush()
             line = stream.readline()
@@ -51,14 +51,19 @@ def largest_file(port):
     assert offer[:4] == ["script", str(MAX_SIZE), "1", str(MAX_SIZE)]
 
 
+def largest_spare(port):
+    offer = offer_for_zeros(port, MAX_SIZE, true_pair, old_size=2 * MAX_SIZE)
+    assert offer[:4] == ["script", str(MAX_SIZE), "1", str(MAX_SIZE)]
+
+
 def false_alarm_at_every_offset(port):
     offer = offer_for_zeros(port, 1 << 30, lambda seed, block_size: bytes(13))
     assert offer[:4] == ["script", str(1 << 30), "1", "0"]
 
 
-def refresh(port, mebibytes, spacing):
+def refresh(port, mebibytes, spacing, old_name="db"):
     """Fetches a random file in which one byte of every `spacing` has changed. Returns the saving."""
-    with open("copies/db", "wb") as old, open("files/db", "wb") as new:
+    with open(f"copies/{old_name}", "wb") as old, open("files/db", "wb") as new:
         for _ in range(mebibytes):
             chunk = bytearray(os.urandom(1 << 20))
             old.write(chunk)
@@ -88,6 +93,11 @@ def more_blocks_than_a_question_has(port):
     assert refresh(port, 1100, 4096) > 1000 << 20
 
 
+def draft_beside_an_unrelated_old_copy(port):
+    assert refresh(port, 2048, 1 << 20, old_name=".db.part") > 2047 << 20
+    assert sorted(os.listdir("copies")) == [".db.lock", "db"]
+
+
 def main():
     os.mkdir("files")
     os.mkdir("copies")
@@ -100,10 +110,12 @@ def main():
         for case in (
             few_changes,
             largest_file,
+            largest_spare,
             false_alarm_at_every_offset,
             nothing_in_common,
             more_changes_than_the_quota,
             more_blocks_than_a_question_has,
+            draft_beside_an_unrelated_old_copy,
         ):
             start = time.monotonic()
             case(port)

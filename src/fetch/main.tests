@@ -78,6 +78,17 @@ test "a download carries on from its last byte, after a lost connection or a kil
   })
 }
 
+test "a download that the last release left unfinished is carried on" {
+  with_client(first_run => {
+    header = codec.from_hex("836509f9acf2d6e0") else panic("it's hex")
+    write_file("copies/.db.label", concat([header, "X@{digest("newer rows")}X {ticket}"]))
+    client = run_again_with_draft(first_run, "new")
+    expect send("") == resumed_request and offer("newer rows") == "from 3\n"
+    _ = send("insert 1 7\ner rows")
+    expect_refreshed(client, "newer rows")
+  })
+}
+
 // Changes the old copy in place, as a program that uses the database does.
 fn use_old_copy() {
   main_host()
