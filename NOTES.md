@@ -1,16 +1,16 @@
 # Notes
 
 ## Open questions
-- **Should a download that's thrown away be used as an old copy?** After a failed check, a new version, or a failed or killed last step, everything is downloaded again. So a member whose connection drops never finishes a file that's replaced more often than it can be downloaded. Searching the draft too would save most of that, and needs room for a third copy.
-- **Should the rounds of checksums be resumable?** Here only the script is. A connection that never lasts through the rounds and the digest, which take minutes for the largest files, gets nowhere. Resuming them means keeping half-made scripts on the server.
+- **Is the start of a new version progress, however often there's another?** Here it is until the draft has been begun again 12 times without outgrowing the run's longest. Counting it for ever would break rule 7, and never counting it would give up on a line that works.
 
 ## Rules that must always hold
 1. A match on the quick checksum alone never causes a copy.
 2. The lengths of all instructions add up to exactly the new file's size, and the bytes saved are those that I wasn't sent.
 3. If my final file check fails, the server tries again with different checksums, and then with literal bytes. It never says "done" about a wrong file.
-4. My old copy is only ever replaced by a file that passed the final check.
-5. When my connection drops, I carry on where I stopped, and don't download the same bytes again.
+4. My old copy is only ever replaced by a file that passed the final check, however the download was pieced together.
+5. A drop doesn't cost me what I've already downloaded or the checksums that I've already sent, within the limits below.
 6. Only members get anything, and only files from the served folder.
+7. `fetch` never goes on for ever without getting further.
 
 ## Other rules
 - A member is whoever has a token that the operator listed, and every member may fetch every file.
@@ -22,11 +22,15 @@
 - Only whole blocks have checksums, so up to 63 bytes at the end of an unchanged file are sent again.
 - A round asks about at most 1,048,576 blocks, and the first unmatched stretch that doesn't fit gets the room that's left. So if every 4 KiB page changed, about 1 GiB is saved, however large the file is, and that's enough.
 - Once a script has about 1,048,576 instructions, the search stops and the rest is sent as it is.
-- A ticket lasts a day, and works only for the same member, version of the file and size of old copy. Any change to the file counts as a new version, even one to its permissions or one that puts its time back. Tickets are kept in memory: 10,000 of them, or 256 MiB of scripts. Losing one costs the checksums again, but not what was downloaded.
-- If the old copy has changed when `fetch` reconnects, it sends its checksums again and keeps what it has built. A retry is resumed regardless.
-- Resuming begins with the script. A connection that's lost during the rounds of checksums repeats them. If they were a retry's rounds, it goes back to the first attempt, since a failed check ends a ticket.
-- If a new version is renamed into place, open connections finish the old one. A download that resumes after that starts over.
+- A ticket lasts a day, and works only for the same member, version of the file and size of old copy. Any change to the file counts as a new version, even one to its permissions or one that puts its time back. Tickets are kept in memory: 10,000 of them, or 256 MiB of scripts and half-finished rounds together. The day of such rounds begins with their latest checksum. Losing a ticket costs the checksums again, but not what was downloaded.
+- If the old copy or the spare has changed when `fetch` reconnects, it sends its checksums again, for the first attempt, and keeps what it has built. A retry's script is resumed regardless.
+- After a drop or a stop, the rounds carry on from the last whole checksum that reached the server, in the same attempt. The server repeats its own searching.
+- If a new version is renamed into place, open connections finish the old one. A download that resumes after that is of the new one.
+- After a new version, a failed check or a killed last step, the draft is set aside as the spare, `.NAME.spare`, and is searched along with the old copy. So is a draft that's too long or has a damaged label. Copies from the spare count as saved. The literal attempt copies nothing, so a second failed check costs the whole file.
+- There's one spare. A draft that's shorter than it is emptied and not searched, unless it's a whole one that failed its check. The spare keeps the draft's permissions, is never written to, and is removed in the last step. A link in its place is ignored.
+- `fetch` connects again after setting a draft aside. If it has a draft and is asked for checksums, it first takes one more connection to learn which version is served, which costs the server a pass over the file.
 - A file that's written in place ends the sessions that are reading it, and `fetch` tries again. So does any other change that ends a ticket, as long as the file still has its name. `fetch` keeps what it has built if the bytes are the same.
-- `fetch` gives up after 12 connections in a row that add nothing to its draft, waiting up to a minute between them. It exits with 1 then or on any other failure, and with 2 for a bad option or no token.
-- `fetch` needs room for both copies. It builds in `.NAME.part`, with `.NAME.label` beside it, and the draft has the old copy's permissions from the start. A draft that's a link, or has a second name, is removed and begun again. Two runs for one file take turns by `.NAME.lock`, which stays.
-- `fetch` ignores Ctrl-C, SIGTERM and a hangup during its last step, which syncs the finished file and renames it. If that step fails or is killed, the next run starts over.
+- `fetch` gives up after 12 connections in a row without progress, waiting up to a minute between them. It exits with 1 then or on any other failure, and with 2 for a bad option or no token.
+- Progress is leaving new bytes in the draft, or being asked for checksums further on than ever before in this run. Bytes that fail their check aren't progress, and a connection that only learns the version isn't counted either way. Rounds that begin again are repeats until they pass that point, even for a changed old copy, unless a draft was given up for a new version.
+- `fetch` needs room for the old copy, the new one and the spare. It builds in `.NAME.part`, with `.NAME.label` beside it, and the draft has the old copy's permissions from the start. A draft that's a link, or has a second name, is removed and begun again. Two runs for one file take turns by `.NAME.lock`, which stays.
+- `fetch` ignores Ctrl-C, SIGTERM and a hangup during its last step, which syncs the finished file and renames it. If that step fails or is killed, the next run searches the finished draft.

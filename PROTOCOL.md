@@ -24,6 +24,8 @@ For each block of each run, in order, the caller sends 5 bytes of quick checksum
 
 The first round covers every whole block of the old copy. Its block size is the smallest of 64, 256, 1024… whose square is at least the larger file's size. Each later round has smaller blocks, down to 64 bytes, and covers only unused parts of the old copy beside unmatched stretches. A round is left out if its blocks don't fit, or if it should cost more than it saves.
 
+OLD_SIZE may be up to 128 GiB, so a caller can offer two files end to end as its old copy. `fetch` puts a draft that it couldn't finish in front.
+
 ## The script
 Instructions are numbered from 1, and each adds LENGTH bytes to the end of the new file. SAVED is the total length of the copies. A DIGEST is a whole file's SHA-256, in lower-case hex.
 
@@ -33,6 +35,13 @@ If the caller's digest is wrong, the server says `retry` and starts the rounds a
 A caller that was cut off connects again and sends the script's TICKET. If the server still has that script, and the file is unchanged, it skips the rounds. Otherwise it makes a new script as usual. The server can only compare the old copy's size, so a caller whose old copy has changed should send no ticket.
 
 Either way, if DIGEST is the same as before, the caller keeps what it has built and sends that size as OFFSET. If that's partway through an instruction, the rest of it comes first, under its own number.
+
+### Resuming the rounds
+This is optional, and needs no other lines. If TICKET isn't a script's, the server keeps the checksums that arrive under it. So a caller that has no ticket makes one up, of 32 random lower-case hex digits, and sends it until it's offered a script. It needs a new one whenever its old copy changes.
+
+When it comes back with that ticket, it's only asked about the blocks whose checksums hadn't wholly arrived. What's left of each round then comes as several `checksums` questions, with few runs at first. As with a script, the member, the file's version and OLD_SIZE have to be the same, within a day, or else the rounds begin again.
+
+After a failed check, the failed script's TICKET resumes the retry in the same way. It does so even with another OLD_SIZE, though the retry's rounds then begin again. So a caller can hang up after `retry`, and come back with what it built as part of its old copy.
 
 ## Silence and errors
 Each end gives up after 60 seconds of silence, except that the server waits 10 minutes for checksums, and each end waits as long for the other to read. After `hello`, an end that's busy may send empty lines before any line, and the other ignores them. The server also sends them while checksums are arriving.
