@@ -28,7 +28,8 @@ fn Label.only_for(self, basis: Basis) -> Label {
   Label { ..self, old_version: basis.old_copy.version, spare_version: basis.spare.version }
 }
 
-// Whether the draft is known to be of the version that's served. While its ticket works, it is.
+// Whether the draft is known to be of the version that's served. That's assumed until the
+// server refuses its ticket and asks for checksums.
 pub type Standing = assumed | in_doubt | confirmed
 
 pub type Draft {
@@ -37,7 +38,7 @@ pub type Draft {
   file: io.File,
   label: Label?,
   pub readonly size: Size,
-  pub readonly appended: Size = 0,  // in this run, counting any that were cleared since
+  pub readonly appended: Size = 0,  // in this run, counting any that were given up since
   pub standing: Standing = :assumed,
 }
 
@@ -176,7 +177,9 @@ fn Draft.save_label(edit self, label: Label, durable: Bool = true) {
 // Sets aside a draft that failed its check. It's whole, so it has all that the spare could give it.
 // The offer's ticket now leads to the next attempt.
 pub fn Draft.reject(edit self, offer: Offer) {
-  claim before io.save(path, _) { path == label_path(old @folder, old @name) }
+  claim before io.save(path, _) {
+    path == label_path(old @folder, old @name) and Draft.set_aside returned _
+  }
 
   @set_aside()
   @save_label(Label { digest: offer.digest, ticket: offer.ticket, is_retry: true })
