@@ -51,7 +51,8 @@ fn Line.carry(edit self, limit: Size = 1 << 30) {
     if left == 0 { break }
   }
 
-  for end in ["near end", "far end"] { close(end) }
+  close("far end")
+  if not near.is_closed() { close("near end") }  // Otherwise this might close its next connection.
   wait(500ms)  // If it has the whole file, it takes its last step.
 }
 

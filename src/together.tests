@@ -136,8 +136,15 @@ fn start_fetch_by_tunnel() -> HostProcess {
 }
 
 fn Tunnel.carry(edit self) {
-  @up.append(write_bytes("near end", take_first(edit @down, @down_pace), 100ms).bytes())
+  near = write_bytes("near end", take_first(edit @down, @down_pace), 100ms)
+  @up.append(near.bytes())
   @down.append(write_bytes("far end", take_first(edit @up, @up_pace), 100ms).bytes())
+  if near.is_closed() {
+    close("far end")
+    @up = []
+    @down = []
+  }
+
   wait(5s)
 }
 
