@@ -1,21 +1,30 @@
 # Notes
 
 ## Open questions
-- **Is the start of a new version progress, however often there's another?** Here it is until the draft has been begun again 12 times without outgrowing the run's longest. Counting it for ever would break rule 7, and never counting it would give up on a line that works.
+None.
 
 ## Rules that must always hold
 1. A match on the quick checksum alone never causes a copy.
 2. The lengths of all instructions add up to exactly the new file's size, and the bytes saved are those that I wasn't sent.
 3. If my final file check fails, the server tries again with different checksums, and then with literal bytes. It never says "done" about a wrong file.
-4. My old copy is only ever replaced by a file that passed the final check, however the download was pieced together.
-5. A drop doesn't cost me what I've already downloaded or the checksums that I've already sent, within the limits below.
+4. My old copy is only ever replaced by a file that passed the final check, whatever arrives and however the download was pieced together.
+5. A drop costs me at most 64 KiB of what I'd downloaded, and none with `--plain`. It doesn't cost me the checksums that I've already sent, within the limits below.
 6. Only members get anything, and only files from the served folder.
 7. `fetch` never goes on for ever without getting further.
+8. Compression only changes the cost. What I unpack is exactly the script, with the file's own bytes, and compressing never makes what a connection brings me more than 0.1% plus 1 KB longer.
 
 ## Other rules
 - A member is whoever has a token that the operator listed, and every member may fetch every file.
 - Nothing is encrypted, not even the token.
-- Checksums don't count against the bytes saved.
+- Checksums don't count against the bytes saved, and what compression spares isn't counted as saved. Offsets and lengths speak of the file's own bytes.
+- Everything that comes down is compressed, except heartbeats and a last error line, unless `fetch` has `--plain` or another caller doesn't ask. Nothing that goes up is. The server prepares nothing and writes no files.
+- The 64 KiB that a drop or a stop may cost holds both on the wire and in the file's own bytes. A line that lasts 2,000 bytes a connection gets there.
+- Compressed bytes that are damaged, unpack to more than a packet may hold or run on past the end of the script count as a dropped line. Unpacking takes under 50 MB, and the draft never outgrows the offered size. An intact packet that holds a wrong instruction ends the run, as it does with `--plain`.
+- If the server doesn't know compression, `fetch` does without it for the rest of that run. The connection that found that out is in the report, but isn't a failure and doesn't count toward the 12.
+- Adding or removing `--plain` between runs keeps the draft, the script's ticket and the attempt. Half-finished rounds begin again.
+- A compressed refresh doesn't ask for finer checksums that would cost more than sending, compressed, all the bytes that they might save. The first round is always asked.
+- The report counts what `fetch` wrote and read, so after a drop it may count bytes as sent that never arrived. A run that exits with 2, or is stopped by a signal, prints no report.
+- With both ends on one machine, a first download runs at over 20 MB a second and doesn't hold up other members. The server stays under 300 MB at the largest inputs.
 - A file that's open for writing is served, so publishers must rename. Otherwise a member can get a file that's half written, with no warning, if the writer pauses for a whole session or writes through a memory mapping.
 - A file's name has at most 240 bytes, with no slash, backslash or byte below a space, and doesn't begin with a dot. Subfolders aren't served.
 - A link is followed only if it stays inside the folder, at either end. If the old copy is a link, `fetch` replaces the link, and leaves the file that it led to.
@@ -31,6 +40,6 @@
 - `fetch` connects again after setting a draft aside. If it has a draft and is asked for checksums, it first takes one more connection to learn which version is served, which costs the server a pass over the file.
 - A file that's written in place ends the sessions that are reading it, and `fetch` tries again. So does any other change that ends a ticket, as long as the file still has its name. `fetch` keeps what it has built if the bytes are the same.
 - `fetch` gives up after 12 connections in a row without progress, waiting up to a minute between them. It exits with 1 then or on any other failure, and with 2 for a bad option or no token.
-- Progress is leaving new bytes in the draft, or being asked for checksums further on than ever before in this run. Bytes that fail their check aren't progress, and a connection that only learns the version isn't counted either way. Rounds that begin again are repeats until they pass that point, even for a changed old copy, unless a draft was given up for a new version.
+- Progress is leaving new bytes in the draft, or being asked for checksums further on than ever before in this run. Bytes that fail their check aren't progress, and a connection that only learns the version isn't counted either way. Rounds that begin again are repeats until they pass that point, even for a changed old copy, unless a draft was given up for a new version. Once the draft has been begun again 12 times without outgrowing the run's longest, building it is no longer progress.
 - `fetch` needs room for the old copy, the new one and the spare. It builds in `.NAME.part`, with `.NAME.label` beside it, and the draft has the old copy's permissions from the start. A draft that's a link, or has a second name, is removed and begun again. Two runs for one file take turns by `.NAME.lock`, which stays.
 - `fetch` ignores Ctrl-C, SIGTERM and a hangup during its last step, which syncs the finished file and renames it. If that step fails or is killed, the next run searches the finished draft.
