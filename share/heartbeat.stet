@@ -2,7 +2,6 @@
 // other can tell it from a dead connection, and so that the work stops if the other has gone.
 import tasks
 import server/listener { Connection }
-import ./protocol
 
 const interval = 10s
 
@@ -34,12 +33,4 @@ pub fn Pulse.beat_if_due(edit self, edit connection: Connection) {
 fn beat(edit connection: Connection) {
   connection.send("\n")
   connection.flush()
-}
-
-// Returns the next line that isn't a heartbeat.
-pub fn next_line(edit connection: Connection) -> List<u8> {
-  loop {
-    line = connection.read_line(protocol.max_line_size)
-    if not line.is_empty() { return line }
-  }
 }

@@ -153,6 +153,17 @@ test "with no drop, each round is one question" {
   })
 }
 
+test "the report counts what crossed the line" {
+  with_files(old_db(), new_db(), () => {
+    var line = Line()
+    line.finish(new_db())
+
+    // fetch doesn't wait for `done`, so the line never carried it.
+    counts = "sent {line.up.size.with_commas()} bytes, received {line.down.size.with_commas()}"
+    expect line.run.stdout().lines()[1..] == ["{counts}, in 1 connection"]
+  })
+}
+
 test "fetch ends if the server forgets its checksums every time" {
   with_files(old_db(), new_db(), () => {
     var line = Line()

@@ -314,7 +314,11 @@ fn send(edit connection: Connection, reply: Reply) { connection.send(reply.line(
 
 fn receive(edit connection: Connection) -> Request {
   connection.mark_idle()
-  protocol.parse_request(heartbeat.next_line(edit connection)) else fail Refusal.bad_request
+  loop {
+    line = connection.read_line(protocol.max_line_size)
+    if line.is_empty() { continue }  // It's a heartbeat.
+    return protocol.parse_request(line) else fail Refusal.bad_request
+  }
 }
 
 pub fn send_goodbye(socket: net.Conn, reason: EndReason) {

@@ -3,7 +3,7 @@ import file_details
 import io
 import tasks
 import server/scenarios {
-  CommandResult, HostProcess, TestHost, close, host, listen_at, wait, write_bytes, write_file,
+  CommandResult, HostProcess, TestHost, close, host, kill, listen_at, wait, write_bytes, write_file,
 }
 import ./fetch/main as client
 import ./helpers { noise }
@@ -33,6 +33,13 @@ fn fetch(arguments: Str = command) -> CommandResult {
   home().run_command(arguments, program: "fetch")
 }
 
+// Leaves out the report that ends its output, once that's found to be of one connection.
+fn unreported(result: CommandResult) -> CommandResult {
+  (earlier, some(report)) = result.stdout.cut_text("sent ") else panic("there's no report")
+  expect report.ends_with(", in 1 connection\n") and report.count("\n") == 1
+  CommandResult { ..result, stdout: earlier }
+}
+
 fn has_at_home(bytes: [u8]) -> Bool { home().read_file_bytes("copies/db") == copy bytes }
 
 fn old_db() -> List<u8> { noise(1, 8192) }
@@ -41,11 +48,13 @@ fn new_db() -> List<u8> { concat([old_db()[4096..], noise(2, 100), old_db()[..40
 
 test "a member's copy is refreshed, and the saving is printed" {
   with_files(old_db(), new_db(), () => {
-    expect fetch() == CommandResult { stdout: "db: 8,196 bytes, 8,064 saved, 4 instructions\n" }
+    expect unreported(fetch())
+      == CommandResult { stdout: "db: 8,196 bytes, 8,064 saved, 4 instructions\n" }
     expect has_at_home(new_db())
 
     first_time = host("laptop").run_command(command, program: "fetch")
-    expect first_time == CommandResult { stdout: "db: 8,196 bytes, 0 saved, 1 instruction\n" }
+    expect unreported(first_time)
+      == CommandResult { stdout: "db: 8,196 bytes, 0 saved, 1 instruction\n" }
     expect host("laptop").read_file_bytes("copies/db") == new_db()
 
     write_file("files/db", "")
@@ -55,12 +64,20 @@ test "a member's copy is refreshed, and the saving is printed" {
 
 test "a refusal is explained, and leaves the old copy alone" {
   with_files(old_db(), new_db(), () => {
-    expect fetch(command.replace(token, "guess"))
+    expect unreported(fetch(command.replace(token, "guess")))
       == CommandResult { exit_code: 1, stderr: "fetch: the token isn't a member's\n" }
-    expect fetch("{command}2")
+    expect unreported(fetch("{command}2"))
       == CommandResult { exit_code: 1, stderr: "fetch: the server has no such file\n" }
     expect fetch("{command}/..").exit_code == 2
     expect has_at_home(old_db())
+  })
+}
+
+test "a run that makes no connection prints no report" {
+  with_files(old_db(), new_db(), () => {
+    kill()
+    result = fetch()
+    expect result.exit_code == 1 and result.stdout == ""
   })
 }
 
@@ -77,6 +94,10 @@ test "whatever fails, the member has the old file or the new one, and can finish
   with_files(old_db(), new_db(), () => {
     result = simulate(() => fetch())
     expect has_at_home(new_db()) or (result.exit_code != 0 and has_at_home(old_db()))
+    if result.stdout.cut_text("sent ") is (_, some(report)) {
+      expect report.replace(",", "").cut(' ').0.to_int() is some(sent) and sent < 12 * 4000
+    }
+
     expect fetch().exit_code == 0
     home().power_loss()
     expect has_at_home(new_db())

@@ -1,27 +1,21 @@
 // The caller's side of one connection.
-import server/listener { Connection }
 import /share/heartbeat { Pulse }
-import /share/protocol { FileName, Offer, Question, Reply, Request, Run, Ticket, Wanted }
+import /share/protocol { FileName, Offer, Question, Run, Ticket, Wanted }
 import ./basis { Basis }
 import ./draft { Draft }
+import ./link { BadReply, Link }
 import ./progress { Progress }
 
 // Checksums are sent this many bytes at a time, so that the server isn't left in silence.
 const batch_size = 2048
 const max_read_size = 64 << 10
 
-pub data BadReply {}
-
-BadReply is Shown {
-  fn text(self) -> LogLine { "the server broke the protocol" }
-}
-
 // Why fetch hangs up and connects again, which is the only way to give another size of basis.
 pub type Restart = version_check | other_version | failed_check
 
 // Builds the draft, and returns the offer if it passes the final check.
 pub fn complete(
-  edit connection: Connection,
+  edit link: Link,
   name: FileName,
   basis: Basis,
   edit draft: Draft,
@@ -46,28 +40,28 @@ pub fn complete(
 
   if draft.standing is :in_doubt {
     // With nothing to copy from, a caller is made an offer without being asked for checksums.
-    send(edit connection, :fetch(Wanted { name, old_size: 0, ticket: none }))
-    :script(offer) = receive(edit connection) else fail BadReply {}
+    link.send(:fetch(Wanted { name, old_size: 0, ticket: none }))
+    :script(offer) = link.receive() else fail BadReply {}
     draft.standing = :confirmed
     check_version(offer, edit draft)
     fail Restart.version_check
   }
 
   ticket = draft.ticket(basis)
-  send(edit connection, :fetch(Wanted { name, old_size: basis.size(), ticket }))
-  offer = answer_questions(edit connection, basis, ticket, edit draft, edit progress)
+  link.send(:fetch(Wanted { name, old_size: basis.size(), ticket }))
+  offer = answer_questions(edit link, basis, ticket, edit draft, edit progress)
   check_version(offer, edit draft)
   draft.accept(offer, basis)
   draft.standing = :assumed
-  follow_script(edit connection, offer, basis, edit draft)
-  digest = heartbeat.during(edit connection, () => draft.digest())
+  follow_script(edit link, offer, basis, edit draft)
+  digest = heartbeat.during(edit link.connection, () => draft.digest())
 
   // If this waited for `retry` and the line dropped, the same bytes would use up the next attempt.
   if digest != offer.digest { draft.reject(offer) }
-  send(edit connection, :check(digest))
+  link.send(:check(digest))
   if digest == offer.digest { return offer }  // There's no need to wait for `done`.
 
-  if receive(edit connection) is not :retry { fail BadReply {} }
+  if link.receive() is not :retry { fail BadReply {} }
   Log.line("the final check failed, so the server is trying again")
   fail Restart.failed_check
 }
@@ -82,14 +76,14 @@ fn check_version(offer: Offer, edit draft: Draft) {
 }
 
 fn answer_questions(
-  edit connection: Connection,
+  edit link: Link,
   basis: Basis,
   ticket: Ticket,
   edit draft: Draft,
   edit progress: Progress,
 ) -> Offer {
   loop {
-    match receive(edit connection) {
+    match link.receive() {
       :script(offer) => return offer
       :checksums(scheme, block_size, run_count) if run_count <= protocol.max_question_blocks => {
         // If the draft is of another version, checksums that left it out would be for nothing.
@@ -98,47 +92,52 @@ fn answer_questions(
           fail Restart.version_check
         }
 
-        runs = List.filled_by(run_count, _ => receive_run(edit connection))
+        runs = List.filled_by(run_count, _ => receive_run(edit link))
         draft.begin_rounds(ticket, basis)
         question = Question { scheme, block_size, runs }
         progress.note_question(question)
-        answer(edit connection, question, basis)
+        answer(edit link, question, basis)
       }
       else => fail BadReply {}
     }
   }
 }
 
-fn receive_run(edit connection: Connection) -> Run {
-  :run(run) = receive(edit connection) else fail BadReply {}
+fn receive_run(edit link: Link) -> Run {
+  :run(run) = link.receive() else fail BadReply {}
   run
 }
 
-fn answer(edit connection: Connection, question: Question, basis: Basis) {
+fn answer(edit link: Link, question: Question, basis: Basis) {
   Question { scheme, block_size, runs } = question
   var pairs = List<u8>()
   for run in runs {
     if run.offset + run.count * block_size > basis.size() { fail BadReply {} }
     basis.read_blocks(run.offset, run.count, block_size, bytes => {
       for block in bytes.chunks(block_size) { scheme.write_pair(block, edit pairs) }
-      if pairs.size >= batch_size { connection.send(replace(edit pairs, [])) }
+      if pairs.size >= batch_size { send_pairs(edit link, replace(edit pairs, [])) }
     })
   }
 
-  connection.send(pairs)
+  send_pairs(edit link, pairs)
 }
 
-fn follow_script(edit connection: Connection, offer: Offer, basis: Basis, edit draft: Draft) {
+// A write that fails partway is counted whole, so none is long.
+fn send_pairs(edit link: Link, pairs: [u8]) {
+  for batch in pairs.chunks(batch_size) { link.connection.send(batch) }
+}
+
+fn follow_script(edit link: Link, offer: Offer, basis: Basis, edit draft: Draft) {
   // It asks for exactly what it lacks, and adds to what it has.
-  claim before send(_, request) { request == :from(old draft.size) }
+  claim before Link.send(_, request) { request == :from(old draft.size) }
   claim never uses files except [files.read, Draft.append]
 
-  send(edit connection, :from(draft.size))
+  link.send(:from(draft.size))
 
   // The server may have sent everything, and be waiting for the check, long before this ends.
   var pulse = Pulse(), previous: Int? = none
   while draft.size < offer.size {
-    :instruction(number, step) = receive(edit connection) else fail BadReply {}
+    :instruction(number, step) = link.receive() else fail BadReply {}
     if previous is some(last) and number != last + 1 { fail BadReply {} }
     if step.size > offer.size - draft.size { fail BadReply {} }
     previous = number
@@ -147,22 +146,14 @@ fn follow_script(edit connection: Connection, offer: Offer, basis: Basis, edit d
       if from + step.size > basis.size() { fail BadReply {} }
       basis.read_blocks(from, step.size, 1, bytes => {
         draft.append(bytes)
-        pulse.beat_if_due(edit connection)
+        pulse.beat_if_due(edit link.connection)
       })
     } else {
       end = draft.size + step.size
       while draft.size < end {
-        draft.append(connection.read_some(min(end - draft.size, max_read_size)))
-        pulse.beat_if_due(edit connection)
+        draft.append(link.read_some(min(end - draft.size, max_read_size)))
+        pulse.beat_if_due(edit link.connection)
       }
     }
   }
-}
-
-pub fn send(edit connection: Connection, request: Request) { connection.send(request.line()) }
-
-fn receive(edit connection: Connection) -> Reply {
-  reply = protocol.parse_reply(heartbeat.next_line(edit connection)) else fail BadReply {}
-  if reply is :error(refusal) { fail refusal }
-  reply
 }

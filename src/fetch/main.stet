@@ -10,9 +10,10 @@ import /share/protocol { FileName, Offer, Refusal }
 import ./basis { Basis }
 import ./download { Restart }
 import ./draft { Draft }
+import ./link { Link }
 import ./progress { Progress }
+import ./traffic { Traffic }
 
-const max_silence = 60s
 const first_delay = 1s
 
 // Brings a file up to date from a server, and downloads only what the old copy lacks.
@@ -32,15 +33,27 @@ Options is cli.Cli {
 pub fn main() -> u8 {
   Options { name, server, into } = cli.read<Options>("fetch") catch e { return cli.report(e) }
   token = settings.secret("TOKEN") else return io.report(2, "fetch: TOKEN isn't set")
-  offer = fetch(server, token, into.path(), name) catch e { return io.report(1, "fetch: {e}") }
+  var traffic = Traffic {}
+  offer = fetch(server, token, into.path(), name, edit traffic) catch e {
+    if traffic.connections > 0 { Console.print(traffic.report()) }
+    return io.report(1, "fetch: {e}")
+  }
+
   counts = "{offer.size.with_commas()} bytes, {offer.saved.with_commas()} saved"
   Console.print(
     "{name}: {counts}, {offer.instruction_count.with_noun("instruction", "instructions")}"
   )
+  Console.print(traffic.report())
   0
 }
 
-fn fetch(server: Peer, token: Secret, folder: Path, name: FileName) -> Offer {
+fn fetch(
+  server: Peer,
+  token: Secret,
+  folder: Path,
+  name: FileName,
+  edit traffic: Traffic,
+) -> Offer {
   claim before Draft.install { last download.complete returned _ }
   claim never uses io.rename except [Draft.install, Draft.set_aside]
   claim never uses files except [
@@ -67,6 +80,7 @@ fn fetch(server: Peer, token: Secret, folder: Path, name: FileName) -> Offer {
       basis,
       edit next,
       edit progress,
+      edit traffic,
     ) catch Interruption(interruption) {
       if interruption is :restart(:other_version) { progress.note_other_version() }
 
@@ -119,14 +133,15 @@ fn connect_once(
   basis: Basis,
   edit next: Draft,
   edit progress: Progress,
+  edit traffic: Traffic,
 ) -> Offer {
   socket = net.connect(server.host, server.port) catch _ { fail Interruption.unreachable }
-  var connection = listener.wrap_outgoing(socket.id(), max_silence)
-  connection.write_timeout = 10m  // A slow tunnel makes room for checksums in large, rare steps.
-  {
-    download.send(edit connection, :hello(copy Str(token.expose())))
-    download.complete(edit connection, name, basis, edit next, edit progress)
+  var link = Link(socket.id())
+  offer = {
+    link.send(:hello(copy Str(token.expose())))
+    download.complete(edit link, name, basis, edit next, edit progress)
   } catch e {
+    traffic.add(link.traffic())
     match e {
       Restart(restart) => fail Interruption.restart(restart)
       EndReason(_) => fail Interruption.connection_lost
@@ -134,4 +149,7 @@ fn connect_once(
       else => fail e
     }
   }
+
+  traffic.add(link.traffic())
+  offer
 }

@@ -400,6 +400,26 @@ fn reconnect() -> Text {
   send("", 61s)
 }
 
+test "the report counts heartbeats, half a line and lost connections, even if the run fails" {
+  with_client(client => {
+    var up = resumed_request + offer("new")
+    up += send("\ninsert 1 3\r\nn")
+    wait(20s)
+    up += send("e")
+    expect up.ends_with("from 0\n\n")
+
+    up += reconnect()
+    _ = send("scri")
+    if each(true, false) { close("server") } else { expect send("", 2m) == "" }
+    up += send("", 61s)
+    _ = send("error not_found\n")
+
+    down = "{offer_line("new")}\ninsert 1 3\r\nnescrierror not_found\n"
+    expect client.wait_for_exit(1s) == 1
+    expect client.stdout() == "sent {up.size} bytes, received {down.size}, in 3 connections\n"
+  })
+}
+
 test "it gives up after 12 connections in a row that build nothing" {
   with_client(client => {
     for _ in 1..12 { expect reconnect() == first_request }
