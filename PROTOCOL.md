@@ -3,6 +3,7 @@
 One TCP connection fetches one file. A line ends with LF and has at most 1,024 bytes. Numbers are decimal, and sizes and offsets count bytes.
 
     caller: hello TOKEN
+    caller: compress deflate                      optional
     caller: fetch OLD_SIZE TICKET NAME            TICKET is - if there's none
 
     server: checksums SEED STRONG_SIZE BLOCK_SIZE RUN_COUNT    \
@@ -42,6 +43,22 @@ This is optional, and needs no other lines. If TICKET isn't a script's, the serv
 When it comes back with that ticket, it's only asked about the blocks whose checksums hadn't wholly arrived. What's left of each round then comes as several `checksums` questions, with few runs at first. As with a script, the member, the file's version and OLD_SIZE have to be the same, within a day, or else the rounds begin again.
 
 After a failed check, the failed script's TICKET resumes the retry in the same way. It does so even with another OLD_SIZE, though the retry's rounds then begin again. So a caller can hang up after `retry`, and come back with what it built as part of its old copy.
+
+## Compression
+A caller asks for it by sending `compress deflate` between `hello` and `fetch`, and needn't wait for an answer. From then on, all that the server sends on that connection comes in packets, apart from heartbeats and an `error` line, which come between packets just as they are. What the caller sends doesn't change.
+
+    server: packet SIZE, <SIZE bytes>
+
+The last 4 of those bytes are the CRC-32 of the packet's contents, as gzip and zip work it out, big-endian. The rest are the contents as one whole raw DEFLATE stream (RFC 1951), which refers to no other packet. In Python:
+
+    contents = zlib.decompress(body[:-4], wbits=-15)
+    assert zlib.crc32(contents) == int.from_bytes(body[-4:], "big")
+
+The packets' contents, end to end, are the lines and fresh bytes that this page describes, so every size and offset in them still counts the file's own bytes. A packet may end anywhere in a line or an insert, but the server sends all that it has before it waits for the caller.
+
+A packet holds from 1 to 64,512 bytes, and SIZE is at most 9 more than it holds. A connection's first packets are short, so that one that soon drops still brings something. If a packet breaks these limits or fails its check, use none of it, hang up and resume.
+
+A server from before compression answers `error bad_request`, so connect again without asking. A script's ticket works with or without compression.
 
 ## Silence and errors
 Each end gives up after 60 seconds of silence, except that the server waits 10 minutes for checksums, and each end waits as long for the other to read. After `hello`, an end that's busy may send empty lines before any line, and the other ignores them. The server also sends them while checksums are arriving.

@@ -3,6 +3,7 @@ import codec
 import sha256 { Sha256 }
 import ./checksum { Scheme, StrongSize }
 import ./instruction { Instruction }
+import ./packet { BodySize }
 
 pub const max_line_size = 1024
 pub const max_file_size = 64 << 30
@@ -42,11 +43,20 @@ pub fn digest_of(hash: Sha256) -> Digest { codec.hex(hash.digest()) }
 
 pub data Wanted { name: FileName, old_size: OldSize, ticket: Ticket? }
 
-pub type Request = hello(token: Text) | fetch(Wanted) | from(offset: FileSize) | check(Digest)
+// How the server sends its lines and fresh bytes.
+pub type Coding = plain | compressed
+
+pub type Request =
+  | hello(token: Text)
+  | compress
+  | fetch(Wanted)
+  | from(offset: FileSize)
+  | check(Digest)
 
 pub fn Request.line(self) -> Text {
   match self {
     :hello(token) => "hello {token}\n"
+    :compress => "compress deflate\n"
     :fetch(wanted) => "fetch {wanted.old_size} {wanted.ticket else "-"} {wanted.name}\n"
     :from(offset) => "from {offset}\n"
     :check(digest) => "check {digest}\n"
@@ -57,6 +67,7 @@ pub fn parse_request(line: [u8]) -> Request? {
   (verb, arguments) = try first_word(try line.utf8())
   match verb {
     "hello" => :hello(arguments)
+    "compress" if arguments == "deflate" => :compress
     "fetch" => {
       (old_size, rest) = try first_word(arguments)
       (word, name) = try first_word(rest)
@@ -123,6 +134,7 @@ pub type Reply =
   | done
   | retry
   | error(Refusal)
+  | packet(BodySize)
 
 pub fn Reply.line(self) -> Text {
   match self {
@@ -136,6 +148,7 @@ pub fn Reply.line(self) -> Text {
     :done => "done\n"
     :retry => "retry\n"
     :error(refusal) => "error {refusal.name}\n"
+    :packet(size) => "packet {size}\n"
   }
 }
 
@@ -167,6 +180,7 @@ pub fn parse_reply(line: [u8]) -> Reply? {
     ["done"] => :done
     ["retry"] => :retry
     ["error", name] => :error(try Refusal.from_name(name))
+    ["packet", size] => :packet(try BodySize.of(try parse_size(size)))
     else => none
   }
 }

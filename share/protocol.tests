@@ -10,7 +10,7 @@ test "a request is read as it was written" (
   has_ticket: Bool,
 ) {
   wanted = Wanted { name, old_size, ticket: if has_ticket { ticket } else { none } }
-  requests: List<Request> = [:hello("a b"), :fetch(wanted), :from(size), :check(digest)]
+  requests: List<Request> = [:hello("a b"), :compress, :fetch(wanted), :from(size), :check(digest)]
   for request in requests { expect parse_request(without_end(request.line())) == request }
 }
 
@@ -20,6 +20,7 @@ test "a reply is read as it was written" (
   sizes: [FileSize; 3],
   old_offset: OldSize,
   refusal: Refusal,
+  body_size: BodySize,
 ) {
   [a, b, c] = sizes
   replies: List<Reply> = [
@@ -31,6 +32,7 @@ test "a reply is read as it was written" (
     :done,
     :retry,
     :error(refusal),
+    :packet(body_size),
   ]
   for reply in replies { expect parse_reply(without_end(reply.line())) == reply }
 }
@@ -44,6 +46,8 @@ test "a malformed or out-of-range request is refused" {
     "from 68719476737",
     "from 99999999999999999999",
     "check 0f",
+    "compress",
+    "compress zstd",
     "fetch 1 x db",
     "fetch 1 -",
     "fetch 137438953473 - db",

@@ -1,5 +1,6 @@
 import random
 import /share/checksum { Scheme }
+import /share/packet
 import /share/protocol { Question }
 import ./attempt { Attempt }
 
@@ -19,4 +20,22 @@ pub fn answer(question: Question, old_copy: [u8]) -> List<u8> {
   }
 
   pairs
+}
+
+// What a caller makes of these bytes. It drops heartbeats, and a last packet that was cut short.
+pub fn unpacked(wire: [u8]) -> List<u8> {
+  var contents = List<u8>(), rest = wire
+  while rest.cut('\n') is (line, some(after)) {
+    rest = after
+    if protocol.parse_reply(line) is some(:packet(size)) {
+      body = after.slice(0, size) else break
+      contents.append(packet.unpack(body) else panic("a packet is damaged"))
+      rest = after[size..]
+    } else if not line.is_empty() {
+      expect line.starts_with("error ")
+      contents.extend(concat([line, "\n"]))
+    }
+  }
+
+  contents
 }

@@ -8,7 +8,7 @@ import server/scenarios {
 }
 import /share/protocol { Question, Run }
 import ./attempt { Attempt }
-import ./helpers { answer, noise, scheme_of }
+import ./helpers { answer, noise, scheme_of, unpacked }
 import ./served
 
 with scenarios
@@ -467,6 +467,73 @@ test "a caller may stop reading for nearly ten minutes, and gets every byte of a
     set_disk_fault(:ok)
     wait(590s)
     expect write_bytes("a", "", 1s).bytes() == file[7..]
+  })
+}
+
+const compressed_hello: Text = "hello {token}\ncompress deflate\n"
+
+// Like `send`, for a caller that has asked for compression.
+fn send_for_packets(connection: Str, bytes: [u8]) -> Text {
+  contents = unpacked(write_bytes(connection, bytes, 1s).bytes())
+  contents.utf8_lossy().split('\n').map(line => abridged(line)).join("\n")
+}
+
+test "a caller that asks for compression gets packets in every attempt, and a plain error" {
+  with_server(() => {
+    file = "x".repeat(64)
+    write_file("files/db", file)
+    wrong = "check {digest("wrong")}\n"
+
+    expect send_for_packets("a", "{compressed_hello}fetch 64 - db\n") == asks_for("0 1")
+    expect send_for_packets("a", answer(one_block(:first), file)) == "script 64 1 64\n"
+    expect send_for_packets("a", "from 0\n{wrong}")
+      == "copy 1 64 0\nretry\nchecksums 15074714826142052245 16 64 1\nrun 0 1\n"
+    expect send_for_packets("a", answer(one_block(:second), file)) == "script 64 1 64\n"
+    expect send_for_packets("a", "from 64\n{wrong}") == "retry\nscript 64 1 0\n"
+    expect send_for_packets("a", "from 4\n") == "insert 1 60\n{file[4..]}"
+    if each(true, false) {
+      expect send_for_packets("a", "check {digest(file)}\n") == "done\n"
+    } else {
+      expect send("a", wrong) == "error check_failed\n"
+    }
+  })
+}
+
+test "compression is only asked for once, between hello and fetch" {
+  with_server(() => {
+    expect send("a", "compress deflate\n") == "error bad_request\n"
+    expect send("b", "{compressed_hello}compress deflate\n") == "error bad_request\n"
+    expect fetch("c", "0 - empty\ncompress deflate\n") == "script 0 0 0\nerror bad_request\n"
+  })
+}
+
+type FileLength = Int where 0 <= it <= 300_000
+
+test "packets hold just what a plain caller gets, and add under 0.1% and 1 KB" (
+  noise_size: FileLength,
+  zeros_size: FileLength,
+  start: u8,
+) {
+  with_server(() => {
+    file = noise(1, 256 + noise_size) + List.filled(zeros_size, u8(0))
+    write_file("files/db", file)
+    ticket = ticket_in(exchange("a", "hello {token}\nfetch 0 - db\n"))
+    request = "fetch 0 {ticket} db\nfrom {start}\n"
+
+    plain = copy write_bytes("b", "hello {token}\n{request}", 1s).bytes()
+    wire = copy write_bytes("c", "{compressed_hello}{request}", 1s).bytes()
+    expect plain.ends_with(file[start..]) and unpacked(wire) == plain
+    expect wire.size < plain.size + plain.size / 1000 + 1000
+    expect wire.size < noise_size + zeros_size / 100 + 2000
+  })
+}
+
+test "a caller hears heartbeats while a slow disk fills a packet" {
+  with_server(() => {
+    write_file("files/db", "{"x".repeat(64)}fresh")
+    _ = send_for_packets("a", "{compressed_hello}fetch 64 - db\n")
+    _ = send_for_packets("a", answer(one_block(:first), "x".repeat(64)))
+    expect send_to_slow_disk("a", "from 0\n").starts_with("\npacket ")
   })
 }
 

@@ -7,14 +7,14 @@ import server/auth_throttle
 import server/config
 import server/listener { Connection, EndReason }
 import /share/heartbeat { Pulse }
-import /share/protocol { Digest, Question, Refusal, Reply, Request }
+import /share/protocol { Coding, Digest, Question, Refusal, Reply, Request, Wanted }
 import ./attempt { Attempt }
 import ./deliveries { Deliveries, Delivery, Purpose, Rounds }
 import ./evidence
+import ./outbox { Outbox }
 import ./plan { Planner }
 import ./script { Script, inserted_size, total_size }
 import ./served { ServedFile }
-import ./transcript { Transcript }
 import ./transfer
 
 const first_part_runs = 16
@@ -31,8 +31,8 @@ pub fn handle_connection(edit connection: Connection, root: Path, tokens: config
   // No file is touched for a stranger, who's sent nothing but an error.
   claim before served.open(folder, _) { is_member() and folder == root }
   claim never uses files except [served.open, ServedFile.read]
-  claim before send(_, reply) { is_member() or reply is :error(_) }
-  claim never uses Connection.send except [send, serve_member]
+  claim before serve_member { is_member() }
+  claim never uses Connection.send except [refuse, serve_member]
 
   // A session is under the name of the token's owner, so nobody gets another member's tickets.
   claim before serve_member(_, _, member) {
@@ -43,8 +43,15 @@ pub fn handle_connection(edit connection: Connection, root: Path, tokens: config
     member = sign_in(edit connection, tokens)
     serve_member(edit connection, root, member)
   } catch Refusal(refusal) {
-    send(edit connection, :error(refusal))
+    refuse(edit connection, refusal)
   }
+}
+
+// An error is never in a packet, since it may come before the caller has asked for them.
+fn refuse(edit connection: Connection, refusal: Refusal) {
+  claim before Connection.send(_, given) { given == Reply.error(refusal).line().bytes }
+
+  connection.send(Reply.error(refusal).line())
 }
 
 spec fn is_member() -> Bool {
@@ -65,14 +72,14 @@ fn sign_in(edit connection: Connection, tokens: config.Tokens) -> Text {
 
 fn serve_member(edit connection: Connection, root: Path, member: Str) {
   // A caller is only told that it's done if it built the file that it was offered.
-  claim before send(_, reply) {
+  claim before send(_, _, reply) {
     if reply is :done {
-      any deliver(_, _, offered) returned built { built == offered.digest }
+      any deliver(_, _, _, offered) returned built { built == offered.digest }
     }
   }
 
   // What's delivered is the file that was asked for, by a script that was made for this purpose.
-  claim before deliver(_, source, delivery) {
+  claim before deliver(_, _, source, delivery) {
     any receive returned :fetch(wanted) {
       (any served.open(folder, name) returned opened {
         folder == root and name == wanted.name and identical(opened, source)
@@ -84,7 +91,7 @@ fn serve_member(edit connection: Connection, root: Path, member: Str) {
     }
   }
 
-  claim before prepare(_, source, _) {
+  claim before prepare(_, _, source, _) {
     any served.open returned opened { identical(opened, source) }
   }
 
@@ -92,46 +99,47 @@ fn serve_member(edit connection: Connection, root: Path, member: Str) {
   claim never uses Delivery.new except [prepare]
 
   // A session begins with the first attempt, unless a ticket resumes a later one.
-  claim before prepare(_, _, rounds) {
+  claim before prepare(_, _, _, rounds) {
     deliver called or last deliveries.attempt_reached(_, rounds.purpose) returned rounds.attempt
   }
 
   // Each script after that follows a failed check and `retry`, and is of the next attempt.
-  claim before deliver(_, _, next) {
+  claim before deliver(_, _, _, next) {
     if deliver called {
-      last deliver(_, _, offered) returned built
+      last deliver(_, _, _, offered) returned built
         and built != offered.digest
         and offered.attempt.next() == next.attempt
-        and last send(_, :retry) returned _
+        and last send(_, _, :retry) returned _
     }
   }
 
   // It never stops short. It ends with `done`, or a step fails, or even literal bytes were wrong.
-  claim if succeeds { send(_, :done) returned _ }
+  claim if succeeds { send(_, _, :done) returned _ }
   claim if fails {
     deliver never called
       or deliver failed _
       or prepare failed _
       or send failed _
-      or (last deliver(_, _, offered) returned built
+      or (last deliver(_, _, _, offered) returned built
         and built != offered.digest
         and offered.attempt is :literal)
   }
 
-  :fetch(wanted) = receive(edit connection) else fail Refusal.bad_request
+  (wanted, coding) = receive_fetch(edit connection)
+  var outbox = Outbox(coding)
   file = served.open(root, wanted.name)
   purpose = Purpose { member, name: wanted.name, version: file.version, old_size: wanted.old_size }
   var delivery = deliveries.recall(wanted.ticket, purpose)
-    else prepare(edit connection, file, Rounds {
+    else prepare(edit connection, edit outbox, file, Rounds {
       ticket: wanted.ticket,
       purpose,
       attempt: deliveries.attempt_reached(wanted.ticket, purpose),
     })
 
   loop {
-    built = deliver(edit connection, file, delivery.value)
+    built = deliver(edit connection, edit outbox, file, delivery.value)
     Deliveries.forget(delivery.ticket)
-    if built == delivery.digest { return send(edit connection, :done) }
+    if built == delivery.digest { return send(edit connection, edit outbox, :done) }
 
     Log.line("{member}'s {wanted.name} failed its check after the {delivery.attempt.name} attempt")
     attempt = delivery.attempt.next() else fail Refusal.check_failed
@@ -139,18 +147,34 @@ fn serve_member(edit connection: Connection, root: Path, member: Str) {
     // The failed script's ticket names the retry's rounds, even if `retry` never arrives.
     rounds = Rounds { ticket: delivery.ticket, purpose, attempt }
     _ = Deliveries.begin_rounds(rounds, Clock.monotonic())
-    send(edit connection, :retry)
-    delivery = prepare(edit connection, file, rounds)
+    send(edit connection, edit outbox, :retry)
+    delivery = prepare(edit connection, edit outbox, file, rounds)
   }
 }
 
-fn prepare(edit connection: Connection, file: ServedFile, rounds: Rounds) -> Frozen<Delivery> {
+fn receive_fetch(edit connection: Connection) -> (Wanted, Coding) {
+  match receive(edit connection) {
+    :fetch(wanted) => (wanted, :plain)
+    :compress => {
+      :fetch(wanted) = receive(edit connection) else fail Refusal.bad_request
+      (wanted, :compressed)
+    }
+    else => fail Refusal.bad_request
+  }
+}
+
+fn prepare(
+  edit connection: Connection,
+  edit outbox: Outbox,
+  file: ServedFile,
+  rounds: Rounds,
+) -> Frozen<Delivery> {
   proved require rounds.purpose.version == file.version
   claim if succeeds {
     result.purpose == rounds.purpose and result.attempt == rounds.attempt
   }
 
-  claim before ask(_, question, asked, _) {
+  claim before ask(_, _, question, asked, _) {
     asked == rounds and rounds.attempt.scheme == question.scheme
   }
 
@@ -191,7 +215,7 @@ fn prepare(edit connection: Connection, file: ServedFile, rounds: Rounds) -> Fro
       if file.holds(contents) { is_vouched_for(planner.script, contents) }
     }
 
-    answer = ask(edit connection, round.question, rounds, is_resumed)
+    answer = ask(edit connection, edit outbox, round.question, rounds, is_resumed)
     heartbeat.during(edit connection, () => planner.apply(round, answer, file))
   }
 
@@ -205,7 +229,7 @@ fn prepare(edit connection: Connection, file: ServedFile, rounds: Rounds) -> Fro
 spec fn is_vouched_for(script: Script, contents: [u8]) -> Bool {
   every offset in 0..script.size {
     if script.origin_of(offset) is some(from) {
-      any ask(_, question, _, _) returned answer {
+      any ask(_, _, question, _, _) returned answer {
         evidence.vouches_for_byte(question, answer, contents, offset, from)
       }
     }
@@ -213,7 +237,7 @@ spec fn is_vouched_for(script: Script, contents: [u8]) -> Bool {
 }
 
 spec fn answers_can_be_trusted(old_copy: [u8], contents: [u8]) -> Bool {
-  every ask(_, question, _, _) returned answer {
+  every ask(_, _, question, _, _) returned answer {
     evidence.is_honest(question, answer, old_copy)
       and not evidence.has_collision(question, old_copy, contents)
   }
@@ -222,6 +246,7 @@ spec fn answers_can_be_trusted(old_copy: [u8], contents: [u8]) -> Bool {
 // Returns the whole answer, but only asks for the part that no earlier connection brought.
 fn ask(
   edit connection: Connection,
+  edit outbox: Outbox,
   question: Question,
   rounds: Rounds,
   is_resumed: Bool,
@@ -241,17 +266,24 @@ fn ask(
   while answer.size < size {
     var part = question.after(answer.size / question.scheme.pair_size())
     part.runs.truncate(max_runs)
-    ask_part(edit connection, part, rounds, edit answer)
+    ask_part(edit connection, edit outbox, part, rounds, edit answer)
     max_runs *= 2
   }
 
   answer
 }
 
-fn ask_part(edit connection: Connection, part: Question, rounds: Rounds, edit answer: List<u8>) {
+fn ask_part(
+  edit connection: Connection,
+  edit outbox: Outbox,
+  part: Question,
+  rounds: Rounds,
+  edit answer: List<u8>,
+) {
   var lines = Reply.checksums(part.scheme, part.block_size, part.runs.size).line()
   for run in part.runs { lines.add(Reply.run(run).line()) }
-  connection.send(lines)
+  outbox.add(edit connection, lines)
+  outbox.flush(edit connection)
   connection.read_timeout = 10m  // A long question may still be in a slow tunnel's buffers.
 
   // The caller may have handed all of its answer to a tunnel long ago, so it needs heartbeats.
@@ -268,11 +300,16 @@ fn ask_part(edit connection: Connection, part: Question, rounds: Rounds, edit an
 }
 
 // Returns the digest of the file that the caller built.
-fn deliver(edit connection: Connection, file: ServedFile, delivery: Delivery) -> Digest {
+fn deliver(
+  edit connection: Connection,
+  edit outbox: Outbox,
+  file: ServedFile,
+  delivery: Delivery,
+) -> Digest {
   proved require delivery.script.size == file.size
 
   // The offer describes this delivery, and counts as saved exactly the bytes that aren't inserted.
-  claim before send(_, reply) {
+  claim before send(_, _, reply) {
     reply is :script(offer)
       and offer.size == total_size(delivery.script.instructions)
       and offer.saved == offer.size - inserted_size(delivery.script.instructions)
@@ -295,7 +332,7 @@ fn deliver(edit connection: Connection, file: ServedFile, delivery: Delivery) ->
     transfer.send_instructions returned _ and last receive returned :check(result)
   }
 
-  send(edit connection, :script(delivery.offer()))
+  send(edit connection, edit outbox, :script(delivery.offer()))
   :from(start) = receive(edit connection) else fail Refusal.bad_request
   if start > file.size { fail Refusal.bad_request }
 
@@ -304,13 +341,15 @@ fn deliver(edit connection: Connection, file: ServedFile, delivery: Delivery) ->
     Deliveries.forget_rounds(delivery.purpose.member, ticket)
   }
 
-  var transcript = Transcript()
-  transfer.send_instructions(edit connection, edit transcript, file, delivery.script, start)
+  transfer.send_instructions(edit connection, edit outbox, file, delivery.script, start)
   :check(built) = receive(edit connection) else fail Refusal.bad_request
   built
 }
 
-fn send(edit connection: Connection, reply: Reply) { connection.send(reply.line()) }
+fn send(edit connection: Connection, edit outbox: Outbox, reply: Reply) {
+  outbox.add(edit connection, reply.line())
+  outbox.flush(edit connection)
+}
 
 fn receive(edit connection: Connection) -> Request {
   connection.mark_idle()

@@ -2,9 +2,9 @@
 import server/listener { Connection, EndReason }
 import /share/instruction { Instruction }
 import /share/protocol { Reply }
+import ./outbox { Outbox }
 import ./script { Script, total_size }
 import ./served { ServedFile }
-import ./transcript { Transcript }
 
 // What PROTOCOL.md says is sent of these instructions, to a caller who has `file` up to `start`.
 spec fn wire_form(instructions: [Instruction], start: Int, file: [u8]) -> [u8] {
@@ -39,7 +39,7 @@ proof fn wire_form_grows(instructions: [Instruction], count: Int, start: Int, fi
 // It never fails with a Refusal, since the caller would take an error line for part of the file.
 pub fn send_instructions(
   edit connection: Connection,
-  edit transcript: Transcript,
+  edit outbox: Outbox,
   file: ServedFile,
   script: Script,
   start: Size,
@@ -49,22 +49,21 @@ pub fn send_instructions(
   // Exactly the rest of the script is sent, and each insert has the file's bytes at its place.
   claim every contents: List<u8> {
     if succeeds and file.holds(contents) {
-      transcript.sent == old transcript.sent + wire_form(script.instructions, start, contents)
+      outbox.sent == (old outbox).taken() + wire_form(script.instructions, start, contents)
     }
   }
 
   // If it's cut off, the caller has a true beginning of that, and so can resume after it.
   claim every contents: List<u8> {
     if file.holds(contents) {
-      transcript.sent.is_prefix_of(
-        old transcript.sent + wire_form(script.instructions, start, contents)
-      )
+      outbox.taken()
+        .is_prefix_of((old outbox).taken() + wire_form(script.instructions, start, contents))
     }
   }
 
-  // Nothing is sent that this transcript leaves out, and no write makes `holds` false.
-  claim never uses network.io except [Transcript.send]
-  claim Transcript.new never called
+  // Nothing is sent that this outbox leaves out, and no write makes `holds` false.
+  claim never uses network.io except [Outbox.add, Outbox.flush]
+  claim Outbox.new never called
   claim never uses files except [files.read]
 
   remainder = script.remainder(start)
@@ -75,7 +74,7 @@ pub fn send_instructions(
     invariant offset == max(total_size(done), start)
     invariant every contents: List<u8> {
       if file.holds(contents) {
-        transcript.sent == old transcript.sent + wire_form(done, start, contents)
+        outbox.taken() == (old outbox).taken() + wire_form(done, start, contents)
       }
     }
 
@@ -88,21 +87,23 @@ pub fn send_instructions(
       wire_form_grows(script.instructions, done.size + 1, start, contents)
     }
 
-    transcript.send(
+    outbox.add(
       edit connection,
       Reply.instruction(remainder.first_number + index, instruction).line(),
     )
     if instruction.from is none {
-      send_fresh_bytes(edit connection, edit transcript, file, offset, instruction.size)
+      send_fresh_bytes(edit connection, edit outbox, file, offset, instruction.size)
     }
 
     offset += instruction.size
   }
+
+  outbox.flush(edit connection)
 }
 
 fn send_fresh_bytes(
   edit connection: Connection,
-  edit transcript: Transcript,
+  edit outbox: Outbox,
   file: ServedFile,
   start: Size,
   size: Size,
@@ -110,13 +111,13 @@ fn send_fresh_bytes(
   proved require start + size <= file.size
   claim every contents: List<u8> {
     if succeeds and file.holds(contents) {
-      transcript.sent == old transcript.sent + contents[start..start + size]
+      outbox.taken() == (old outbox).taken() + contents[start..start + size]
     }
   }
 
   claim every contents: List<u8> {
     if file.holds(contents) {
-      transcript.sent.is_prefix_of(old transcript.sent + contents[start..start + size])
+      outbox.taken().is_prefix_of((old outbox).taken() + contents[start..start + size])
     }
   }
 
@@ -125,7 +126,7 @@ fn send_fresh_bytes(
   while offset < end {
     invariant every contents: List<u8> {
       if file.holds(contents) {
-        transcript.sent == old transcript.sent + contents[start..offset]
+        outbox.taken() == (old outbox).taken() + contents[start..offset]
       }
     }
 
@@ -133,7 +134,7 @@ fn send_fresh_bytes(
       fail EndReason.aborted
     }
 
-    transcript.send(edit connection, bytes)
+    outbox.add(edit connection, bytes)
     offset += bytes.size
   }
 }

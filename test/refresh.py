@@ -1,6 +1,7 @@
 #!/usr/bin/env python3
 """Runs the built programs on a real SQLite database, over real sockets."""
 import hashlib
+import io
 import os
 import random
 import shutil
@@ -8,6 +9,7 @@ import socket
 import sqlite3
 import subprocess
 import threading
+import zlib
 from pathlib import Path
 
 PORT = int(os.environ["PORT"])
@@ -108,17 +110,44 @@ def checksums(block, seed, strong_size):
     return total.to_bytes(8, "big")[:5] + strong[:strong_size]
 
 
-def plain_fetch(name, described, old):
+class Packets(io.RawIOBase):
+    """What a compressed connection brings, once it's unpacked."""
+
+    def __init__(self, wire):
+        self.wire, self.contents = wire, b""
+
+    def readable(self):
+        return True
+
+    def readinto(self, buffer):
+        while not self.contents:
+            line = self.wire.readline()
+            if line.startswith(b"packet "):
+                body = self.wire.read(int(line.split()[1]))
+                self.contents = zlib.decompress(body[:-4], wbits=-15)
+                assert zlib.crc32(self.contents).to_bytes(4, "big") == body[-4:]
+                assert 0 < len(self.contents) <= 64_512 and len(body) <= len(self.contents) + 9
+            elif line != b"\n":
+                assert line.startswith(b"error ")
+                self.contents = line
+        size = min(len(buffer), len(self.contents))
+        buffer[:size], self.contents = self.contents[:size], self.contents[size:]
+        return size
+
+
+def python_fetch(name, described, old, compress=False):
     """A caller written from PROTOCOL.md. It sends checksums of `described`, but copies from `old`.
 
     Returns the server's last line, the file, and the bytes that each script saved.
     """
     stream = socket.create_connection(("127.0.0.1", PORT), 30).makefile("rwb")
-    stream.write(f"hello {TOKEN}\nfetch {len(old)} - {name}\n".encode())
+    option = "compress deflate\n" if compress else ""
+    stream.write(f"hello {TOKEN}\n{option}fetch {len(old)} - {name}\n".encode())
+    down = io.BufferedReader(Packets(stream)) if compress else stream
     built, savings = b"", []
     while True:
         stream.flush()
-        match stream.readline().decode().split():
+        match down.readline().decode().split():
             case ["checksums", *numbers]:
                 seed, strong_size, block_size, _ = map(int, numbers)
             case ["run", offset, count]:
@@ -129,7 +158,7 @@ def plain_fetch(name, described, old):
                 savings.append(int(saved))
                 stream.write(b"from 0\n")
             case ["copy" | "insert", number, length, *origin]:
-                built += old[int(origin[0]) :][: int(length)] if origin else stream.read(int(length))
+                built += old[int(origin[0]) :][: int(length)] if origin else down.read(int(length))
                 if number == instruction_count:
                     assert len(built) == int(size)
                     stream.write(f"check {hashlib.sha256(built).hexdigest()}\n".encode())
@@ -143,15 +172,18 @@ def test_the_protocol_is_as_documented():
     old = random.Random(2).randbytes(128_000)
     new = old[64_000:] + b"fresh" + old[:64_000]
     Path("files/small").write_bytes(new)
-    assert plain_fetch("small", old, old) == ("done", new, [128_000])
-    assert plain_fetch("small", old, old[::-1]) == ("done", new, [128_000, 128_000, 0])
+    for compress in False, True:
+        assert python_fetch("small", old, old, compress) == ("done", new, [128_000])
+        assert python_fetch("small", old, old[::-1], compress) == ("done", new, [128_000, 128_000, 0])
+    assert python_fetch(SERVED.name, b"", b"", compress=True) == ("done", SERVED.read_bytes(), [0])
+    assert python_fetch("missing", b"", b"", compress=True) == ("error not_found", b"", [])
 
 
 def test_links_and_pipes_give_nothing_away():
     os.symlink("../old.db", "files/link")
     os.mkfifo("files/pipe")
-    assert plain_fetch("link", b"", b"") == ("error unreadable", b"", [])
-    assert plain_fetch("pipe", b"", b"") == ("error not_found", b"", [])
+    assert python_fetch("link", b"", b"") == ("error unreadable", b"", [])
+    assert python_fetch("pipe", b"", b"") == ("error not_found", b"", [])
 
 
 def main():
