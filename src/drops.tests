@@ -3,8 +3,9 @@ import io
 import server/scenarios {
   HostProcess, TestHost, close, host, kill, listen_at, start, wait, write_bytes, write_file,
 }
+import /share/protocol { Coding }
 import ./fetch/main as client
-import ./helpers { noise }
+import ./helpers { noise, unpacked }
 import ./main
 
 with scenarios
@@ -30,20 +31,29 @@ fn with_files(old_copy: [u8], new_file: [u8], scenario: fn()) {
   )
 }
 
-fn start_fetch() -> HostProcess {
-  home().start_command("TOKEN={token} --server server:9000 --into copies db", program: "fetch")
+fn start_fetch(coding: Coding) -> HostProcess {
+  command = "TOKEN={token} --server server:9000 --into copies db"
+  home().start_command(command + if coding is :plain { " --plain" } else { "" }, program: "fetch")
 }
 
 // A run of fetch, and all that has crossed the line to it and from it.
-type Line { run: HostProcess, up: List<u8> = [], down: List<u8> = [], connections: Int = 0 }
+type Line {
+  coding: Coding,
+  run: HostProcess,
+  up: List<u8> = [],
+  down: List<u8> = [],
+  contents: List<u8> = [],  // what came down, unpacked
+  connections: Int = 0,
+}
 
-fn Line.new() -> Line { Line { run: start_fetch() } }
+fn Line.new(coding: Coding) -> Line { Line { coding, run: start_fetch(coding) } }
 
 // Carries one connection, until fetch hangs up or `limit` bytes have crossed, counting both ways.
 fn Line.carry(edit self, limit: Size = 1 << 30) {
   var left = limit, near = write_bytes("near end", "", 61s)
   if near.bytes().is_empty() { return }
   @connections += 1
+  earlier = @down.size
   loop {
     far = write_bytes("far end", pass(near.bytes(), edit left, edit @up), 1s)
     if near.is_closed() { break }
@@ -51,6 +61,9 @@ fn Line.carry(edit self, limit: Size = 1 << 30) {
     if left == 0 { break }
   }
 
+  @contents.append(
+    if @coding is :plain { copy @down[earlier..] } else { unpacked(@down[earlier..]) }
+  )
   close("far end")
   if not near.is_closed() { close("near end") }  // Otherwise this might close its next connection.
   wait(500ms)  // If it has the whole file, it takes its last step.
@@ -65,7 +78,7 @@ fn pass(bytes: [u8], edit left: Size, edit crossed: List<u8>) -> List<u8> {
 
 fn Line.stop_and_run_again(edit self) {
   @run.signal(:kill)
-  @run = start_fetch()
+  @run = start_fetch(@coding)
 }
 
 fn Line.finish(edit self, new_file: [u8], limit: Size = 1 << 30) {
@@ -74,7 +87,7 @@ fn Line.finish(edit self, new_file: [u8], limit: Size = 1 << 30) {
   expect @run.exit_code() == 0 and home().read_file_bytes("copies/db") == copy new_file
 }
 
-fn Line.count(self, line_start: Str) -> Int { @down.utf8_lossy().count(line_start) }
+fn Line.count(self, line_start: Str) -> Int { @contents.utf8_lossy().count(line_start) }
 
 fn old_db() -> List<u8> { noise(1, 1 << 17) }
 
@@ -92,10 +105,11 @@ data Drop { limit: Limit, is_stopped: Bool }
 
 test "wherever the line drops or fetch is stopped, no checksum crosses it twice" (
   drops: List<Drop>,
+  coding: Coding,
 ) {
   set_time_limit(120s)
   with_files(old_db(), new_db(), () => {
-    var line = Line()
+    var line = Line(coding)
     for drop in drops.first_items(6) {
       line.carry(drop.limit)
       if line.run.exit_code() is not none { break }
@@ -108,14 +122,14 @@ test "wherever the line drops or fetch is stopped, no checksum crosses it twice"
   })
 }
 
-test "checksums of an old copy that has changed since aren't used" (drop: Drop) {
+test "checksums of an old copy that has changed since aren't used" (drop: Drop, coding: Coding) {
   set_time_limit(120s)
   with_files(old_db(), new_db(), () => {
-    var line = Line()
+    var line = Line(coding)
     line.carry(drop.limit)
     if drop.is_stopped { line.run.signal(:kill) }
     home().write_file("copies/db", old_db()[64..] + old_db()[..64])
-    if drop.is_stopped { line.run = start_fetch() }
+    if drop.is_stopped { line.run = start_fetch(line.coding) }
 
     line.finish(new_db())
     expect line.count("retry\n") == 0
@@ -124,10 +138,13 @@ test "checksums of an old copy that has changed since aren't used" (drop: Drop) 
 
 type ShortLimit = Int where 450 <= it <= 800
 
-test "a line that never lasts through a whole question still gets there" (limit: ShortLimit) {
+test "a line that never lasts through a whole question still gets there" (
+  limit: ShortLimit,
+  coding: Coding,
+) {
   set_time_limit(120s)
   with_files(old_db(), new_db(), () => {
-    var line = Line()
+    var line = Line(coding)
     line.finish(new_db(), limit)
     expect line.connections > 12
     expect line.up.size <= checksum_bytes + line.connections * upward_overhead
@@ -136,7 +153,7 @@ test "a line that never lasts through a whole question still gets there" (limit:
 
 test "a new version's checksums are progress, though they're no further on than the last one's" {
   with_files(old_db(), new_db(), () => {
-    var line = Line()
+    var line = Line(each(Coding.all))
     line.carry(checksum_bytes + 3000)
     var file = new_db()
     file[0] ^= 1
@@ -147,7 +164,7 @@ test "a new version's checksums are progress, though they're no further on than 
 
 test "with no drop, each round is one question" {
   with_files(old_db(), new_db(), () => {
-    var line = Line()
+    var line = Line(each(Coding.all))
     line.finish(new_db())
     expect line.connections == 1 and line.count("checksums ") == 3
   })
@@ -155,7 +172,7 @@ test "with no drop, each round is one question" {
 
 test "the report counts what crossed the line" {
   with_files(old_db(), new_db(), () => {
-    var line = Line()
+    var line = Line(each(Coding.all))
     line.finish(new_db())
 
     // fetch doesn't wait for `done`, so the line never carried it.
@@ -166,7 +183,7 @@ test "the report counts what crossed the line" {
 
 test "fetch ends if the server forgets its checksums every time" {
   with_files(old_db(), new_db(), () => {
-    var line = Line()
+    var line = Line(each(Coding.all))
     while line.run.exit_code() is none {
       line.carry(3000)
       kill()
@@ -198,13 +215,14 @@ fn damage_draft(at: u16) {
 test "whatever becomes of the file or the draft, nothing is downloaded twice" (
   stops: List<(LongLimit, Mishap)>,
   has_old_copy: Bool,
+  coding: Coding,
 ) {
   set_time_limit(120s)
   var file = noise(1, 1 << 16)
   old_copy = if has_old_copy { file[40_000..] } else { file[..0] }
   lacking = file.size - old_copy.size
   with_files(copy old_copy, copy file, () => {
-    var line = Line(), was_damaged = false
+    var line = Line(coding), was_damaged = false
     for (limit, mishap) in stops.first_items(4) {
       line.carry(limit)
       if line.run.exit_code() is not none { break }
@@ -221,18 +239,18 @@ test "whatever becomes of the file or the draft, nothing is downloaded twice" (
           home().run_function(() => io.remove("copies/.db.label") catch e { panic("{e}") })
       }
 
-      line.run = start_fetch()
+      line.run = start_fetch(line.coding)
     }
 
     line.finish(file)
-    expect line.down.size <= lacking + line.connections * downward_overhead
+    expect line.contents.size <= lacking + line.connections * downward_overhead
     expect files_at_home() == [".db.lock", "db"]
   })
 }
 
 test "a draft costs only its own checksums, and only if there's a new version" {
   with_files(old_db(), new_db(), () => {
-    var line = Line()
+    var line = Line(each(Coding.all))
     line.carry(checksum_bytes + 3000)
     line.run.signal(:kill)
     built = home().read_file_bytes("copies/.db.part")?.size else 0
@@ -248,7 +266,7 @@ test "a draft costs only its own checksums, and only if there's a new version" {
       start([])
     }
 
-    line = Line()
+    line = Line(line.coding)
     line.finish(file)
     draft_checksums = if is_new_version { built / 1024 * 13 } else { 0 }
     expect line.up.size <= checksum_bytes + draft_checksums + line.connections * upward_overhead

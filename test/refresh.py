@@ -34,9 +34,9 @@ def make_databases():
     db.close()
 
 
-def start_fetch(folder, port=PORT):
+def start_fetch(folder, port=PORT, options=()):
     command = [f"{os.environ['BIN']}/fetch", f"--server=127.0.0.1:{port}", f"--into={folder}"]
-    return subprocess.Popen(command + [SERVED.name], env={"TOKEN": TOKEN})
+    return subprocess.Popen(command + [*options, SERVED.name], env={"TOKEN": TOKEN})
 
 
 def home_with_old_copy(folder):
@@ -91,7 +91,7 @@ def test_little_crosses_the_network():
 
 def test_no_byte_is_downloaded_twice():
     relay = Relay(limit=12_345_678)
-    expect_refreshed(start_fetch("flaky", relay.port), "flaky")
+    expect_refreshed(start_fetch("flaky", relay.port, ["--plain"]), "flaky")
     assert relay.connections >= 4
     assert relay.traffic["down"] < SERVED.stat().st_size + 200 * relay.connections
 

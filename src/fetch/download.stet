@@ -135,7 +135,8 @@ fn follow_script(edit link: Link, offer: Offer, basis: Basis, edit draft: Draft)
   link.send(:from(draft.size))
 
   // The server may have sent everything, and be waiting for the check, long before this ends.
-  var pulse = Pulse(), previous: Int? = none
+  link.pulse = Pulse()
+  var previous: Int? = none
   while draft.size < offer.size {
     :instruction(number, step) = link.receive() else fail BadReply {}
     if previous is some(last) and number != last + 1 { fail BadReply {} }
@@ -146,14 +147,17 @@ fn follow_script(edit link: Link, offer: Offer, basis: Basis, edit draft: Draft)
       if from + step.size > basis.size() { fail BadReply {} }
       basis.read_blocks(from, step.size, 1, bytes => {
         draft.append(bytes)
-        pulse.beat_if_due(edit link.connection)
+        link.beat_if_due()
       })
     } else {
       end = draft.size + step.size
       while draft.size < end {
         draft.append(link.read_some(min(end - draft.size, max_read_size)))
-        pulse.beat_if_due(edit link.connection)
+        link.beat_if_due()
       }
     }
   }
+
+  link.pulse = none
+  link.expect_end_of_packet()
 }

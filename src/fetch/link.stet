@@ -1,7 +1,10 @@
-// The caller's end of one connection, which counts the bytes that cross it.
+// The caller's end of one connection, which unpacks what comes down and counts what crosses it.
 import net
-import server/listener { Connection }
-import /share/protocol { Reply, Request }
+import streams
+import server/listener { Connection, EndReason }
+import /share/heartbeat { Pulse }
+import /share/packet
+import /share/protocol { Coding, Reply, Request }
 import ./traffic { Traffic }
 
 const max_silence = 60s
@@ -12,15 +15,21 @@ BadReply is Shown {
   fn text(self) -> LogLine { "the server broke the protocol" }
 }
 
+// The server is from before compression.
+pub data PlainOnly {}
+
 pub unique type Link {
   pub connection: Connection,  // Read it only through the Link.
+  coding: Coding,
   consumed: Size = 0,
+  unpacked: streams.Buffer,
+  pub pulse: Pulse? = none,  // set while heartbeats are due, and can't be taken for checksums
 }
 
-pub fn Link.new(socket: net.ConnId) -> Link {
+pub fn Link.new(socket: net.ConnId, coding: Coding) -> Link {
   var connection = listener.wrap_outgoing(socket, max_silence)
   connection.write_timeout = 10m  // A slow tunnel makes room for checksums in large, rare steps.
-  Link { connection }
+  Link { connection, coding, unpacked: streams.Buffer() }
 }
 
 pub fn Link.traffic(self) -> Traffic {
@@ -33,14 +42,59 @@ pub fn Link.traffic(self) -> Traffic {
 
 pub fn Link.send(edit self, request: Request) { @connection.send(request.line()) }
 
+pub fn Link.beat_if_due(edit self) {
+  if edit @pulse is some(pulse) { pulse.beat_if_due(edit @connection) }
+}
+
 pub fn Link.receive(edit self) -> Reply {
-  reply = protocol.parse_reply(@next_line()) else fail BadReply {}
+  line = if @coding is :plain { @wire_line() } else { @unpacked_line() }
+  reply = protocol.parse_reply(line) else fail BadReply {}
   if reply is :error(refusal) { fail refusal }
   reply
 }
 
+pub fn Link.read_some(edit self, max_bytes: Size) -> List<u8> {
+  if @coding is :plain { return @wire_bytes(max_bytes) }
+  if @unpacked.is_empty() { @unpack_next() }
+  copy @unpacked.read(min(max_bytes, @unpacked.size()))
+}
+
+// Call this where the server has to wait for an answer. A packet that runs on counts as damaged.
+pub fn Link.expect_end_of_packet(self) {
+  if not @unpacked.is_empty() { fail EndReason.aborted }
+}
+
+fn Link.unpacked_line(edit self) -> List<u8> {
+  loop {
+    if @unpacked.buffered().find('\n') is some(size) {
+      return copy @unpacked.read(size + 1)[..size]
+    }
+
+    if @unpacked.size() > protocol.max_line_size { fail EndReason.too_long }
+    @unpack_next()
+  }
+}
+
+// Anything but an intact packet or an error is damage, which counts as a dropped line.
+fn Link.unpack_next(edit self) {
+  size = match protocol.parse_reply(@wire_line()) {
+    some(:packet(body_size)) => body_size
+    some(:error(:bad_request)) if @unpacked.end_position() == 0 => fail PlainOnly {}
+    some(:error(refusal)) => fail refusal
+    else => fail EndReason.aborted
+  }
+
+  var body = List<u8>()
+  while body.size < size {
+    @beat_if_due()  // On a slow line, one packet can take minutes.
+    body.append(@wire_bytes(size - body.size))
+  }
+
+  @unpacked.push(packet.unpack(body) else fail EndReason.aborted)
+}
+
 // Returns the next line that isn't a heartbeat.
-fn Link.next_line(edit self) -> List<u8> {
+fn Link.wire_line(edit self) -> List<u8> {
   loop {
     line = @connection.read_line(protocol.max_line_size)
     @consumed += line.size + if @connection.had_crlf { 2 } else { 1 }
@@ -48,7 +102,7 @@ fn Link.next_line(edit self) -> List<u8> {
   }
 }
 
-pub fn Link.read_some(edit self, max_bytes: Size) -> List<u8> {
+fn Link.wire_bytes(edit self, max_bytes: Size) -> List<u8> {
   bytes = @connection.read_some(max_bytes)
   @consumed += bytes.size
   bytes

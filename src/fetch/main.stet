@@ -6,11 +6,11 @@ import settings { Peer, Secret }
 import sockets
 import tasks
 import server/listener { EndReason }
-import /share/protocol { FileName, Offer, Refusal }
+import /share/protocol { Coding, FileName, Offer, Refusal }
 import ./basis { Basis }
 import ./download { Restart }
 import ./draft { Draft }
-import ./link { Link }
+import ./link { Link, PlainOnly }
 import ./progress { Progress }
 import ./traffic { Traffic }
 
@@ -22,6 +22,7 @@ data Options {
   name: FileName,  // the file's name, on the server and in the folder
   server: Peer,    // the server's HOST:PORT
   into: cli.File,  // the folder that has the old copy, if there is one
+  plain: Bool,     // don't ask the server to compress what it sends
 }
 
 Options is cli.Cli {
@@ -31,10 +32,14 @@ Options is cli.Cli {
 
 // The exit code is 2 for a bad option, and 1 for any other failure.
 pub fn main() -> u8 {
-  Options { name, server, into } = cli.read<Options>("fetch") catch e { return cli.report(e) }
+  Options { name, server, into, plain } = cli.read<Options>("fetch") catch e {
+    return cli.report(e)
+  }
+
   token = settings.secret("TOKEN") else return io.report(2, "fetch: TOKEN isn't set")
+  coding: Coding = if plain { :plain } else { :compressed }
   var traffic = Traffic {}
-  offer = fetch(server, token, into.path(), name, edit traffic) catch e {
+  offer = fetch(server, token, into.path(), name, coding, edit traffic) catch e {
     if traffic.connections > 0 { Console.print(traffic.report()) }
     return io.report(1, "fetch: {e}")
   }
@@ -52,6 +57,7 @@ fn fetch(
   token: Secret,
   folder: Path,
   name: FileName,
+  preferred: Coding,
   edit traffic: Traffic,
 ) -> Offer {
   claim before Draft.install { last download.complete returned _ }
@@ -69,7 +75,7 @@ fn fetch(
   _lock = io.lock("{folder}/.{name}.lock")  // Two runs for one file take turns.
   var next = draft.open(folder, name)
   var retries = Backoff(max_attempts: 12, first_delay, max_delay: 1m)
-  var progress = Progress()
+  var progress = Progress(), coding = preferred
   loop {
     basis = next.open_basis()
     (appended_before, steps_before) = (next.appended, progress.steps)
@@ -77,11 +83,17 @@ fn fetch(
       server,
       token,
       name,
+      coding,
       basis,
       edit next,
       edit progress,
       edit traffic,
     ) catch Interruption(interruption) {
+      if interruption is :plain_only {
+        coding = :plain
+        continue
+      }
+
       if interruption is :restart(:other_version) { progress.note_other_version() }
 
       // These aren't the line's fault, and only happen once after each script that was begun.
@@ -113,13 +125,14 @@ fn fetch(
 }
 
 // A failure that another connection may get past.
-type Interruption = unreachable | connection_lost | refused(Refusal) | restart(Restart)
+type Interruption = unreachable | connection_lost | plain_only | refused(Refusal) | restart(Restart)
 
 Interruption is Shown {
   fn text(self) -> LogLine {
     match self {
       :unreachable => "the server can't be reached"
       :connection_lost => "the connection was lost"
+      :plain_only => "the server can't compress"
       :refused(refusal) => "{refusal}"
       :restart(_) => "the download keeps having to start again"
     }
@@ -130,21 +143,24 @@ fn connect_once(
   server: Peer,
   token: Secret,
   name: FileName,
+  coding: Coding,
   basis: Basis,
   edit next: Draft,
   edit progress: Progress,
   edit traffic: Traffic,
 ) -> Offer {
   socket = net.connect(server.host, server.port) catch _ { fail Interruption.unreachable }
-  var link = Link(socket.id())
+  var link = Link(socket.id(), coding)
   offer = {
     link.send(:hello(copy Str(token.expose())))
+    if coding is :compressed { link.send(:compress) }
     download.complete(edit link, name, basis, edit next, edit progress)
   } catch e {
     traffic.add(link.traffic())
     match e {
       Restart(restart) => fail Interruption.restart(restart)
       EndReason(_) => fail Interruption.connection_lost
+      PlainOnly(_) => fail Interruption.plain_only
       Refusal(refusal) if refusal is :busy | :changed => fail Interruption.refused(refusal)
       else => fail e
     }

@@ -1,14 +1,17 @@
 // These tests play the server by hand, against the real client.
 import codec
+import crc
 import file_details
+import gzip
 import sha256
 import server/scenarios {
   HostProcess, becomes_true, close, listen_at, main_host, power_loss, read_file, set_disk_fault,
   start_command, wait, write_bytes, write_file,
 }
 import /share/checksum { Scheme }
+import /share/packet
 import /share/protocol { Question, Run }
-import ../helpers { answer }
+import ../helpers { answer, noise }
 
 with scenarios
 
@@ -21,9 +24,9 @@ fn request_with_spare(size: Int, given: Str = "CHOSEN") -> Text {
   "hello secret\nfetch {size + 8} {given} db\n"
 }
 
-fn start_fetch() -> HostProcess {
-  start_command("TOKEN=secret --server 127.0.0.1:9000 --into copies db")
-}
+const command = "TOKEN=secret --server 127.0.0.1:9000 --into copies db"
+
+fn start_fetch() -> HostProcess { start_command("{command} --plain") }
 
 // Runs `scenario` once the client has asked for the file.
 fn with_client(mode: Int = 0o644, scenario: fn(HostProcess)) {
@@ -37,9 +40,10 @@ fn with_client(mode: Int = 0o644, scenario: fn(HostProcess)) {
 }
 
 // Sends text to the client, and returns its reply.
-fn send(text: Str, timeout: Duration = 5s) -> Text {
+fn send(text: [u8], timeout: Duration = 5s) -> Text {
   reply = write_bytes("server", text, timeout).bytes().utf8_lossy()
-  ["hello", _, "fetch", _, given, _] = reply.words().list() else return reply
+  words = reply.words().list()
+  ["fetch", _, given, _] = words.last_items(4) else return reply
   is_chosen = given.size == ticket.size and given != ticket and given != retry_ticket
   if is_chosen { reply.replace(given, "CHOSEN") } else { reply }
 }
@@ -51,7 +55,7 @@ fn offer_line(file: Str) -> Text { "script {file.size} 2 5 {digest(file)} {ticke
 fn offer(file: Str) -> Text { send(offer_line(file)) }
 
 // The client hangs up once it has given up a draft. Returns what it sends on its next connection.
-fn restart_by(text: Str) -> Text {
+fn restart_by(text: [u8]) -> Text {
   expect write_bytes("server", text, 5s).is_closed()
   send("", 61s)
 }
@@ -578,6 +582,129 @@ test "whatever a server keeps repeating, fetch ends" (turns: [Turn; 3]) {
     }
 
     expect client.exit_code() == 1 and read_file("copies/db") == "old rows"
+  })
+}
+
+fn compressed_request(given: Str = "CHOSEN") -> Text {
+  "hello secret\ncompress deflate\nfetch 8 {given} db\n"
+}
+
+// Like `with_client`, but without --plain.
+fn with_compressing_client(scenario: fn(HostProcess)) {
+  scenarios.run(main, autostart: false, files: [("copies/db", "old rows")], () => {
+    listen_at("server", 9000)
+    client = start_command(command)
+    expect send("") == compressed_request()
+    scenario(client)
+  })
+}
+
+fn framed(body: [u8]) -> List<u8> { concat(["packet {body.size}\n", body]) }
+
+fn packed(contents: [u8]) -> List<u8> { framed(packet.pack(contents)) }
+
+test "packets may end anywhere in a script, and have heartbeats between them" {
+  with_compressing_client(client => {
+    expect send(packed(offer_line("newer rows"))) == "from 0\n"
+    script = "insert 1 5\nnewercopy 2 5 3\n"
+    cut = each(1..script.size)
+    expect send(concat([packed(script[..cut]), "\n\n", packed(script[cut..])]))
+      == "check {digest("newer rows")}\n"
+    expect_refreshed(client, "newer rows")
+  })
+}
+
+// Leaves the client with three bytes of ten, and waiting for the next packet.
+fn begin_compressed_download() {
+  expect send(packed(offer_line("newer rows"))) == "from 0\n"
+  _ = send(packed("insert 1 10\nnew"))
+}
+
+fn expect_resumed_after_drop(client: HostProcess) {
+  expect send("", 61s) == compressed_request(ticket)
+  expect client.stderr() == "the connection was lost, with 3 bytes built\n"
+  expect send(packed(offer_line("newer rows"))) == "from 3\n"
+  _ = send(packed("insert 1 7\ner rows"))
+  expect_refreshed(client, "newer rows")
+}
+
+test "a packet with any one byte damaged counts as a dropped line" {
+  with_compressing_client(client => {
+    begin_compressed_download()
+    var wire = packed("er rows")
+    wire[each(0..wire.size)] ^= 1
+    expect write_bytes("server", wire, 61s).is_closed()
+    expect_resumed_after_drop(client)
+  })
+}
+
+test "a packet that's cut short, empty or too large counts as a dropped line" {
+  with_compressing_client(client => {
+    begin_compressed_download()
+    zeros = List.filled(each(0, packet.max_contents + 1, 1 << 20), u8(0))
+    wire = match each(0..3) {
+      0 => framed(concat([gzip.compress(zeros, :raw), crc.crc32(0, zeros).be_bytes()]))
+      1 => concat(["packet {zeros.size + 9}\n", zeros.first_items(8)])
+      else => copy packed("er rows")[..15]
+    }
+
+    expect write_bytes("server", wire, 61s).is_closed()
+    expect_resumed_after_drop(client)
+  })
+}
+
+test "a packet that runs past the script counts as a dropped line, and the rest isn't kept" {
+  with_compressing_client(client => {
+    begin_compressed_download()
+    expect restart_by(packed("er rows and more")) == compressed_request(ticket)
+    expect read_file("copies/.db.part") == "newer rows" and read_file("copies/db") == "old rows"
+  })
+}
+
+test "it gives up after 12 connections that bring only damage" {
+  with_compressing_client(client => {
+    for number in 1..=12 {
+      expect (restart_by(framed(noise(number, 100))) != "") == (number < 12)
+    }
+
+    expect client.exit_code() == 1 and read_file("copies/db") == "old rows"
+  })
+}
+
+test "the server hears heartbeats while a script's packet arrives, but not a question's" {
+  with_compressing_client(_ => {
+    is_script = each(true, false)
+    if is_script { _ = send(packed(offer_line("new"))) }
+    wire = packed(if is_script { "insert 1 3\nnew" } else { "checksums 1 8 4 1\nrun 0 1\n" })
+    _ = send(wire[..12])
+    wait(40s)
+    expect send(wire[12..13]) == if is_script { "\n" } else { "" }
+  })
+}
+
+test "a server from before compression costs one connection, which isn't a failure" {
+  with_compressing_client(client => {
+    expect restart_by("error bad_request\n") == first_request and client.stderr() == ""
+    for _ in 1..12 { expect reconnect() == first_request }
+
+    _ = offer("new")
+    _ = send("insert 1 3\nnew")
+    expect_refreshed(client, "new")
+    expect client.stdout().ends_with(", in 13 connections\n")
+  })
+}
+
+test "a bad request still ends the run, once compression can't be the reason" {
+  with_compressing_client(client => {
+    if each(true, false) {
+      _ = restart_by("error bad_request\n")
+    } else {
+      _ = send(packed(offer_line("new")))
+    }
+
+    _ = send("error bad_request\n")
+    expect client.wait_for_exit(1s) == 1
+    expect client.stderr() == "fetch: the server didn't understand the request\n"
   })
 }
 
