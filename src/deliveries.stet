@@ -1,7 +1,7 @@
 // The scripts and the rounds that callers are partway through. One who comes back with a ticket
 // needn't send its checksums again. This is only a cache: without it, the rounds begin again.
 import lru { Lru }
-import /share/protocol { BlockSize, Digest, FileName, Offer, OldSize, Ticket }
+import /share/protocol { BlockSize, Coding, Digest, FileName, Offer, OldSize, Ticket }
 import ./attempt { Attempt }
 import ./script { Script }
 import ./served { Version }
@@ -15,8 +15,8 @@ const lifetime = 24h
 pub data Purpose { member: Text, name: FileName, version: Version, old_size: OldSize }
 
 // The rounds of one attempt. Their answers are kept under a ticket that the caller already has,
-// if there is one.
-pub data Rounds { ticket: Ticket?, purpose: Purpose, attempt: Attempt }
+// if there is one. Compression changes what's asked, so answers are only good for one coding.
+pub data Rounds { ticket: Ticket?, purpose: Purpose, attempt: Attempt, coding: Coding }
 
 pub type Delivery {
   pub readonly ticket: Ticket,
@@ -31,7 +31,7 @@ pub type Delivery {
 pub fn Delivery.new(rounds: Rounds, take script: Script, digest: Digest) -> Delivery {
   proved require script.size == rounds.purpose.version.stat.size
 
-  Rounds { ticket: rounds_ticket, purpose, attempt } = rounds
+  Rounds { ticket: rounds_ticket, purpose, attempt, .. } = rounds
   Delivery { ticket: protocol.new_ticket(), rounds_ticket, purpose, attempt, script, digest }
 }
 

@@ -20,13 +20,18 @@ test "answers count toward the same limits as scripts" {
     old_size: 0,
   }
 
-  delivery =
-    Frozen.of(Delivery(Rounds { ticket: none, purpose, attempt: :first }, script, "0".repeat(64)))
+  delivery = Frozen.of(
+    Delivery(
+      Rounds { ticket: none, purpose, attempt: :first, coding: :plain },
+      script,
+      "0".repeat(64),
+    )
+  )
   unfinished.remember(delivery, now)
 
   for number in 0..2 {
     expect unfinished.entries.size() == number + 1
-    rounds = Rounds { ticket: number.hex(32), purpose, attempt: :first }
+    rounds = Rounds { ticket: number.hex(32), purpose, attempt: :first, coding: :plain }
     expect not unfinished.begin_rounds(rounds, now)
     for block_size in [256, 64] {
       unfinished.add_to_answer(rounds, block_size, List.filled(25, u8(1)), now)

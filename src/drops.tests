@@ -136,6 +136,39 @@ test "checksums of an old copy that has changed since aren't used" (drop: Drop, 
   })
 }
 
+// Half of its pages compress too well for finer checksums, so the two codings ask other questions.
+fn mixed(take file: List<u8>) -> List<u8> {
+  for at in 0..file.size {
+    if at % 4096 < 2048 and at % 2048 != 500 { file[at] = 0 }
+  }
+
+  file
+}
+
+test "adding or removing --plain between runs fails no check, and keeps what was built" (
+  limits: List<Limit>,
+  coding: Coding,
+) {
+  set_time_limit(120s)
+  with_files(mixed(old_db()), mixed(new_db()), () => {
+    var line = Line(coding)
+    for limit in limits.first_items(4) {
+      line.carry(limit)
+      if line.run.exit_code() is not none { break }
+      line.coding = if line.coding is :plain { :compressed } else { :plain }
+      line.stop_and_run_again()
+    }
+
+    line.finish(mixed(new_db()))
+    expect line.count("retry\n") == 0
+    starts = line.up.utf8_lossy()
+      .split_text("from ")
+      .list()[1..]
+      .filter_map(rest => rest.cut('\n').0.to_int())
+    expect starts.is_sorted()
+  })
+}
+
 type ShortLimit = Int where 450 <= it <= 800
 
 test "a line that never lasts through a whole question still gets there" (

@@ -2,8 +2,9 @@
 import cores
 import /share/checksum { Scheme }
 import /share/instruction { Instruction }
-import /share/protocol { BlockSize, FileSize, OldSize, Question, Refusal, Run }
+import /share/protocol { BlockSize, Coding, FileSize, OldSize, Question, Refusal, Run }
 import ./attempt { Attempt }
+import ./estimate
 import ./evidence { block_offsets, strong_position, vouches_for_byte, was_sent }
 import ./index { Block, Index }
 import ./refine { Round, block_size_step }
@@ -22,6 +23,7 @@ pub type Planner {
   pub readonly script: Script,
   pub readonly attempt: Attempt,
   old_size: OldSize,
+  coding: Coding,
   quota: Size,
   last_block_size: BlockSize? = none,
 }
@@ -30,6 +32,7 @@ pub fn Planner.new(
   new_size: FileSize,
   old_size: OldSize,
   attempt: Attempt,
+  coding: Coding,
   quota: Size = instruction_quota,
 ) -> Planner {
   claim result.script.size == new_size and result.script.saved == 0
@@ -37,10 +40,10 @@ pub fn Planner.new(
 
   var script = Script()
   script.add(Instruction { size: new_size })
-  Planner { script, attempt, old_size, quota }
+  Planner { script, attempt, old_size, coding, quota }
 }
 
-pub fn Planner.next_round(self) -> Round? {
+pub fn Planner.next_round(self, file: ServedFile) -> Round? {
   claim if succeeds and result is some(round) { @attempt.scheme == round.question.scheme }
 
   scheme = try @attempt.scheme
@@ -50,14 +53,28 @@ pub fn Planner.next_round(self) -> Round? {
     round = if number == 0 {
       first_round(@script.size, @old_size, scheme, block_size)
     } else {
-      cores.compute(() => refine.next_round(@script, @old_size, scheme, block_size))
-        else fail Refusal.busy
+      @finer_round(scheme, block_size, file)
     }
 
     if round is not none { return round }
   }
 
   none
+}
+
+fn Planner.finer_round(self, scheme: Scheme, block_size: BlockSize, file: ServedFile) -> Round? {
+  cheap_inserts = if @coding is :plain {
+    Set<Int>()
+  } else {
+    prospects = cores.compute(
+      () => Frozen.of(refine.prospects(@script, @old_size, scheme, block_size))
+    ) else fail Refusal.busy
+    estimate.cheap_inserts(prospects.value, file)
+  }
+
+  cores.compute(
+    () => refine.next_round(@script, @old_size, scheme, block_size, cheap_inserts: cheap_inserts)
+  ) else fail Refusal.busy
 }
 
 // Searches the file for the blocks whose checksums the caller sent.

@@ -10,12 +10,17 @@ fn Outcome.fresh_bytes(self) -> Int { @script.size - @script.saved }
 fn Outcome.checksum_bytes(self) -> Int { @questions.sum(question => question.answer_size()) }
 
 // Makes a script, and checks that following it gives the new file.
-fn refresh(old_copy: [u8], new_file: [u8], quota: Size = instruction_quota) -> Outcome {
+fn refresh(
+  old_copy: [u8],
+  new_file: [u8],
+  quota: Size = instruction_quota,
+  coding: Coding = :plain,
+) -> Outcome {
   Fs.files["files/db"] = copy new_file
   var questions = List<Question>()
   file = served.open("files", "db")
-  var planner = Planner(file.size, old_copy.size, :first, quota)
-  while planner.next_round() is some(round) {
+  var planner = Planner(file.size, old_copy.size, :first, coding, quota)
+  while planner.next_round(file) is some(round) {
     questions.push(round.question)
     planner.apply(round, answer(round.question, old_copy), file)
   }
@@ -108,6 +113,49 @@ test "a database whose every page changed a little is still mostly copied" {
   expect refresh(old_copy, new_file).fresh_bytes() == 512 * 64
 }
 
+fn numbered_page(number: Int) -> List<u8> { concat([number.zero_pad(8), List.filled(4088, u8(0))]) }
+
+fn marked(take file: List<u8>) -> List<u8> {
+  for offset in 2000..file.size by 4096 { file[offset] ^= 1 }
+  file
+}
+
+test "finer checksums aren't asked for if they'd cost more than the bytes, compressed" {
+  old_copy = List.filled_by(512, numbered_page).join([])
+  expect refresh(old_copy, marked(old_copy)).questions.size == 2
+  expect refresh(old_copy, marked(old_copy), coding: :compressed).questions.size == 1
+}
+
+test "compression changes no question about bytes that don't shrink" {
+  old_copy = noise(1, 1 << 19)
+  new_file = marked(old_copy[..100_000] + noise(2, 30_000) + old_copy[100_000..400_000])
+  expect refresh(old_copy, new_file, coding: :compressed) == refresh(old_copy, new_file)
+}
+
+test "each insert is judged by its own bytes" {
+  pages =
+    List.filled_by(512, page => if page % 8 == 0 { noise(page, 4096) } else { numbered_page(page) })
+  old_copy = pages.join([])
+  var new_file = copy old_copy
+  for page in 0..512 by 2 { new_file[page * 4096 + 2000] ^= 1 }
+
+  asked = refresh(old_copy, new_file, coding: :compressed).questions[1].runs
+  expect asked == List.filled_by(64, eighth => Run { offset: eighth * 8 * 4096, count: 4 })
+}
+
+test "noise that an earlier insert has just sent is cheap" {
+  repeated = noise(0, 1024)
+  old_copy = List.filled_by(64, number => noise(number + 1, 2048)).join([])
+  new_file = old_copy.chunks(2048).map(pair => pair[..1024] + repeated).join([])
+  expect refresh(old_copy, new_file, coding: :compressed).questions[1].runs.size == 1
+}
+
+test "a long insertion is judged by its ends, which are all that might be found" {
+  old_copy = noise(1, 1 << 17)
+  new_file = concat([old_copy[..5000], List.filled(500_000, u8(0)), old_copy[5000..]])
+  expect refresh(old_copy, new_file, coding: :compressed).fresh_bytes() <= 500_000 + 256
+}
+
 test "a question stays within its quota of blocks" {
   var script = Script()
   for page in 0..10 {
@@ -176,5 +224,5 @@ test "the script builds the new file, however it was edited" (extra: Length, pie
     :zeros(size) => List.filled(size, u8(0))
   })
 
-  _ = refresh(old_copy, new_file)
+  _ = refresh(old_copy, new_file, coding: each(Coding.all))
 }

@@ -12,6 +12,7 @@ import ./spans { Span }
 pub const block_size_step = 4
 
 const typical_run_line_size = 20
+const compressed_run_line_size = 4
 
 // A question, and the positions in the script of the inserts to search with its answer.
 pub data Round { question: Question, inserts: Set<Int> }
@@ -24,17 +25,15 @@ pub fn next_round(
   scheme: Scheme,
   block_size: BlockSize,
   max_blocks: Size = protocol.max_question_blocks,
+  cheap_inserts: Set<Int> = Set(),
 ) -> Round? {
   used = used_blocks(script, block_size)
   var wanted = List<Span>(), inserts = Set<Int>(), room: Int = max_blocks
   var left_out: (Int, List<Span>)? = none
-  for position, instruction in script.instructions {
-    if instruction.from is not none or instruction.size < block_size { continue }
-    nearby =
-      blocks_around(script, position, old_size, block_size).flat_map(span => span.without(used))
+  for position in 0..script.instructions.size {
+    if cheap_inserts.has(position) { continue }
+    nearby = blocks_to_ask(script, position, used, old_size, scheme, block_size) else continue
     count = nearby.sum(span => span.size())
-    cost = count * scheme.pair_size() + nearby.size * typical_run_line_size
-    if cost >= likely_saving(min(instruction.size, count * block_size), block_size) { continue }
     if count <= room {
       wanted.append(nearby)
       inserts.add(position)
@@ -54,6 +53,64 @@ pub fn next_round(
   runs =
     spans.union(wanted).map(span => Run { offset: span.start * block_size, count: span.size() })
   Round { question: Question { scheme, block_size, runs }, inserts }
+}
+
+// An insert that would be worth searching, if it weren't going to be compressed.
+pub data Prospect {
+  position: Int,  // in the script
+  bytes: Span,    // in the file
+  at_most: Int,   // how many of them might be found
+  cost: Int,      // of asking about it, with compression
+}
+
+// If there are too few old blocks to cover the insert, they're likeliest to be found at its ends.
+pub fn Prospect.might_save(self) -> List<Span> {
+  spans.union([
+    Span { start: @bytes.start, end: @bytes.start + @at_most / 2 },
+    Span { start: @bytes.end - @at_most.ceil_div(2), end: @bytes.end },
+  ])
+}
+
+pub fn prospects(
+  script: Script,
+  old_size: OldSize,
+  scheme: Scheme,
+  block_size: BlockSize,
+) -> List<Prospect> {
+  used = used_blocks(script, block_size)
+  var found = List<Prospect>(), end = 0
+  for position, instruction in script.instructions {
+    end += instruction.size
+    nearby = blocks_to_ask(script, position, used, old_size, scheme, block_size) else continue
+    count = nearby.sum(span => span.size())
+    found.push(Prospect {
+      position,
+      bytes: Span { start: end - instruction.size, end },
+      at_most: min(instruction.size, count * block_size),
+      cost: count * scheme.pair_size() + nearby.size * compressed_run_line_size,
+    })
+  }
+
+  found
+}
+
+// Returns the unused old blocks around an insert, if asking about them should pay.
+fn blocks_to_ask(
+  script: Script,
+  position: Int,
+  used: [Span],
+  old_size: OldSize,
+  scheme: Scheme,
+  block_size: BlockSize,
+) -> List<Span>? {
+  instruction = script.instructions[position]
+  if instruction.from is not none or instruction.size < block_size { return none }
+  nearby =
+    blocks_around(script, position, old_size, block_size).flat_map(span => span.without(used))
+  count = nearby.sum(span => span.size())
+  cost = count * scheme.pair_size() + nearby.size * typical_run_line_size
+  if cost >= likely_saving(min(instruction.size, count * block_size), block_size) { return none }
+  nearby
 }
 
 // Guesses how much of `at_most` bytes will be found. Each end of an unmatched stretch hides half of

@@ -134,6 +134,7 @@ fn serve_member(edit connection: Connection, root: Path, member: Str) {
       ticket: wanted.ticket,
       purpose,
       attempt: deliveries.attempt_reached(wanted.ticket, purpose),
+      coding,
     })
 
   loop {
@@ -145,7 +146,7 @@ fn serve_member(edit connection: Connection, root: Path, member: Str) {
     attempt = delivery.attempt.next() else fail Refusal.check_failed
 
     // The failed script's ticket names the retry's rounds, even if `retry` never arrives.
-    rounds = Rounds { ticket: delivery.ticket, purpose, attempt }
+    rounds = Rounds { ticket: delivery.ticket, purpose, attempt, coding }
     _ = Deliveries.begin_rounds(rounds, Clock.monotonic())
     send(edit connection, edit outbox, :retry)
     delivery = prepare(edit connection, edit outbox, file, rounds)
@@ -206,8 +207,8 @@ fn prepare(
   claim if succeeds { Deliveries.remember(result) called }
 
   is_resumed = Deliveries.begin_rounds(rounds, Clock.monotonic())
-  var planner = Planner(file.size, rounds.purpose.old_size, rounds.attempt)
-  while planner.next_round() is some(round) {
+  var planner = Planner(file.size, rounds.purpose.old_size, rounds.attempt, rounds.coding)
+  while heartbeat.during(edit connection, () => planner.next_round(file)) is some(round) {
     invariant planner.script.size == file.size
 
     // A round keeps copies that earlier answers vouched for, and adds those that its own does.
