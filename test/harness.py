@@ -41,7 +41,7 @@ def new_home(old_copy=None):
     return home
 
 
-def carry(caller, limit, traffic):
+def carry(caller, limit, traffic, alter):
     """Relays one connection. Returns true if it carried `limit` bytes, counting both ways."""
     with caller, socket.create_connection(("127.0.0.1", PORT)) as far_end:
         routes = {caller: (far_end, "up"), far_end: (caller, "down")}
@@ -50,7 +50,7 @@ def carry(caller, limit, traffic):
             target, direction = routes[source]
             try:
                 data = source.recv(min(limit, 65536))
-                target.sendall(data)
+                target.sendall(alter(data, direction, traffic[direction]))
             except ConnectionError:
                 return False
             if not data:
@@ -60,12 +60,19 @@ def carry(caller, limit, traffic):
         return True
 
 
-def fetch(home, drop_after=1 << 40, stop=False):
-    """Runs fetch on a line that drops after so many bytes. With `stop`, a drop also kills it."""
+def unaltered(data, direction, offset):
+    return data
+
+
+def fetch(home, drop_after=1 << 40, stop=False, arguments=("db",), alter=unaltered):
+    """Runs fetch on a line that drops after so many bytes. With `stop`, a drop also kills it.
+
+    The line passes on what `alter` makes of each piece, given how much went that way before.
+    """
     traffic = {"up": 0, "down": 0}
     with socket.create_server(("127.0.0.1", 0)) as line:
         address = f"127.0.0.1:{line.getsockname()[1]}"
-        command = [f"{os.environ['BIN']}/fetch", f"--server={address}", f"--into={home}", "db"]
+        command = [f"{os.environ['BIN']}/fetch", f"--server={address}", f"--into={home}", *arguments]
         pipes = {"stdout": subprocess.PIPE, "stderr": subprocess.PIPE, "text": True}
         process = subprocess.Popen(command, env={"TOKEN": TOKEN}, **pipes)
         watchdog = threading.Timer(50, process.kill)
@@ -73,7 +80,7 @@ def fetch(home, drop_after=1 << 40, stop=False):
         try:
             while process.poll() is None:
                 if select.select([line], [], [], 0.05)[0]:
-                    if carry(line.accept()[0], drop_after, traffic) and stop:
+                    if carry(line.accept()[0], drop_after, traffic, alter) and stop:
                         process.stderr.readline()  # It has dealt with all that arrived.
                         process.kill()
         finally:
@@ -82,8 +89,8 @@ def fetch(home, drop_after=1 << 40, stop=False):
     return Run(process.wait(), *process.communicate(), **traffic)
 
 
-def finish(home, drop_after=1 << 40, failed_checks=0):
-    run = fetch(home, drop_after)
+def finish(home, drop_after=1 << 40, failed_checks=0, **options):
+    run = fetch(home, drop_after, **options)
     print(run)
     assert run.exit_code == 0
     assert run.stderr.count("the final check failed") == failed_checks
