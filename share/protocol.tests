@@ -37,6 +37,13 @@ test "a reply is read as it was written" (
   for reply in replies { expect parse_reply(without_end(reply.line())) == reply }
 }
 
+// This is why a resumed round's many parts add nothing to what compression may cost.
+test "a question of 16 runs is shorter as a packet" (runs: [Run; 16]) {
+  lines = runs.map(run => Reply.run(run).line()).join("")
+  body = packet.pack(lines)
+  expect Reply.packet(body.size).line().size + body.size < lines.size
+}
+
 test "a malformed or out-of-range request is refused" {
   line = each(
     "",

@@ -7,16 +7,29 @@ import /share/protocol { Coding, Reply }
 // A packet is no use until all of it arrives, so a line that soon drops needs short ones first.
 const first_packet_sizes = [160, 256, 384, 512, 1 << 10, 2 << 10, 4 << 10, 8 << 10, 16 << 10]
 
+// What packets have cost so far. An early one is sent before it's full, since a message has ended.
+spec data Cost { extra_bytes: Int, early_packets: Int }
+
 pub unique type Outbox {
   pub readonly coding: Coding,
   pub readonly held: List<u8> = [],  // the start of the next packet
   full_packets: Size = 0,
   pulse: Pulse,
   pub readonly sent: ProofOnly<List<u8>>,  // all that has gone out, as it was before packing
+  cost: ProofOnly<Cost>,
 }
+  claim @held.size <= packet_size(@full_packets)
+  claim if @coding is :plain { @held.is_empty() }
+
+  // Packets add at most 0.1%, and 22 bytes for each of the first nine and for each early one.
+  claim 1000 * @cost.extra_bytes
+    <= @sent.size + 1000 * 22 * (min(@full_packets, 9) + @cost.early_packets)
+
+fn packet_size(number: Size) -> Size { first_packet_sizes.get(number) else packet.max_contents }
 
 pub fn Outbox.new(coding: Coding) -> Outbox {
-  Outbox { coding, pulse: Pulse(), sent: proof_only([]) }
+  spec free = Cost { extra_bytes: 0, early_packets: 0 }
+  Outbox { coding, pulse: Pulse(), sent: proof_only([]), cost: proof_only(free) }
 }
 
 // All that it has been given, and has sent or will send.
@@ -24,17 +37,42 @@ pub spec fn Outbox.taken(self) -> [u8] { @sent + @held }
 
 // The end of these bytes may be held back until `flush`.
 pub fn Outbox.add(edit self, edit connection: Connection, bytes: [u8]) {
+  claim if succeeds { @taken() == (old self).taken() + bytes }
+  claim @taken().is_prefix_of((old self).taken() + bytes)
+  claim @coding == old @coding
+  claim never uses Connection.send except [Outbox.send_plain, Outbox.fill_packets]
+
   if @coding is :plain {
-    @sent = proof_only(@sent + bytes)
-    return connection.send(bytes)
+    @send_plain(edit connection, bytes)
+  } else {
+    @fill_packets(edit connection, bytes)
   }
+}
+
+fn Outbox.send_plain(edit self, edit connection: Connection, bytes: [u8]) {
+  claim @sent == old @sent + bytes
+  claim before Connection.send(_, given) { given == bytes }
+  claim Connection.send.calls.size == 1
+  claim if succeeds { Connection.send returned _ }
+
+  @sent = proof_only(@sent + bytes)
+  connection.send(bytes)
+}
+
+fn Outbox.fill_packets(edit self, edit connection: Connection, bytes: [u8]) {
+  proved require @coding is :compressed
+  claim if succeeds { @taken() == (old self).taken() + bytes }
+  claim @taken().is_prefix_of((old self).taken() + bytes)
+  claim @cost.early_packets == old @cost.early_packets
+  claim never uses Connection.send except [Outbox.flush, Pulse.beat_if_due]
 
   var rest = bytes
-  while @held.size + rest.size >= @packet_size() {
-    room = @packet_size() - @held.size
+  while @held.size + rest.size >= packet_size(@full_packets) {
+    invariant @taken() + rest == (old self).taken() + bytes
+
+    room = packet_size(@full_packets) - @held.size
     @held.extend(rest[..room])
     rest = rest[room..]
-    @full_packets += 1
     @flush(edit connection)
   }
 
@@ -42,15 +80,36 @@ pub fn Outbox.add(edit self, edit connection: Connection, bytes: [u8]) {
   @pulse.beat_if_due(edit connection)  // A slow disk may take minutes to fill a packet.
 }
 
-fn Outbox.packet_size(self) -> Size {
-  first_packet_sizes.get(@full_packets) else packet.max_contents
-}
-
 pub fn Outbox.flush(edit self, edit connection: Connection) {
+  claim @sent == (old self).taken() and @held.is_empty()
+
+  // What was held goes out as one packet, whose cost is counted.
+  claim Connection.send.calls.size == if (old @held).is_empty() { 0 } else { 1 }
+  claim if succeeds { Connection.send never failed }
+  claim before Connection.send(_, given) {
+    given.size <= 64 << 10
+      and last packet.pack(old @held) returned body
+      and given == "packet ".bytes + signed_decimal(body.size) + "\n".bytes + body
+  }
+
+  claim every Connection.send(_, given) returned _ {
+    @cost.extra_bytes == old @cost.extra_bytes + given.size - (old @held).size
+  }
+
   if @held.is_empty() { return }
   body = packet.pack(@held)
+  wire = concat([Reply.packet(body.size).line(), body])
+  is_full = @held.size == packet_size(@full_packets)
+  if is_full { @full_packets += 1 }
+  @cost = proof_only(
+    Cost {
+      extra_bytes: @cost.extra_bytes + wire.size - @held.size,
+      early_packets: @cost.early_packets + if is_full { 0 } else { 1 },
+    }
+  )
+
   @sent = proof_only(@sent + @held)
   @held.clear()
   @pulse = Pulse()
-  connection.send(concat([Reply.packet(body.size).line(), body]))
+  connection.send(wire)
 }

@@ -32,7 +32,9 @@ pub fn Basis.read_blocks<E>(
   }
 }
 
-fn Basis.read(self, offset: Size, size: Size) -> List<u8> {
+pub fn Basis.read(self, offset: Size, size: Size) -> List<u8> {
+  claim if succeeds { result.size <= size }
+
   if offset >= @spare.size { return @old_copy.read(offset - @spare.size, size) }
   in_spare = min(size, @spare.size - offset)
   @spare.read(offset, in_spare) + @old_copy.read(0, size - in_spare)

@@ -9,6 +9,7 @@ import ./progress { Progress }
 // Checksums are sent this many bytes at a time, so that the server isn't left in silence.
 const batch_size = 2048
 const max_read_size = 64 << 10
+const max_copy_size = 1 << 20
 
 // Why fetch hangs up and connects again, which is the only way to give another size of basis.
 pub type Restart = version_check | other_version | failed_check
@@ -132,6 +133,9 @@ fn follow_script(edit link: Link, offer: Offer, basis: Basis, edit draft: Draft)
   claim before Link.send(_, request) { request == :from(old draft.size) }
   claim never uses files except [files.read, Draft.append]
 
+  // Whatever arrives, the draft never outgrows the offered size.
+  claim if old draft.size <= offer.size { draft.size <= offer.size }
+
   link.send(:from(draft.size))
 
   // The server may have sent everything, and be waiting for the check, long before this ends.
@@ -143,18 +147,16 @@ fn follow_script(edit link: Link, offer: Offer, basis: Basis, edit draft: Draft)
     if step.size > offer.size - draft.size { fail BadReply {} }
     previous = number
 
-    if step.from is some(from) {
-      if from + step.size > basis.size() { fail BadReply {} }
-      basis.read_blocks(from, step.size, 1, bytes => {
-        draft.append(bytes)
-        link.beat_if_due()
+    if step.from is some(from) and from + step.size > basis.size() { fail BadReply {} }
+    (start, end) = (draft.size, draft.size + step.size)
+    while draft.size < end {
+      left = end - draft.size
+      draft.append(match step.from {
+        some(from) => basis.read(from + draft.size - start, min(left, max_copy_size))
+        none => link.read_some(min(left, max_read_size))
       })
-    } else {
-      end = draft.size + step.size
-      while draft.size < end {
-        draft.append(link.read_some(min(end - draft.size, max_read_size)))
-        link.beat_if_due()
-      }
+
+      link.beat_if_due()
     }
   }
 

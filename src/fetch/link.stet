@@ -54,6 +54,8 @@ pub fn Link.receive(edit self) -> Reply {
 }
 
 pub fn Link.read_some(edit self, max_bytes: Size) -> List<u8> {
+  claim if succeeds { result.size <= max_bytes }
+
   if @coding is :plain { return @wire_bytes(max_bytes) }
   if @unpacked.is_empty() { @unpack_next() }
   copy @unpacked.read(min(max_bytes, @unpacked.size()))
@@ -77,6 +79,11 @@ fn Link.unpacked_line(edit self) -> List<u8> {
 
 // Anything but an intact packet or an error is damage, which counts as a dropped line.
 fn Link.unpack_next(edit self) {
+  claim if succeeds {
+    last packet.unpack returned some(contents)
+      and @unpacked.buffered() == (old @unpacked).buffered() + contents
+  }
+
   size = match protocol.parse_reply(@wire_line()) {
     some(:packet(body_size)) => body_size
     some(:error(:bad_request)) if @unpacked.end_position() == 0 => fail PlainOnly {}
