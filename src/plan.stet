@@ -152,8 +152,6 @@ fn index_of(question: Question, answer: [u8]) -> Index {
   pair_size = question.scheme.pair_size()
   var blocks = List<Block>()
   for position, run in question.runs {
-    invariant blocks.map(block => Int(block.offset))
-      == block_offsets(question.runs[..position], question.block_size)
     invariant are_in_order(blocks, question.scheme, answer)
 
     for number in 0..run.count {

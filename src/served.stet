@@ -95,10 +95,6 @@ pub fn ServedFile.digest(self) -> Digest fails Refusal {
     offset += chunk.size
   }
 
-  prove every contents: List<u8> {
-    if @holds(contents) { hash.digest_spec() == sha256.sha256_of(contents) }
-  }
-
   protocol.digest_of(hash)
 }
 

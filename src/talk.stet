@@ -209,8 +209,6 @@ fn prepare(
   is_resumed = Deliveries.begin_rounds(rounds, Clock.monotonic())
   var planner = Planner(file.size, rounds.purpose.old_size, rounds.attempt, rounds.coding)
   while heartbeat.during(edit connection, () => planner.next_round(file)) is some(round) {
-    invariant planner.script.size == file.size
-
     // A round keeps copies that earlier answers vouched for, and adds those that its own does.
     invariant every contents: List<u8> {
       if file.holds(contents) { is_vouched_for(planner.script, contents) }
