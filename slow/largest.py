@@ -154,10 +154,13 @@ def most_inserts_to_estimate(port):
     """Every other page of 4 GiB has changed, and each is cheaper to send than to ask about."""
     with open("copies/db", "wb") as old, open("files/db", "wb") as new:
         for number in range(1 << 20):
-            page = b"%08d" % number * 512
+            page = os.urandom(8) * 512
             old.write(page)
-            new.write(page[:2000] + b"x" + page[2001:] if number % 2 else page)
-    fetch_and_compare(port)
+            # The first few stay as they are, or the script would reach its quota and stop there.
+            if number % 2 and number > 4096:
+                page = page[:2000] + bytes([page[2000] ^ 1]) + page[2001:]
+            new.write(page)
+    assert fetch_and_compare(port) == (2048 + 8) << 20
 
 
 def draft_beside_an_unrelated_old_copy(port):
