@@ -12,19 +12,25 @@ None.
 6. Only members get anything, and only files from the served folder.
 7. `fetch` never goes on for ever without getting further.
 8. Compression only changes the cost. What I unpack is exactly the script, with the file's own bytes, and compressing never makes what a connection brings me more than 0.1% plus 1 KB longer.
+9. With `--limit N`, at most N × (S + 1) bytes go each way in any stretch of S seconds, whatever pauses and however often `fetch` reconnects.
+10. The limit never changes the file that I end up with.
 
 ## Other rules
 - A member is whoever has a token that the operator listed, and every member may fetch every file.
 - Nothing is encrypted, not even the token.
 - Checksums don't count against the bytes saved, and what compression spares isn't counted as saved. Offsets and lengths speak of the file's own bytes.
-- Everything that comes down is compressed, except heartbeats and a last error line, unless `fetch` has `--plain` or another caller doesn't ask. Nothing that goes up is. The server prepares nothing and writes no files.
+- Everything that comes down is compressed, except heartbeats, receipts and a last error line, unless `fetch` has `--plain` or another caller doesn't ask. Nothing that goes up is. The server prepares nothing and writes no files.
 - The 64 KiB that a drop or a stop may cost holds both on the wire and in the file's own bytes. A line that lasts 2,000 bytes a connection gets there.
 - Compressed bytes that are damaged, unpack to more than a packet may hold or run on past the end of the script count as a dropped line. Unpacking takes under 50 MB, and the draft never outgrows the offered size. An intact packet that holds a wrong instruction ends the run, as it does with `--plain`.
 - If the server doesn't know compression, `fetch` does without it for the rest of that run. The connection that found that out is in the report, but isn't a failure and doesn't count toward the 12.
 - Adding or removing `--plain` between runs keeps the draft, the script's ticket and the attempt. Half-finished rounds begin again.
 - A compressed refresh doesn't ask for finer checksums that would cost more than sending, compressed, all the bytes that they might save. The first round is always asked.
 - The report counts what `fetch` wrote and read, so after a drop it may count bytes as sent that never arrived. A run that exits with 2, or is stopped by a signal, prints no report.
-- With both ends on one machine, a first download runs at over 20 MB a second and doesn't hold up other members. The server stays under 300 MB at the largest inputs.
+- A limit is a whole number from 1,000 to 1,000,000,000. It counts what the report counts, so not TCP's own headers. It's for one run, and may be added, changed or removed between runs at no cost.
+- With a limit, `fetch` averages at least 90% of it while there's something to carry and the line and both machines keep up. It causes no timeout, slows no other member, and doesn't slow reading or copying the old copy.
+- So that a pause can't pile up in a buffer, each end keeps at most 0.8 seconds' worth ahead of what the other has read. So the line rests during a longer copy, and one whose round trip takes over 0.7 seconds doesn't count as keeping up. The receipts that this takes cost at most 40 bytes a second, and are in the report.
+- If the server doesn't know limits, a run with one says that the server is too old, and exits with 1 after that one connection.
+- With both ends on one machine and no limit, a first download runs at over 20 MB a second and doesn't hold up other members. The server stays under 300 MB at the largest inputs.
 - A file that's open for writing is served, so publishers must rename. Otherwise a member can get a file that's half written, with no warning, if the writer pauses for a whole session or writes through a memory mapping.
 - A file's name has at most 240 bytes, with no slash, backslash or byte below a space, and doesn't begin with a dot. Subfolders aren't served.
 - A link is followed only if it stays inside the folder, at either end. If the old copy is a link, `fetch` replaces the link, and leaves the file that it led to.
