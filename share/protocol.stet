@@ -46,6 +46,9 @@ pub data Wanted { name: FileName, old_size: OldSize, ticket: Ticket? }
 // How the server sends its lines and fresh bytes.
 pub type Coding = plain | compressed
 
+// How many bytes a second may go each way.
+pub type Limit = Int where 1000 <= it <= 1_000_000_000
+
 pub type Request =
   | hello(token: Text)
   | compress
