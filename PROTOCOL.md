@@ -3,6 +3,7 @@
 One TCP connection fetches one file. A line ends with LF and has at most 1,024 bytes. Numbers are decimal, and sizes and offsets count bytes.
 
     caller: hello TOKEN
+    caller: limit BYTES_A_SECOND                  optional
     caller: compress deflate                      optional
     caller: fetch OLD_SIZE TICKET NAME            TICKET is - if there's none
 
@@ -45,7 +46,7 @@ When it comes back with that ticket, it's only asked about the blocks whose chec
 After a failed check, the failed script's TICKET resumes the retry in the same way. It does so even with another OLD_SIZE, though the retry's rounds then begin again. So a caller can hang up after `retry`, and come back with what it built as part of its old copy.
 
 ## Compression
-A caller asks for it by sending `compress deflate` between `hello` and `fetch`, and needn't wait for an answer. From then on, all that the server sends on that connection comes in packets, apart from heartbeats and an `error` line, which come between packets just as they are. What the caller sends doesn't change.
+A caller asks for it by sending `compress deflate` between `hello` and `fetch`, and needn't wait for an answer. From then on, all that the server sends on that connection comes in packets, apart from heartbeats, receipts and an `error` line, which come between packets just as they are. What the caller sends doesn't change.
 
     server: packet SIZE, <SIZE bytes>
 
@@ -59,6 +60,18 @@ The packets' contents, end to end, are the lines and fresh bytes that this page 
 A packet holds from 1 to 64,512 bytes, and SIZE is at most 9 more than it holds. A connection's first packets are short, so that one that soon drops still brings something. If a packet breaks these limits or fails its check, use none of it, hang up and resume.
 
 A server from before compression answers `error bad_request`, so connect again without asking. A script's ticket works with or without compression.
+
+## A limit
+A caller asks the server to send at most N bytes a second by sending `limit N` right after `hello`, and needn't wait for an answer. N is from 1,000 to 1,000,000,000. A *piece* is N / 20 bytes, rounded down. The server sends at most a piece at a time, and after a pause at most two. The caller paces what it sends itself.
+
+Paced bytes could still pile up in a buffer during a pause, and cross the line all at once later. So with a limit, each end says what it has read, by *receipts*. A receipt is the line `+`.
+
+- The caller sends one for each piece's worth of the server's bytes that it reads, as they are on the wire, apart from heartbeats and receipts.
+- The server sends one for each piece's worth of checksums that it reads.
+
+Both counts run through the whole connection, and what's left over counts toward the next receipt. An end sends all the receipts that it owes before it waits or answers, so the other knows how many to read before the answer begins. Neither gets more than 16 pieces ahead of its receipts. The server waits for one through 10 minutes of silence, and cuts the connection if anything else but a heartbeat comes in its place.
+
+A server from before limits answers `error bad_request`. A ticket works with any limit or none.
 
 ## Silence and errors
 Each end gives up after 60 seconds of silence, except that the server waits 10 minutes for checksums, and each end waits as long for the other to read. After `hello`, an end that's busy may send empty lines before any line, and the other ignores them. The server also sends them while checksums are arriving.

@@ -51,6 +51,7 @@ pub type Limit = Int where 1000 <= it <= 1_000_000_000
 
 pub type Request =
   | hello(token: Text)
+  | limit(Limit)
   | compress
   | fetch(Wanted)
   | from(offset: FileSize)
@@ -59,6 +60,7 @@ pub type Request =
 pub fn Request.line(self) -> Text {
   match self {
     :hello(token) => "hello {token}\n"
+    :limit(limit) => "limit {limit}\n"
     :compress => "compress deflate\n"
     :fetch(wanted) => "fetch {wanted.old_size} {wanted.ticket else "-"} {wanted.name}\n"
     :from(offset) => "from {offset}\n"
@@ -70,6 +72,7 @@ pub fn parse_request(line: [u8]) -> Request? {
   (verb, arguments) = try first_word(try line.utf8())
   match verb {
     "hello" => :hello(arguments)
+    "limit" => :limit(try Limit.of(try arguments.parse_digits(10)))
     "compress" if arguments == "deflate" => :compress
     "fetch" => {
       (old_size, rest) = try first_word(arguments)

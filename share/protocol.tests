@@ -8,9 +8,17 @@ test "a request is read as it was written" (
   size: FileSize,
   old_size: OldSize,
   has_ticket: Bool,
+  limit: Limit,
 ) {
   wanted = Wanted { name, old_size, ticket: if has_ticket { ticket } else { none } }
-  requests: List<Request> = [:hello("a b"), :compress, :fetch(wanted), :from(size), :check(digest)]
+  requests: List<Request> = [
+    :hello("a b"),
+    :limit(limit),
+    :compress,
+    :fetch(wanted),
+    :from(size),
+    :check(digest),
+  ]
   for request in requests { expect parse_request(without_end(request.line())) == request }
 }
 
@@ -53,6 +61,10 @@ test "a malformed or out-of-range request is refused" {
     "from 68719476737",
     "from 99999999999999999999",
     "check 0f",
+    "limit",
+    "limit 999",
+    "limit 1000000001",
+    "limit 1500.5",
     "compress",
     "compress zstd",
     "fetch 1 x db",

@@ -556,3 +556,57 @@ test "a shutdown doesn't wait for an idle caller" {
     expect send("a", "") == "error busy\n"
   })
 }
+
+// Asks for a file of noise at 1,000 bytes a second, so a piece is 50 bytes. Returns the offer.
+fn fetch_with_limit(connection: Str) -> Text {
+  write_file("files/db", noise(1, 3000))
+  offer = exchange(connection, "hello {token}\nlimit 1000\nfetch 0 - db\n")
+  expect 100 <= offer.size < 150
+  offer
+}
+
+fn size_of_reply(connection: Str, bytes: [u8]) -> Size {
+  write_bytes(connection, bytes, 5s).bytes().size
+}
+
+test "with a limit, the server gets 16 pieces ahead of the receipts, and no further" {
+  with_server(() => {
+    unconfirmed = fetch_with_limit("a").size - 100
+    expect 750 < unconfirmed + size_of_reply("a", "+\n+\nfrom 0\n") <= 800
+
+    // A heartbeat is no receipt, but keeps the connection, as does a silence of under ten minutes.
+    for _ in 0..2 {
+      wait(590s)
+      expect size_of_reply("a", "\n") == 0
+    }
+
+    expect size_of_reply("a", "+\n\n+\n") == 100
+    expect fetch("b", "0 - a poem\nfrom 8\n") == "script 15 1 0\ninsert 1 7\ndepends"
+  })
+}
+
+test "a caller that sends something else for a receipt, or nothing, is cut off" {
+  with_server(() => {
+    _ = fetch_with_limit("a")
+    reply = write_bytes("a", each("from 0\n", "+\n++\n", "+\n"), 601s)
+    expect reply.bytes().is_empty() and reply.is_closed()
+  })
+}
+
+test "with a limit, each piece's worth of checksums gets a receipt" {
+  with_server(() => {
+    old_copy = noise(1, 64 * 10)
+    write_file("files/db", old_copy)
+    expect send("a", "hello {token}\nlimit 1000\nfetch 640 - db\n").ends_with("\nrun 0 10\n")
+    pairs = answer(Question { ..one_block(:first), runs: [Run { offset: 0, count: 10 }] }, old_copy)
+    expect send("a", pairs[..49]) == "" and send("a", pairs[49..50]) == "+\n"
+    expect send("a", pairs[50..]) == "+\nscript 640 1 640\n"
+  })
+}
+
+test "a limit comes once, right after hello" {
+  with_server(() => {
+    lines = each("limit 1000\nlimit 1000\n", "compress deflate\nlimit 1000\n", "limit 999\n")
+    expect send("a", "hello {token}\n{lines}fetch 0 - a poem\n") == "error bad_request\n"
+  })
+}

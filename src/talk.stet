@@ -7,7 +7,7 @@ import server/auth_throttle
 import server/config
 import server/listener { Connection, EndReason }
 import /share/heartbeat { Pulse }
-import /share/protocol { Coding, Digest, Question, Refusal, Reply, Request, Wanted }
+import /share/protocol { Coding, Digest, Limit, Question, Refusal, Reply, Request, Wanted }
 import ./attempt { Attempt }
 import ./deliveries { Deliveries, Delivery, Purpose, Rounds }
 import ./evidence
@@ -125,8 +125,12 @@ fn serve_member(edit connection: Connection, root: Path, member: Str) {
         and offered.attempt is :literal)
   }
 
-  (wanted, coding) = receive_fetch(edit connection)
-  var outbox = Outbox(coding)
+  (wanted, coding, limit) = receive_fetch(edit connection)
+  var outbox = Outbox(coding, limit)
+
+  // Waiting for a receipt takes the place of waiting for room to write.
+  if limit is not none { connection.read_timeout = options.write_timeout }
+
   file = served.open(root, wanted.name)
   purpose = Purpose { member, name: wanted.name, version: file.version, old_size: wanted.old_size }
   var delivery = deliveries.recall(wanted.ticket, purpose)
@@ -153,15 +157,20 @@ fn serve_member(edit connection: Connection, root: Path, member: Str) {
   }
 }
 
-fn receive_fetch(edit connection: Connection) -> (Wanted, Coding) {
-  match receive(edit connection) {
-    :fetch(wanted) => (wanted, :plain)
-    :compress => {
-      :fetch(wanted) = receive(edit connection) else fail Refusal.bad_request
-      (wanted, :compressed)
-    }
-    else => fail Refusal.bad_request
+fn receive_fetch(edit connection: Connection) -> (Wanted, Coding, Limit?) {
+  var request = receive(edit connection), coding: Coding = :plain, limit: Limit? = none
+  if request is :limit(given) {
+    limit = given
+    request = receive(edit connection)
   }
+
+  if request is :compress {
+    coding = :compressed
+    request = receive(edit connection)
+  }
+
+  :fetch(wanted) = request else fail Refusal.bad_request
+  (wanted, coding, limit)
 }
 
 fn prepare(
@@ -289,11 +298,13 @@ fn ask_part(
   var pulse = Pulse()
   end = answer.size + part.answer_size()
   while answer.size < end {
-    answer.append(connection.read_some(end - answer.size))
+    arrived = connection.read_some(end - answer.size)
+    answer.extend(arrived)
 
     // This can't wait for the connection to fail, since the caller often notices that first.
     whole_pairs = answer[..answer.size - answer.size % part.scheme.pair_size()]
     Deliveries.add_to_answer(rounds, part.block_size, whole_pairs, Clock.monotonic())
+    outbox.throttle.acknowledge(connection, arrived.size)
     if answer.size < end { pulse.beat_if_due(edit connection) }
   }
 }

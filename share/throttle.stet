@@ -1,0 +1,81 @@
+// Keeps what one end of a connection sends within the caller's limit, if there is one.
+//
+// Pacing isn't enough. While the line or the other end pauses, paced bytes would pile up in a
+// socket or a tunnel, and cross all at once later. So the other end sends a receipt for each
+// piece's worth that it reads, and this one never gets far ahead of those.
+import net
+import tasks
+import server/listener { Connection, EndReason }
+import ./allowance { Allowance, piece_size }
+import ./protocol { Limit }
+
+const receipt = "+"
+
+// That's 0.8 seconds' worth. A pause saves up 0.1 more, and the rest is left for short lines.
+const max_pieces_ahead = 16
+
+pub type Throttle {
+  allowance: Allowance?,
+  ahead: Size = 0,                  // bytes that were sent, and have had no receipt
+  behind: Size = 0,                 // bytes that were read, and have been given none
+  pub readonly consumed: Size = 0,  // the receipts and heartbeats that this has read itself
+}
+
+pub fn Throttle.new(limit: Limit?) -> Throttle {
+  Throttle { allowance: limit.map(given => Allowance(given, Clock.monotonic())) }
+}
+
+pub fn Throttle.limit(self) -> Limit? { @allowance?.limit }
+
+// Sends bytes that earn receipts. Call `settle` before reading anything else.
+pub fn Throttle.send(edit self, edit connection: Connection, bytes: [u8]) {
+  limit = @limit() else return connection.send(bytes)
+  for piece in bytes.chunks(piece_size(limit)) {
+    while @ahead + piece.size > max_pieces_ahead * piece_size(limit) {
+      @read_receipt(edit connection, limit)
+    }
+
+    @ahead += piece.size
+    @wait_to_spend(piece.size)
+    connection.send(piece)
+    connection.flush()
+  }
+}
+
+// Reads the receipts that are still due.
+pub fn Throttle.settle(edit self, edit connection: Connection) {
+  limit = @limit() else return
+  while @ahead >= piece_size(limit) { @read_receipt(edit connection, limit) }
+}
+
+// Call this after reading bytes that earn receipts.
+pub fn Throttle.acknowledge(edit self, connection: Connection, size: Size) {
+  limit = @limit() else return
+  @behind += size
+  while @behind >= piece_size(limit) {
+    @behind -= piece_size(limit)
+    line = "{receipt}\n"
+    @wait_to_spend(line.size)
+
+    // If the line has dropped, a read will say so, but only after all that did arrive.
+    _ = Net.write(connection.socket, line)
+  }
+}
+
+fn Throttle.read_receipt(edit self, edit connection: Connection, limit: Limit) {
+  loop {
+    line = connection.read_line(protocol.max_line_size)
+    @consumed += line.size + if connection.had_crlf { 2 } else { 1 }
+    if line == receipt.bytes { break }
+    if not line.is_empty() { fail EndReason.aborted }
+  }
+
+  @ahead -= piece_size(limit)
+}
+
+fn Throttle.wait_to_spend(edit self, size: Size) {
+  edit paced = @allowance else return
+  while paced.spend(size, Clock.monotonic()) is :wait(delay) {
+    if tasks.sleep(delay) is not :woke { fail EndReason.aborted }
+  }
+}
