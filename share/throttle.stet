@@ -36,10 +36,14 @@ pub fn Throttle.send(edit self, edit connection: Connection, bytes: [u8]) {
     }
 
     @ahead += piece.size
-    @wait_to_spend(piece.size)
-    connection.send(piece)
-    connection.flush()
+    @send_piece(edit connection, piece)
   }
+}
+
+// Sends one of the caller's lines, which are short and earn no receipts.
+pub fn Throttle.send_line(edit self, edit connection: Connection, line: [u8]) {
+  limit = @limit() else return connection.send(line)
+  for piece in line.chunks(piece_size(limit)) { @send_piece(edit connection, piece) }
 }
 
 // Reads the receipts that are still due.
@@ -71,6 +75,12 @@ fn Throttle.read_receipt(edit self, edit connection: Connection, limit: Limit) {
   }
 
   @ahead -= piece_size(limit)
+}
+
+fn Throttle.send_piece(edit self, edit connection: Connection, piece: [u8]) {
+  @wait_to_spend(piece.size)
+  connection.send(piece)
+  connection.flush()
 }
 
 fn Throttle.wait_to_spend(edit self, size: Size) {

@@ -6,8 +6,6 @@ import ./draft { Draft }
 import ./link { BadReply, Link }
 import ./progress { Progress }
 
-// Checksums are sent this many bytes at a time, so that the server isn't left in silence.
-const batch_size = 2048
 const max_read_size = 64 << 10
 const max_copy_size = 1 << 20
 
@@ -116,16 +114,12 @@ fn answer(edit link: Link, question: Question, basis: Basis) {
     if run.offset + run.count * block_size > basis.size() { fail BadReply {} }
     basis.read_blocks(run.offset, run.count, block_size, bytes => {
       for block in bytes.chunks(block_size) { scheme.write_pair(block, edit pairs) }
-      if pairs.size >= batch_size { send_pairs(edit link, replace(edit pairs, [])) }
+      if pairs.size >= link.batch_size() { link.send_checksums(replace(edit pairs, [])) }
     })
   }
 
-  send_pairs(edit link, pairs)
-}
-
-// A write that fails partway is counted whole, so none is long.
-fn send_pairs(edit link: Link, pairs: [u8]) {
-  for batch in pairs.chunks(batch_size) { link.connection.send(batch) }
+  link.send_checksums(pairs)
+  link.end_answer()
 }
 
 fn follow_script(edit link: Link, offer: Offer, basis: Basis, edit draft: Draft) {

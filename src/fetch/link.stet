@@ -1,13 +1,17 @@
-// The caller's end of one connection, which unpacks what comes down and counts what crosses it.
+// The caller's end of one connection, which paces what goes up, unpacks what comes down and counts
+// what crosses it.
 import net
 import streams
 import server/listener { Connection, EndReason }
+import /share/allowance
 import /share/heartbeat { Pulse }
 import /share/packet
-import /share/protocol { Coding, Reply, Request }
+import /share/protocol { Coding, Limit, Reply, Request }
+import /share/throttle { Throttle }
 import ./traffic { Traffic }
 
 const max_silence = 60s
+const max_batch_size = 2048
 
 pub data BadReply {}
 
@@ -18,29 +22,53 @@ BadReply is Shown {
 // The server is from before compression.
 pub data PlainOnly {}
 
+pub data TooOldForLimit {}
+
+TooOldForLimit is Shown {
+  fn text(self) -> LogLine { "the server is too old for --limit" }
+}
+
 pub unique type Link {
-  pub connection: Connection,  // Read it only through the Link.
+  pub connection: Connection,  // Apart from heartbeats, use it only through the Link.
   coding: Coding,
+  throttle: Throttle,
   consumed: Size = 0,
   unpacked: streams.Buffer,
   pub pulse: Pulse? = none,  // set while heartbeats are due, and can't be taken for checksums
 }
 
-pub fn Link.new(socket: net.ConnId, coding: Coding) -> Link {
+pub fn Link.new(socket: net.ConnId, coding: Coding, limit: Limit?) -> Link {
   var connection = listener.wrap_outgoing(socket, max_silence)
   connection.write_timeout = 10m  // A slow tunnel makes room for checksums in large, rare steps.
-  Link { connection, coding, unpacked: streams.Buffer() }
+  Link { connection, coding, throttle: Throttle(limit), unpacked: streams.Buffer() }
 }
 
 pub fn Link.traffic(self) -> Traffic {
   Traffic {
     sent: Net.bytes_written(@connection.socket),
-    received: @consumed + @connection.buffered_size(),
+    received: @consumed + @throttle.consumed + @connection.buffered_size(),
     connections: 1,
   }
 }
 
-pub fn Link.send(edit self, request: Request) { @connection.send(request.line()) }
+pub fn Link.send(edit self, request: Request) {
+  @throttle.send_line(edit @connection, request.line())
+}
+
+// How many bytes of checksums to gather before sending them. It's few enough that the server isn't
+// left in silence, and that gathering them isn't a pause in which the limit goes unused.
+pub fn Link.batch_size(self) -> Size {
+  limit = @throttle.limit() else return max_batch_size
+  min(allowance.piece_size(limit), max_batch_size)
+}
+
+// A write that fails partway is counted whole, so none is long.
+pub fn Link.send_checksums(edit self, pairs: [u8]) {
+  for batch in pairs.chunks(max_batch_size) { @throttle.send(edit @connection, batch) }
+}
+
+// Call this after the last checksum of an answer.
+pub fn Link.end_answer(edit self) { @throttle.settle(edit @connection) }
 
 pub fn Link.beat_if_due(edit self) {
   if edit @pulse is some(pulse) { pulse.beat_if_due(edit @connection) }
@@ -104,13 +132,26 @@ fn Link.unpack_next(edit self) {
 fn Link.wire_line(edit self) -> List<u8> {
   loop {
     line = @connection.read_line(protocol.max_line_size)
-    @consumed += line.size + if @connection.had_crlf { 2 } else { 1 }
-    if not line.is_empty() { return line }
+    is_first = @consumed == 0
+    size = line.size + if @connection.had_crlf { 2 } else { 1 }
+    @consumed += size
+    if line.is_empty() { continue }
+
+    // Such a server would fill the buffers on the way at full speed, however slowly they were read.
+    if is_first and @throttle.limit() is not none and is_bad_request(line) {
+      fail TooOldForLimit {}
+    }
+
+    @throttle.acknowledge(@connection, size)
+    return line
   }
 }
+
+fn is_bad_request(line: [u8]) -> Bool { protocol.parse_reply(line) is some(:error(:bad_request)) }
 
 fn Link.wire_bytes(edit self, max_bytes: Size) -> List<u8> {
   bytes = @connection.read_some(max_bytes)
   @consumed += bytes.size
+  @throttle.acknowledge(@connection, bytes.size)
   bytes
 }

@@ -6,7 +6,7 @@ import settings { Peer, Secret }
 import sockets
 import tasks
 import server/listener { EndReason }
-import /share/protocol { Coding, FileName, Offer, Refusal }
+import /share/protocol { Coding, FileName, Limit, Offer, Refusal }
 import ./basis { Basis }
 import ./download { Restart }
 import ./draft { Draft }
@@ -23,23 +23,25 @@ data Options {
   server: Peer,    // the server's HOST:PORT
   into: cli.File,  // the folder that has the old copy, if there is one
   plain: Bool,     // don't ask the server to compress what it sends
+  limit: Limit?,   // the most bytes a second that may go each way
 }
 
 Options is cli.Cli {
   name as "NAME"
   into as "--into FOLDER"
+  limit as "--limit N"
 }
 
 // The exit code is 2 for a bad option, and 1 for any other failure.
 pub fn main() -> u8 {
-  Options { name, server, into, plain } = cli.read<Options>("fetch") catch e {
+  Options { name, server, into, plain, limit } = cli.read<Options>("fetch") catch e {
     return cli.report(e)
   }
 
   token = settings.secret("TOKEN") else return io.report(2, "fetch: TOKEN isn't set")
   coding: Coding = if plain { :plain } else { :compressed }
   var traffic = Traffic {}
-  offer = fetch(server, token, into.path(), name, coding, edit traffic) catch e {
+  offer = fetch(server, token, into.path(), name, coding, limit, edit traffic) catch e {
     if traffic.connections > 0 { Console.print(traffic.report()) }
     return io.report(1, "fetch: {e}")
   }
@@ -58,6 +60,7 @@ fn fetch(
   folder: Path,
   name: FileName,
   preferred: Coding,
+  limit: Limit?,
   edit traffic: Traffic,
 ) -> Offer {
   claim before Draft.install { last download.complete returned _ }
@@ -84,6 +87,7 @@ fn fetch(
       token,
       name,
       coding,
+      limit,
       basis,
       edit next,
       edit progress,
@@ -144,15 +148,17 @@ fn connect_once(
   token: Secret,
   name: FileName,
   coding: Coding,
+  limit: Limit?,
   basis: Basis,
   edit next: Draft,
   edit progress: Progress,
   edit traffic: Traffic,
 ) -> Offer {
   socket = net.connect(server.host, server.port) catch _ { fail Interruption.unreachable }
-  var link = Link(socket.id(), coding)
+  var link = Link(socket.id(), coding, limit)
   offer = {
     link.send(:hello(copy Str(token.expose())))
+    if limit is some(given) { link.send(:limit(given)) }
     if coding is :compressed { link.send(:compress) }
     download.complete(edit link, name, basis, edit next, edit progress)
   } catch e {

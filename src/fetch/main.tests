@@ -708,6 +708,31 @@ test "a bad request still ends the run, once compression can't be the reason" {
   })
 }
 
+test "with a limit, a server from before limits ends the run" {
+  scenarios.run(main, autostart: false, files: [("copies/db", "old rows")], () => {
+    listen_at("server", 9000)
+    client = start_command("{command} --limit 1000{each("", " --plain")}")
+    wait(1s)
+    request = send("")
+    expect request.starts_with("hello secret\nlimit 1000\n")
+    _ = send("error bad_request\n")
+    expect client.wait_for_exit(1s) == 1 and read_file("copies/db") == "old rows"
+    expect client.stderr() == "fetch: the server is too old for --limit\n"
+    expect client.stdout().ends_with(" bytes, received 18, in 1 connection\n")
+  })
+}
+
+test "a bad limit exits with 2, and makes no connection" {
+  scenarios.run(main, autostart: false, files: [("copies/db", "old rows")], () => {
+    listen_at("server", 9000)
+    limit = each("999", "0", "1000000001", "1500.5", "fast", "-1000", "1e4", "64K", "")
+    client = start_command("{command} --limit {limit}")
+    expect client.wait_for_exit(1s) == 2 and client.stdout() == ""
+    expect client.stderr().contains("--limit")
+    expect send("") == "" and read_file("copies/db") == "old rows"
+  })
+}
+
 fn set_mode(path: Path, mode: Int) {
   main_host().run_function(() => file_details.chmod(path, mode) catch e { panic("{e}") })
 }
