@@ -1,5 +1,7 @@
 // These tests time the real programs under a limit, on a line that may pause or drop.
-import server/scenarios { HostProcess, TestHost, close, host, listen_at, wait, write_bytes }
+import server/scenarios {
+  HostProcess, Reply, TestHost, becomes_true, close, host, listen_at, wait, write_bytes,
+}
 import /share/protocol { Coding, Limit }
 import ./fetch/main as client
 import ./helpers { noise }
@@ -85,5 +87,126 @@ test "the lowest limit causes no timeout, though a packet or an answer takes ove
     (sent, received) = traffic(run)
     expect sent > 2 * 5120 * 13 and received > 70_000
     expect home().read_file_bytes("copies/db") == file
+  })
+}
+
+// One direction of a tunnel, which takes at once whatever it's sent, as ssh does.
+type Lane { waiting: List<u8> = [], crossed: List<(MonotonicTime, List<u8>)> = [] }
+
+// Passes on all that's waiting, unless it's paused. Returns what that end sends meanwhile.
+fn Lane.pass_to(edit self, end: Str, is_paused: Bool) -> Reply {
+  bytes = if is_paused { List<u8>() } else { replace(edit @waiting, []) }
+  if not bytes.is_empty() { @crossed.push((Clock.monotonic(), copy bytes)) }
+  write_bytes(end, bytes, 100ms)
+}
+
+fn Lane.bytes(self) -> List<u8> { @crossed.flat_map(crossing => crossing.1) }
+
+fn Lane.expect_within(self, limit: Limit) {
+  for first, (start, _) in @crossed {
+    var total = 0
+    for (end, bytes) in @crossed[first..] {
+      total += bytes.size
+      expect total * 1000 <= limit * (end - start + 1s).ms()
+    }
+  }
+}
+
+type Tunnel { up: Lane = Lane {}, down: Lane = Lane {} }
+type Pause = nothing | up | down | both
+
+fn Tunnel.carry(edit self, pause: Pause = :nothing) {
+  near = @down.pass_to("near end", pause is :down | :both)
+  @up.waiting.append(near.bytes())
+  @down.waiting.append(@up.pass_to("far end", pause is :up | :both).bytes())
+  if near.is_closed() { @drop_far_end() }
+}
+
+fn Tunnel.drop_far_end(edit self) {
+  close("far end")
+  @up.waiting = []
+  @down.waiting = []
+}
+
+type Mishap = pause(Pause) | stalled_disk | drop
+type LowLimit = Int where 1000 <= it <= 3000
+type Turns = Int where 0 <= it <= 15
+
+test "whatever pauses or drops, neither direction bursts, and the file is the same" (
+  limit: LowLimit,
+  coding: Coding,
+  mishaps: [(Turns, Mishap); 4],
+) {
+  set_time_limit(120s)
+  with_files(old_db(), new_db(), () => {
+    listen_at("near end", 9000)
+    run = start_fetch(home(), coding, limit, port: 9000)
+    var tunnel = Tunnel {}
+    for (turns, mishap) in mishaps {
+      for _ in 0..turns { tunnel.carry() }
+      match mishap {
+        :pause(pause) => for _ in 0..15 { tunnel.carry(pause) }
+        :stalled_disk => {
+          home().set_disk_fault(:stalled("copies"))
+          for _ in 0..15 { tunnel.carry() }
+          home().set_disk_fault(:ok)
+        }
+        :drop => {
+          close("near end")
+          tunnel.drop_far_end()
+        }
+      }
+    }
+
+    while run.exit_code() is none { tunnel.carry() }
+
+    for lane in [tunnel.up, tunnel.down] { lane.expect_within(limit) }
+    expect run.exit_code() == 0 and home().read_file_bytes("copies/db") == new_db()
+    expect run.stderr() == "" or mishaps.any(step => step.1 is :drop)
+  })
+}
+
+test "the report counts receipts, and a long download has no heartbeats to add to its limit" {
+  with_files([], noise(1, 50_000), () => {
+    listen_at("near end", 9000)
+    run = start_fetch(home(), :compressed, 1000, port: 9000)
+    var tunnel = Tunnel {}
+    while run.exit_code() is none { tunnel.carry() }
+
+    wire = tunnel.down.bytes()
+    expect traffic(run) == (tunnel.up.bytes().size, wire.size)
+
+    var rest = wire[..]
+    while rest.cut('\n') is (line, some(after)) {
+      some(:packet(size)) = protocol.parse_reply(line) else panic("that's no packet")
+      rest = after[size..]
+    }
+  })
+}
+
+test "the server waits minutes for a receipt, while fetch's disk is busy" {
+  file = noise(2, 5000)
+  with_files([], file, () => {
+    run = start_fetch(home(), each(Coding.all), 1000)
+    expect becomes_true(1m, () => home().read_file_bytes("copies/.db.part")?.is_empty() == false)
+    home().set_disk_fault(:stalled("copies"))
+    wait(5m)
+    expect run.exit_code() is none
+    home().set_disk_fault(:ok)
+    expect run.wait_for_exit(1m) == 0 and run.stderr() == ""
+    expect home().read_file_bytes("copies/db") == file
+  })
+}
+
+test "whatever fails, a run with a limit leaves the old file or the new one" {
+  set_time_limit(120s)
+  (old_copy, file) = (old_db()[..2048], new_db()[..2100])
+  with_files(old_copy, file, () => {
+    command = "TOKEN={token} --server server:8090 --into copies db --limit 4000"
+    result = simulate(() => home().run_command(command, program: "fetch"))
+    found = home().read_file_bytes("copies/db")
+    expect found == copy file or (result.exit_code != 0 and found == copy old_copy)
+    expect home().run_command(command, program: "fetch").exit_code == 0
+    expect home().read_file_bytes("copies/db") == copy file
   })
 }
