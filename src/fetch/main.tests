@@ -722,6 +722,22 @@ test "with a limit, a server from before limits ends the run" {
   })
 }
 
+test "a receipt that can't be sent doesn't cost the bytes that arrived before the drop" {
+  scenarios.run(main, autostart: false, files: [("copies/db", "old rows")], () => {
+    listen_at("server", 9000)
+    _ = start_command("{command} --limit 1000 --plain")
+    wait(1s)
+    _ = send("")
+    expect offer("x".repeat(700)) == "+\n+\nfrom 0\n"
+    set_disk_fault(:stalled("copies"))
+    for number in 1..=6 { _ = send("insert {number} 100\n{"x".repeat(100)}", 100ms) }
+    close("server")
+    set_disk_fault(:ok)
+    wait(2s)
+    expect read_file("copies/.db.part") == "x".repeat(600)
+  })
+}
+
 test "a bad limit exits with 2, and makes no connection" {
   scenarios.run(main, autostart: false, files: [("copies/db", "old rows")], () => {
     listen_at("server", 9000)
