@@ -1,35 +1,15 @@
 #!/usr/bin/env python3
 """Checks what compression saves, and that fetch reports what the line carried."""
 import random
-import re
 import zlib
 
-from harness import fetch, finish, new_home, publish, run_tests
-
-
-def numbers(count):
-    return b"".join(b"%d\n" % number for number in range(1, count + 1))
-
+from harness import fetch, finish, marked, new_home, numbers, publish, report, run_tests
 
 T = numbers(2_000_000)
 R = random.Random(1).randbytes(16 << 20)
 Z = b"".join(b"%08d" % page + bytes(4088) for page in range(4096))
 T_LINE = "db: 14,888,896 bytes, 0 saved, 1 instruction"
 PLAIN = ["--plain", "db"]
-
-
-def marked(contents):
-    result = bytearray(contents)
-    for offset in range(2000, len(result), 4096):
-        result[offset] = ord("y" if result[offset] == ord("x") else "x")
-    return bytes(result)
-
-
-def report(run):
-    """Returns the bytes sent, the bytes received and the connections."""
-    pattern = r"sent ([\d,]+) bytes, received ([\d,]+), in (1 connection|\d+ connections)"
-    counts = re.fullmatch(pattern, run.stdout.splitlines()[-1]).groups()
-    return [int(count.split()[0].replace(",", "")) for count in counts]
 
 
 def refresh(old_copy, served, **options):

@@ -1,5 +1,6 @@
 """Runs the built programs over a line that drops, and counts the bytes that cross it."""
 import os
+import re
 import select
 import socket
 import subprocess
@@ -27,6 +28,24 @@ class Server:
 
 
 server = Server()
+
+
+def numbers(count):
+    return b"".join(b"%d\n" % number for number in range(1, count + 1))
+
+
+def marked(contents):
+    result = bytearray(contents)
+    for offset in range(2000, len(result), 4096):
+        result[offset] = ord("y" if result[offset] == ord("x") else "x")
+    return bytes(result)
+
+
+def report(run):
+    """Returns the bytes sent, the bytes received and the connections."""
+    pattern = r"sent ([\d,]+) bytes, received ([\d,]+), in (1 connection|\d+ connections)"
+    counts = re.fullmatch(pattern, run.stdout.splitlines()[-1]).groups()
+    return [int(count.split()[0].replace(",", "")) for count in counts]
 
 
 def publish(contents):
