@@ -16,10 +16,13 @@ const max_pieces_ahead = 16
 
 pub type Throttle {
   allowance: Allowance?,
-  ahead: Size = 0,                  // bytes that were sent, and have had no receipt
-  behind: Size = 0,                 // bytes that were read, and have been given none
+  ahead: Size = 0,  // bytes that were sent, and have had no receipt
+  behind: Size = 0,  // bytes that were read, and have been given none
   pub readonly consumed: Size = 0,  // the receipts and heartbeats that this has read itself
+  sent: ProofOnly<List<u8>> = proof_only([]),  // all but the receipts
 }
+  // It's never more than 0.8 seconds' worth ahead of the receipts.
+  claim if @allowance is some(paced) { 10 * @ahead <= 8 * paced.limit }
 
 pub fn Throttle.new(limit: Limit?) -> Throttle {
   Throttle { allowance: limit.map(given => Allowance(given, Clock.monotonic())) }
@@ -29,9 +32,27 @@ pub fn Throttle.limit(self) -> Limit? { @allowance?.limit }
 
 // Sends bytes that earn receipts. Call `settle` before reading anything else.
 pub fn Throttle.send(edit self, edit connection: Connection, bytes: [u8]) {
-  limit = @limit() else return connection.send(bytes)
-  for piece in bytes.chunks(piece_size(limit)) {
+  // The same bytes are sent with any limit or none.
+  claim if succeeds { @sent == old @sent + bytes }
+  claim @sent.is_prefix_of(old @sent + bytes)
+  claim never uses Connection.send except [Throttle.send_piece]
+  claim if succeeds and (old self).limit() is some(given) {
+    @ahead == old @ahead + bytes.size - Throttle.read_receipt.calls.size * piece_size(given)
+  }
+
+  limit = @limit() else return @send_piece(edit connection, bytes)
+  var rest = bytes
+  while not rest.is_empty() {
+    invariant @sent + rest == old @sent + bytes
+    invariant @ahead + rest.size
+      == old @ahead + bytes.size - Throttle.read_receipt.calls.size * piece_size(limit)
+
+    piece = rest.first_items(piece_size(limit))
+    rest = rest[piece.size..]
     while @ahead + piece.size > max_pieces_ahead * piece_size(limit) {
+      invariant @ahead + piece.size + rest.size
+        == old @ahead + bytes.size - Throttle.read_receipt.calls.size * piece_size(limit)
+
       @read_receipt(edit connection, limit)
     }
 
@@ -42,7 +63,9 @@ pub fn Throttle.send(edit self, edit connection: Connection, bytes: [u8]) {
 
 // Sends one of the caller's lines, which are short and earn no receipts.
 pub fn Throttle.send_line(edit self, edit connection: Connection, line: [u8]) {
-  limit = @limit() else return connection.send(line)
+  claim never uses Connection.send except [Throttle.send_piece]
+
+  limit = @limit() else return @send_piece(edit connection, line)
   for piece in line.chunks(piece_size(limit)) { @send_piece(edit connection, piece) }
 }
 
@@ -67,6 +90,10 @@ pub fn Throttle.acknowledge(edit self, connection: Connection, size: Size) {
 }
 
 fn Throttle.read_receipt(edit self, edit connection: Connection, limit: Limit) {
+  claim if succeeds {
+    last Connection.read_line returned line and line == "+".bytes
+  }
+
   loop {
     line = connection.read_line(protocol.max_line_size)
     @consumed += line.size + if connection.had_crlf { 2 } else { 1 }
@@ -78,9 +105,19 @@ fn Throttle.read_receipt(edit self, edit connection: Connection, limit: Limit) {
 }
 
 fn Throttle.send_piece(edit self, edit connection: Connection, piece: [u8]) {
+  claim before Connection.send(_, given) {
+    given == piece
+      and ((old self).limit() is none or last Allowance.spend(_, piece.size, _) returned :allowed)
+  }
+
+  claim Connection.send.calls.size <= 1
+  claim if succeeds { Connection.send returned _ }
+  claim @sent == old @sent + if Connection.send called { piece } else { [] }
+
   @wait_to_spend(piece.size)
+  @sent = proof_only(@sent + piece)
   connection.send(piece)
-  connection.flush()
+  if @allowance is not none { connection.flush() }  // Pieces that were held back would be a burst.
 }
 
 fn Throttle.wait_to_spend(edit self, size: Size) {

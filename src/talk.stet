@@ -8,6 +8,7 @@ import server/config
 import server/listener { Connection, EndReason }
 import /share/heartbeat { Pulse }
 import /share/protocol { Coding, Digest, Limit, Question, Refusal, Reply, Request, Wanted }
+import /share/throttle { Throttle }
 import ./attempt { Attempt }
 import ./deliveries { Deliveries, Delivery, Purpose, Rounds }
 import ./evidence
@@ -261,17 +262,28 @@ fn ask(
 ) -> List<u8> {
   claim if succeeds {
     last Deliveries.answer_so_far(rounds, question.block_size, _) returned kept
-      and kept.first_items(result.size) + connection.consumed[(old connection.consumed).size..]
-        == result
+      and kept.first_items(result.size) + bytes_read() == result
   }
+
+  // Nothing else is taken from the connection, apart from receipts.
+  claim never uses network.io except [
+    Connection.read_some,
+    Outbox.add,
+    Outbox.flush,
+    Throttle.acknowledge,
+    Pulse.beat_if_due,
+  ]
 
   var answer = Deliveries.answer_so_far(rounds, question.block_size, Clock.monotonic())
   size = question.answer_size()
   answer.truncate(size)
+  spec earlier = answer
 
   // A line that has dropped once may not last through a long question, so it gets growing parts.
   var max_runs = if is_resumed { first_part_runs } else { question.runs.size }
   while answer.size < size {
+    invariant answer == earlier + bytes_read()
+
     var part = question.after(answer.size / question.scheme.pair_size())
     part.runs.truncate(max_runs)
     ask_part(edit connection, edit outbox, part, rounds, edit answer)
@@ -281,6 +293,10 @@ fn ask(
   answer
 }
 
+spec fn bytes_read() -> [u8] {
+  Connection.read_some.calls.flat_map(call => call.result else [])
+}
+
 fn ask_part(
   edit connection: Connection,
   edit outbox: Outbox,
@@ -288,6 +304,8 @@ fn ask_part(
   rounds: Rounds,
   edit answer: List<u8>,
 ) {
+  claim if succeeds { answer == old answer + bytes_read() }
+
   var lines = Reply.checksums(part.scheme, part.block_size, part.runs.size).line()
   for run in part.runs { lines.add(Reply.run(run).line()) }
   outbox.add(edit connection, lines)
@@ -298,6 +316,8 @@ fn ask_part(
   var pulse = Pulse()
   end = answer.size + part.answer_size()
   while answer.size < end {
+    invariant answer == old answer + bytes_read()
+
     arrived = connection.read_some(end - answer.size)
     answer.extend(arrived)
 

@@ -5,8 +5,10 @@ import net
 import settings { Peer, Secret }
 import sockets
 import tasks
-import server/listener { EndReason }
+import server/listener { Connection, EndReason }
+import /share/heartbeat
 import /share/protocol { Coding, FileName, Limit, Offer, Refusal }
+import /share/throttle { Throttle }
 import ./basis { Basis }
 import ./download { Restart }
 import ./draft { Draft }
@@ -73,6 +75,10 @@ fn fetch(
     download.complete,
     Draft.install,
   ]
+
+  // Each connection has the member's limit, and only heartbeats are sent without it.
+  claim before Throttle.new(given) { given == limit }
+  claim never uses Connection.send except [Throttle.send, Throttle.send_line, heartbeat.beat]
 
   io.make_folders(folder)
   _lock = io.lock("{folder}/.{name}.lock")  // Two runs for one file take turns.
