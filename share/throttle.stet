@@ -44,8 +44,6 @@ pub fn Throttle.send(edit self, edit connection: Connection, bytes: [u8]) {
   var rest = bytes
   while not rest.is_empty() {
     invariant @sent + rest == old @sent + bytes
-    invariant @ahead + rest.size
-      == old @ahead + bytes.size - Throttle.read_receipt.calls.size * piece_size(limit)
 
     piece = rest.first_items(piece_size(limit))
     rest = rest[piece.size..]

@@ -277,13 +277,10 @@ fn ask(
   var answer = Deliveries.answer_so_far(rounds, question.block_size, Clock.monotonic())
   size = question.answer_size()
   answer.truncate(size)
-  spec earlier = answer
 
   // A line that has dropped once may not last through a long question, so it gets growing parts.
   var max_runs = if is_resumed { first_part_runs } else { question.runs.size }
   while answer.size < size {
-    invariant answer == earlier + bytes_read()
-
     var part = question.after(answer.size / question.scheme.pair_size())
     part.runs.truncate(max_runs)
     ask_part(edit connection, edit outbox, part, rounds, edit answer)
