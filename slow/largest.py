@@ -146,6 +146,11 @@ def more_changes_than_the_quota(port):
     refresh(port, 4096, 8192)
 
 
+def longest_script_with_a_limit(port):
+    refresh(port, 1024, 2048, options=["--plain", "--limit=5000000"])
+    refresh(port, 1024, 2048, options=["--limit=1000000000"])
+
+
 def more_blocks_than_a_question_has(port):
     assert refresh(port, 1100, 4096) > 1000 << 20
 
@@ -186,6 +191,7 @@ def main():
             long_estimate,
             nothing_in_common,
             more_changes_than_the_quota,
+            longest_script_with_a_limit,
             more_blocks_than_a_question_has,
             most_inserts_to_estimate,
             draft_beside_an_unrelated_old_copy,

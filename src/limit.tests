@@ -198,6 +198,21 @@ test "the server waits minutes for a receipt, while fetch's disk is busy" {
   })
 }
 
+test "adding, changing or removing the limit between runs keeps what was built" {
+  file = noise(2, 9000)
+  with_files([], file, () => {
+    first_run = start_fetch(home(), :plain, 1000)
+    wait(5s)
+    first_run.signal(:kill)
+    built = home().read_file_bytes("copies/.db.part")?.size else 0
+    expect built > 4000
+
+    run = start_fetch(home(), :plain, if each(true, false) { 3000 } else { none })
+    _ = run.wait_for_exit(3s)
+    expect traffic(run).1 < file.size - built + 200 and home().read_file_bytes("copies/db") == file
+  })
+}
+
 test "whatever fails, a run with a limit leaves the old file or the new one" {
   set_time_limit(120s)
   (old_copy, file) = (old_db()[..2048], new_db()[..2100])

@@ -152,8 +152,8 @@ type Pace = Int where 25 <= it <= 400
 // Takes at once whatever either end sends, as ssh does, and passes it on at its own pace.
 type Tunnel { up_pace: Pace, down_pace: Pace, up: List<u8> = [], down: List<u8> = [] }
 
-fn start_fetch_by_tunnel() -> HostProcess {
-  home().start_command(command.replace("8090", "9000"), program: "fetch")
+fn start_fetch_by_tunnel(options: Str = "") -> HostProcess {
+  home().start_command(command.replace("8090", "9000") + options, program: "fetch")
 }
 
 fn Tunnel.carry(edit self) {
@@ -182,7 +182,7 @@ test "however slow each direction is, a link that keeps moving is never given up
   new_file = concat([old_db()[..4000], noise(2, 600), old_db()[4000..]])
   with_files(old_db(), new_file, () => {
     listen_at("near end", 9000)
-    run = start_fetch_by_tunnel()
+    run = start_fetch_by_tunnel(each("", " --limit 1000"))
     var tunnel = Tunnel { up_pace, down_pace }
     while run.exit_code() is none and run.stderr() == "" { tunnel.carry() }
 
