@@ -112,13 +112,14 @@ fn Lane.expect_within(self, limit: Limit) {
   }
 }
 
-type Tunnel { up: Lane = Lane {}, down: Lane = Lane {} }
+type Tunnel { up: Lane = Lane {}, down: Lane = Lane {}, is_connected: Bool = false }
 type Pause = nothing | up | down | both
 
 fn Tunnel.carry(edit self, pause: Pause = :nothing) {
   near = @down.pass_to("near end", pause is :down | :both)
   @up.waiting.append(near.bytes())
   @down.waiting.append(@up.pass_to("far end", pause is :up | :both).bytes())
+  @is_connected = near.end is not :refused
   if near.is_closed() { @drop_far_end() }
 }
 
@@ -126,6 +127,7 @@ fn Tunnel.drop_far_end(edit self) {
   close("far end")
   @up.waiting = []
   @down.waiting = []
+  @is_connected = false
 }
 
 type Mishap = pause(Pause) | stalled_disk | drop
@@ -141,7 +143,7 @@ test "whatever pauses or drops, neither direction bursts, and the file is the sa
   with_files(old_db(), new_db(), () => {
     listen_at("near end", 9000)
     run = start_fetch(home(), coding, limit, port: 9000)
-    var tunnel = Tunnel {}
+    var tunnel = Tunnel {}, drops = 0
     for (turns, mishap) in mishaps {
       for _ in 0..turns { tunnel.carry() }
       match mishap {
@@ -151,7 +153,8 @@ test "whatever pauses or drops, neither direction bursts, and the file is the sa
           for _ in 0..15 { tunnel.carry() }
           home().set_disk_fault(:ok)
         }
-        :drop => {
+        :drop => if tunnel.is_connected {
+          drops += 1
           close("near end")
           tunnel.drop_far_end()
         }
@@ -162,7 +165,7 @@ test "whatever pauses or drops, neither direction bursts, and the file is the sa
 
     for lane in [tunnel.up, tunnel.down] { lane.expect_within(limit) }
     expect run.exit_code() == 0 and home().read_file_bytes("copies/db") == new_db()
-    expect run.stderr() == "" or mishaps.any(step => step.1 is :drop)
+    expect run.stderr() == "" or drops > 0
   })
 }
 
