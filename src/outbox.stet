@@ -93,6 +93,7 @@ fn Outbox.fill_packets(edit self, edit connection: Connection, bytes: [u8]) {
 // Call this at the end of each message, before reading the caller's answer.
 pub fn Outbox.flush(edit self, edit connection: Connection) {
   claim @sent == (old self).taken() and @held.is_empty()
+  claim if succeeds { Outbox.send_held returned _ }
   claim never uses Connection.send except [Outbox.send_held]
 
   @send_held(edit connection)
