@@ -83,6 +83,12 @@ def unaltered(data, direction, offset):
     return data
 
 
+def start_fetch(home, *arguments, port=PORT, umask=0o022):
+    command = [f"{os.environ['BIN']}/fetch", f"--server=127.0.0.1:{port}", f"--into={home}", *arguments]
+    pipes = {"stdout": subprocess.PIPE, "stderr": subprocess.PIPE, "text": True}
+    return subprocess.Popen(command, env={"TOKEN": TOKEN}, umask=umask, **pipes)
+
+
 def fetch(home, drop_after=1 << 40, stop=False, arguments=("db",), alter=unaltered):
     """Runs fetch on a line that drops after so many bytes. With `stop`, a drop also kills it.
 
@@ -90,10 +96,7 @@ def fetch(home, drop_after=1 << 40, stop=False, arguments=("db",), alter=unalter
     """
     traffic = {"up": 0, "down": 0}
     with socket.create_server(("127.0.0.1", 0)) as line:
-        address = f"127.0.0.1:{line.getsockname()[1]}"
-        command = [f"{os.environ['BIN']}/fetch", f"--server={address}", f"--into={home}", *arguments]
-        pipes = {"stdout": subprocess.PIPE, "stderr": subprocess.PIPE, "text": True}
-        process = subprocess.Popen(command, env={"TOKEN": TOKEN}, **pipes)
+        process = start_fetch(home, *arguments, port=line.getsockname()[1])
         watchdog = threading.Timer(50, process.kill)
         watchdog.start()
         try:
