@@ -1,0 +1,174 @@
+// These tests do what a member might to the folder that the real client is working in.
+import file_details
+import io
+import server/scenarios { HostProcess, TestHost, host, wait }
+import ./fetch/main as client
+import ./helpers { noise }
+import ./main
+
+with scenarios
+
+const token = "0123456789abcdef"
+
+fn home() -> TestHost { host("home") }
+
+fn at_home(work: fn() fails io.Error) {
+  home().run_function(() => work() catch e { panic("{e}") })
+}
+
+fn old_db() -> List<u8> { noise(1, 2048) }
+
+fn new_db() -> List<u8> { old_db()[..1024] + noise(2, 2000) }
+
+// `--into` is a link, which leads to `copies` at first.
+fn with_folder(scenario: fn()) {
+  scenarios.run(
+    main.main,
+    settings: ["TOKENS=ann:{token}", "--listen", "0.0.0.0:8090", "--root", "files"],
+    files: [("files/db", new_db())],
+    other_programs: _ => client.main(),
+    () => {
+      home().write_file("copies/db", old_db())
+      at_home(() => file_details.make_symlink("copies", "link"))
+      scenario()
+    },
+  )
+}
+
+fn start_fetch(options: Str = "") -> HostProcess {
+  command = "TOKEN={token} --server server:8090 --into link db{options}"
+  home().start_command(command, program: "fetch")
+}
+
+fn contents_of(path: Path) -> List<u8>? {
+  home().run_function(() => io.read(path) catch _ { none })
+}
+
+fn expect_to_finish() {
+  expect start_fetch().wait_for_exit(1m) == 0 and contents_of("link/db") == new_db()
+}
+
+type Move =
+  | swap_folder_for_copy
+  | point_link_at_copy
+  | move_to_new_folder(with_draft: Bool)
+  | swap_draft_for_copy
+  | swap_draft_for_link
+  | remove_draft
+  | overwrite_draft
+  | remove_lock
+
+fn copy_file(from: Path, to: Path) { io.save(to, io.read(from), durable: false) }
+
+fn copy_folder(from: Path, to: Path) {
+  io.make_folders(to, durable: false)
+  for name in ["db", ".db.part", ".db.label", ".db.spare", ".db.lock"] {
+    if io.stat("{from}/{name}") is not none { copy_file("{from}/{name}", "{to}/{name}") }
+  }
+}
+
+// Returns the folder that `--into` names afterwards. `other` is a name that's free.
+fn make_move(move: Move, folder: Path, other: Path) -> Path {
+  draft: Path = "{folder}/.db.part"
+  has_draft = file_details.metadata(draft, follow: false)?.kind == :file
+  match move {
+    :swap_folder_for_copy => {
+      io.rename(folder, other, durable: false)
+      copy_folder(other, folder)
+    }
+    :point_link_at_copy => {
+      copy_folder(folder, other)
+      file_details.make_symlink(other, "next")
+      io.rename("next", "link", durable: false)
+      return other
+    }
+    :move_to_new_folder(with_draft) => {
+      io.rename(folder, other, durable: false)
+      io.make_folders(folder, durable: false)
+      for name in ["db", ".db.part", ".db.label"].first_items(if with_draft { 3 } else { 1 }) {
+        if io.exists("{other}/{name}") {
+          io.rename("{other}/{name}", "{folder}/{name}", durable: false)
+        }
+      }
+    }
+    :swap_draft_for_copy => if has_draft { copy_file(draft, draft) }
+    :swap_draft_for_link => if has_draft {
+      io.remove(draft, durable: false)
+      file_details.make_symlink("db", draft)
+    }
+    :remove_draft => io.remove(draft, durable: false)
+    :overwrite_draft => if has_draft { io.open_to_write(draft, create: false).write_at(0, "wrong") }
+    :remove_lock => io.remove("{folder}/.db.lock", durable: false)
+  }
+
+  folder
+}
+
+// The bytes of `db` in each folder that has one.
+fn all_copies() -> List<List<u8>> {
+  ["copies", "other0", "other1"].filter_map(folder => home().read_file_bytes("{folder}/db"))
+}
+
+type Tenths = Int where 0 <= it <= 30
+
+// A run takes about three seconds, and spends a good part of that in its last step.
+test "whatever is moved or replaced and whenever, every copy is whole, and the exit code is true" (
+  moves: [(Tenths, Move); 2],
+  has_second_run: Bool,
+) {
+  set_time_limit(120s)
+  with_folder(() => {
+    home().set_disk_fault(:slow(150ms))
+    var runs: List<HostProcess> = [start_fetch(" --limit 2000 --plain")], folder: Path = "copies"
+    while home().read_file_bytes("copies/.db.part") is none { wait(10ms) }
+
+    for number, (delay, move) in moves {
+      wait(delay * 100ms)
+      expect all_copies().all(found => found == old_db() or found == new_db())
+      other: Path = if number == 0 { "other0" } else { "other1" }
+      at_home(() => { folder = make_move(move, folder, other) })
+      if has_second_run and number == 0 { runs.push(start_fetch(" --limit 2000 --plain")) }
+    }
+
+    codes = runs.map(run => run.wait_for_exit(1m))
+    expect all_copies().all(found => found == old_db() or found == new_db())
+    expect if codes.has(0) {
+      contents_of("link/db") == new_db()
+    } else {
+      all_copies().all(found => found == old_db())
+    }
+
+    for run in runs.filter(each => each.exit_code() != 0) {
+      expect run.exit_code() == 1 and not run.stdout().contains("db:")
+      expect run.stderr().ends_with("fetch: the folder or the draft changed during the run\n")
+    }
+
+    expect_to_finish()
+  })
+}
+
+test "a draft that's written to after its check isn't installed" {
+  with_folder(() => {
+    home().set_disk_fault(:slow(1s))
+    run = start_fetch()
+    for is_labeled in [true, false] {
+      while (home().read_file_bytes("copies/.db.label") is not none) != is_labeled { wait(100ms) }
+    }
+
+    at_home(() => { _ = make_move(:overwrite_draft, "copies", "other0") })
+    expect run.wait_for_exit(1m) == 1 and all_copies() == [old_db()]
+    expect_to_finish()
+  })
+}
+
+// Otherwise one could go on writing to the file that the other has installed.
+test "two runs don't build in one draft, even if the lock is removed" {
+  with_folder(() => {
+    first_run = start_fetch(" --limit 1000")
+    wait(1s)
+    at_home(() => io.remove("copies/.db.lock"))
+    second_run = start_fetch()
+    expect second_run.wait_for_exit(500ms) is none and all_copies() == [old_db()]
+    expect first_run.wait_for_exit(1m) == 0 and all_copies() == [new_db()]
+  })
+}
