@@ -7,7 +7,7 @@ None.
 1. A match on the quick checksum alone never causes a copy.
 2. The lengths of all instructions add up to exactly the new file's size, and the bytes saved are those that I wasn't sent.
 3. If my final file check fails, the server tries again with different checksums, and then with literal bytes. It never says "done" about a wrong file.
-4. My old copy is only ever replaced by a file that passed the final check, whatever arrives and however the download was pieced together.
+4. My old copy is only ever replaced by the very bytes that passed the final check, whatever arrives, however the download was pieced together and whatever is moved meanwhile. Exit 0 means that they're where I asked.
 5. A drop costs me at most 64 KiB of what I'd downloaded, and none with `--plain`. It doesn't cost me the checksums that I've already sent, within the limits below.
 6. Only members get anything, and only files from the served folder.
 7. `fetch` never goes on for ever without getting further.
@@ -47,5 +47,6 @@ None.
 - A file that's written in place ends the sessions that are reading it, and `fetch` tries again. So does any other change that ends a ticket, as long as the file still has its name. `fetch` keeps what it has built if the bytes are the same.
 - `fetch` gives up after 12 connections in a row without progress, waiting up to a minute between them. It exits with 1 then or on any other failure, and with 2 for a bad option or no token.
 - Progress is leaving new bytes in the draft, or being asked for checksums further on than ever before in this run. Bytes that fail their check aren't progress, and a connection that only learns the version isn't counted either way. Rounds that begin again are repeats until they pass that point, even for a changed old copy, unless a draft was given up for a new version. Once the draft has been begun again 12 times without outgrowing the run's longest, building it is no longer progress.
-- `fetch` needs room for the old copy, the new one and the spare. It builds in `.NAME.part`, with `.NAME.label` beside it, and the draft has the old copy's permissions from the start. A draft that's a link, or has a second name, is removed and begun again. Two runs for one file take turns by `.NAME.lock`, which stays.
+- `fetch` needs room for the old copy, the new one and the spare. It builds in `.NAME.part`, with `.NAME.label` beside it, and the draft has the old copy's permissions from the start. A draft that's a link, or has a second name, is removed and begun again. Two runs for one file take turns by `.NAME.lock`, which stays. If that's removed, the second still waits while the first has the same draft open.
+- A run works in the folder that `--into` named when it began. If that or the draft is moved or replaced, it notices at its next connection, its next offer or its last step, and not while a script is arriving. Moving them back before then does no harm.
 - `fetch` ignores Ctrl-C, SIGTERM and a hangup during its last step, which syncs the finished file and renames it. If that step fails or is killed, the next run searches the finished draft.

@@ -73,8 +73,8 @@ fn make_move(move: Move, folder: Path, other: Path) -> Path {
   has_draft = file_details.metadata(draft, follow: false)?.kind == :file
   match move {
     :swap_folder_for_copy => {
-      io.rename(folder, other, durable: false)
-      copy_folder(other, folder)
+      copy_folder(folder, other)
+      _ = io.swap(folder, other, durable: false)
     }
     :point_link_at_copy => {
       copy_folder(folder, other)
@@ -83,8 +83,8 @@ fn make_move(move: Move, folder: Path, other: Path) -> Path {
       return other
     }
     :move_to_new_folder(with_draft) => {
-      io.rename(folder, other, durable: false)
-      io.make_folders(folder, durable: false)
+      io.make_folders(other, durable: false)
+      _ = io.swap(folder, other, durable: false)
       for name in ["db", ".db.part", ".db.label"].first_items(if with_draft { 3 } else { 1 }) {
         if io.exists("{other}/{name}") {
           io.rename("{other}/{name}", "{folder}/{name}", durable: false)
@@ -170,5 +170,12 @@ test "two runs don't build in one draft, even if the lock is removed" {
     second_run = start_fetch()
     expect second_run.wait_for_exit(500ms) is none and all_copies() == [old_db()]
     expect first_run.wait_for_exit(1m) == 0 and all_copies() == [new_db()]
+  })
+}
+
+test "a folder that the member may write to but not list will do" {
+  with_folder(() => {
+    at_home(() => file_details.chmod("copies", 0o300))
+    expect_to_finish()
   })
 }

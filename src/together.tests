@@ -106,7 +106,7 @@ test "whatever fails, the member has the old file or the new one, and can finish
 
 test "a draft whose sync failed isn't installed by the next run" {
   with_files(old_db(), new_db(), () => {
-    faults = "error(Disk.sync_yielding, 7, failed(other))"
+    faults = "error(Disk.sync_yielding, {each(6, 7)}, failed(other))"
     expect simulate(replay: faults, () => fetch()).stderr.contains(".db.part")
     expect fetch().exit_code == 0
     home().power_loss()

@@ -1,7 +1,7 @@
 // The new file while it's being built, in a hidden file beside the old copy.
 import bytes { Bytes }
 import file_details
-import io
+import io { Folder }
 import sha256 { Sha256 }
 import system { FileTime }
 import tasks
@@ -32,86 +32,115 @@ fn Label.only_for(self, basis: Basis) -> Label {
 // server refuses its ticket and asks for checksums.
 pub type Standing = assumed | in_doubt | confirmed
 
+// Something was moved or replaced, so what fetch has open isn't what the member sees.
+pub data Moved {}
+
+Moved is Shown {
+  fn text(self) -> LogLine { "the folder or the draft changed during the run" }
+}
+
+// The folder stays open, and all changes go through it, since `into` may come to name another.
 pub type Draft {
-  folder: Path,
+  into: Path,
+  folder: Folder,
   name: FileName,
   file: io.File,
   label: Label?,
+  checked: io.Stat? = none,  // the file as it was when its digest was last taken
   pub readonly size: Size,
   pub readonly appended: Size = 0,  // in this run, counting any that were given up since
   pub standing: Standing = :assumed,
 }
 
-fn final_path(folder: Path, name: FileName) -> Path { "{folder}/{name}" }
+fn part_name(name: FileName) -> Text { ".{name}.part" }
 
-fn part_path(folder: Path, name: FileName) -> Path { "{folder}/.{name}.part" }
+fn label_name(name: FileName) -> Text { ".{name}.label" }
 
-fn label_path(folder: Path, name: FileName) -> Path { "{folder}/.{name}.label" }
-
-fn spare_path(folder: Path, name: FileName) -> Path { "{folder}/.{name}.spare" }
+fn spare_name(name: FileName) -> Text { ".{name}.spare" }
 
 // Opens what an earlier download left, or else an empty draft.
-pub fn open(folder: Path, name: FileName) -> Draft {
+pub fn open(into: Path, take folder: Folder, name: FileName) -> Draft {
   claim never uses files except [files.read, open_part, Draft.give_up]
 
-  file = open_part(folder, name)
-  size = file.size()
-  var draft = Draft { folder, name, file, label: read_label(label_path(folder, name)), size }
+  if not is_same(io.stat(into), folder.stat()) { fail Moved {} }
+  file = open_part(into, folder, name)
+  (size, label) = (file.size(), read_label(folder, name))
+  var draft = Draft { into, folder, name, file, label, size }
   if size > 0 and draft.label?.digest is none { draft.give_up() }
   draft
 }
 
+fn is_same(first: io.Stat?, second: io.Stat?) -> Bool {
+  first is some(one) and second is some(other) and one.is_same_file(other)
+}
+
+// Fails unless `into` still names the open folder, and `name` there is the open file.
+fn Draft.expect_at(self, name: Str) {
+  is_there = is_same(io.stat(@into), @folder.stat()) and is_same(@folder.stat(name), @file.stat())
+  if not is_there { fail Moved {} }
+}
+
 pub fn Draft.open_basis(self) -> Basis {
-  Basis { spare: @open_spare(), old_copy: old_copy.open(final_path(@folder, @name)) }
+  @expect_at(part_name(@name))
+  Basis { spare: @open_spare(), old_copy: old_copy.open("{@into}/{@name}") }
 }
 
 // A link is nothing that fetch set aside, so it isn't read.
 fn Draft.open_spare(self) -> OldCopy {
-  path = spare_path(@folder, @name)
-  is_file = file_details.metadata(path, follow: false)?.kind == :file
-  if is_file { old_copy.open(path) } else { old_copy.missing() }
+  is_file = @folder.stat(spare_name(@name))?.kind == :file
+  if is_file { old_copy.open("{@into}/{spare_name(@name)}") } else { old_copy.missing() }
 }
 
 // A draft has the old copy's permissions from the start, except that its owner may write to it.
-fn open_part(folder: Path, name: FileName) -> io.File {
+fn open_part(into: Path, folder: Folder, name: FileName) -> io.File {
   // Only the draft's name is removed, created or opened for writing.
-  claim before io.remove(changed, _) { changed == part_path(folder, name) }
-  claim before io.create_new(changed, _) { changed == part_path(folder, name) }
-  claim before file_details.chmod(changed, _) { changed == part_path(folder, name) }
-  claim before io.open_to_write(changed) { changed == part_path(folder, name) }
+  claim before Folder.remove(_, changed, _) { changed == part_name(name) }
+  claim before Folder.create_new(_, changed) { changed == part_name(name) }
+  claim before file_details.set_metadata(_, changed) { changed == part_name(name) }
+  claim before Folder.open_to_write(_, changed) { changed == part_name(name) }
   claim never uses files except [
     files.read,
-    io.remove,
-    io.create_new,
+    Folder.remove,
+    Folder.create_new,
     io.File.close,
-    file_details.chmod,
-    io.open_to_write,
+    file_details.set_metadata,
+    Folder.open_to_write,
+    io.File.lock,
   ]
 
-  path = part_path(folder, name)
+  part = part_name(name)
 
   // Writing through a link would change another file, and perhaps the old copy.
-  found = file_details.metadata(path, follow: false)
-  if found is some(part) and (part.kind is not :file or part.links > 1) { io.remove(path) }
-  if not io.exists(path) {
-    io.create_new(path, replacing: old_path(folder, name)).close()
+  if file_details.metadata_in(folder, part) is some(found)
+      and (found.kind is not :file or found.links > 1) {
+    folder.remove(part)
   }
 
-  mode = file_details.metadata_of(io.open(path)).mode
-  if (mode & owner_may_write) == 0 { file_details.chmod(path, mode | owner_may_write) }
-  io.open_to_write(path)
+  if not folder.exists(part) {
+    folder.create_new(part, replacing: old_name(into, name)).close()
+  }
+
+  mode = file_details.metadata_of(folder.open(part)).mode
+  if (mode & owner_may_write) == 0 {
+    file_details.set_metadata(folder, part, mode: mode | owner_may_write)
+  }
+
+  // If the lock was removed, or the draft was moved here, another run may still be writing to it.
+  file = folder.open_to_write(part)
+  file.lock()
+  file
 }
 
 // `create_new` refuses a link, so this follows it. A link to nothing is a missing old copy.
-fn old_path(folder: Path, name: FileName) -> Path? {
-  file_details.resolve_inside(folder, name, :follow) catch io.Error { reason: :missing, .. } {
+fn old_name(into: Path, name: FileName) -> Text? {
+  file_details.resolve_inside_text(into, name, :follow) catch io.Error { reason: :missing, .. } {
     none
   }
 }
 
 // A damaged label counts as none, so the draft is only searched.
-fn read_label(path: Path) -> Label? {
-  saved = io.read(path) catch io.Error { reason: :missing, .. } { return none }
+fn read_label(folder: Folder, name: FileName) -> Label? {
+  saved = folder.read(label_name(name)) catch io.Error { reason: :missing, .. } { return none }
   bytes.try_decode<Label>(saved)
 }
 
@@ -130,7 +159,7 @@ pub fn Draft.ticket(self, basis: Basis) -> Ticket {
 // Call this before sending checksums, which the server keeps under `ticket`.
 pub fn Draft.begin_rounds(edit self, ticket: Ticket, basis: Basis) {
   claim @size == old @size and @label?.digest == old @label?.digest
-  claim before io.save(path, _) { path == label_path(old @folder, old @name) }
+  claim before Folder.save(_, saved) { saved == label_name(old @name) }
 
   is_retry = @label?.ticket == ticket and @label?.is_retry == true
   label = Label { digest: @label?.digest, ticket, is_retry }.only_for(basis)
@@ -154,10 +183,10 @@ pub fn Draft.accept(edit self, offer: Offer, basis: Basis) {
     @label?.digest == offer.digest and @label?.ticket == offer.ticket
   }
 
-  claim before io.save(path, _) { path == label_path(old @folder, old @name) }
+  claim before Folder.save(_, saved) { saved == label_name(old @name) }
 
   // The label never names a new file while the bytes of another are still on the disk.
-  claim before io.save { is_its_start or Draft.clear returned _ }
+  claim before Folder.save { is_its_start or Draft.clear returned _ }
 
   if not @is_start_of(offer) { @clear() }
   if @label?.digest == offer.digest and @label?.ticket == offer.ticket { return }
@@ -170,15 +199,16 @@ pub fn Draft.accept(edit self, offer: Offer, basis: Basis) {
 }
 
 fn Draft.save_label(edit self, label: Label, durable: Bool = true) {
-  io.save(label_path(@folder, @name), bytes.encode(label), durable)
+  @expect_at(part_name(@name))
+  @folder.save(label_name(@name), bytes.encode(label), durable: durable)
   @label = label
 }
 
 // Sets aside a draft that failed its check. It's whole, so it has all that the spare could give it.
 // The offer's ticket now leads to the next attempt.
 pub fn Draft.reject(edit self, offer: Offer) {
-  claim before io.save(path, _) {
-    path == label_path(old @folder, old @name) and Draft.set_aside returned _
+  claim before Folder.save(_, saved) {
+    saved == label_name(old @name) and Draft.set_aside returned _
   }
 
   @set_aside()
@@ -204,17 +234,19 @@ pub fn Draft.give_up(edit self) {
 
 // Makes the draft the spare, in place of any other, and begins a new one.
 pub fn Draft.set_aside(edit self) {
-  claim if succeeds { @size == 0 and io.rename returned _ }
-  claim before io.rename(from, to) {
-    from == part_path(old @folder, old @name) and to == spare_path(old @folder, old @name)
+  claim if succeeds { @size == 0 and Folder.rename returned _ }
+  claim before Folder.rename(_, from, to) {
+    from == part_name(old @name) and to == spare_name(old @name)
   }
 
-  claim never uses files except [io.rename, io.sync_parent, open_part]
+  claim never uses files except [files.read, Folder.rename, Folder.sync, open_part]
+
+  @expect_at(part_name(@name))
 
   // Its bytes needn't be durable, since they're only copied if their checksums match.
-  io.rename(part_path(@folder, @name), spare_path(@folder, @name), durable: false)
-  io.sync_parent(spare_path(@folder, @name))
-  @file = open_part(@folder, @name)
+  @folder.rename(part_name(@name), spare_name(@name), durable: false)
+  @sync_folder()
+  @file = open_part(@into, @folder, @name)
   @size = 0
 }
 
@@ -227,9 +259,20 @@ fn Draft.clear(edit self) {
     }
   }
 
+  @expect_at(part_name(@name))
   @file.resize(0)
-  @file.sync()
+  @sync()
   @size = 0
+}
+
+// A sync fails with `missing` if the file has lost its last name.
+fn Draft.sync(self) {
+  @file.sync() catch io.Error { reason: :missing, .. } { fail Moved {} }
+}
+
+// A folder that the member may not list can't be synced, and a durable rename would skip it too.
+fn Draft.sync_folder(self) {
+  @folder.sync() catch io.Error { reason: :unsupported, .. } {}
 }
 
 pub fn Draft.append(edit self, piece: [u8]) {
@@ -239,7 +282,8 @@ pub fn Draft.append(edit self, piece: [u8]) {
 }
 
 // Reads the file back, so that the check covers what's really there.
-pub fn Draft.digest(self) -> Digest {
+pub fn Draft.digest(edit self) -> Digest {
+  @checked = @file.stat()
   var hash = Sha256()
   @file.read_with(chunk => {
     if not tasks.yield_now() { fail EndReason.aborted }  // A heartbeat couldn't be sent.
@@ -252,27 +296,48 @@ pub fn Draft.digest(self) -> Digest {
 // Replaces the old copy in one step, and keeps its permissions.
 pub fn Draft.install(take self, replaced: OldCopy) {
   claim before io.File.sync {
-    io.remove(label_path(@folder, @name), durable: true) returned _
+    Folder.remove(_, label_name(@name), durable: true) returned _
   }
 
-  claim before io.rename { io.remove(spare_path(@folder, @name), _) returned _ }
+  claim before Folder.rename { Folder.remove(_, spare_name(@name), _) returned _ }
 
   // What's renamed is the draft, once that very file is synced, and it takes the old copy's name.
-  claim before io.rename(from, to) {
-    from == part_path(@folder, @name)
-      and to == final_path(@folder, @name)
+  claim before Folder.rename(_, from, to) {
+    from == part_name(@name)
+      and to == @name
       and any io.File.sync(synced) returned _ { synced.name == old @file.name }
   }
 
-  Draft { folder, name, file, .. } = take self
+  // After the last sync, that name is found to have the file as it was when it was checked.
+  claim before Folder.rename(_, from) {
+    after io.File.sync returned _ {
+      Draft.expect_at(_, from) returned _ and any io.File.stat returned now { @checked == now }
+    }
+  }
 
-  io.remove(spare_path(folder, name), durable: false)  // The next removal syncs the folder.
+  // It only succeeds if the file is then found where the member asked for it.
+  claim if succeeds {
+    Folder.rename returned _
+      and after Folder.rename returned _ { Draft.expect_at(_, @name) returned _ }
+  }
+
+  part = part_name(@name)
+  @expect_at(part)
+  @folder.remove(spare_name(@name), durable: false)  // The next removal syncs the folder.
 
   // The label goes before the sync. After a failed sync, a draft still reads back whole though it
   // may never reach the disk, so no later run may resume it.
-  io.remove(label_path(folder, name))
-  file.sync()
-  if replaced.file is some(old_file) { _ = file_details.copy_permissions(old_file, file) }
-  file.close()
-  io.rename(part_path(folder, name), final_path(folder, name))
+  @folder.remove(label_name(@name))
+  @sync()
+  if replaced.file is some(old_file) {
+    _ = file_details.copy_permissions(old_file, @file)
+    @sync()
+  }
+
+  // A rename can only go by name, so nothing slow may come between it and these checks.
+  @expect_at(part)
+  if @checked != @file.stat() { fail Moved {} }
+  @folder.rename(part, @name, durable: false)
+  @expect_at(@name)
+  @sync_folder()
 }

@@ -59,17 +59,17 @@ pub fn main() -> u8 {
 fn fetch(
   server: Peer,
   token: Secret,
-  folder: Path,
+  into: Path,
   name: FileName,
   preferred: Coding,
   limit: Limit?,
   edit traffic: Traffic,
 ) -> Offer {
   claim before Draft.install { last download.complete returned _ }
-  claim never uses io.rename except [Draft.install, Draft.set_aside]
+  claim never uses io.Folder.rename except [Draft.install, Draft.set_aside]
   claim never uses files except [
     files.read,
-    io.make_folders,
+    io.Folder.open_or_create,
     io.lock,
     draft.open,
     download.complete,
@@ -80,9 +80,9 @@ fn fetch(
   claim before Throttle.new(given) { given == limit }
   claim never uses Connection.send except [Throttle.send, Throttle.send_line, heartbeat.beat]
 
-  io.make_folders(folder)
-  _lock = io.lock("{folder}/.{name}.lock")  // Two runs for one file take turns.
-  var next = draft.open(folder, name)
+  folder = io.Folder.open_or_create(into)
+  _lock = io.lock("{into}/.{name}.lock")  // Two runs for one file take turns.
+  var next = draft.open(into, folder, name)
   var retries = Backoff(max_attempts: 12, first_delay, max_delay: 1m)
   var progress = Progress(), coding = preferred
   loop {
