@@ -1,14 +1,16 @@
 #!/usr/bin/env python3
 """Does what a member might do to the folder that the built fetch is working in."""
+import os
 import random
 import signal
 import subprocess
 import time
 from concurrent.futures import ThreadPoolExecutor
 
-from harness import finish, new_home, publish, run_tests, start_fetch
+from harness import fetch, finish, new_home, publish, run_tests, start_fetch
 
 OLD, NEW = (random.Random(seed).randbytes(2_000_000) for seed in (1, 2))
+HALF_NEW = NEW[:1_000_000] + OLD[:1_000_000]
 
 
 def folder_with(old_copy):
@@ -63,6 +65,48 @@ def test_a_moved_folder_or_draft_leaves_every_old_copy():
     ]
     with ThreadPoolExecutor() as pool:
         list(pool.map(lambda trial: move_during_a_refresh(*trial), trials))
+
+
+def mode_of(path):
+    return path.stat().st_mode & 0o777
+
+
+def build_until(copies, condition):
+    run = start_fetch(copies, "--limit=200000", "db")
+    wait_until(condition)
+    stop(run)
+
+
+def test_a_failed_run_leaves_no_open_draft_for_a_private_copy():
+    for had_old_copy in True, False:
+        copies = folder_with(HALF_NEW) if had_old_copy else new_home()
+        publish(NEW)
+        os.remove("files/db")
+        assert fetch(copies).exit_code == 1
+
+        (copies / "db").write_bytes(HALF_NEW)
+        (copies / "db").chmod(0o600)
+        publish(NEW)
+        build_until(copies, lambda: size_of(copies / ".db.part") > 0)
+        assert mode_of(copies / ".db.part") == 0o600
+
+
+def test_a_draft_and_a_spare_become_private_and_keep_their_bytes():
+    copies = folder_with(HALF_NEW)
+    (copies / "db").chmod(0o644)
+    draft, spare = copies / ".db.part", copies / ".db.spare"
+    publish(NEW)
+    build_until(copies, lambda: size_of(draft) > 1_100_000)
+    publish(OLD[1_000_000:] + NEW)
+    build_until(copies, lambda: spare.exists() and size_of(draft) > 0)
+
+    built, set_aside = draft.read_bytes(), spare.read_bytes()
+    (copies / "db").chmod(0o600)
+    build_until(copies, lambda: size_of(draft) > len(built))
+    assert mode_of(draft) == mode_of(spare) == 0o600
+    assert draft.read_bytes().startswith(built) and spare.read_bytes() == set_aside
+    finish(copies)
+    assert mode_of(copies / "db") == 0o600
 
 
 run_tests(globals())
