@@ -1,8 +1,10 @@
 #!/usr/bin/env python3
 """Does what a member might do to the folder that the built fetch is working in."""
+import errno
 import os
 import random
 import signal
+import struct
 import subprocess
 import time
 from concurrent.futures import ThreadPoolExecutor
@@ -107,6 +109,29 @@ def test_a_draft_and_a_spare_become_private_and_keep_their_bytes():
     assert draft.read_bytes().startswith(built) and spare.read_bytes() == set_aside
     finish(copies)
     assert mode_of(copies / "db") == 0o600
+
+
+def test_a_user_whom_an_access_list_shuts_out_cannot_read_the_draft():
+    copies = folder_with(HALF_NEW)
+    (copies / "db").chmod(0o644)
+    draft = copies / ".db.part"
+    publish(NEW)
+    build_until(copies, lambda: size_of(draft) > 0)
+
+    # This is `setfacl -m u:1234:-`, which leaves the mode as it is.
+    entries = [(1, 6, -1), (2, 0, 1234), (4, 4, -1), (16, 4, -1), (32, 4, -1)]
+    acl = struct.pack("<i", 2) + b"".join(struct.pack("<hhi", *entry) for entry in entries)
+    try:
+        os.setxattr(copies / "db", "system.posix_acl_access", acl)
+    except OSError as error:
+        assert error.errno == errno.ENOTSUP
+        return print("not run, since this disk has no access lists")
+
+    built = size_of(draft)
+    build_until(copies, lambda: size_of(draft) > built)
+    assert mode_of(draft) == 0o600
+    finish(copies)
+    assert os.getxattr(copies / "db", "system.posix_acl_access") == acl
 
 
 run_tests(globals())

@@ -799,3 +799,65 @@ test "Ctrl-C or a shutdown during the last step doesn't lose the download" {
     expect_refreshed(client, "new")
   })
 }
+
+type Id = Int where 0 <= it <= 2  // fetch runs as 0.
+type Rights = Int where 0 <= it <= 7
+data Permissions { user: Id, group: Id, is_read_only: Bool, for_group: Rights, for_others: Rights }
+data Change { permissions: Permissions, is_killed: Bool, is_new_version: Bool }
+
+fn set_permissions(path: Path, given: Permissions) {
+  main_host()
+    .run_function(() => file_details.chown(path, given.user, given.group) catch e { panic("{e}") })
+
+  for_owner = if given.is_read_only { 0o400 } else { 0o600 }
+  set_mode(path, for_owner + given.for_group * 8 + given.for_others)
+}
+
+fn may_read(path: Path, user: Int, groups: [Int]) -> Bool {
+  found = main_host()
+      .run_function(() => file_details.metadata(path, follow: false) catch e { panic("{e}") })
+    else return false
+
+  bit = if user == found.user { 0o400 } else if groups.has(found.group) { 0o040 } else { 0o004 }
+  (found.mode & bit) != 0
+}
+
+fn expect_as_private_as_old_copy(hidden: Path) {
+  expect ((mode_of(hidden) else 0) & ~0o200 & ~(mode_of("copies/db") else 0)) == 0
+  for user in 1..=3 {
+    for memberships in 0..8 {
+      groups = [0, 1, 2].filter(group => ((memberships >> group) & 1) == 1)
+      expect may_read("copies/db", user, groups) or not may_read(hidden, user, groups)
+    }
+  }
+}
+
+test "whoever can't read the old copy as a connection begins can't read what it builds, or the spare" (
+  changes: [Change; 3],
+) {
+  set_time_limit(120s)
+  with_client(first_run => {
+    var client = first_run, version = 0, draft = "", spare = ""
+    for change in changes {
+      set_permissions("copies/db", change.permissions)
+      if change.is_killed { client.signal(:kill) }
+      close("server")
+      if change.is_killed { client = start_fetch() }
+      _ = send("", 61s)
+
+      if change.is_new_version and draft != "" {
+        version += 1
+        _ = restart_by(offer_line("version {version}"))
+        if draft.size >= spare.size { spare = draft }
+        draft = ""
+      }
+
+      expect offer("version {version}") == "from {draft.size}\n"
+      _ = send("copy 1 1 0\n")
+      draft.add("o")
+      expect read_file("copies/.db.part") == draft
+      expect (read_file("copies/.db.spare") else "") == spare
+      for kind in ["part", "spare"] { expect_as_private_as_old_copy("copies/.db.{kind}") }
+    }
+  })
+}
