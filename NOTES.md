@@ -14,6 +14,7 @@ None.
 8. Compression only changes the cost. What I unpack is exactly the script, with the file's own bytes, and compressing never makes what a connection brings me more than 0.1% plus 1 KB longer.
 9. With `--limit N`, at most N × (S + 1) bytes go each way in any stretch of S seconds, whatever pauses and however often `fetch` reconnects.
 10. The limit never changes the file that I end up with.
+11. `fetch` never makes my old copy's bytes readable by someone who couldn't read it when the connection began.
 
 ## Other rules
 - A member is whoever has a token that the operator listed, and every member may fetch every file.
@@ -42,11 +43,12 @@ None.
 - After a drop or a stop, the rounds carry on from the last whole checksum that reached the server, in the same attempt. The server repeats its own searching.
 - If a new version is renamed into place, open connections finish the old one. A download that resumes after that is of the new one.
 - After a new version, a failed check or a killed last step, the draft is set aside as the spare, `.NAME.spare`, and is searched along with the old copy. So is a draft that's too long or has a damaged label. Copies from the spare count as saved. The literal attempt copies nothing, so a second failed check costs the whole file.
-- There's one spare. A draft that's shorter than it is emptied and not searched, unless it's a whole one that failed its check. The spare keeps the draft's permissions, is never written to, and is removed in the last step. A link in its place is ignored.
+- There's one spare. A draft that's shorter than it is emptied and not searched, unless it's a whole one that failed its check. The spare is never written to, and is removed in the last step. A link in its place is ignored.
 - `fetch` connects again after setting a draft aside. If it has a draft and is asked for checksums, it first takes one more connection to learn which version is served, which costs the server a pass over the file.
 - A file that's written in place ends the sessions that are reading it, and `fetch` tries again. So does any other change that ends a ticket, as long as the file still has its name. `fetch` keeps what it has built if the bytes are the same.
 - `fetch` gives up after 12 connections in a row without progress, waiting up to a minute between them. It exits with 1 then or on any other failure, and with 2 for a bad option or no token.
 - Progress is leaving new bytes in the draft, or being asked for checksums further on than ever before in this run. Bytes that fail their check aren't progress, and a connection that only learns the version isn't counted either way. Rounds that begin again are repeats until they pass that point, even for a changed old copy, unless a draft was given up for a new version. Once the draft has been begun again 12 times without outgrowing the run's longest, building it is no longer progress.
 - `fetch` needs room for the old copy, the new one and the spare. It builds in `.NAME.part`, with `.NAME.label` beside it, and the draft has the old copy's permissions from the start. A draft that's a link, or has a second name, is removed and begun again. Two runs for one file take turns by `.NAME.lock`, which stays. If that's removed, the second still waits while the first has the same draft open.
 - A run works in the folder that `--into` named when it began. If that or the draft is moved or replaced, it notices at its next connection, its next offer or its last step, and not while a script is arriving. Moving them back before then does no harm.
+- Before each connection, the draft and the spare lose any right that the old copy doesn't grant, but for their owner's right to write. They never gain one until the last step. If their group isn't the old copy's, they keep only what it grants to everyone, and if either side has an access list, only their owner's rights. A spare that has to change and has a second name is copied first.
 - `fetch` ignores Ctrl-C, SIGTERM and a hangup during its last step, which syncs the finished file and renames it. If that step fails or is killed, the next run searches the finished draft.

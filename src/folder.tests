@@ -179,3 +179,60 @@ test "a folder that the member may write to but not list will do" {
     expect_to_finish()
   })
 }
+
+fn mode_of(path: Path) -> Int? {
+  home()
+    .run_function(() => file_details.metadata(path, follow: false) catch e { panic("{e}") })?.mode
+}
+
+test "making the spare private changes no file that it's linked to" {
+  with_folder(() => {
+    home().write_file("copies/other", "other rows")
+    is_hard = each(true, false)
+    at_home(() => {
+      file_details.chmod("copies/db", 0o600)
+      if is_hard {
+        file_details.make_hard_link("copies/other", "copies/.db.spare")
+      } else {
+        file_details.make_symlink("other", "copies/.db.spare")
+      }
+    })
+
+    run = start_fetch(" --limit 1000")
+    wait(1s)
+    expect contents_of("copies/.db.spare") == "other rows".bytes
+      and mode_of("copies/other") == 0o644
+    expect not is_hard or mode_of("copies/.db.spare") == 0o600
+    expect run.wait_for_exit(1m) == 0 and home().read_file("copies/other") == "other rows"
+  })
+}
+
+test "whatever fails, nothing is added to a draft that's more open than the old copy" {
+  set_time_limit(120s)
+  with_folder(() => {
+    home().write_file("copies/.db.part", "")
+    at_home(() => {
+      file_details.chmod("copies/db", 0o600)
+      io.sync_tree(".")
+    })
+
+    _ = simulate(() => start_fetch().wait_for_exit(1h))
+    if contents_of("copies/.db.part") is some(draft) and not draft.is_empty() {
+      expect mode_of("copies/.db.part") == 0o600
+    }
+
+    expect_to_finish()
+    expect mode_of("copies/db") == 0o600
+  })
+}
+
+test "if the disk ignores a change of mode, nothing is added to the draft" {
+  with_folder(() => {
+    at_home(() => file_details.chmod("copies/db", 0o600))
+    home().edit_disk(disk => { disk.fixed_mode = 0o644 })
+    home().write_file("copies/.db.part", "")
+    run = start_fetch()
+    expect run.wait_for_exit(1m) == 1 and run.stderr().contains(".db.part")
+    expect home().read_file("copies/.db.part") == "" and all_copies() == [old_db()]
+  })
+}

@@ -5,12 +5,12 @@ import io { Folder }
 import sha256 { Sha256 }
 import system { FileTime }
 import tasks
+import unix { Process }
 import server/listener { EndReason }
 import /share/protocol { Digest, FileName, Offer, Ticket }
+import ./access { Access, owner_may_write }
 import ./basis { Basis }
 import ./old_copy { OldCopy }
-
-const owner_may_write = 0o200
 
 // Says which file a draft is the start of. How far it has got is just its size. If a power cut
 // leaves wrong bytes in it, the final check finds them.
@@ -80,15 +80,51 @@ fn Draft.expect_at(self, name: Str) {
   if not is_there { fail Moved {} }
 }
 
+// Call this before each connection. It makes the draft and the spare as private as the old copy.
 pub fn Draft.open_basis(self) -> Basis {
+  claim if succeeds and result.old_copy.file is not none {
+    Draft.restrict(_, part_name(@name), _) returned _
+      and (Draft.has_spare returned false or Draft.restrict(_, spare_name(@name), _) returned _)
+  }
+
+  claim never uses files except [files.read, Draft.restrict]
+
   @expect_at(part_name(@name))
-  Basis { spare: @open_spare(), old_copy: old_copy.open("{@into}/{@name}") }
+  copied = old_copy.open("{@into}/{@name}")
+  if copied.file is some(old_file) {
+    allowed = access.of(old_file)
+    @restrict(part_name(@name), allowed)
+    if @has_spare() { @restrict(spare_name(@name), allowed) }
+  }
+
+  Basis { spare: @open_spare(), old_copy: copied }
+}
+
+// A file that's private enough isn't touched, since any change to the spare ends its ticket.
+fn Draft.restrict(self, name: Str, allowed: Access) {
+  file = @folder.open(name)
+  found = access.of(file)
+  wanted = found.narrowed_to(allowed, Process.user())
+  if wanted == found { return }
+
+  // A spare with a second name may be any other file, whose mode isn't fetch's to change.
+  if name == spare_name(@name) and file_details.metadata_of(file).links > 1 {
+    @folder.save_with(name, durable: false, write => file.read_with(chunk => write(chunk)))
+  }
+
+  new_owner: Int? = if wanted.user == found.user { none } else { wanted.user }
+  file_details.set_metadata(@folder, name, mode: wanted.mode, user: new_owner)
+
+  // Some disks ignore a change of mode, and report no error.
+  now = access.of(@folder.open(name))
+  if now.narrowed_to(allowed, Process.user()) != now { fail @folder.error(name, :denied) }
 }
 
 // A link is nothing that fetch set aside, so it isn't read.
+fn Draft.has_spare(self) -> Bool { @folder.stat(spare_name(@name))?.kind == :file }
+
 fn Draft.open_spare(self) -> OldCopy {
-  is_file = @folder.stat(spare_name(@name))?.kind == :file
-  if is_file { old_copy.open("{@into}/{spare_name(@name)}") } else { old_copy.missing() }
+  if @has_spare() { old_copy.open("{@into}/{spare_name(@name)}") } else { old_copy.missing() }
 }
 
 // A draft has the old copy's permissions from the start, except that its owner may write to it.

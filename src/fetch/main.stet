@@ -72,9 +72,15 @@ fn fetch(
     io.Folder.open_or_create,
     io.lock,
     draft.open,
+    Draft.open_basis,
     download.complete,
     Draft.install,
   ]
+
+  // The old copy's permissions are applied afresh for each connection.
+  claim before connect_once {
+    Draft.open_basis returned _ and after connect_once failed _ { Draft.open_basis returned _ }
+  }
 
   // Each connection has the member's limit, and only heartbeats are sent without it.
   claim before Throttle.new(given) { given == limit }

@@ -832,7 +832,7 @@ fn expect_as_private_as_old_copy(hidden: Path) {
   }
 }
 
-test "whoever can't read the old copy as a connection begins can't read what it builds, or the spare" (
+test "whoever can't read the old copy as a connection begins can't read the draft or the spare" (
   changes: [Change; 3],
 ) {
   set_time_limit(120s)
