@@ -40,6 +40,9 @@ pub fn Throttle.send(edit self, edit connection: Connection, bytes: [u8]) {
     @ahead == old @ahead + bytes.size - Throttle.read_receipt.calls.size * piece_size(given)
   }
 
+  // It may stop anywhere in a message, where an error would be taken for more of it.
+  claim if fails { fails :aborted }
+
   limit = @limit() else return @send_piece(edit connection, bytes)
   var rest = bytes
   while not rest.is_empty() {

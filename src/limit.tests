@@ -1,6 +1,7 @@
 // These tests time the real programs under a limit, on a line that may pause or drop.
 import server/scenarios {
-  HostProcess, Reply, TestHost, becomes_true, close, host, listen_at, wait, write_bytes,
+  HostProcess, Reply, TestHost, becomes_true, close, host, kill, listen_at, send_sigterm, start,
+  wait, write_bytes,
 }
 import /share/protocol { Coding, Limit }
 import ./fetch/main as client
@@ -57,7 +58,7 @@ test "any limit gives the same file and script, at nearly that speed" (
 ) {
   set_time_limit(120s)
   with_files(old_db(), new_db(), () => {
-    start = Clock.monotonic()
+    began = Clock.monotonic()
     limited = start_fetch(home(), coding, limit)
 
     // Another member isn't held up meanwhile.
@@ -66,7 +67,7 @@ test "any limit gives the same file and script, at nearly that speed" (
     expect unlimited.wait_for_exit(200ms) == 0
 
     _ = limited.wait_for_exit(1m)
-    elapsed = Clock.monotonic() - start
+    elapsed = Clock.monotonic() - began
     (sent, received) = traffic(limited)
     expect elapsed >= max(sent, received) * 1000 / limit * 1ms
     expect elapsed <= (sent + received) * 1000 / limit * 1ms + 200ms
@@ -103,11 +104,11 @@ fn Lane.pass_to(edit self, end: Str, is_paused: Bool) -> Reply {
 fn Lane.bytes(self) -> List<u8> { @crossed.flat_map(crossing => crossing.1) }
 
 fn Lane.expect_within(self, limit: Limit) {
-  for first, (start, _) in @crossed {
+  for first, (began, _) in @crossed {
     var total = 0
     for (end, bytes) in @crossed[first..] {
       total += bytes.size
-      expect total * 1000 <= limit * (end - start + 1s).ms()
+      expect total * 1000 <= limit * (end - began + 1s).ms()
     }
   }
 }
@@ -226,5 +227,48 @@ test "whatever fails, a run with a limit leaves the old file or the new one" {
     expect found == copy file or (result.exit_code != 0 and found == copy old_copy)
     expect home().run_command(command, program: "fetch").exit_code == 0
     expect home().read_file_bytes("copies/db") == copy file
+  })
+}
+
+type StopTurns = Int where 0 <= it <= 55
+
+test "however and whenever the server stops, fetch carries on, and builds no wrong byte" (
+  coding: Coding,
+  turns: StopTurns,
+  pause: Pause,
+  paused_turns: Turns,
+  is_killed: Bool,
+) {
+  set_time_limit(120s)
+
+  // Its questions and its last insert are each longer than the server may send ahead.
+  old_copy = noise(1, 96 * 2048)
+  file = changed(old_copy) + noise(2, 3000)
+  with_files(old_copy, file, () => {
+    listen_at("near end", 9000)
+    run = start_fetch(home(), coding, 1500, port: 9000)
+    var tunnel = Tunnel {}
+    while not tunnel.is_connected { tunnel.carry() }
+    for _ in 0..turns { tunnel.carry() }
+    for _ in 0..paused_turns { tunnel.carry(pause) }
+    if not tunnel.is_connected {
+      expect run.wait_for_exit(1s) == 0  // It was done before the stop.
+      return
+    }
+
+    if is_killed { kill() } else { send_sigterm() }
+    start([])
+
+    // The line goes on, and brings all that the server had sent before it ends.
+    last_words = write_bytes("far end", "", 1s)
+    tunnel.down.waiting.append(last_words.bytes())
+    if not tunnel.down.pass_to("near end", false).is_closed() { close("near end") }
+    expect last_words.is_closed()
+    expect file.starts_with(home().read_file_bytes("copies/.db.part") else [])
+
+    tunnel = Tunnel {}
+    while run.exit_code() is none { tunnel.carry() }
+    expect run.exit_code() == 0 and home().read_file_bytes("copies/db") == file
+    expect not run.stderr().contains("the final check failed")
   })
 }

@@ -610,3 +610,23 @@ test "a limit comes once, right after hello" {
     expect send("a", "hello {token}\n{lines}fetch 0 - a poem\n") == "error bad_request\n"
   })
 }
+
+type Receipts = Int where 0 <= it <= 20
+type Milliseconds = Int where 0 <= it <= 1500
+
+test "a server that stops partway through a script sends no error" (
+  is_compressed: Bool,
+  receipts: Receipts,
+  delay: Milliseconds,
+) {
+  with_server(() => {
+    write_file("files/db", noise(1, 3000))
+    option = if is_compressed { "compress deflate\n" } else { "" }
+    _ = exchange("a", "hello {token}\nlimit 1000\n{option}fetch 0 - db\n")
+    early = write_bytes("a", "+\n+\nfrom 0\n" + "+\n".repeat(receipts), 10ms)
+    wait(delay * 1ms)
+    send_sigterm()
+    late = write_bytes("a", "", 5s)
+    expect late.is_closed() and not concat([early.bytes(), late.bytes()]).contains("error")
+  })
+}

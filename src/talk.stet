@@ -388,6 +388,9 @@ fn receive(edit connection: Connection) -> Request {
 }
 
 pub fn send_goodbye(socket: net.Conn, reason: EndReason) {
+  // These may come in the middle of a message.
+  claim if reason is :aborted | :stopped(_) { Net.write never called }
+
   refusal: Refusal = match reason {
     :full | :draining => :busy
     :too_long => :bad_request

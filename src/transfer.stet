@@ -61,6 +61,9 @@ pub fn send_instructions(
     }
   }
 
+  // No error follows a beginning, since the server has no last words after `aborted`.
+  claim if fails { fails :aborted }
+
   // Nothing is sent that this outbox leaves out, and no write makes `holds` false.
   claim never uses network.io except [Outbox.add, Outbox.flush]
   claim Outbox.new never called
