@@ -15,6 +15,7 @@ None.
 9. With `--limit N`, at most N × (S + 1) bytes go each way in any stretch of S seconds, whatever pauses and however often `fetch` reconnects.
 10. The limit never changes the file that I end up with.
 11. `fetch` never makes my old copy's bytes readable by someone who couldn't read it when the connection began.
+12. Stopping the server never puts a wrong byte into my download. It's just a lost connection, and an error never comes in the middle of a line, an insert or a packet.
 
 ## Other rules
 - A member is whoever has a token that the operator listed, and every member may fetch every file.

@@ -76,7 +76,7 @@ A server from before limits answers `error bad_request`. A ticket works with any
 ## Silence and errors
 Each end gives up after 60 seconds of silence, except that the server waits 10 minutes for checksums, and each end waits as long for the other to read. After `hello`, an end that's busy may send empty lines before any line, and the other ignores them. The server also sends them while checksums are arriving.
 
-In place of any line, the server may send `error REASON`, and close the connection. If it has to stop in the middle of an insert, it just cuts the connection.
+In place of any line, the server may send `error REASON`, and close the connection. If it has to stop in the middle of a line, an insert or a packet, or while it waits for a receipt, it just cuts the connection.
 
 | Reason | Meaning |
 |-|-|

@@ -96,7 +96,8 @@ fn Throttle.read_receipt(edit self, edit connection: Connection, limit: Limit) {
   }
 
   loop {
-    line = connection.read_line(protocol.max_line_size)
+    // The listener takes a read for the end of a message, and would let an error follow it.
+    line = connection.read_line(protocol.max_line_size) catch _ { fail EndReason.aborted }
     @consumed += line.size + if connection.had_crlf { 2 } else { 1 }
     if line == receipt.bytes { break }
     if not line.is_empty() { fail EndReason.aborted }
@@ -117,7 +118,7 @@ fn Throttle.send_piece(edit self, edit connection: Connection, piece: [u8]) {
 
   @wait_to_spend(piece.size)
   @sent = proof_only(@sent + piece)
-  connection.send(piece)
+  connection.send(piece) catch _ { fail EndReason.aborted }
   if @allowance is not none { connection.flush() }  // Pieces that were held back would be a burst.
 }
 

@@ -49,6 +49,7 @@ pub fn Outbox.add(edit self, edit connection: Connection, bytes: [u8]) {
   claim if succeeds { @taken() == (old self).taken() + bytes }
   claim @taken().is_prefix_of((old self).taken() + bytes)
   claim @coding == old @coding
+  claim if fails { fails :aborted }
   claim never uses Connection.send except [Outbox.send_plain, Outbox.fill_packets]
 
   if @coding is :plain {
@@ -94,6 +95,7 @@ fn Outbox.fill_packets(edit self, edit connection: Connection, bytes: [u8]) {
 pub fn Outbox.flush(edit self, edit connection: Connection) {
   claim @sent == (old self).taken() and @held.is_empty()
   claim if succeeds { Outbox.send_held returned _ }
+  claim if fails { fails :aborted }
   claim never uses Connection.send except [Outbox.send_held]
 
   @send_held(edit connection)
