@@ -134,4 +134,24 @@ def test_a_user_whom_an_access_list_shuts_out_cannot_read_the_draft():
     assert os.getxattr(copies / "db", "system.posix_acl_access") == acl
 
 
+def test_a_group_can_share_a_folder():
+    """The tests have one user, so this looks at what the lock's permissions would let another do."""
+    publish(NEW)
+    for is_together in False, True:
+        copies = new_home()
+        copies.chmod(0o2775)
+        runs = []
+        for _ in range(2):
+            runs.append(start_fetch(copies, "db", umask=0o002))
+            assert is_together or runs[-1].wait(30) == 0
+
+        assert sorted(run.communicate(timeout=30)[0].splitlines()[0] for run in runs) == [
+            "db: 2,000,000 bytes, 0 saved, 1 instruction",
+            "db: 2,000,000 bytes, 2,000,000 saved, 1 instruction",
+        ]
+        assert [run.returncode for run in runs] == [0, 0] and (copies / "db").read_bytes() == NEW
+        assert sorted(os.listdir(copies)) == [".db.lock", "db"]
+        assert mode_of(copies / ".db.lock") == 0o660 and mode_of(copies / "db") == 0o664
+
+
 run_tests(globals())
