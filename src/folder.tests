@@ -1,7 +1,7 @@
 // These tests do what a member might to the folder that the real client is working in.
 import file_details
 import io
-import server/scenarios { HostProcess, TestHost, host, wait }
+import server/scenarios { HostProcess, TestHost, host, wait, write_file }
 import ./fetch/main as client
 import ./helpers { noise }
 import ./main
@@ -234,5 +234,70 @@ test "if the disk ignores a change of mode, nothing is added to the draft" {
     run = start_fetch()
     expect run.wait_for_exit(1m) == 1 and run.stderr().contains(".db.part")
     expect home().read_file("copies/.db.part") == "" and all_copies() == [old_db()]
+  })
+}
+
+type Id = Int where 0 <= it <= 2  // 0 is root.
+
+// Whether a mode gives this user all of these rights.
+fn grants(path: Path, rights: Int, user: Int, groups: [Int]) -> Bool {
+  found = home()
+      .run_function(() => file_details.metadata(path, follow: false) catch e { panic("{e}") })
+    else panic("it's missing")
+
+  shift = if user == found.user { 6 } else if groups.has(found.group) { 3 } else { 0 }
+  ((found.mode >> shift) & rights) == rights
+}
+
+test "whoever may write in the folder may take the lock that another user left" (
+  owner: Id,
+  group: Id,
+  first_user: Id,
+  first_group: Id,
+) {
+  set_time_limit(120s)
+  with_folder(() => {
+    mode = each(0o700, 0o755, 0o770, 0o775, 0o2775, 0o777)
+    umask = each(0o002, 0o022)
+    at_home(() => {
+      io.remove("copies/db")
+      file_details.chown("copies", owner, group)
+      file_details.chmod("copies", mode)
+    })
+
+    if first_user != 0 and not grants("copies", 0o3, first_user, [first_group]) { return }
+    home().edit_disk(disk => {
+      disk.user = first_user
+      disk.group = first_group
+      disk.default_umask = umask
+    })
+
+    expect_to_finish()
+    for user in 1..=3 {
+      for memberships in 0..8 {
+        groups = [0, 1, 2].filter(id => ((memberships >> id) & 1) == 1)
+        may_lock = grants("copies/.db.lock", 0o6, user, groups)
+        expect may_lock or not grants("copies", 0o3, user, groups)
+
+        // In a folder of one's own, nobody else can hold it.
+        expect (mode & 0o022) != 0
+          or user == owner
+          or not grants("copies/.db.lock", 0o4, user, groups)
+      }
+    }
+  })
+}
+
+test "runs for one file take turns, and a run for another doesn't wait" {
+  with_folder(() => {
+    at_home(() => file_details.chmod("copies", 0o2775))
+    write_file("files/notes", "a note")
+    runs = [start_fetch(" --limit 1000"), start_fetch(" --limit 1000")]
+    wait(500ms)
+    command = "TOKEN={token} --server server:8090 --into link notes"
+    expect home().start_command(command, program: "fetch").wait_for_exit(500ms) == 0
+
+    expect runs.all(run => run.wait_for_exit(1m) == 0) and all_copies() == [new_db()]
+    expect runs.count(run => run.stdout().contains(" 1,024 saved")) == 1
   })
 }
