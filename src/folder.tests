@@ -301,3 +301,37 @@ test "runs for one file take turns, and a run for another doesn't wait" {
     expect runs.count(run => run.stdout().contains(" 1,024 saved")) == 1
   })
 }
+
+test "a disk without permissions will do" {
+  with_folder(() => {
+    at_home(() => {
+      io.remove("copies/db")
+      file_details.chmod("copies", 0o777)
+    })
+
+    home().edit_disk(disk => { disk.fixed_mode = 0o777 })
+    expect_to_finish()
+  })
+}
+
+test "two users of a group refresh one file in turn" {
+  with_folder(() => {
+    at_home(() => {
+      io.remove("copies/db")
+      file_details.chown("copies", 0, 9)
+      file_details.chmod("copies", 0o2775)
+    })
+
+    for (user, saved) in [(1, "0"), (2, "3,008")] {
+      home().edit_disk(disk => {
+        disk.user = user
+        disk.group = user
+        disk.default_umask = 0o002
+      })
+
+      run = start_fetch()
+      expect run.wait_for_exit(1m) == 0 and run.stdout().contains(" {saved} saved")
+      expect grants("copies/db", 0o6, 3, [9]) and grants("copies/.db.lock", 0o6, 3, [9])
+    }
+  })
+}

@@ -13,6 +13,7 @@ import ./basis { Basis }
 import ./download { Restart }
 import ./draft { Draft }
 import ./link { Link, PlainOnly }
+import ./lock
 import ./progress { Progress }
 import ./traffic { Traffic }
 
@@ -70,7 +71,7 @@ fn fetch(
   claim never uses files except [
     files.read,
     io.Folder.open_or_create,
-    io.lock,
+    lock.wait_for_turn,
     draft.open,
     Draft.open_basis,
     download.complete,
@@ -87,7 +88,7 @@ fn fetch(
   claim never uses Connection.send except [Throttle.send, Throttle.send_line, heartbeat.beat]
 
   folder = io.Folder.open_or_create(into)
-  _lock = io.lock("{into}/.{name}.lock")  // Two runs for one file take turns.
+  _lock = lock.wait_for_turn(into, folder, name)
   var next = draft.open(into, folder, name)
   var retries = Backoff(max_attempts: 12, first_delay, max_delay: 1m)
   var progress = Progress(), coding = preferred
