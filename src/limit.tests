@@ -272,3 +272,48 @@ test "however and whenever the server stops, fetch carries on, and builds no wro
     expect not run.stderr().contains("the final check failed")
   })
 }
+
+// Pauses the way down, and the way up too unless `is_up_moving`. The tunnel goes on accepting
+// connections, and keeps their bytes even after fetch has hung up. Then they all cross at once.
+fn Tunnel.stand_still(edit self, time: Duration, is_up_moving: Bool) {
+  end = Clock.monotonic() + time
+  var held_up = List<u8>(), held_down = List<u8>()
+  while Clock.monotonic() < end {
+    near = write_bytes("near end", "", 5s)
+    @up.waiting.append(near.bytes())
+    @is_connected = near.end is not :refused
+    if is_up_moving and @is_connected {
+      @down.waiting.append(@up.pass_to("far end", is_paused: false).bytes())
+    }
+
+    if near.is_closed() {
+      // The server will still answer what was held for it.
+      @down.waiting.append(write_bytes("far end", @up.waiting, 1s).bytes())
+      held_up.extend(@up.waiting)
+      held_down.extend(@down.waiting)
+      @drop_far_end()
+    }
+  }
+
+  @up.crossed.push((Clock.monotonic(), held_up))
+  @down.crossed.push((Clock.monotonic(), held_down))
+}
+
+test "the lowest limit holds after a tunnel has stood still for eight minutes" {
+  set_time_limit(120s)
+  old_copy = noise(1, 512 << 10)
+  var file = copy old_copy
+  for offset in 2000..file.size by 4096 { file[offset] ^= 1 }
+  with_files(old_copy, file, () => {
+    listen_at("near end", 9000)
+    (run, began) = (start_fetch(home(), :compressed, 1000, port: 9000), Clock.monotonic())
+    var tunnel = Tunnel {}
+    while Clock.monotonic() - began < 2s { tunnel.carry() }
+    tunnel.stand_still(8m, is_up_moving: false)
+    while run.exit_code() is none { tunnel.carry() }
+
+    expect run.stdout().starts_with("db: 524,288 bytes, 516,096 saved, 257 instructions\n")
+    expect home().read_file_bytes("copies/db") == file
+    for lane in [tunnel.up, tunnel.down] { lane.expect_within(1000) }
+  })
+}
