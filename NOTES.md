@@ -1,6 +1,7 @@
 # Notes
 
 ## Open questions
+- May the limit's exception for opening lines cover the server's first reply too? Today it does. A tunnel that has stood still passes on each abandoned connection's request, and the server answers it like any other. README.md gives the largest total for each direction.
 - Should a lock follow a folder that's shared only after the lock was made? Today it doesn't, and has to be removed once, as README.md says. To follow by itself, it would have to be open to everyone from the start, so that any user of the machine could hold up a run.
 
 ## Rules that must always hold
@@ -12,7 +13,7 @@
 6. Only members get anything, and only files from the served folder.
 7. `fetch` never goes on for ever without getting further.
 8. Compression only changes the cost. What I unpack is exactly the script, with the file's own bytes, and compressing never makes what a connection brings me more than 0.1% plus 1 KB longer.
-9. With `--limit N`, at most N × (S + 1) bytes go each way in any stretch of S seconds, whatever pauses and however often `fetch` reconnects.
+9. With `--limit N`, at most N × (S + 1) bytes go each way in any stretch of S seconds, whatever pauses and however often `fetch` reconnects. The one exception is the lines that open each connection, which a paused tunnel can save up.
 10. The limit never changes the file that I end up with.
 11. `fetch` never makes my old copy's bytes readable by someone who couldn't read it when the connection began.
 12. Stopping the server never puts a wrong byte into my download. It's just a lost connection, and an error never comes in the middle of a line, an insert or a packet.

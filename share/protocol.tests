@@ -80,3 +80,17 @@ test "a name has at most 240 bytes, and no folder, leading dot or control byte" 
     expect FileName.of(name) is none
   }
 }
+
+test "the opening lines are no longer than README.md says" {
+  wanted = Wanted { name: "x".repeat(240), old_size: 2 * max_file_size, ticket: "a".repeat(32) }
+  token = "x".repeat(max_line_size - "hello ".size)
+  requests: List<Request> = [:hello(token), :limit(1_000_000_000), :compress, :fetch(wanted)]
+  expect requests.sum(request => request.line().size) == 94 + token.size + 240
+  expect 94 + token.size + 240 == 1352
+
+  // The longest first question has 16 runs, and takes three packets.
+  scheme = Scheme { seed: u64.max_value(), strong_size: 16 }
+  run = Run { offset: 2 * max_file_size, count: max_question_blocks }
+  expect Reply.checksums(scheme, 1 << 20, 16).line().size + 16 * Reply.run(run).line().size + 3 * 22
+    == 511
+}

@@ -92,12 +92,19 @@ test "the lowest limit causes no timeout, though a packet or an answer takes ove
 }
 
 // One direction of a tunnel, which takes at once whatever it's sent, as ssh does.
-type Lane { waiting: List<u8> = [], crossed: List<(MonotonicTime, List<u8>)> = [] }
+type Lane {
+  waiting: List<u8> = [],
+  excused: Size = 0,  // how many of those are opening lines that the limit doesn't cover
+  crossed: List<(MonotonicTime, List<u8>)> = [],
+}
 
 // Passes on all that's waiting, unless it's paused. Returns what that end sends meanwhile.
 fn Lane.pass_to(edit self, end: Str, is_paused: Bool) -> Reply {
   bytes = if is_paused { List<u8>() } else { replace(edit @waiting, []) }
-  if not bytes.is_empty() { @crossed.push((Clock.monotonic(), copy bytes)) }
+  if not bytes.is_empty() {
+    @crossed.push((Clock.monotonic(), copy bytes[replace(edit @excused, 0)..]))
+  }
+
   write_bytes(end, bytes, 100ms)
 }
 
@@ -126,8 +133,8 @@ fn Tunnel.carry(edit self, pause: Pause = :nothing) {
 
 fn Tunnel.drop_far_end(edit self) {
   close("far end")
-  @up.waiting = []
-  @down.waiting = []
+  @up = Lane { crossed: @up.crossed }
+  @down = Lane { crossed: @down.crossed }
   @is_connected = false
 }
 
@@ -273,11 +280,15 @@ test "however and whenever the server stops, fetch carries on, and builds no wro
   })
 }
 
+// What README.md allows one connection's opening lines.
+const max_opening_up = 94 + token.size + "db".size
+const max_opening_down = 511
+
 // Pauses the way down, and the way up too unless `is_up_moving`. The tunnel goes on accepting
 // connections, and keeps their bytes even after fetch has hung up. Then they all cross at once.
 fn Tunnel.stand_still(edit self, time: Duration, is_up_moving: Bool) {
   end = Clock.monotonic() + time
-  var held_up = List<u8>(), held_down = List<u8>()
+  var held_up = List<u8>(), held_down = List<u8>(), has_reconnected = false
   while Clock.monotonic() < end {
     near = write_bytes("near end", "", 5s)
     @up.waiting.append(near.bytes())
@@ -289,14 +300,26 @@ fn Tunnel.stand_still(edit self, time: Duration, is_up_moving: Bool) {
     if near.is_closed() {
       // The server will still answer what was held for it.
       @down.waiting.append(write_bytes("far end", @up.waiting, 1s).bytes())
-      held_up.extend(@up.waiting)
-      held_down.extend(@down.waiting)
+      if has_reconnected { @excuse_opening() }
+      held_up.extend(@up.waiting[@up.excused..])
+      held_down.extend(@down.waiting[@down.excused..])
       @drop_far_end()
+      has_reconnected = true
     }
   }
 
+  if has_reconnected { @excuse_opening() }
   @up.crossed.push((Clock.monotonic(), held_up))
   @down.crossed.push((Clock.monotonic(), held_down))
+}
+
+// A connection that's made during a pause may only get as far as its opening lines.
+fn Tunnel.excuse_opening(edit self) {
+  verbs = ["hello ", "limit ", "compress ", "fetch "]
+  expect @up.waiting.utf8_lossy().lines().all(line => verbs.any(verb => line.starts_with(verb)))
+  expect @up.waiting.size <= max_opening_up and @down.waiting.size <= max_opening_down
+  @up.excused = @up.waiting.size
+  @down.excused = @down.waiting.size
 }
 
 test "the lowest limit holds after a tunnel has stood still for eight minutes" {
@@ -315,5 +338,36 @@ test "the lowest limit holds after a tunnel has stood still for eight minutes" {
     expect run.stdout().starts_with("db: 524,288 bytes, 516,096 saved, 257 instructions\n")
     expect home().read_file_bytes("copies/db") == file
     for lane in [tunnel.up, tunnel.down] { lane.expect_within(1000) }
+  })
+}
+
+type Seconds = Int where 0 <= it <= 600
+data Standstill { turns: Turns, seconds: Seconds, is_up_moving: Bool }
+
+test "however long a tunnel stands still, only the opening lines go over the limit" (
+  limit: LowLimit,
+  coding: Coding,
+  standstills: [Standstill; 2],
+) {
+  set_time_limit(120s)
+  old_copy = noise(1, 96 * 2048)
+  file = changed(old_copy) + noise(2, 3000)
+  with_files(old_copy, file, () => {
+    listen_at("near end", 9000)
+    run = start_fetch(home(), coding, limit, port: 9000)
+
+    // With twelve minutes in all, fetch may rightly give up for lack of progress.
+    var tunnel = Tunnel {}, time_left = 10m
+    for standstill in standstills {
+      time = min(standstill.seconds * 1s, time_left)
+      time_left -= time
+      for _ in 0..3 + 2 * standstill.turns { tunnel.carry() }
+      tunnel.stand_still(time, standstill.is_up_moving)
+    }
+
+    while run.exit_code() is none { tunnel.carry() }
+
+    for lane in [tunnel.up, tunnel.down] { lane.expect_within(limit) }
+    expect run.exit_code() == 0 and home().read_file_bytes("copies/db") == file
   })
 }
