@@ -33,7 +33,7 @@
 - With a limit, `fetch` averages at least 90% of it while there's something to carry and the line and both machines keep up. It causes no timeout, slows no other member, and doesn't slow reading or copying the old copy.
 - So that a pause can't pile up in a buffer, each end keeps at most 0.8 seconds' worth ahead of what the other has read. So the line rests during a longer copy, and one whose round trip takes over 0.7 seconds doesn't count as keeping up. The receipts that this takes cost at most 40 bytes a second, and are in the report.
 - If the server doesn't know limits, a run with one says that the server is too old, and exits with 1 after that one connection.
-- With both ends on one machine and no limit, a first download runs at over 20 MB a second and doesn't hold up other members. The server stays under 300 MB at the largest inputs.
+- With both ends on one machine and no limit, a first download runs at over 20 MB a second and doesn't hold up other members. A fresh server stays under 300 MB for one refresh, even at the largest inputs.
 - A file that's open for writing is served, so publishers must rename. Otherwise a member can get a file that's half written, with no warning, if the writer pauses for a whole session or writes through a memory mapping.
 - A file's name has at most 240 bytes, with no slash, backslash or byte below a space, and doesn't begin with a dot. Subfolders aren't served.
 - A link is followed only if it stays inside the folder, at either end. If the old copy is a link, `fetch` replaces the link, and leaves the file that it led to.
