@@ -52,6 +52,6 @@
 - Progress is leaving new bytes in the draft, or being asked for checksums further on than ever before in this run. Bytes that fail their check aren't progress, and a connection that only learns the version isn't counted either way. Rounds that begin again are repeats until they pass that point, even for a changed old copy, unless a draft was given up for a new version. Once the draft has been begun again 12 times without outgrowing the run's longest, building it is no longer progress.
 - `fetch` needs room for the old copy, the new one and the spare. It builds in `.NAME.part`, with `.NAME.label` beside it, and the draft has the old copy's permissions from the start. A draft that's a link, or has a second name, is removed and begun again. Two runs for one file take turns by `.NAME.lock`, which stays. If that's removed, the second still waits while the first has the same draft open.
 - The lock is made for whoever may write in the folder then, whatever the umask: for its owner alone, or for its group and access list too. If those can't say who that is, as when the folder's owner may be outside its group, it's open to all.
-- A run works in the folder that `--into` named when it began. If that or the draft is moved or replaced, it notices at its next connection, its next offer or its last step, and not while a script is arriving. Moving them back before then does no harm.
+- A run works in the folder that `--into` named when it began. If that or the draft is moved or replaced, it notices by its next connection or its last step, but not while a script is arriving.
 - Before each connection, the draft and the spare lose any right that the old copy doesn't grant, but for their owner's right to write. They never gain one until the last step. If their group isn't the old copy's, they keep only what it grants to everyone, and if either side has an access list, only their owner's rights. A spare that has to change and has a second name is copied first.
 - `fetch` ignores Ctrl-C, SIGTERM and a hangup during its last step, which syncs the finished file and renames it. If that step fails or is killed, the next run searches the finished draft.

@@ -58,6 +58,10 @@ fn label_name(name: FileName) -> Text { ".{name}.label" }
 
 fn spare_name(name: FileName) -> Text { ".{name}.spare" }
 
+spec fn Draft.is_label(self, place: Folder, name: Str) -> Bool {
+  place.name == @folder.name and name == label_name(@name)
+}
+
 // Opens what an earlier download left, or else an empty draft.
 pub fn open(into: Path, take folder: Folder, name: FileName) -> Draft {
   claim never uses files except [files.read, open_part, Draft.give_up]
@@ -130,10 +134,19 @@ fn Draft.open_spare(self) -> OldCopy {
 // A draft has the old copy's permissions from the start, except that its owner may write to it.
 fn open_part(into: Path, folder: Folder, name: FileName) -> io.File {
   // Only the draft's name is removed, created or opened for writing.
-  claim before Folder.remove(_, changed, _) { changed == part_name(name) }
-  claim before Folder.create_new(_, changed) { changed == part_name(name) }
+  claim before Folder.remove(place, changed, _) {
+    place.name == folder.name and changed == part_name(name)
+  }
+
+  claim before Folder.create_new(place, changed) {
+    place.name == folder.name and changed == part_name(name)
+  }
+
   claim before file_details.set_metadata(_, changed) { changed == part_name(name) }
-  claim before Folder.open_to_write(_, changed) { changed == part_name(name) }
+  claim before Folder.open_to_write(place, changed) {
+    place.name == folder.name and changed == part_name(name)
+  }
+
   claim never uses files except [
     files.read,
     Folder.remove,
@@ -195,7 +208,7 @@ pub fn Draft.ticket(self, basis: Basis) -> Ticket {
 // Call this before sending checksums, which the server keeps under `ticket`.
 pub fn Draft.begin_rounds(edit self, ticket: Ticket, basis: Basis) {
   claim @size == old @size and @label?.digest == old @label?.digest
-  claim before Folder.save(_, saved) { saved == label_name(old @name) }
+  claim before Folder.save(place, saved) { (old self).is_label(place, saved) }
 
   is_retry = @label?.ticket == ticket and @label?.is_retry == true
   label = Label { digest: @label?.digest, ticket, is_retry }.only_for(basis)
@@ -219,7 +232,7 @@ pub fn Draft.accept(edit self, offer: Offer, basis: Basis) {
     @label?.digest == offer.digest and @label?.ticket == offer.ticket
   }
 
-  claim before Folder.save(_, saved) { saved == label_name(old @name) }
+  claim before Folder.save(place, saved) { (old self).is_label(place, saved) }
 
   // The label never names a new file while the bytes of another are still on the disk.
   claim before Folder.save { is_its_start or Draft.clear returned _ }
@@ -243,8 +256,8 @@ fn Draft.save_label(edit self, label: Label, durable: Bool = true) {
 // Sets aside a draft that failed its check. It's whole, so it has all that the spare could give it.
 // The offer's ticket now leads to the next attempt.
 pub fn Draft.reject(edit self, offer: Offer) {
-  claim before Folder.save(_, saved) {
-    saved == label_name(old @name) and Draft.set_aside returned _
+  claim before Folder.save(place, saved) {
+    (old self).is_label(place, saved) and Draft.set_aside returned _
   }
 
   @set_aside()
@@ -271,8 +284,10 @@ pub fn Draft.give_up(edit self) {
 // Makes the draft the spare, in place of any other, and begins a new one.
 pub fn Draft.set_aside(edit self) {
   claim if succeeds { @size == 0 and Folder.rename returned _ }
-  claim before Folder.rename(_, from, to) {
-    from == part_name(old @name) and to == spare_name(old @name)
+  claim before Folder.rename(place, from, to) {
+    place.name == (old @folder).name
+      and from == part_name(old @name)
+      and to == spare_name(old @name)
   }
 
   claim never uses files except [files.read, Folder.rename, Folder.sync, open_part]
@@ -338,8 +353,9 @@ pub fn Draft.install(take self, replaced: OldCopy) {
   claim before Folder.rename { Folder.remove(_, spare_name(@name), _) returned _ }
 
   // What's renamed is the draft, once that very file is synced, and it takes the old copy's name.
-  claim before Folder.rename(_, from, to) {
-    from == part_name(@name)
+  claim before Folder.rename(place, from, to) {
+    place.name == @folder.name
+      and from == part_name(@name)
       and to == @name
       and any io.File.sync(synced) returned _ { synced.name == old @file.name }
   }

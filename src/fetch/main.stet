@@ -67,6 +67,7 @@ fn fetch(
   edit traffic: Traffic,
 ) -> Offer {
   claim before Draft.install { last download.complete returned _ }
+  claim never uses io.rename
   claim never uses io.Folder.rename except [Draft.install, Draft.set_aside]
   claim never uses files except [
     files.read,
