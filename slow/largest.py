@@ -8,6 +8,7 @@ script in test/ can't. It takes some minutes, and needs 13 GB in the temporary f
 import filecmp
 import hashlib
 import os
+import random
 import socket
 import subprocess
 import sys
@@ -157,9 +158,10 @@ def more_blocks_than_a_question_has(port):
 
 def most_inserts_to_estimate(port):
     """Every other page of 4 GiB has changed, and each is cheaper to send than to ask about."""
+    generator = random.Random(1)  # About one such page in ten million compresses badly.
     with open("copies/db", "wb") as old, open("files/db", "wb") as new:
         for number in range(1 << 20):
-            page = os.urandom(8) * 512
+            page = generator.randbytes(8) * 512
             old.write(page)
             # The first few stay as they are, or the script would reach its quota and stop there.
             if number % 2 and number > 4096:
