@@ -1,40 +1,16 @@
 // These tests count what the real programs send each other over a line that drops.
 import io
 import server/scenarios {
-  HostProcess, TestHost, close, host, kill, listen_at, start, wait, write_bytes, write_file,
+  HostProcess, close, kill, listen_at, start, wait, write_bytes, write_file,
 }
 import /share/protocol { Coding }
-import ./fetch/main as client
 import ./helpers { noise, unpacked }
-import ./main
+import ./rig { Fetch, at_home, draft_at_home, has_at_home, home, with_files }
 
 with scenarios
 
-const token = "0123456789abcdef"
-
 // What a caller may send on a connection besides checksums, with one that's cut in two.
 const upward_overhead = 190
-
-fn home() -> TestHost { host("home") }
-
-fn with_files(old_copy: [u8], new_file: [u8], scenario: fn()) {
-  scenarios.run(
-    main.main,
-    settings: ["TOKENS=ann:{token}", "--listen", "0.0.0.0:8090", "--root", "files"],
-    files: [("files/db", new_file)],
-    other_programs: _ => client.main(),
-    () => {
-      home().write_file("copies/db", old_copy)
-      listen_at("near end", 9000)
-      scenario()
-    },
-  )
-}
-
-fn start_fetch(coding: Coding) -> HostProcess {
-  command = "TOKEN={token} --server server:9000 --into copies db"
-  home().start_command(command + if coding is :plain { " --plain" } else { "" }, program: "fetch")
-}
 
 // A run of fetch, and all that has crossed the line to it and from it.
 type Line {
@@ -46,7 +22,10 @@ type Line {
   connections: Int = 0,
 }
 
-fn Line.new(coding: Coding) -> Line { Line { coding, run: start_fetch(coding) } }
+fn Line.new(coding: Coding) -> Line {
+  listen_at("near end", 9000)
+  Line { coding, run: Fetch { port: 9000, coding }.start() }
+}
 
 // Carries one connection, until fetch hangs up or `limit` bytes have crossed, counting both ways.
 fn Line.carry(edit self, limit: Size = 1 << 30) {
@@ -78,13 +57,13 @@ fn pass(bytes: [u8], edit left: Size, edit crossed: List<u8>) -> List<u8> {
 
 fn Line.stop_and_run_again(edit self) {
   @run.signal(:kill)
-  @run = start_fetch(@coding)
+  @run = Fetch { port: 9000, coding: @coding }.start()
 }
 
 fn Line.finish(edit self, new_file: [u8], limit: Size = 1 << 30) {
   while @run.exit_code() is none { @carry(limit) }
 
-  expect @run.exit_code() == 0 and home().read_file_bytes("copies/db") == copy new_file
+  expect @run.exit_code() == 0 and has_at_home(new_file)
 }
 
 fn Line.count(self, line_start: Str) -> Int { @contents.utf8_lossy().count(line_start) }
@@ -129,7 +108,7 @@ test "checksums of an old copy that has changed since aren't used" (drop: Drop, 
     line.carry(drop.limit)
     if drop.is_stopped { line.run.signal(:kill) }
     home().write_file("copies/db", old_db()[64..] + old_db()[..64])
-    if drop.is_stopped { line.run = start_fetch(line.coding) }
+    if drop.is_stopped { line.run = Fetch { port: 9000, coding: line.coding }.start() }
 
     line.finish(new_db())
     expect line.count("retry\n") == 0
@@ -234,12 +213,10 @@ type LongLimit = Int where 1 <= it <= 20_000
 // What the server may send besides fresh bytes: a connection's lines, and a block around a change.
 const downward_overhead = 700
 
-fn files_at_home() -> List<Text> {
-  home().run_function(() => io.list_names("copies") catch e { panic("{e}") }).sorted()
-}
+fn files_at_home() -> List<Text> { at_home(() => io.list_names("copies")).sorted() }
 
 fn damage_draft(at: u16) {
-  var draft = home().read_file_bytes("copies/.db.part") else return
+  var draft = draft_at_home()
   if draft.is_empty() { return }
   draft[at % draft.size] ^= 1
   home().write_file("copies/.db.part", draft)
@@ -268,11 +245,10 @@ test "whatever becomes of the file or the draft, nothing is downloaded twice" (
         }
         // A second failed check would lead to the literal attempt, which sends everything.
         :damaged_draft(at) => if not replace(edit was_damaged, true) { damage_draft(at) }
-        :lost_label =>
-          home().run_function(() => io.remove("copies/.db.label") catch e { panic("{e}") })
+        :lost_label => at_home(() => io.remove("copies/.db.label"))
       }
 
-      line.run = start_fetch(line.coding)
+      line.run = Fetch { port: 9000, coding: line.coding }.start()
     }
 
     line.finish(file)
@@ -286,7 +262,7 @@ test "a draft costs only its own checksums, and only if there's a new version" {
     var line = Line(each(Coding.all))
     line.carry(checksum_bytes + 3000)
     line.run.signal(:kill)
-    built = home().read_file_bytes("copies/.db.part")?.size else 0
+    built = draft_at_home().size
     expect 0 < built < new_db().size / 2
 
     var file = new_db()

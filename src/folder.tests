@@ -1,20 +1,11 @@
 // These tests do what a member might to the folder that the real client is working in.
 import file_details
 import io
-import server/scenarios { HostProcess, TestHost, host, wait, write_file }
-import ./fetch/main as client
+import server/scenarios { HostProcess, wait, write_file }
 import ./helpers { noise }
-import ./main
+import ./rig { Fetch, at_home, home, with_files }
 
 with scenarios
-
-const token = "0123456789abcdef"
-
-fn home() -> TestHost { host("home") }
-
-fn at_home(work: fn() fails io.Error) {
-  home().run_function(() => work() catch e { panic("{e}") })
-}
 
 fn old_db() -> List<u8> { noise(1, 2048) }
 
@@ -22,30 +13,19 @@ fn new_db() -> List<u8> { old_db()[..1024] + noise(2, 2000) }
 
 // `--into` is a link, which leads to `copies` at first.
 fn with_folder(scenario: fn()) {
-  scenarios.run(
-    main.main,
-    settings: ["TOKENS=ann:{token}", "--listen", "0.0.0.0:8090", "--root", "files"],
-    files: [("files/db", new_db())],
-    other_programs: _ => client.main(),
-    () => {
-      home().write_file("copies/db", old_db())
-      at_home(() => file_details.make_symlink("copies", "link"))
-      scenario()
-    },
-  )
-}
-
-fn start_fetch(options: Str = "") -> HostProcess {
-  command = "TOKEN={token} --server server:8090 --into link db{options}"
-  home().start_command(command, program: "fetch")
+  with_files(old_db(), new_db(), () => {
+    at_home(() => file_details.make_symlink("copies", "link"))
+    scenario()
+  })
 }
 
 fn contents_of(path: Path) -> List<u8>? {
-  home().run_function(() => io.read(path) catch _ { none })
+  at_home(() => io.read(path) catch _ { none })
 }
 
 fn expect_to_finish() {
-  expect start_fetch().wait_for_exit(1m) == 0 and contents_of("link/db") == new_db()
+  expect Fetch { into: "link" }.start().wait_for_exit(1m) == 0
+    and contents_of("link/db") == new_db()
 }
 
 type Move =
@@ -119,7 +99,8 @@ test "whatever is moved or replaced and whenever, every copy is whole, and the e
   set_time_limit(120s)
   with_folder(() => {
     home().set_disk_fault(:slow(150ms))
-    var runs: List<HostProcess> = [start_fetch(" --limit 2000 --plain")], folder: Path = "copies"
+    fetch = Fetch { into: "link", coding: :plain, limit: 2000 }
+    var runs: List<HostProcess> = [fetch.start()], folder: Path = "copies"
     while home().read_file_bytes("copies/.db.part") is none { wait(10ms) }
 
     for number, (delay, move) in moves {
@@ -127,7 +108,7 @@ test "whatever is moved or replaced and whenever, every copy is whole, and the e
       expect all_copies().all(found => found == old_db() or found == new_db())
       other: Path = if number == 0 { "other0" } else { "other1" }
       at_home(() => { folder = make_move(move, folder, other) })
-      if has_second_run and number == 0 { runs.push(start_fetch(" --limit 2000 --plain")) }
+      if has_second_run and number == 0 { runs.push(fetch.start()) }
     }
 
     codes = runs.map(run => run.wait_for_exit(1m))
@@ -150,7 +131,7 @@ test "whatever is moved or replaced and whenever, every copy is whole, and the e
 test "a draft that's written to after its check isn't installed" {
   with_folder(() => {
     home().set_disk_fault(:slow(1s))
-    run = start_fetch()
+    run = Fetch { into: "link" }.start()
     for is_labeled in [true, false] {
       while (home().read_file_bytes("copies/.db.label") is not none) != is_labeled { wait(100ms) }
     }
@@ -164,10 +145,10 @@ test "a draft that's written to after its check isn't installed" {
 // Otherwise one could go on writing to the file that the other has installed.
 test "two runs don't build in one draft, even if the lock is removed" {
   with_folder(() => {
-    first_run = start_fetch(" --limit 1000")
+    first_run = Fetch { into: "link", limit: 1000 }.start()
     wait(1s)
     at_home(() => io.remove("copies/.db.lock"))
-    second_run = start_fetch()
+    second_run = Fetch { into: "link" }.start()
     expect second_run.wait_for_exit(500ms) is none and all_copies() == [old_db()]
     expect first_run.wait_for_exit(1m) == 0 and all_copies() == [new_db()]
   })
@@ -181,8 +162,7 @@ test "a folder that the member may write to but not list will do" {
 }
 
 fn mode_of(path: Path) -> Int? {
-  home()
-    .run_function(() => file_details.metadata(path, follow: false) catch e { panic("{e}") })?.mode
+  at_home(() => file_details.metadata(path, follow: false))?.mode
 }
 
 test "making the spare private changes no file that it's linked to" {
@@ -198,7 +178,7 @@ test "making the spare private changes no file that it's linked to" {
       }
     })
 
-    run = start_fetch(" --limit 1000")
+    run = Fetch { into: "link", limit: 1000 }.start()
     wait(1s)
     expect contents_of("copies/.db.spare") == "other rows".bytes
       and mode_of("copies/other") == 0o644
@@ -216,7 +196,7 @@ test "whatever fails, nothing is added to a draft that's more open than the old 
       io.sync_tree(".")
     })
 
-    _ = simulate(() => start_fetch().wait_for_exit(1h))
+    _ = simulate(() => Fetch { into: "link" }.start().wait_for_exit(1h))
     if contents_of("copies/.db.part") is some(draft) and not draft.is_empty() {
       expect mode_of("copies/.db.part") == 0o600
     }
@@ -231,7 +211,7 @@ test "if the disk ignores a change of mode, nothing is added to the draft" {
     at_home(() => file_details.chmod("copies/db", 0o600))
     home().edit_disk(disk => { disk.fixed_mode = 0o644 })
     home().write_file("copies/.db.part", "")
-    run = start_fetch()
+    run = Fetch { into: "link" }.start()
     expect run.wait_for_exit(1m) == 1 and run.stderr().contains(".db.part")
     expect home().read_file("copies/.db.part") == "" and all_copies() == [old_db()]
   })
@@ -241,9 +221,7 @@ type Id = Int where 0 <= it <= 2  // 0 is root.
 
 // Whether a mode gives this user all of these rights.
 fn grants(path: Path, rights: Int, user: Int, groups: [Int]) -> Bool {
-  found = home()
-      .run_function(() => file_details.metadata(path, follow: false) catch e { panic("{e}") })
-    else panic("it's missing")
+  found = at_home(() => file_details.metadata(path, follow: false)) else panic("it's missing")
 
   shift = if user == found.user { 6 } else if groups.has(found.group) { 3 } else { 0 }
   ((found.mode >> shift) & rights) == rights
@@ -292,10 +270,12 @@ test "runs for one file take turns, and a run for another doesn't wait" {
   with_folder(() => {
     at_home(() => file_details.chmod("copies", 0o2775))
     write_file("files/notes", "a note")
-    runs = [start_fetch(" --limit 1000"), start_fetch(" --limit 1000")]
+    runs = [
+      Fetch { into: "link", limit: 1000 }.start(),
+      Fetch { into: "link", limit: 1000 }.start(),
+    ]
     wait(500ms)
-    command = "TOKEN={token} --server server:8090 --into link notes"
-    expect home().start_command(command, program: "fetch").wait_for_exit(500ms) == 0
+    expect Fetch { into: "link", name: "notes" }.start().wait_for_exit(500ms) == 0
 
     expect runs.all(run => run.wait_for_exit(1m) == 0) and all_copies() == [new_db()]
     expect runs.count(run => run.stdout().contains(" 1,024 saved")) == 1
@@ -329,7 +309,7 @@ test "two users of a group refresh one file in turn" {
         disk.default_umask = 0o002
       })
 
-      run = start_fetch()
+      run = Fetch { into: "link" }.start()
       expect run.wait_for_exit(1m) == 0 and run.stdout().contains(" {saved} saved")
       expect grants("copies/db", 0o6, 3, [9]) and grants("copies/.db.lock", 0o6, 3, [9])
     }

@@ -1,38 +1,13 @@
 // These tests time the real programs under a limit, on a line that may pause or drop.
 import server/scenarios {
-  HostProcess, Reply, TestHost, becomes_true, close, host, kill, listen_at, send_sigterm, start,
-  wait, write_bytes,
+  HostProcess, Reply, becomes_true, close, host, kill, listen_at, send_sigterm, start, wait,
+  write_bytes,
 }
 import /share/protocol { Coding, Limit }
-import ./fetch/main as client
 import ./helpers { noise }
-import ./main
+import ./rig { Fetch, draft_at_home, has_at_home, home, token, with_files }
 
 with scenarios
-
-const token = "0123456789abcdef"
-
-fn home() -> TestHost { host("home") }
-
-fn with_files(old_copy: [u8], new_file: [u8], scenario: fn()) {
-  scenarios.run(
-    main.main,
-    settings: ["TOKENS=ann:{token}", "--listen", "0.0.0.0:8090", "--root", "files"],
-    files: [("files/db", new_file)],
-    other_programs: _ => client.main(),
-    () => {
-      home().write_file("copies/db", old_copy)
-      scenario()
-    },
-  )
-}
-
-fn start_fetch(machine: TestHost, coding: Coding, limit: Limit?, port: Int = 8090) -> HostProcess {
-  var command = "TOKEN={token} --server server:{port} --into copies db"
-  if coding is :plain { command.add(" --plain") }
-  if limit is some(given) { command.add(" --limit {given}") }
-  machine.start_command(command, program: "fetch")
-}
 
 // Returns the bytes sent and received by a run that needed just one connection.
 fn traffic(run: HostProcess) -> (Int, Int) {
@@ -59,11 +34,11 @@ test "any limit gives the same file and script, at nearly that speed" (
   set_time_limit(120s)
   with_files(old_db(), new_db(), () => {
     began = Clock.monotonic()
-    limited = start_fetch(home(), coding, limit)
+    limited = Fetch { coding, limit }.start()
 
     // Another member isn't held up meanwhile.
     host("laptop").write_file("copies/db", old_db())
-    unlimited = start_fetch(host("laptop"), coding, none)
+    unlimited = Fetch { machine: "laptop", coding }.start()
     expect unlimited.wait_for_exit(200ms) == 0
 
     _ = limited.wait_for_exit(1m)
@@ -72,7 +47,7 @@ test "any limit gives the same file and script, at nearly that speed" (
     expect elapsed >= max(sent, received) * 1000 / limit * 1ms
     expect elapsed <= (sent + received) * 1000 / limit * 1ms + 200ms
     expect limited.stdout().lines()[0] == unlimited.stdout().lines()[0]
-    expect home().read_file_bytes("copies/db") == new_db()
+    expect has_at_home(new_db())
   })
 }
 
@@ -83,11 +58,11 @@ test "the lowest limit causes no timeout, though a packet or an answer takes ove
   old_copy = noise(1, 1280 * 2048)
   file = changed(old_copy) + noise(2, 70_000)
   with_files(old_copy, file, () => {
-    run = start_fetch(home(), each(Coding.all), 1000)
+    run = Fetch { coding: each(Coding.all), limit: 1000 }.start()
     _ = run.wait_for_exit(10m)
     (sent, received) = traffic(run)
     expect sent > 2 * 5120 * 13 and received > 70_000
-    expect home().read_file_bytes("copies/db") == file
+    expect has_at_home(file)
   })
 }
 
@@ -150,7 +125,7 @@ test "whatever pauses or drops, neither direction bursts, and the file is the sa
   set_time_limit(120s)
   with_files(old_db(), new_db(), () => {
     listen_at("near end", 9000)
-    run = start_fetch(home(), coding, limit, port: 9000)
+    run = Fetch { port: 9000, coding, limit }.start()
     var tunnel = Tunnel {}, drops = 0
     for (turns, mishap) in mishaps {
       for _ in 0..turns { tunnel.carry() }
@@ -172,7 +147,7 @@ test "whatever pauses or drops, neither direction bursts, and the file is the sa
     while run.exit_code() is none { tunnel.carry() }
 
     for lane in [tunnel.up, tunnel.down] { lane.expect_within(limit) }
-    expect run.exit_code() == 0 and home().read_file_bytes("copies/db") == new_db()
+    expect run.exit_code() == 0 and has_at_home(new_db())
     expect run.stderr() == "" or drops > 0
   })
 }
@@ -180,7 +155,7 @@ test "whatever pauses or drops, neither direction bursts, and the file is the sa
 test "the report counts receipts, and a long download has no heartbeats to add to its limit" {
   with_files([], noise(1, 50_000), () => {
     listen_at("near end", 9000)
-    run = start_fetch(home(), :compressed, 1000, port: 9000)
+    run = Fetch { port: 9000, limit: 1000 }.start()
     var tunnel = Tunnel {}
     while run.exit_code() is none { tunnel.carry() }
 
@@ -198,29 +173,29 @@ test "the report counts receipts, and a long download has no heartbeats to add t
 test "the server waits minutes for a receipt, while fetch's disk is busy" {
   file = noise(2, 5000)
   with_files([], file, () => {
-    run = start_fetch(home(), each(Coding.all), 1000)
-    expect becomes_true(1m, () => home().read_file_bytes("copies/.db.part")?.is_empty() == false)
+    run = Fetch { coding: each(Coding.all), limit: 1000 }.start()
+    expect becomes_true(1m, () => not draft_at_home().is_empty())
     home().set_disk_fault(:stalled("copies"))
     wait(5m)
     expect run.exit_code() is none
     home().set_disk_fault(:ok)
     expect run.wait_for_exit(1m) == 0 and run.stderr() == ""
-    expect home().read_file_bytes("copies/db") == file
+    expect has_at_home(file)
   })
 }
 
 test "adding, changing or removing the limit between runs keeps what was built" {
   file = noise(2, 9000)
   with_files([], file, () => {
-    first_run = start_fetch(home(), :plain, 1000)
+    first_run = Fetch { coding: :plain, limit: 1000 }.start()
     wait(5s)
     first_run.signal(:kill)
-    built = home().read_file_bytes("copies/.db.part")?.size else 0
+    built = draft_at_home().size
     expect built > 4000
 
-    run = start_fetch(home(), :plain, if each(true, false) { 3000 } else { none })
+    run = Fetch { coding: :plain, limit: if each(true, false) { 3000 } else { none } }.start()
     _ = run.wait_for_exit(3s)
-    expect traffic(run).1 < file.size - built + 200 and home().read_file_bytes("copies/db") == file
+    expect traffic(run).1 < file.size - built + 200 and has_at_home(file)
   })
 }
 
@@ -228,12 +203,11 @@ test "whatever fails, a run with a limit leaves the old file or the new one" {
   set_time_limit(120s)
   (old_copy, file) = (old_db()[..2048], new_db()[..2100])
   with_files(old_copy, file, () => {
-    command = "TOKEN={token} --server server:8090 --into copies db --limit 4000"
-    result = simulate(() => home().run_command(command, program: "fetch"))
-    found = home().read_file_bytes("copies/db")
-    expect found == copy file or (result.exit_code != 0 and found == copy old_copy)
-    expect home().run_command(command, program: "fetch").exit_code == 0
-    expect home().read_file_bytes("copies/db") == copy file
+    fetch = Fetch { limit: 4000 }
+    result = simulate(() => fetch.run())
+    expect has_at_home(file) or (result.exit_code != 0 and has_at_home(old_copy))
+    expect fetch.run().exit_code == 0
+    expect has_at_home(file)
   })
 }
 
@@ -253,7 +227,7 @@ test "however and whenever the server stops, fetch carries on, and builds no wro
   file = changed(old_copy) + noise(2, 3000)
   with_files(old_copy, file, () => {
     listen_at("near end", 9000)
-    run = start_fetch(home(), coding, 1500, port: 9000)
+    run = Fetch { port: 9000, coding, limit: 1500 }.start()
     var tunnel = Tunnel {}
     while not tunnel.is_connected { tunnel.carry() }
     for _ in 0..turns { tunnel.carry() }
@@ -271,11 +245,11 @@ test "however and whenever the server stops, fetch carries on, and builds no wro
     tunnel.down.waiting.append(last_words.bytes())
     if not tunnel.down.pass_to("near end", false).is_closed() { close("near end") }
     expect last_words.is_closed()
-    expect file.starts_with(home().read_file_bytes("copies/.db.part") else [])
+    expect file.starts_with(draft_at_home())
 
     tunnel = Tunnel {}
     while run.exit_code() is none { tunnel.carry() }
-    expect run.exit_code() == 0 and home().read_file_bytes("copies/db") == file
+    expect run.exit_code() == 0 and has_at_home(file)
     expect not run.stderr().contains("the final check failed")
   })
 }
@@ -329,14 +303,14 @@ test "the lowest limit holds after a tunnel has stood still for eight minutes" {
   for offset in 2000..file.size by 4096 { file[offset] ^= 1 }
   with_files(old_copy, file, () => {
     listen_at("near end", 9000)
-    (run, began) = (start_fetch(home(), :compressed, 1000, port: 9000), Clock.monotonic())
+    (run, began) = (Fetch { port: 9000, limit: 1000 }.start(), Clock.monotonic())
     var tunnel = Tunnel {}
     while Clock.monotonic() - began < 2s { tunnel.carry() }
     tunnel.stand_still(8m, is_up_moving: false)
     while run.exit_code() is none { tunnel.carry() }
 
     expect run.stdout().starts_with("db: 524,288 bytes, 516,096 saved, 257 instructions\n")
-    expect home().read_file_bytes("copies/db") == file
+    expect has_at_home(file)
     for lane in [tunnel.up, tunnel.down] { lane.expect_within(1000) }
   })
 }
@@ -354,7 +328,7 @@ test "however long a tunnel stands still, only the opening lines go over the lim
   file = changed(old_copy) + noise(2, 3000)
   with_files(old_copy, file, () => {
     listen_at("near end", 9000)
-    run = start_fetch(home(), coding, limit, port: 9000)
+    run = Fetch { port: 9000, coding, limit }.start()
 
     // With twelve minutes in all, fetch may rightly give up for lack of progress.
     var tunnel = Tunnel {}, time_left = 10m
@@ -368,6 +342,6 @@ test "however long a tunnel stands still, only the opening lines go over the lim
     while run.exit_code() is none { tunnel.carry() }
 
     for lane in [tunnel.up, tunnel.down] { lane.expect_within(limit) }
-    expect run.exit_code() == 0 and home().read_file_bytes("copies/db") == file
+    expect run.exit_code() == 0 and has_at_home(file)
   })
 }

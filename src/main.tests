@@ -9,11 +9,10 @@ import server/scenarios {
 import /share/protocol { Question, Run }
 import ./attempt { Attempt }
 import ./helpers { answer, noise, scheme_of, unpacked }
+import ./rig { token }
 import ./served
 
 with scenarios
-
-const token = "0123456789abcdef"
 
 fn with_server(scenario: fn()) {
   scenarios.run(
@@ -136,9 +135,7 @@ test "a file that's written in place isn't mixed with its earlier version" {
     if each(true, false) {
       main_host().edit_disk(disk => { disk.files["files/db"] = noise(2, 65) })
     } else {
-      main_host().run_function(() => io.open_to_write("files/db").write_at(0, "same size") catch e {
-        panic("{e}")
-      })
+      main_host().run_function(() => io.open_to_write("files/db").write_at(0, "same size"))
     }
 
     expect send("searching", noise(3, 13)) == "error changed\n"
@@ -150,8 +147,7 @@ test "a file that's written in place isn't mixed with its earlier version" {
 test "renaming a new version into place doesn't disturb a download" {
   with_server(() => {
     _ = fetch("a", "0 - a poem\n")
-    main_host()
-      .run_function(() => io.rename("files/.draft", "files/a poem") catch e { panic("{e}") })
+    main_host().run_function(() => io.rename("files/.draft", "files/a poem"))
     expect send("a", "from 0\ncheck {digest("so much depends")}\n")
       == "insert 1 15\nso much dependsdone\n"
     expect fetch("b", "0 - a poem\nfrom 0\n") == "script 1 1 0\ninsert 1 1\nx"
@@ -246,9 +242,7 @@ fn overwrite_keeping_times(path: Path, contents: [u8]) {
 test "a ticket is ignored after a new version that has the same size and time" {
   with_server(() => {
     ticket = abandon_download()
-    main_host().run_function(() => overwrite_keeping_times("files/db", "y".repeat(69)) catch e {
-      panic("{e}")
-    })
+    main_host().run_function(() => overwrite_keeping_times("files/db", "y".repeat(69)))
 
     expect fetch("b", "64 {ticket} db\n").starts_with("checksums ")
   })
@@ -258,8 +252,7 @@ test "an open session notices a write that keeps the file's size and time" {
   with_server(() => {
     write_file("files/db", "x".repeat(64))
     _ = fetch("a", "64 - db\n")
-    main_host()
-      .run_function(() => overwrite_keeping_times("files/db", "y") catch e { panic("{e}") })
+    main_host().run_function(() => overwrite_keeping_times("files/db", "y"))
 
     expect send("a", answer(one_block(:first), "x".repeat(64))) == "error changed\n"
   })

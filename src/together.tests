@@ -1,37 +1,14 @@
-// These tests run the real server and the real client, each on a simulated machine of its own.
+// These tests run the real server and the real client together.
 import file_details
 import io
 import tasks
 import server/scenarios {
-  CommandResult, HostProcess, TestHost, close, host, kill, listen_at, wait, write_bytes, write_file,
+  CommandResult, HostProcess, close, host, kill, listen_at, wait, write_bytes, write_file,
 }
-import ./fetch/main as client
 import ./helpers { noise }
-import ./main
+import ./rig { Fetch, at_home, draft_at_home, has_at_home, home, with_files }
 
 with scenarios
-
-const token = "0123456789abcdef"
-const command = "TOKEN={token} --server server:8090 --into copies db"
-
-fn home() -> TestHost { host("home") }
-
-fn with_files(old_copy: [u8], new_file: [u8], scenario: fn()) {
-  scenarios.run(
-    main.main,
-    settings: ["TOKENS=ann:{token}", "--listen", "0.0.0.0:8090", "--root", "files"],
-    files: [("files/db", new_file)],
-    other_programs: _ => client.main(),
-    () => {
-      home().write_file("copies/db", old_copy)
-      scenario()
-    },
-  )
-}
-
-fn fetch(arguments: Str = command) -> CommandResult {
-  home().run_command(arguments, program: "fetch")
-}
 
 // Leaves out the report that ends its output, once that's found to be of one connection.
 fn unreported(result: CommandResult) -> CommandResult {
@@ -40,35 +17,33 @@ fn unreported(result: CommandResult) -> CommandResult {
   CommandResult { ..result, stdout: earlier }
 }
 
-fn has_at_home(bytes: [u8]) -> Bool { home().read_file_bytes("copies/db") == copy bytes }
-
 fn old_db() -> List<u8> { noise(1, 8192) }
 
 fn new_db() -> List<u8> { concat([old_db()[4096..], noise(2, 100), old_db()[..4000]]) }
 
 test "a member's copy is refreshed, and the saving is printed" {
   with_files(old_db(), new_db(), () => {
-    expect unreported(fetch())
+    expect unreported(Fetch {}.run())
       == CommandResult { stdout: "db: 8,196 bytes, 8,064 saved, 4 instructions\n" }
     expect has_at_home(new_db())
 
-    first_time = host("laptop").run_command(command, program: "fetch")
+    first_time = Fetch { machine: "laptop" }.run()
     expect unreported(first_time)
       == CommandResult { stdout: "db: 8,196 bytes, 0 saved, 1 instruction\n" }
     expect host("laptop").read_file_bytes("copies/db") == new_db()
 
     write_file("files/db", "")
-    expect fetch().exit_code == 0 and has_at_home("")
+    expect Fetch {}.run().exit_code == 0 and has_at_home("")
   })
 }
 
 test "a refusal is explained, and leaves the old copy alone" {
   with_files(old_db(), new_db(), () => {
-    expect unreported(fetch(command.replace(token, "guess")))
+    expect unreported(Fetch { token: "guess" }.run())
       == CommandResult { exit_code: 1, stderr: "fetch: the token isn't a member's\n" }
-    expect unreported(fetch("{command}2"))
+    expect unreported(Fetch { name: "db2" }.run())
       == CommandResult { exit_code: 1, stderr: "fetch: the server has no such file\n" }
-    expect fetch("{command}/..").exit_code == 2
+    expect Fetch { name: "db/.." }.run().exit_code == 2
     expect has_at_home(old_db())
   })
 }
@@ -76,14 +51,14 @@ test "a refusal is explained, and leaves the old copy alone" {
 test "a run that makes no connection prints no report" {
   with_files(old_db(), new_db(), () => {
     kill()
-    result = fetch()
+    result = Fetch {}.run()
     expect result.exit_code == 1 and result.stdout == ""
   })
 }
 
 test "two runs for one file both end with the right file" {
   with_files(old_db(), new_db(), () => {
-    results = simulate(only: [], () => tasks.map_index(2, _ => fetch()))
+    results = simulate(only: [], () => tasks.map_index(2, _ => Fetch {}.run()))
     expect results.all(result => result.exit_code == 0 and result.stderr == "")
     expect has_at_home(new_db())
   })
@@ -92,13 +67,13 @@ test "two runs for one file both end with the right file" {
 test "whatever fails, the member has the old file or the new one, and can finish later" {
   set_time_limit(120s)
   with_files(old_db(), new_db(), () => {
-    result = simulate(() => fetch())
+    result = simulate(() => Fetch {}.run())
     expect has_at_home(new_db()) or (result.exit_code != 0 and has_at_home(old_db()))
     if result.stdout.cut_text("sent ") is (_, some(report)) {
       expect report.replace(",", "").cut(' ').0.to_int() is some(sent) and sent < 12 * 4000
     }
 
-    expect fetch().exit_code == 0
+    expect Fetch {}.run().exit_code == 0
     home().power_loss()
     expect has_at_home(new_db())
   })
@@ -107,8 +82,8 @@ test "whatever fails, the member has the old file or the new one, and can finish
 test "a draft whose sync failed isn't installed by the next run" {
   with_files(old_db(), new_db(), () => {
     faults = "error(Disk.sync_yielding, {each(6, 7)}, failed(other))"
-    expect simulate(replay: faults, () => fetch()).stderr.contains(".db.part")
-    expect fetch().exit_code == 0
+    expect simulate(replay: faults, () => Fetch {}.run()).stderr.contains(".db.part")
+    expect Fetch {}.run().exit_code == 0
     home().power_loss()
     expect has_at_home(new_db())
   })
@@ -116,11 +91,12 @@ test "a draft whose sync failed isn't installed by the next run" {
 
 test "a draft that was damaged between two runs fails its check, and the retry mends it" {
   with_files(old_db(), new_db(), () => {
-    expect simulate(replay: "error(Disk.write_at, 4, failed(full))", () => fetch()).exit_code == 1
+    expect simulate(replay: "error(Disk.write_at, 4, failed(full))", () => Fetch {}.run()).exit_code
+      == 1
     expect home().read_file_bytes("copies/.db.part") is some(part) and part.size > 0
     home().write_file("copies/.db.part", "damaged")
 
-    result = fetch()
+    result = Fetch {}.run()
     expect result.exit_code == 0 and result.stderr.contains("the final check failed")
     expect has_at_home(new_db())
   })
@@ -129,7 +105,7 @@ test "a draft that was damaged between two runs fails its check, and the retry m
 test "whatever fails while a draft is set aside and searched, the member can finish later" {
   set_time_limit(120s)
   with_files(old_db(), new_db(), () => {
-    _ = simulate(replay: "error(Disk.write_at, 4, failed(full))", () => fetch())
+    _ = simulate(replay: "error(Disk.write_at, 4, failed(full))", () => Fetch {}.run())
     is_damaged = each(true, false)
     file = if is_damaged { new_db() } else { new_db() + old_db() }
     if is_damaged {
@@ -138,9 +114,9 @@ test "whatever fails while a draft is set aside and searched, the member can fin
       write_file("files/db", file)
     }
 
-    result = simulate(() => fetch())
+    result = simulate(() => Fetch {}.run())
     expect has_at_home(file) or (result.exit_code != 0 and has_at_home(old_db()))
-    expect fetch().exit_code == 0
+    expect Fetch {}.run().exit_code == 0
     home().power_loss()
     expect has_at_home(file) and home().read_file_bytes("copies/.db.spare") is none
   })
@@ -151,10 +127,6 @@ type Pace = Int where 25 <= it <= 400
 
 // Takes at once whatever either end sends, as ssh does, and passes it on at its own pace.
 type Tunnel { up_pace: Pace, down_pace: Pace, up: List<u8> = [], down: List<u8> = [] }
-
-fn start_fetch_by_tunnel(options: Str = "") -> HostProcess {
-  home().start_command(command.replace("8090", "9000") + options, program: "fetch")
-}
 
 fn Tunnel.carry(edit self) {
   near = write_bytes("near end", take_first(edit @down, @down_pace), 100ms)
@@ -182,7 +154,7 @@ test "however slow each direction is, a link that keeps moving is never given up
   new_file = concat([old_db()[..4000], noise(2, 600), old_db()[4000..]])
   with_files(old_db(), new_file, () => {
     listen_at("near end", 9000)
-    run = start_fetch_by_tunnel(each("", " --limit 1000"))
+    run = Fetch { port: 9000, limit: if each(false, true) { 1000 } else { none } }.start()
     var tunnel = Tunnel { up_pace, down_pace }
     while run.exit_code() is none and run.stderr() == "" { tunnel.carry() }
 
@@ -202,10 +174,6 @@ fn use_old_copy(use: Use) {
   }
 }
 
-fn has_started() -> Bool {
-  home().read_file_bytes("copies/.db.part") is some(part) and not part.is_empty()
-}
-
 test "whatever becomes of the old copy, a resumed download keeps what it built" (
   uses: List<Use>,
   is_killed: Bool,
@@ -214,22 +182,19 @@ test "whatever becomes of the old copy, a resumed download keeps what it built" 
   new_file = noise(2, 600) + old_db()
   with_files(old_db(), new_file, () => {
     listen_at("near end", 9000)
-    run = start_fetch_by_tunnel()
+    run = Fetch { port: 9000 }.start()
     var tunnel = Tunnel { up_pace: 400, down_pace: 400 }
-    while not has_started() { tunnel.carry() }
+    while draft_at_home().is_empty() { tunnel.carry() }
 
     if is_killed { run.signal(:kill) }
-    for use in uses {
-      home().run_function(() => use_old_copy(use) catch e { panic("{e}") })
-    }
-
+    for use in uses { at_home(() => use_old_copy(use)) }
     for end in ["near end", "far end"] { close(end) }
 
-    next_run = if is_killed { start_fetch_by_tunnel() } else { run }
+    next_run = if is_killed { Fetch { port: 9000 }.start() } else { run }
     tunnel = Tunnel { up_pace: 400, down_pace: 400 }
     while next_run.exit_code() is none {
       tunnel.carry()
-      expect has_started() or has_at_home(new_file)
+      expect not draft_at_home().is_empty() or has_at_home(new_file)
     }
 
     expect not next_run.stderr().contains("the final check failed")
@@ -239,11 +204,8 @@ test "whatever becomes of the old copy, a resumed download keeps what it built" 
 
 test "a link in the draft's place doesn't destroy the old copy" {
   with_files(old_db(), new_db(), () => {
-    home().run_function(() => file_details.make_symlink("db", "copies/.db.part") catch e {
-      panic("{e}")
-    })
-
-    expect fetch().exit_code == 0 and has_at_home(new_db())
+    at_home(() => file_details.make_symlink("db", "copies/.db.part"))
+    expect Fetch {}.run().exit_code == 0 and has_at_home(new_db())
   })
 }
 
@@ -261,10 +223,10 @@ test "whatever the hidden files are linked to, only the fetched file changes" {
     name = each(".db.part", ".db.label", ".db.lock", ".db.spare")
     if name == ".db.spare" and each(true, false) { home().write_file("copies/.db.part", "a draft") }
     (target, is_hard) = (each("db", "other"), each(true, false))
-    home().run_function(() => make_link(name, target, is_hard) catch e { panic("{e}") })
+    at_home(() => make_link(name, target, is_hard))
 
     is_refused = name == ".db.label" and not is_hard  // A save won't follow a link.
-    expect fetch().exit_code == if is_refused { 1 } else { 0 }
+    expect Fetch {}.run().exit_code == if is_refused { 1 } else { 0 }
     expect has_at_home(if is_refused { old_db() } else { new_db() })
     expect home().read_file("copies/other") == "other rows"
   })
@@ -276,16 +238,15 @@ fn set_mode(path: Path, mode: Int) {
 }
 
 fn mode_at_home(path: Path) -> Int? {
-  home()
-    .run_function(() => file_details.metadata(path, follow: false) catch e { panic("{e}") })?.mode
+  at_home(() => file_details.metadata(path, follow: false))?.mode
 }
 
 test "whatever fails, the old copy's permissions hold, and don't stop the next run" {
   set_time_limit(120s)
   with_files(old_db(), new_db(), () => {
     mode = each(0o600, 0o440)
-    home().run_function(() => set_mode("copies/db", mode) catch e { panic("{e}") })
-    _ = simulate(() => fetch())
+    at_home(() => set_mode("copies/db", mode))
+    _ = simulate(() => Fetch {}.run())
 
     for name in [".db.part", ".db.spare"] {
       if mode_at_home("copies/{name}") is some(hidden_mode) {
@@ -293,7 +254,7 @@ test "whatever fails, the old copy's permissions hold, and don't stop the next r
       }
     }
 
-    expect fetch().exit_code == 0 and has_at_home(new_db())
+    expect Fetch {}.run().exit_code == 0 and has_at_home(new_db())
     expect mode_at_home("copies/db") == mode
   })
 }
@@ -301,17 +262,12 @@ test "whatever fails, the old copy's permissions hold, and don't stop the next r
 test "an old copy that's a link is read through it, and then the link is replaced" {
   with_files(old_db(), new_db(), () => {
     is_dangling = each(false, true)
-    home()
-      .run_function(
-        () => {
-          io.rename("copies/db", "copies/v1")
-          file_details.make_symlink(if is_dangling { "nothing" } else { "v1" }, "copies/db")
-        } catch e {
-          panic("{e}")
-        }
-      )
+    at_home(() => {
+      io.rename("copies/db", "copies/v1")
+      file_details.make_symlink(if is_dangling { "nothing" } else { "v1" }, "copies/db")
+    })
 
-    expect fetch().stdout.contains(if is_dangling { " 0 saved" } else { " 8,064 saved" })
+    expect Fetch {}.run().stdout.contains(if is_dangling { " 0 saved" } else { " 8,064 saved" })
     expect has_at_home(new_db()) and home().read_file_bytes("copies/v1") == old_db()
   })
 }

@@ -95,8 +95,7 @@ test "a download that the last release left unfinished is carried on" {
 
 // Changes the old copy in place, as a program that uses the database does.
 fn use_old_copy() {
-  main_host()
-    .run_function(() => io.open_to_write("copies/db").write_at(4, "R") catch e { panic("{e}") })
+  main_host().run_function(() => io.open_to_write("copies/db").write_at(4, "R"))
 }
 
 test "once the old copy has changed, the draft is carried on by a new script" {
@@ -294,9 +293,7 @@ test "the final check is of what's on the disk, and not of what arrived" {
   with_client(client => {
     _ = offer("new")
     _ = send("insert 1 3\nn")
-    main_host().run_function(() => io.open_to_write("copies/.db.part").write_at(0, "f") catch e {
-      panic("{e}")
-    })
+    main_host().run_function(() => io.open_to_write("copies/.db.part").write_at(0, "f"))
 
     expect send("ew") == "check {digest("few")}\n"
 
@@ -325,7 +322,7 @@ test "a power cut doesn't bring back the bytes of a draft that was given up" {
     _ = reconnect()
     _ = offer("newer rows")
     _ = send("insert 1 10\nwrong")
-    main_host().run_function(() => io.sync("copies/.db.part") catch e { panic("{e}") })
+    main_host().run_function(() => io.sync("copies/.db.part"))
 
     // The draft is given up either for another version, or after a failed check.
     file = each("other rows", "newer rows")
@@ -750,12 +747,11 @@ test "a bad limit exits with 2, and makes no connection" {
 }
 
 fn set_mode(path: Path, mode: Int) {
-  main_host().run_function(() => file_details.chmod(path, mode) catch e { panic("{e}") })
+  main_host().run_function(() => file_details.chmod(path, mode))
 }
 
 fn mode_of(path: Path) -> Int? {
-  found = main_host()
-    .run_function(() => file_details.metadata(path, follow: false) catch e { panic("{e}") })
+  found = main_host().run_function(() => file_details.metadata(path, follow: false))
 
   found?.mode
 }
@@ -806,17 +802,15 @@ data Permissions { user: Id, group: Id, is_read_only: Bool, for_group: Rights, f
 data Change { permissions: Permissions, is_killed: Bool, is_new_version: Bool }
 
 fn set_permissions(path: Path, given: Permissions) {
-  main_host()
-    .run_function(() => file_details.chown(path, given.user, given.group) catch e { panic("{e}") })
+  main_host().run_function(() => file_details.chown(path, given.user, given.group))
 
   for_owner = if given.is_read_only { 0o400 } else { 0o600 }
   set_mode(path, for_owner + given.for_group * 8 + given.for_others)
 }
 
 fn may_read(path: Path, user: Int, groups: [Int]) -> Bool {
-  found = main_host()
-      .run_function(() => file_details.metadata(path, follow: false) catch e { panic("{e}") })
-    else return false
+  found =
+    main_host().run_function(() => file_details.metadata(path, follow: false)) else return false
 
   bit = if user == found.user { 0o400 } else if groups.has(found.group) { 0o040 } else { 0o004 }
   (found.mode & bit) != 0
