@@ -1,72 +1,52 @@
 // These tests count what the real programs send each other over a line that drops.
 import io
-import server/scenarios {
-  HostProcess, close, kill, listen_at, start, wait, write_bytes, write_file,
-}
+import server/scenarios { HostProcess, kill, start, wait, write_file }
 import /share/protocol { Coding }
 import ./helpers { noise, unpacked }
 import ./rig { Fetch, at_home, draft_at_home, has_at_home, home, with_files }
+import ./tunnel { Tunnel }
 
 with scenarios
 
 // What a caller may send on a connection besides checksums, with one that's cut in two.
 const upward_overhead = 190
 
-// A run of fetch, and all that has crossed the line to it and from it.
-type Line {
+// A member who fetches through the tunnel, in one run or several.
+type Member {
   coding: Coding,
+  tunnel: Tunnel,
   run: HostProcess,
-  up: List<u8> = [],
-  down: List<u8> = [],
   contents: List<u8> = [],  // what came down, unpacked
   connections: Int = 0,
 }
 
-fn Line.new(coding: Coding) -> Line {
-  listen_at("near end", 9000)
-  Line { coding, run: Fetch { port: 9000, coding }.start() }
+fn Member.new(coding: Coding) -> Member {
+  Member { coding, tunnel: Tunnel(), run: Fetch { by_tunnel: true, coding }.start() }
 }
 
-// Carries one connection, until fetch hangs up or `limit` bytes have crossed, counting both ways.
-fn Line.carry(edit self, limit: Size = 1 << 30) {
-  var left = limit, near = write_bytes("near end", "", 61s)
-  if near.bytes().is_empty() { return }
-  @connections += 1
-  earlier = @down.size
-  loop {
-    far = write_bytes("far end", pass(near.bytes(), edit left, edit @up), 1s)
-    if near.is_closed() { break }
-    near = write_bytes("near end", pass(far.bytes(), edit left, edit @down), 1s)
-    if left == 0 { break }
-  }
+fn Member.run_again(edit self) { @run = Fetch { by_tunnel: true, coding: @coding }.start() }
 
-  @contents.append(
-    if @coding is :plain { copy @down[earlier..] } else { unpacked(@down[earlier..]) }
-  )
-  close("far end")
-  if not near.is_closed() { close("near end") }  // Otherwise this might close its next connection.
+fn Member.stop_and_run_again(edit self) {
+  @run.signal(:kill)
+  @run_again()
+}
+
+fn Member.connect(edit self, drop_after: Size) {
+  wire = @tunnel.carry_connection(drop_after) else return
+  @connections += 1
+  @contents.append(if @coding is :plain { wire } else { unpacked(wire) })
   wait(500ms)  // If it has the whole file, it takes its last step.
 }
 
-fn pass(bytes: [u8], edit left: Size, edit crossed: List<u8>) -> List<u8> {
-  passed = bytes.first_items(left)
-  left -= passed.size
-  crossed.extend(passed)
-  copy passed
-}
-
-fn Line.stop_and_run_again(edit self) {
-  @run.signal(:kill)
-  @run = Fetch { port: 9000, coding: @coding }.start()
-}
-
-fn Line.finish(edit self, new_file: [u8], limit: Size = 1 << 30) {
-  while @run.exit_code() is none { @carry(limit) }
+fn Member.finish(edit self, new_file: [u8], drop_after: Size = 1 << 30) {
+  while @run.exit_code() is none { @connect(drop_after) }
 
   expect @run.exit_code() == 0 and has_at_home(new_file)
 }
 
-fn Line.count(self, line_start: Str) -> Int { @contents.utf8_lossy().count(line_start) }
+fn Member.sent(self) -> List<u8> { @tunnel.up.bytes() }
+
+fn Member.count(self, line_start: Str) -> Int { @contents.utf8_lossy().count(line_start) }
 
 fn old_db() -> List<u8> { noise(1, 1 << 17) }
 
@@ -79,8 +59,12 @@ fn new_db() -> List<u8> {
 
 const checksum_bytes = (128 + 256 + 256) * 13
 
-type Limit = Int where 1 <= it <= 8000
-data Drop { limit: Limit, is_stopped: Bool }
+// How many bytes cross before the line drops.
+type DropPoint = Int where 1 <= it <= 8000
+type EarlyDropPoint = Int where 450 <= it <= 800
+type LateDropPoint = Int where 1 <= it <= 20_000
+
+data Drop { point: DropPoint, is_stopped: Bool }
 
 test "wherever the line drops or fetch is stopped, no checksum crosses it twice" (
   drops: List<Drop>,
@@ -88,30 +72,30 @@ test "wherever the line drops or fetch is stopped, no checksum crosses it twice"
 ) {
   set_time_limit(120s)
   with_files(old_db(), new_db(), () => {
-    var line = Line(coding)
+    var member = Member(coding)
     for drop in drops.first_items(6) {
-      line.carry(drop.limit)
-      if line.run.exit_code() is not none { break }
-      if drop.is_stopped { line.stop_and_run_again() }
+      member.connect(drop.point)
+      if member.run.exit_code() is not none { break }
+      if drop.is_stopped { member.stop_and_run_again() }
     }
 
-    line.finish(new_db())
-    expect line.up.size <= checksum_bytes + line.connections * upward_overhead
-    expect line.count("retry\n") == 0
+    member.finish(new_db())
+    expect member.sent().size <= checksum_bytes + member.connections * upward_overhead
+    expect member.count("retry\n") == 0
   })
 }
 
 test "checksums of an old copy that has changed since aren't used" (drop: Drop, coding: Coding) {
   set_time_limit(120s)
   with_files(old_db(), new_db(), () => {
-    var line = Line(coding)
-    line.carry(drop.limit)
-    if drop.is_stopped { line.run.signal(:kill) }
+    var member = Member(coding)
+    member.connect(drop.point)
+    if drop.is_stopped { member.run.signal(:kill) }
     home().write_file("copies/db", old_db()[64..] + old_db()[..64])
-    if drop.is_stopped { line.run = Fetch { port: 9000, coding: line.coding }.start() }
+    if drop.is_stopped { member.run_again() }
 
-    line.finish(new_db())
-    expect line.count("retry\n") == 0
+    member.finish(new_db())
+    expect member.count("retry\n") == 0
   })
 }
 
@@ -125,22 +109,23 @@ fn mixed(take file: List<u8>) -> List<u8> {
 }
 
 test "adding or removing --plain between runs fails no check, and keeps what was built" (
-  limits: List<Limit>,
+  drop_points: List<DropPoint>,
   coding: Coding,
 ) {
   set_time_limit(120s)
   with_files(mixed(old_db()), mixed(new_db()), () => {
-    var line = Line(coding)
-    for limit in limits.first_items(4) {
-      line.carry(limit)
-      if line.run.exit_code() is not none { break }
-      line.coding = if line.coding is :plain { :compressed } else { :plain }
-      line.stop_and_run_again()
+    var member = Member(coding)
+    for drop_point in drop_points.first_items(4) {
+      member.connect(drop_point)
+      if member.run.exit_code() is not none { break }
+      member.coding = if member.coding is :plain { :compressed } else { :plain }
+      member.stop_and_run_again()
     }
 
-    line.finish(mixed(new_db()))
-    expect line.count("retry\n") == 0
-    starts = line.up.utf8_lossy()
+    member.finish(mixed(new_db()))
+    expect member.count("retry\n") == 0
+    starts = member.sent()
+      .utf8_lossy()
       .split_text("from ")
       .list()[1..]
       .filter_map(rest => rest.cut('\n').0.to_int())
@@ -148,67 +133,65 @@ test "adding or removing --plain between runs fails no check, and keeps what was
   })
 }
 
-type ShortLimit = Int where 450 <= it <= 800
-
 test "a line that never lasts through a whole question still gets there" (
-  limit: ShortLimit,
+  drop_point: EarlyDropPoint,
   coding: Coding,
 ) {
   set_time_limit(120s)
   with_files(old_db(), new_db(), () => {
-    var line = Line(coding)
-    line.finish(new_db(), limit)
-    expect line.connections > 12
-    expect line.up.size <= checksum_bytes + line.connections * upward_overhead
+    var member = Member(coding)
+    member.finish(new_db(), drop_point)
+    expect member.connections > 12
+    expect member.sent().size <= checksum_bytes + member.connections * upward_overhead
   })
 }
 
 test "a new version's checksums are progress, though they're no further on than the last one's" {
   with_files(old_db(), new_db(), () => {
-    var line = Line(each(Coding.all))
-    line.carry(checksum_bytes + 3000)
+    var member = Member(each(Coding.all))
+    member.connect(checksum_bytes + 3000)
     var file = new_db()
     file[0] ^= 1
     write_file("files/db", file)
-    line.finish(file, 600)
+    member.finish(file, 600)
   })
 }
 
 test "with no drop, each round is one question" {
   with_files(old_db(), new_db(), () => {
-    var line = Line(each(Coding.all))
-    line.finish(new_db())
-    expect line.connections == 1 and line.count("checksums ") == 3
+    var member = Member(each(Coding.all))
+    member.finish(new_db())
+    expect member.connections == 1 and member.count("checksums ") == 3
   })
 }
 
 test "the report counts what crossed the line" {
   with_files(old_db(), new_db(), () => {
-    var line = Line(each(Coding.all))
-    line.finish(new_db())
+    var member = Member(each(Coding.all))
+    member.finish(new_db())
 
     // fetch doesn't wait for `done`, so the line never carried it.
-    counts = "sent {line.up.size.with_commas()} bytes, received {line.down.size.with_commas()}"
-    expect line.run.stdout().lines()[1..] == ["{counts}, in 1 connection"]
+    received = member.tunnel.down.bytes().size
+    counts = "sent {member.sent().size.with_commas()} bytes, received {received.with_commas()}"
+    expect member.run.stdout().lines()[1..] == ["{counts}, in 1 connection"]
   })
 }
 
 test "fetch ends if the server forgets its checksums every time" {
   with_files(old_db(), new_db(), () => {
-    var line = Line(each(Coding.all))
-    while line.run.exit_code() is none {
-      line.carry(3000)
+    var member = Member(each(Coding.all))
+    while member.run.exit_code() is none {
+      member.connect(3000)
       kill()
       start([])
     }
 
-    expect line.run.exit_code() == 1 and line.connections == 1 + 12
+    expect member.run.exit_code() == 1 and member.connections == 1 + 12
   })
 }
 
 // What may happen while fetch is stopped.
 type Mishap = nothing | new_version(at: u16) | damaged_draft(at: u16) | lost_label
-type LongLimit = Int where 1 <= it <= 20_000
 
 // What the server may send besides fresh bytes: a connection's lines, and a block around a change.
 const downward_overhead = 700
@@ -223,7 +206,7 @@ fn damage_draft(at: u16) {
 }
 
 test "whatever becomes of the file or the draft, nothing is downloaded twice" (
-  stops: List<(LongLimit, Mishap)>,
+  stops: List<(LateDropPoint, Mishap)>,
   has_old_copy: Bool,
   coding: Coding,
 ) {
@@ -232,11 +215,11 @@ test "whatever becomes of the file or the draft, nothing is downloaded twice" (
   old_copy = if has_old_copy { file[40_000..] } else { file[..0] }
   lacking = file.size - old_copy.size
   with_files(copy old_copy, copy file, () => {
-    var line = Line(coding), was_damaged = false
-    for (limit, mishap) in stops.first_items(4) {
-      line.carry(limit)
-      if line.run.exit_code() is not none { break }
-      line.run.signal(:kill)
+    var member = Member(coding), was_damaged = false
+    for (drop_point, mishap) in stops.first_items(4) {
+      member.connect(drop_point)
+      if member.run.exit_code() is not none { break }
+      member.run.signal(:kill)
       match mishap {
         :nothing => {}
         :new_version(at) => {
@@ -248,20 +231,20 @@ test "whatever becomes of the file or the draft, nothing is downloaded twice" (
         :lost_label => at_home(() => io.remove("copies/.db.label"))
       }
 
-      line.run = Fetch { port: 9000, coding: line.coding }.start()
+      member.run_again()
     }
 
-    line.finish(file)
-    expect line.contents.size <= lacking + line.connections * downward_overhead
+    member.finish(file)
+    expect member.contents.size <= lacking + member.connections * downward_overhead
     expect files_at_home() == [".db.lock", "db"]
   })
 }
 
 test "a draft costs only its own checksums, and only if there's a new version" {
   with_files(old_db(), new_db(), () => {
-    var line = Line(each(Coding.all))
-    line.carry(checksum_bytes + 3000)
-    line.run.signal(:kill)
+    var member = Member(each(Coding.all))
+    member.connect(checksum_bytes + 3000)
+    member.run.signal(:kill)
     built = draft_at_home().size
     expect 0 < built < new_db().size / 2
 
@@ -275,9 +258,10 @@ test "a draft costs only its own checksums, and only if there's a new version" {
       start([])
     }
 
-    line = Line(line.coding)
-    line.finish(file)
+    member = Member(member.coding)
+    member.finish(file)
     draft_checksums = if is_new_version { built / 1024 * 13 } else { 0 }
-    expect line.up.size <= checksum_bytes + draft_checksums + line.connections * upward_overhead
+    expect member.sent().size
+      <= checksum_bytes + draft_checksums + member.connections * upward_overhead
   })
 }

@@ -1,11 +1,9 @@
 // These tests time the real programs under a limit, on a line that may pause or drop.
-import server/scenarios {
-  HostProcess, Reply, becomes_true, close, host, kill, listen_at, send_sigterm, start, wait,
-  write_bytes,
-}
+import server/scenarios { HostProcess, becomes_true, host, kill, send_sigterm, start, wait }
 import /share/protocol { Coding, Limit }
 import ./helpers { noise }
 import ./rig { Fetch, draft_at_home, has_at_home, home, token, with_files }
+import ./tunnel { Lane, Tunnel }
 
 with scenarios
 
@@ -66,25 +64,6 @@ test "the lowest limit causes no timeout, though a packet or an answer takes ove
   })
 }
 
-// One direction of a tunnel, which takes at once whatever it's sent, as ssh does.
-type Lane {
-  waiting: List<u8> = [],
-  excused: Size = 0,  // how many of those are opening lines that the limit doesn't cover
-  crossed: List<(MonotonicTime, List<u8>)> = [],
-}
-
-// Passes on all that's waiting, unless it's paused. Returns what that end sends meanwhile.
-fn Lane.pass_to(edit self, end: Str, is_paused: Bool) -> Reply {
-  bytes = if is_paused { List<u8>() } else { replace(edit @waiting, []) }
-  if not bytes.is_empty() {
-    @crossed.push((Clock.monotonic(), copy bytes[replace(edit @excused, 0)..]))
-  }
-
-  write_bytes(end, bytes, 100ms)
-}
-
-fn Lane.bytes(self) -> List<u8> { @crossed.flat_map(crossing => crossing.1) }
-
 fn Lane.expect_within(self, limit: Limit) {
   for first, (began, _) in @crossed {
     var total = 0
@@ -95,22 +74,15 @@ fn Lane.expect_within(self, limit: Limit) {
   }
 }
 
-type Tunnel { up: Lane = Lane {}, down: Lane = Lane {}, is_connected: Bool = false }
 type Pause = nothing | up | down | both
 
-fn Tunnel.carry(edit self, pause: Pause = :nothing) {
-  near = @down.pass_to("near end", pause is :down | :both)
-  @up.waiting.append(near.bytes())
-  @down.waiting.append(@up.pass_to("far end", pause is :up | :both).bytes())
-  @is_connected = near.end is not :refused
-  if near.is_closed() { @drop_far_end() }
-}
-
-fn Tunnel.drop_far_end(edit self) {
-  close("far end")
-  @up = Lane { crossed: @up.crossed }
-  @down = Lane { crossed: @down.crossed }
-  @is_connected = false
+fn Tunnel.carry_during(edit self, pause: Pause) {
+  match pause {
+    :nothing => @carry()
+    :up => @carry(up: 0)
+    :down => @carry(down: 0)
+    :both => @carry(up: 0, down: 0)
+  }
 }
 
 type Mishap = pause(Pause) | stalled_disk | drop
@@ -124,13 +96,13 @@ test "whatever pauses or drops, neither direction bursts, and the file is the sa
 ) {
   set_time_limit(120s)
   with_files(old_db(), new_db(), () => {
-    listen_at("near end", 9000)
-    run = Fetch { port: 9000, coding, limit }.start()
-    var tunnel = Tunnel {}, drops = 0
+    var tunnel = Tunnel()
+    run = Fetch { by_tunnel: true, coding, limit }.start()
+    var drops = 0
     for (turns, mishap) in mishaps {
       for _ in 0..turns { tunnel.carry() }
       match mishap {
-        :pause(pause) => for _ in 0..15 { tunnel.carry(pause) }
+        :pause(pause) => for _ in 0..15 { tunnel.carry_during(pause) }
         :stalled_disk => {
           home().set_disk_fault(:stalled("copies"))
           for _ in 0..15 { tunnel.carry() }
@@ -138,8 +110,7 @@ test "whatever pauses or drops, neither direction bursts, and the file is the sa
         }
         :drop => if tunnel.is_connected {
           drops += 1
-          close("near end")
-          tunnel.drop_far_end()
+          tunnel.cut()
         }
       }
     }
@@ -154,9 +125,8 @@ test "whatever pauses or drops, neither direction bursts, and the file is the sa
 
 test "the report counts receipts, and a long download has no heartbeats to add to its limit" {
   with_files([], noise(1, 50_000), () => {
-    listen_at("near end", 9000)
-    run = Fetch { port: 9000, limit: 1000 }.start()
-    var tunnel = Tunnel {}
+    var tunnel = Tunnel()
+    run = Fetch { by_tunnel: true, limit: 1000 }.start()
     while run.exit_code() is none { tunnel.carry() }
 
     wire = tunnel.down.bytes()
@@ -226,12 +196,11 @@ test "however and whenever the server stops, fetch carries on, and builds no wro
   old_copy = noise(1, 96 * 2048)
   file = changed(old_copy) + noise(2, 3000)
   with_files(old_copy, file, () => {
-    listen_at("near end", 9000)
-    run = Fetch { port: 9000, coding, limit: 1500 }.start()
-    var tunnel = Tunnel {}
+    var tunnel = Tunnel()
+    run = Fetch { by_tunnel: true, coding, limit: 1500 }.start()
     while not tunnel.is_connected { tunnel.carry() }
     for _ in 0..turns { tunnel.carry() }
-    for _ in 0..paused_turns { tunnel.carry(pause) }
+    for _ in 0..paused_turns { tunnel.carry_during(pause) }
     if not tunnel.is_connected {
       expect run.wait_for_exit(1s) == 0  // It was done before the stop.
       return
@@ -241,13 +210,11 @@ test "however and whenever the server stops, fetch carries on, and builds no wro
     start([])
 
     // The line goes on, and brings all that the server had sent before it ends.
-    last_words = write_bytes("far end", "", 1s)
-    tunnel.down.waiting.append(last_words.bytes())
-    if not tunnel.down.pass_to("near end", false).is_closed() { close("near end") }
+    last_words = tunnel.pass_up(0, 1s)
+    if tunnel.pass_down().is_closed() { tunnel.cut_far_end() } else { tunnel.cut() }
     expect last_words.is_closed()
     expect file.starts_with(draft_at_home())
 
-    tunnel = Tunnel {}
     while run.exit_code() is none { tunnel.carry() }
     expect run.exit_code() == 0 and has_at_home(file)
     expect not run.stderr().contains("the final check failed")
@@ -264,20 +231,15 @@ fn Tunnel.stand_still(edit self, time: Duration, is_up_moving: Bool) {
   end = Clock.monotonic() + time
   var held_up = List<u8>(), held_down = List<u8>(), has_reconnected = false
   while Clock.monotonic() < end {
-    near = write_bytes("near end", "", 5s)
-    @up.waiting.append(near.bytes())
-    @is_connected = near.end is not :refused
-    if is_up_moving and @is_connected {
-      @down.waiting.append(@up.pass_to("far end", is_paused: false).bytes())
-    }
-
+    near = @pass_down(0, 5s)
+    if is_up_moving and @is_connected { _ = @pass_up() }
     if near.is_closed() {
       // The server will still answer what was held for it.
-      @down.waiting.append(write_bytes("far end", @up.waiting, 1s).bytes())
+      @collect_answer()
       if has_reconnected { @excuse_opening() }
       held_up.extend(@up.waiting[@up.excused..])
       held_down.extend(@down.waiting[@down.excused..])
-      @drop_far_end()
+      @cut_far_end()
       has_reconnected = true
     }
   }
@@ -302,9 +264,8 @@ test "the lowest limit holds after a tunnel has stood still for eight minutes" {
   var file = copy old_copy
   for offset in 2000..file.size by 4096 { file[offset] ^= 1 }
   with_files(old_copy, file, () => {
-    listen_at("near end", 9000)
-    (run, began) = (Fetch { port: 9000, limit: 1000 }.start(), Clock.monotonic())
-    var tunnel = Tunnel {}
+    var tunnel = Tunnel()
+    (run, began) = (Fetch { by_tunnel: true, limit: 1000 }.start(), Clock.monotonic())
     while Clock.monotonic() - began < 2s { tunnel.carry() }
     tunnel.stand_still(8m, is_up_moving: false)
     while run.exit_code() is none { tunnel.carry() }
@@ -327,11 +288,11 @@ test "however long a tunnel stands still, only the opening lines go over the lim
   old_copy = noise(1, 96 * 2048)
   file = changed(old_copy) + noise(2, 3000)
   with_files(old_copy, file, () => {
-    listen_at("near end", 9000)
-    run = Fetch { port: 9000, coding, limit }.start()
+    var tunnel = Tunnel()
+    run = Fetch { by_tunnel: true, coding, limit }.start()
 
     // With twelve minutes in all, fetch may rightly give up for lack of progress.
-    var tunnel = Tunnel {}, time_left = 10m
+    var time_left = 10m
     for standstill in standstills {
       time = min(standstill.seconds * 1s, time_left)
       time_left -= time

@@ -3,6 +3,7 @@ import server/scenarios { CommandResult, HostProcess, TestHost, host }
 import /share/protocol { Coding, Limit }
 import ./fetch/main as client
 import ./main
+import ./tunnel
 
 pub const token = "0123456789abcdef"
 
@@ -27,7 +28,7 @@ pub fn with_files(old_copy: [u8], new_file: [u8], scenario: fn()) {
 pub data Fetch {
   machine: Text = "home",
   token: Text = token,
-  port: Int = 8090,
+  by_tunnel: Bool = false,
   into: Text = "copies",
   name: Text = "db",
   coding: Coding = :compressed,
@@ -35,7 +36,8 @@ pub data Fetch {
 }
 
 fn Fetch.arguments(self) -> Text {
-  var words = "TOKEN={@token} --server server:{@port} --into {@into} {@name}"
+  port = if @by_tunnel { tunnel.port } else { 8090 }
+  var words = "TOKEN={@token} --server server:{port} --into {@into} {@name}"
   if @coding is :plain { words.add(" --plain") }
   if @limit is some(given) { words.add(" --limit {given}") }
   words

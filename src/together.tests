@@ -2,11 +2,10 @@
 import file_details
 import io
 import tasks
-import server/scenarios {
-  CommandResult, HostProcess, close, host, kill, listen_at, wait, write_bytes, write_file,
-}
+import server/scenarios { CommandResult, host, kill, wait, write_file }
 import ./helpers { noise }
 import ./rig { Fetch, at_home, draft_at_home, has_at_home, home, with_files }
+import ./tunnel { Tunnel }
 
 with scenarios
 
@@ -122,41 +121,24 @@ test "whatever fails while a draft is set aside and searched, the member can fin
   })
 }
 
-// How many bytes a link carries in five seconds.
+// How many bytes a line carries in five seconds.
 type Pace = Int where 25 <= it <= 400
 
-// Takes at once whatever either end sends, as ssh does, and passes it on at its own pace.
-type Tunnel { up_pace: Pace, down_pace: Pace, up: List<u8> = [], down: List<u8> = [] }
-
-fn Tunnel.carry(edit self) {
-  near = write_bytes("near end", take_first(edit @down, @down_pace), 100ms)
-  @up.append(near.bytes())
-  @down.append(write_bytes("far end", take_first(edit @up, @up_pace), 100ms).bytes())
-  if near.is_closed() {
-    close("far end")
-    @up = []
-    @down = []
-  }
-
+fn Tunnel.carry_slowly(edit self, up: Pace = 400, down: Pace = 400) {
+  @carry(up, down)
   wait(5s)
 }
 
-fn take_first(edit bytes: List<u8>, count: Size) -> List<u8> {
-  rest = bytes.split_off(min(count, bytes.size))
-  replace(edit bytes, rest)
-}
-
-test "however slow each direction is, a link that keeps moving is never given up on" (
+test "however slow each direction is, a line that keeps moving is never given up on" (
   up_pace: Pace,
   down_pace: Pace,
 ) {
   set_time_limit(120s)
   new_file = concat([old_db()[..4000], noise(2, 600), old_db()[4000..]])
   with_files(old_db(), new_file, () => {
-    listen_at("near end", 9000)
-    run = Fetch { port: 9000, limit: if each(false, true) { 1000 } else { none } }.start()
-    var tunnel = Tunnel { up_pace, down_pace }
-    while run.exit_code() is none and run.stderr() == "" { tunnel.carry() }
+    var tunnel = Tunnel()
+    run = Fetch { by_tunnel: true, limit: if each(false, true) { 1000 } else { none } }.start()
+    while run.exit_code() is none and run.stderr() == "" { tunnel.carry_slowly(up_pace, down_pace) }
 
     expect run.stderr() == "" and run.exit_code() == 0 and has_at_home(new_file)
   })
@@ -181,19 +163,17 @@ test "whatever becomes of the old copy, a resumed download keeps what it built" 
   set_time_limit(120s)
   new_file = noise(2, 600) + old_db()
   with_files(old_db(), new_file, () => {
-    listen_at("near end", 9000)
-    run = Fetch { port: 9000 }.start()
-    var tunnel = Tunnel { up_pace: 400, down_pace: 400 }
-    while draft_at_home().is_empty() { tunnel.carry() }
+    var tunnel = Tunnel()
+    run = Fetch { by_tunnel: true }.start()
+    while draft_at_home().is_empty() { tunnel.carry_slowly() }
 
     if is_killed { run.signal(:kill) }
     for use in uses { at_home(() => use_old_copy(use)) }
-    for end in ["near end", "far end"] { close(end) }
+    tunnel.cut()
 
-    next_run = if is_killed { Fetch { port: 9000 }.start() } else { run }
-    tunnel = Tunnel { up_pace: 400, down_pace: 400 }
+    next_run = if is_killed { Fetch { by_tunnel: true }.start() } else { run }
     while next_run.exit_code() is none {
-      tunnel.carry()
+      tunnel.carry_slowly()
       expect not draft_at_home().is_empty() or has_at_home(new_file)
     }
 
