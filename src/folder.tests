@@ -7,23 +7,23 @@ import ./rig { Fetch, at_home, home, with_files }
 
 with scenarios
 
-fn old_db() -> List<u8> { noise(1, 2048) }
+pub fn old_db() -> List<u8> { noise(1, 2048) }
 
 fn new_db() -> List<u8> { old_db()[..1024] + noise(2, 2000) }
 
 // `--into` is a link, which leads to `copies` at first.
-fn with_folder(scenario: fn()) {
+pub fn with_folder(scenario: fn()) {
   with_files(old_db(), new_db(), () => {
     at_home(() => file_details.make_symlink("copies", "link"))
     scenario()
   })
 }
 
-fn contents_of(path: Path) -> List<u8>? {
+pub fn contents_of(path: Path) -> List<u8>? {
   at_home(() => io.read(path) catch _ { none })
 }
 
-fn expect_to_finish() {
+pub fn expect_to_finish() {
   expect Fetch { into: "link" }.start().wait_for_exit(1m) == 0
     and contents_of("link/db") == new_db()
 }
@@ -85,7 +85,7 @@ fn make_move(move: Move, folder: Path, other: Path) -> Path {
 }
 
 // The bytes of `db` in each folder that has one.
-fn all_copies() -> List<List<u8>> {
+pub fn all_copies() -> List<List<u8>> {
   ["copies", "other0", "other1"].filter_map(folder => home().read_file_bytes("{folder}/db"))
 }
 
@@ -154,118 +154,6 @@ test "two runs don't build in one draft, even if the lock is removed" {
   })
 }
 
-test "a folder that the member may write to but not list will do" {
-  with_folder(() => {
-    at_home(() => file_details.chmod("copies", 0o300))
-    expect_to_finish()
-  })
-}
-
-fn mode_of(path: Path) -> Int? {
-  at_home(() => file_details.metadata(path, follow: false))?.mode
-}
-
-test "making the spare private changes no file that it's linked to" {
-  with_folder(() => {
-    home().write_file("copies/other", "other rows")
-    is_hard = each(true, false)
-    at_home(() => {
-      file_details.chmod("copies/db", 0o600)
-      if is_hard {
-        file_details.make_hard_link("copies/other", "copies/.db.spare")
-      } else {
-        file_details.make_symlink("other", "copies/.db.spare")
-      }
-    })
-
-    run = Fetch { into: "link", limit: 1000 }.start()
-    wait(1s)
-    expect contents_of("copies/.db.spare") == "other rows".bytes
-      and mode_of("copies/other") == 0o644
-    expect not is_hard or mode_of("copies/.db.spare") == 0o600
-    expect run.wait_for_exit(1m) == 0 and home().read_file("copies/other") == "other rows"
-  })
-}
-
-test "whatever fails, nothing is added to a draft that's more open than the old copy" {
-  set_time_limit(120s)
-  with_folder(() => {
-    home().write_file("copies/.db.part", "")
-    at_home(() => {
-      file_details.chmod("copies/db", 0o600)
-      io.sync_tree(".")
-    })
-
-    _ = simulate(() => Fetch { into: "link" }.start().wait_for_exit(1h))
-    if contents_of("copies/.db.part") is some(draft) and not draft.is_empty() {
-      expect mode_of("copies/.db.part") == 0o600
-    }
-
-    expect_to_finish()
-    expect mode_of("copies/db") == 0o600
-  })
-}
-
-test "if the disk ignores a change of mode, nothing is added to the draft" {
-  with_folder(() => {
-    at_home(() => file_details.chmod("copies/db", 0o600))
-    home().edit_disk(disk => { disk.fixed_mode = 0o644 })
-    home().write_file("copies/.db.part", "")
-    run = Fetch { into: "link" }.start()
-    expect run.wait_for_exit(1m) == 1 and run.stderr().contains(".db.part")
-    expect home().read_file("copies/.db.part") == "" and all_copies() == [old_db()]
-  })
-}
-
-type Id = Int where 0 <= it <= 2  // 0 is root.
-
-// Whether a mode gives this user all of these rights.
-fn grants(path: Path, rights: Int, user: Int, groups: [Int]) -> Bool {
-  found = at_home(() => file_details.metadata(path, follow: false)) else panic("it's missing")
-
-  shift = if user == found.user { 6 } else if groups.has(found.group) { 3 } else { 0 }
-  ((found.mode >> shift) & rights) == rights
-}
-
-test "whoever may write in the folder may take the lock that another user left" (
-  owner: Id,
-  group: Id,
-  first_user: Id,
-  first_group: Id,
-) {
-  set_time_limit(120s)
-  with_folder(() => {
-    mode = each(0o700, 0o755, 0o770, 0o775, 0o2775, 0o777)
-    umask = each(0o002, 0o022)
-    at_home(() => {
-      io.remove("copies/db")
-      file_details.chown("copies", owner, group)
-      file_details.chmod("copies", mode)
-    })
-
-    if first_user != 0 and not grants("copies", 0o3, first_user, [first_group]) { return }
-    home().edit_disk(disk => {
-      disk.user = first_user
-      disk.group = first_group
-      disk.default_umask = umask
-    })
-
-    expect_to_finish()
-    for user in 1..=3 {
-      for memberships in 0..8 {
-        groups = [0, 1, 2].filter(id => ((memberships >> id) & 1) == 1)
-        may_lock = grants("copies/.db.lock", 0o6, user, groups)
-        expect may_lock or not grants("copies", 0o3, user, groups)
-
-        // In a folder of one's own, nobody else can hold it.
-        expect (mode & 0o022) != 0
-          or user == owner
-          or not grants("copies/.db.lock", 0o4, user, groups)
-      }
-    }
-  })
-}
-
 test "runs for one file take turns, and a run for another doesn't wait" {
   with_folder(() => {
     at_home(() => file_details.chmod("copies", 0o2775))
@@ -279,39 +167,5 @@ test "runs for one file take turns, and a run for another doesn't wait" {
 
     expect runs.all(run => run.wait_for_exit(1m) == 0) and all_copies() == [new_db()]
     expect runs.count(run => run.stdout().contains(" 1,024 saved")) == 1
-  })
-}
-
-test "a disk without permissions will do" {
-  with_folder(() => {
-    at_home(() => {
-      io.remove("copies/db")
-      file_details.chmod("copies", 0o777)
-    })
-
-    home().edit_disk(disk => { disk.fixed_mode = 0o777 })
-    expect_to_finish()
-  })
-}
-
-test "two users of a group refresh one file in turn" {
-  with_folder(() => {
-    at_home(() => {
-      io.remove("copies/db")
-      file_details.chown("copies", 0, 9)
-      file_details.chmod("copies", 0o2775)
-    })
-
-    for (user, saved) in [(1, "0"), (2, "3,008")] {
-      home().edit_disk(disk => {
-        disk.user = user
-        disk.group = user
-        disk.default_umask = 0o002
-      })
-
-      run = Fetch { into: "link" }.start()
-      expect run.wait_for_exit(1m) == 0 and run.stdout().contains(" {saved} saved")
-      expect grants("copies/db", 0o6, 3, [9]) and grants("copies/.db.lock", 0o6, 3, [9])
-    }
   })
 }

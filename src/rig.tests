@@ -2,6 +2,7 @@
 import server/scenarios { CommandResult, HostProcess, TestHost, host }
 import /share/protocol { Coding, Limit }
 import ./fetch/main as client
+import ./helpers { noise }
 import ./main
 import ./tunnel
 
@@ -9,6 +10,11 @@ pub const token = "0123456789abcdef"
 
 // The member's machine. A step that names no machine acts on the server's.
 pub fn home() -> TestHost { host("home") }
+
+// A pair of files for any test that needs no others.
+pub fn old_db() -> List<u8> { noise(1, 8192) }
+
+pub fn new_db() -> List<u8> { concat([old_db()[4096..], noise(2, 100), old_db()[..4000]]) }
 
 // Serves `new_file` as files/db, to a member who has `old_copy` as copies/db.
 pub fn with_files(old_copy: [u8], new_file: [u8], scenario: fn()) {

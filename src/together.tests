@@ -1,10 +1,9 @@
 // These tests run the real server and the real client together.
-import file_details
 import io
 import tasks
 import server/scenarios { CommandResult, host, kill, wait, write_file }
 import ./helpers { noise }
-import ./rig { Fetch, at_home, draft_at_home, has_at_home, home, with_files }
+import ./rig { Fetch, at_home, draft_at_home, has_at_home, home, new_db, old_db, with_files }
 import ./tunnel { Tunnel }
 
 with scenarios
@@ -15,10 +14,6 @@ fn unreported(result: CommandResult) -> CommandResult {
   expect report.ends_with(", in 1 connection\n") and report.count("\n") == 1
   CommandResult { ..result, stdout: earlier }
 }
-
-fn old_db() -> List<u8> { noise(1, 8192) }
-
-fn new_db() -> List<u8> { concat([old_db()[4096..], noise(2, 100), old_db()[..4000]]) }
 
 test "a member's copy is refreshed, and the saving is printed" {
   with_files(old_db(), new_db(), () => {
@@ -179,75 +174,5 @@ test "whatever becomes of the old copy, a resumed download keeps what it built" 
 
     expect not next_run.stderr().contains("the final check failed")
     expect next_run.exit_code() == 0 and has_at_home(new_file)
-  })
-}
-
-test "a link in the draft's place doesn't destroy the old copy" {
-  with_files(old_db(), new_db(), () => {
-    at_home(() => file_details.make_symlink("db", "copies/.db.part"))
-    expect Fetch {}.run().exit_code == 0 and has_at_home(new_db())
-  })
-}
-
-fn make_link(name: Str, target: Str, is_hard: Bool) {
-  if is_hard {
-    return file_details.make_hard_link("copies/{target}", "copies/{name}")
-  }
-
-  file_details.make_symlink(if target == "db" { "db" } else { "other" }, "copies/{name}")
-}
-
-test "whatever the hidden files are linked to, only the fetched file changes" {
-  with_files(old_db(), new_db(), () => {
-    home().write_file("copies/other", "other rows")
-    name = each(".db.part", ".db.label", ".db.lock", ".db.spare")
-    if name == ".db.spare" and each(true, false) { home().write_file("copies/.db.part", "a draft") }
-    (target, is_hard) = (each("db", "other"), each(true, false))
-    at_home(() => make_link(name, target, is_hard))
-
-    is_refused = name == ".db.label" and not is_hard  // A save won't follow a link.
-    expect Fetch {}.run().exit_code == if is_refused { 1 } else { 0 }
-    expect has_at_home(if is_refused { old_db() } else { new_db() })
-    expect home().read_file("copies/other") == "other rows"
-  })
-}
-
-fn set_mode(path: Path, mode: Int) {
-  file_details.chmod(path, mode)
-  io.sync(path)
-}
-
-fn mode_at_home(path: Path) -> Int? {
-  at_home(() => file_details.metadata(path, follow: false))?.mode
-}
-
-test "whatever fails, the old copy's permissions hold, and don't stop the next run" {
-  set_time_limit(120s)
-  with_files(old_db(), new_db(), () => {
-    mode = each(0o600, 0o440)
-    at_home(() => set_mode("copies/db", mode))
-    _ = simulate(() => Fetch {}.run())
-
-    for name in [".db.part", ".db.spare"] {
-      if mode_at_home("copies/{name}") is some(hidden_mode) {
-        expect (hidden_mode & 0o077 & ~mode) == 0
-      }
-    }
-
-    expect Fetch {}.run().exit_code == 0 and has_at_home(new_db())
-    expect mode_at_home("copies/db") == mode
-  })
-}
-
-test "an old copy that's a link is read through it, and then the link is replaced" {
-  with_files(old_db(), new_db(), () => {
-    is_dangling = each(false, true)
-    at_home(() => {
-      io.rename("copies/db", "copies/v1")
-      file_details.make_symlink(if is_dangling { "nothing" } else { "v1" }, "copies/db")
-    })
-
-    expect Fetch {}.run().stdout.contains(if is_dangling { " 0 saved" } else { " 8,064 saved" })
-    expect has_at_home(new_db()) and home().read_file_bytes("copies/v1") == old_db()
   })
 }

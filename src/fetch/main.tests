@@ -1,9 +1,7 @@
 // These tests play the server by hand, against the real client.
 import codec
 import crc
-import file_details
 import gzip
-import sha256
 import server/scenarios {
   HostProcess, becomes_true, close, listen_at, main_host, power_loss, read_file, set_disk_fault,
   start_command, wait, write_bytes, write_file,
@@ -12,59 +10,12 @@ import /share/checksum { Scheme }
 import /share/packet
 import /share/protocol { Question, Run }
 import ../helpers { answer, noise }
+import ./by_hand {
+  command, digest, expect_refreshed, first_request, offer, offer_line, request_with_spare,
+  restart_by, resumed_request, retry_ticket, send, start_fetch, ticket, with_client,
+}
 
 with scenarios
-
-const ticket: Text = "ab".repeat(16)
-const retry_ticket: Text = "cd".repeat(16)
-const first_request = "hello secret\nfetch 8 CHOSEN db\n"
-const resumed_request: Text = "hello secret\nfetch 8 {ticket} db\n"
-
-fn request_with_spare(size: Int, given: Str = "CHOSEN") -> Text {
-  "hello secret\nfetch {size + 8} {given} db\n"
-}
-
-const command = "TOKEN=secret --server 127.0.0.1:9000 --into copies db"
-
-fn start_fetch() -> HostProcess { start_command("{command} --plain") }
-
-// Runs `scenario` once the client has asked for the file.
-fn with_client(mode: Int = 0o644, scenario: fn(HostProcess)) {
-  scenarios.run(main, autostart: false, files: [("copies/db", "old rows")], () => {
-    set_mode("copies/db", mode)
-    listen_at("server", 9000)
-    client = start_fetch()
-    expect send("") == first_request
-    scenario(client)
-  })
-}
-
-// Sends text to the client, and returns its reply.
-fn send(text: [u8], timeout: Duration = 5s) -> Text {
-  reply = write_bytes("server", text, timeout).bytes().utf8_lossy()
-  words = reply.words().list()
-  ["fetch", _, given, _] = words.last_items(4) else return reply
-  is_chosen = given.size == ticket.size and given != ticket and given != retry_ticket
-  if is_chosen { reply.replace(given, "CHOSEN") } else { reply }
-}
-
-fn digest(file: Str) -> Text { codec.hex(sha256.sha256(file)) }
-
-fn offer_line(file: Str) -> Text { "script {file.size} 2 5 {digest(file)} {ticket}\n" }
-
-fn offer(file: Str) -> Text { send(offer_line(file)) }
-
-// The client hangs up once it has given up a draft. Returns what it sends on its next connection.
-fn restart_by(text: [u8]) -> Text {
-  expect write_bytes("server", text, 5s).is_closed()
-  send("", 61s)
-}
-
-fn expect_refreshed(client: HostProcess, file: Str) {
-  expect client.wait_for_exit(1s) == 0
-  expect read_file("copies/db") == file
-  for kind in ["part", "label", "spare"] { expect read_file("copies/.db.{kind}") is none }
-}
 
 test "a download carries on from its last byte, after a lost connection or a kill" {
   with_client(first_run => {
@@ -746,42 +697,6 @@ test "a bad limit exits with 2, and makes no connection" {
   })
 }
 
-fn set_mode(path: Path, mode: Int) {
-  main_host().run_function(() => file_details.chmod(path, mode))
-}
-
-fn mode_of(path: Path) -> Int? {
-  found = main_host().run_function(() => file_details.metadata(path, follow: false))
-
-  found?.mode
-}
-
-test "a private old copy's rows aren't copied into a draft that others can read" {
-  with_client(mode: 0o600, _ => {
-    _ = offer("old rows and new")
-    _ = send("copy 1 8 0\n")
-    expect read_file("copies/.db.part") == "old rows" and mode_of("copies/.db.part") == 0o600
-
-    _ = restart_by("copy 2 8 0\nretry\n")
-    for kind in ["part", "spare"] { expect mode_of("copies/.db.{kind}") == 0o600 }
-  })
-}
-
-test "a draft that was left with a read-only old copy's permissions doesn't stop the next run" {
-  with_client(mode: 0o444, first_run => {
-    first_run.signal(:kill)
-    close("server")
-    set_mode("copies/.db.part", 0o444)  // The last step does this just before its rename.
-
-    client = start_fetch()
-    expect send("") == first_request
-    _ = offer("new")
-    _ = send("insert 1 3\nnew")
-    expect_refreshed(client, "new")
-    expect mode_of("copies/db") == 0o444
-  })
-}
-
 test "Ctrl-C or a shutdown during the last step doesn't lose the download" {
   with_client(client => {
     _ = offer("new")
@@ -793,65 +708,5 @@ test "Ctrl-C or a shutdown during the last step doesn't lose the download" {
     set_disk_fault(:ok)
     wait(1m)
     expect_refreshed(client, "new")
-  })
-}
-
-type Id = Int where 0 <= it <= 2  // fetch runs as 0.
-type Rights = Int where 0 <= it <= 7
-data Permissions { user: Id, group: Id, is_read_only: Bool, for_group: Rights, for_others: Rights }
-data Change { permissions: Permissions, is_killed: Bool, is_new_version: Bool }
-
-fn set_permissions(path: Path, given: Permissions) {
-  main_host().run_function(() => file_details.chown(path, given.user, given.group))
-
-  for_owner = if given.is_read_only { 0o400 } else { 0o600 }
-  set_mode(path, for_owner + given.for_group * 8 + given.for_others)
-}
-
-fn may_read(path: Path, user: Int, groups: [Int]) -> Bool {
-  found =
-    main_host().run_function(() => file_details.metadata(path, follow: false)) else return false
-
-  bit = if user == found.user { 0o400 } else if groups.has(found.group) { 0o040 } else { 0o004 }
-  (found.mode & bit) != 0
-}
-
-fn expect_as_private_as_old_copy(hidden: Path) {
-  expect ((mode_of(hidden) else 0) & ~0o200 & ~(mode_of("copies/db") else 0)) == 0
-  for user in 1..=3 {
-    for memberships in 0..8 {
-      groups = [0, 1, 2].filter(group => ((memberships >> group) & 1) == 1)
-      expect may_read("copies/db", user, groups) or not may_read(hidden, user, groups)
-    }
-  }
-}
-
-test "whoever can't read the old copy as a connection begins can't read the draft or the spare" (
-  changes: [Change; 3],
-) {
-  set_time_limit(120s)
-  with_client(first_run => {
-    var client = first_run, version = 0, draft = "", spare = ""
-    for change in changes {
-      set_permissions("copies/db", change.permissions)
-      if change.is_killed { client.signal(:kill) }
-      close("server")
-      if change.is_killed { client = start_fetch() }
-      _ = send("", 61s)
-
-      if change.is_new_version and draft != "" {
-        version += 1
-        _ = restart_by(offer_line("version {version}"))
-        if draft.size >= spare.size { spare = draft }
-        draft = ""
-      }
-
-      expect offer("version {version}") == "from {draft.size}\n"
-      _ = send("copy 1 1 0\n")
-      draft.add("o")
-      expect read_file("copies/.db.part") == draft
-      expect (read_file("copies/.db.spare") else "") == spare
-      for kind in ["part", "spare"] { expect_as_private_as_old_copy("copies/.db.{kind}") }
-    }
   })
 }
