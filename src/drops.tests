@@ -2,7 +2,7 @@
 import io
 import server/scenarios { HostProcess, kill, start, wait, write_file }
 import /share/protocol { Coding }
-import ./helpers { noise, unpacked }
+import ./helpers { marked, noise, unpacked }
 import ./rig { Fetch, at_home, draft_at_home, has_at_home, home, with_files }
 import ./tunnel { Tunnel }
 
@@ -51,11 +51,7 @@ fn Member.count(self, line_start: Str) -> Int { @contents.utf8_lossy().count(lin
 fn old_db() -> List<u8> { noise(1, 1 << 17) }
 
 // Every other KiB has changed, so there are three rounds, and the last two have 64 runs.
-fn new_db() -> List<u8> {
-  var file = old_db()
-  for offset in 500..file.size by 2048 { file[offset] ^= 1 }
-  file
-}
+fn new_db() -> List<u8> { marked(old_db()) }
 
 const checksum_bytes = (128 + 256 + 256) * 13
 

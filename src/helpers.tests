@@ -11,6 +11,12 @@ pub fn noise(seed: Int, size: Size) -> List<u8> {
   generator.bytes(size)
 }
 
+// Changes one byte in every `spacing`, which by default is in every other KiB.
+pub fn marked(take file: List<u8>, start: Size = 500, spacing: Size = 2048) -> List<u8> {
+  for offset in start..file.size by spacing { file[offset] ^= 1 }
+  file
+}
+
 // What an honest caller sends.
 pub fn answer(question: Question, old_copy: [u8]) -> List<u8> {
   var pairs = List<u8>()

@@ -1,7 +1,7 @@
 // These tests time the real programs under a limit, on a line that may pause or drop.
 import server/scenarios { HostProcess, becomes_true, host, kill, send_sigterm, start, wait }
 import /share/protocol { Coding, Limit }
-import ./helpers { noise }
+import ./helpers { marked, noise }
 import ./rig { Fetch, draft_at_home, has_at_home, home, token, with_files }
 import ./tunnel { Lane, Tunnel }
 
@@ -17,13 +17,8 @@ fn traffic(run: HostProcess) -> (Int, Int) {
 
 fn old_db() -> List<u8> { noise(1, 1 << 16) }
 
-// Changes every other KiB, so that there's much to carry each way.
-fn changed(take file: List<u8>) -> List<u8> {
-  for offset in 500..file.size by 2048 { file[offset] ^= 1 }
-  file
-}
-
-fn new_db() -> List<u8> { changed(old_db()) + noise(2, 3000) }
+// There's much to carry each way.
+fn new_db() -> List<u8> { marked(old_db()) + noise(2, 3000) }
 
 test "any limit gives the same file and script, at nearly that speed" (
   limit: Limit,
@@ -54,7 +49,7 @@ test "the lowest limit causes no timeout, though a packet or an answer takes ove
 
   // Each of the last two rounds asks for 5,120 checksums of 13 bytes.
   old_copy = noise(1, 1280 * 2048)
-  file = changed(old_copy) + noise(2, 70_000)
+  file = marked(old_copy) + noise(2, 70_000)
   with_files(old_copy, file, () => {
     run = Fetch { coding: each(Coding.all), limit: 1000 }.start()
     _ = run.wait_for_exit(10m)
@@ -194,7 +189,7 @@ test "however and whenever the server stops, fetch carries on, and builds no wro
 
   // Its questions and its last insert are each longer than the server may send ahead.
   old_copy = noise(1, 96 * 2048)
-  file = changed(old_copy) + noise(2, 3000)
+  file = marked(old_copy) + noise(2, 3000)
   with_files(old_copy, file, () => {
     var tunnel = Tunnel()
     run = Fetch { by_tunnel: true, coding, limit: 1500 }.start()
@@ -261,8 +256,7 @@ fn Tunnel.excuse_opening(edit self) {
 test "the lowest limit holds after a tunnel has stood still for eight minutes" {
   set_time_limit(120s)
   old_copy = noise(1, 512 << 10)
-  var file = copy old_copy
-  for offset in 2000..file.size by 4096 { file[offset] ^= 1 }
+  file = marked(old_copy, start: 2000, spacing: 4096)
   with_files(old_copy, file, () => {
     var tunnel = Tunnel()
     (run, began) = (Fetch { by_tunnel: true, limit: 1000 }.start(), Clock.monotonic())
@@ -286,7 +280,7 @@ test "however long a tunnel stands still, only the opening lines go over the lim
 ) {
   set_time_limit(120s)
   old_copy = noise(1, 96 * 2048)
-  file = changed(old_copy) + noise(2, 3000)
+  file = marked(old_copy) + noise(2, 3000)
   with_files(old_copy, file, () => {
     var tunnel = Tunnel()
     run = Fetch { by_tunnel: true, coding, limit }.start()

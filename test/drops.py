@@ -2,17 +2,10 @@
 """Checks that what crossed the line before a drop or a stop doesn't cross it again."""
 import random
 
-from harness import fetch, finish, new_home, publish, run_tests, server
+from harness import fetch, finish, marked, new_home, publish, run_tests, server
 
 MIB = 1 << 20
 A = random.Random(1).randbytes(16 * MIB)
-
-
-def changed(contents, *offsets):
-    result = bytearray(contents)
-    for offset in offsets:
-        result[offset] ^= 1
-    return bytes(result)
 
 
 def home_stopped_at(size, old_copy=None):
@@ -24,7 +17,7 @@ def home_stopped_at(size, old_copy=None):
 
 def test_a_new_version_is_built_from_the_draft():
     home = home_stopped_at(12 * MIB)
-    publish(changed(A, MIB))
+    publish(marked(A, [MIB]))
     run = finish(home)
     assert run.down < 4.5 * MIB
     assert int(run.stdout.split()[3].replace(",", "")) > 11.5 * MIB
@@ -32,7 +25,7 @@ def test_a_new_version_is_built_from_the_draft():
 
 def test_the_draft_is_searched_along_with_the_old_copy():
     home = home_stopped_at(6 * MIB, old_copy=A[8 * MIB :])
-    publish(changed(A, MIB))
+    publish(marked(A, [MIB]))
     assert finish(home).down < 2.5 * MIB
 
 
@@ -41,14 +34,14 @@ def test_a_short_draft_does_not_push_out_a_long_one():
     second = random.Random(2).randbytes(2 * MIB) + A
     publish(second)
     fetch(home, drop_after=MIB, stop=True)
-    publish(changed(second, 3 * MIB))
+    publish(marked(second, [3 * MIB]))
     assert finish(home).down < 6.5 * MIB
 
 
 def test_a_damaged_draft_is_mended():
     home = home_stopped_at(12 * MIB)
     draft = home / ".db.part"
-    draft.write_bytes(changed(draft.read_bytes(), MIB))
+    draft.write_bytes(marked(draft.read_bytes(), [MIB]))
     assert finish(home, failed_checks=1).down < 4.5 * MIB
 
 
@@ -60,7 +53,7 @@ def test_a_killed_last_step_costs_little():
 
 
 def home_before_every_page_changed():
-    publish(changed(A, *range(2000, len(A), 4096)))
+    publish(marked(A))
     return new_home(A)
 
 
@@ -80,7 +73,7 @@ def test_checksums_outlast_a_stop():
 
 def test_rounds_begin_again_after_a_restart():
     home = home_stopped_in_the_rounds()
-    server.stop()
+    server.kill()
     server.start()
     finish(home)
 

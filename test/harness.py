@@ -12,7 +12,7 @@ from pathlib import Path
 PORT = int(os.environ["PORT"])
 TOKEN = "0123456789abcdef"
 
-Run = namedtuple("Run", "exit_code stdout stderr up down")
+Run = namedtuple("Run", "exit_code stdout stderr up down connections")
 
 
 class Server:
@@ -23,6 +23,10 @@ class Server:
         assert self.process.stdout.readline().startswith(b"listening")
 
     def stop(self):
+        self.process.terminate()
+        assert self.process.wait(10) == 0
+
+    def kill(self):
         self.process.kill()
         self.process.wait()
 
@@ -34,9 +38,10 @@ def numbers(count):
     return b"".join(b"%d\n" % number for number in range(1, count + 1))
 
 
-def marked(contents):
+def marked(contents, offsets=None):
+    """Changes the bytes at these offsets, or else one in each 4 KiB page."""
     result = bytearray(contents)
-    for offset in range(2000, len(result), 4096):
+    for offset in range(2000, len(result), 4096) if offsets is None else offsets:
         result[offset] = ord("y" if result[offset] == ord("x") else "x")
     return bytes(result)
 
@@ -60,22 +65,22 @@ def new_home(old_copy=None):
     return home
 
 
-def carry(caller, limit, traffic, alter):
-    """Relays one connection. Returns true if it carried `limit` bytes, counting both ways."""
+def carry(caller, left, traffic, alter):
+    """Relays one connection. Returns true if it carried `left` bytes, counting both ways."""
     with caller, socket.create_connection(("127.0.0.1", PORT)) as far_end:
         routes = {caller: (far_end, "up"), far_end: (caller, "down")}
-        while limit:
+        while left:
             source = select.select(list(routes), [], [])[0][0]
             target, direction = routes[source]
             try:
-                data = source.recv(min(limit, 65536))
+                data = source.recv(min(left, 65536))
                 target.sendall(alter(data, direction, traffic[direction]))
             except ConnectionError:
                 return False
             if not data:
                 return False
             traffic[direction] += len(data)
-            limit -= len(data)
+            left -= len(data)
         return True
 
 
@@ -94,7 +99,7 @@ def fetch(home, drop_after=1 << 40, stop=False, arguments=("db",), alter=unalter
 
     The line passes on what `alter` makes of each piece, given how much went that way before.
     """
-    traffic = {"up": 0, "down": 0}
+    traffic = {"up": 0, "down": 0, "connections": 0}
     with socket.create_server(("127.0.0.1", 0)) as line:
         process = start_fetch(home, *arguments, port=line.getsockname()[1])
         watchdog = threading.Timer(50, process.kill)
@@ -102,6 +107,7 @@ def fetch(home, drop_after=1 << 40, stop=False, arguments=("db",), alter=unalter
         try:
             while process.poll() is None:
                 if select.select([line], [], [], 0.05)[0]:
+                    traffic["connections"] += 1
                     if carry(line.accept()[0], drop_after, traffic, alter) and stop:
                         process.stderr.readline()  # It has dealt with all that arrived.
                         process.kill()
@@ -129,5 +135,6 @@ def run_tests(names):
             if name.startswith("test_"):
                 print(name, flush=True)
                 test()
-    finally:
         server.stop()
+    finally:
+        server.kill()

@@ -3,7 +3,7 @@
 import random
 import time
 
-from harness import finish, new_home, publish, report, run_tests, server
+from harness import finish, marked, new_home, publish, report, run_tests, server
 
 
 def restart_at(size):
@@ -11,8 +11,7 @@ def restart_at(size):
     def alter(data, direction, offset):
         if direction == "down" and offset <= size < offset + len(data):
             time.sleep(1.5)
-            server.process.terminate()
-            assert server.process.wait(10) == 0
+            server.stop()
             server.start()
         return data
 
@@ -29,10 +28,7 @@ def test_a_restart_during_an_insert_is_a_lost_connection():
 def test_a_restart_during_a_question_is_a_lost_connection():
     # The second question has 96 runs, which is more than the server may send ahead.
     old_copy = random.Random(2).randbytes(96 * 2048)
-    file = bytearray(old_copy)
-    for offset in range(500, len(file), 2048):
-        file[offset] ^= 1
-    publish(file)
+    publish(marked(old_copy, range(500, len(old_copy), 2048)))
     run = finish(new_home(old_copy), arguments=["--plain", "--limit=1500", "db"], alter=restart_at(200))
     assert run.stdout.startswith("db: 196,608 bytes, 190,464 saved, 193 instructions\n")
     assert report(run)[2] == 2
