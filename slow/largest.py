@@ -3,7 +3,7 @@
 
 Runs the largest file and the longest script through the built programs, and prints the time and
 the server's peak memory. Give it optimized builds, since it checks their speed too, which a
-script in test/ can't. It takes some minutes, and needs 13 GB in the temporary folder.
+script in test/ can't. It takes about twenty minutes, and needs 13 GB in the temporary folder.
 """
 import filecmp
 import hashlib
@@ -40,8 +40,8 @@ def offer_for_zeros(port, size, pair, old_size=MAX_SIZE, option=""):
     """Answers for every block with `pair`, and returns the words of the offer or the error."""
     with open("files/zeros", "wb") as file:
         file.truncate(size)
-    # The timeout is far shorter than a pass over the file, so this relies on heartbeats.
-    with socket.create_connection(("127.0.0.1", port), 20).makefile("rwb") as stream:
+    # A pass over the largest file takes longer than PROTOCOL.md's 60 s, so this relies on heartbeats.
+    with socket.create_connection(("127.0.0.1", port), 60).makefile("rwb") as stream:
         request = f"fetch {old_size} {os.urandom(16).hex()} zeros\n"
         stream.write(f"hello {TOKEN}\n{option}{request}".encode())
         stream.flush()
