@@ -3,7 +3,7 @@ import io
 import server/scenarios { HostProcess, kill, start, wait, write_file }
 import /share/protocol { Coding }
 import ./helpers { marked, noise, unpacked }
-import ./rig { Fetch, at_home, draft_at_home, has_at_home, home, with_files }
+import ./rig { Fetch, at_home, draft_at_home, has_at_home, home, names_at_home, with_files }
 import ./tunnel { Tunnel }
 
 with scenarios
@@ -192,8 +192,6 @@ type Mishap = nothing | new_version(at: u16) | damaged_draft(at: u16) | lost_lab
 // What the server may send besides fresh bytes: a connection's lines, and a block around a change.
 const downward_overhead = 700
 
-fn files_at_home() -> List<Text> { at_home(() => io.list_names("copies")).sorted() }
-
 fn damage_draft(at: u16) {
   var draft = draft_at_home()
   if draft.is_empty() { return }
@@ -232,7 +230,7 @@ test "whatever becomes of the file or the draft, nothing is downloaded twice" (
 
     member.finish(file)
     expect member.contents.size <= lacking + member.connections * downward_overhead
-    expect files_at_home() == [".db.lock", "db"]
+    expect names_at_home() == [".db.lock", "db"]
   })
 }
 

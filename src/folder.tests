@@ -1,9 +1,10 @@
 // These tests do what a member might to the folder that the real client is working in.
 import file_details
 import io
-import server/scenarios { HostProcess, wait, write_file }
+import tasks
+import server/scenarios { CommandResult, HostProcess, wait, write_file }
 import ./helpers { noise }
-import ./rig { Fetch, at_home, home, with_files }
+import ./rig { Fetch, at_home, home, traffic, unreported, with_files }
 
 with scenarios
 
@@ -125,6 +126,27 @@ test "whatever is moved or replaced and whenever, every copy is whole, and the e
     }
 
     expect_to_finish()
+  })
+}
+
+test "a download whose folder was moved away is finished there, at almost no cost" {
+  file = noise(1, 5000)
+  with_files("old rows", file, () => {
+    (result, _) = tasks.all(
+      () => Fetch { limit: 1000 }.run(),
+      () => {
+        wait(2s)
+        at_home(() => io.rename("copies", "moved"))
+      },
+    )
+
+    stderr = "fetch: the folder or the draft changed during the run\n"
+    expect unreported(result) == CommandResult { exit_code: 1, stderr }
+    expect not at_home(() => io.exists("copies")) and home().read_file("moved/db") == "old rows"
+
+    run = Fetch { into: "moved" }.start()
+    _ = run.wait_for_exit(1m)
+    expect traffic(run).1 < 300 and contents_of("moved/db") == file
   })
 }
 

@@ -1,19 +1,11 @@
 // These tests time the real programs under a limit, on a line that may pause or drop.
-import server/scenarios { HostProcess, becomes_true, host, kill, send_sigterm, start, wait }
+import server/scenarios { becomes_true, host, kill, send_sigterm, start, wait }
 import /share/protocol { Coding, Limit }
 import ./helpers { marked, noise }
-import ./rig { Fetch, draft_at_home, has_at_home, home, token, with_files }
+import ./rig { Fetch, draft_at_home, has_at_home, home, token, traffic, with_files }
 import ./tunnel { Lane, Tunnel }
 
 with scenarios
-
-// Returns the bytes sent and received by a run that needed just one connection.
-fn traffic(run: HostProcess) -> (Int, Int) {
-  expect run.exit_code() == 0 and run.stderr() == ""
-  expect run.stdout().ends_with(", in 1 connection\n")
-  counts = run.stdout().lines()[1].replace(",", "").words().filter_map(word => word.to_int())
-  (counts[0], counts[1])
-}
 
 fn old_db() -> List<u8> { noise(1, 1 << 16) }
 

@@ -7,7 +7,8 @@ import ./fetch/by_hand {
   expect_refreshed, first_request, offer, offer_line, restart_by, send, start_fetch, with_client,
 }
 import ./folder { all_copies, contents_of, expect_to_finish, with_folder }
-import ./rig { Fetch, at_home, has_at_home, home, new_db, old_db, with_files }
+import ./helpers { noise }
+import ./rig { Fetch, at_home, has_at_home, home, names_at_home, new_db, old_db, with_files }
 
 with scenarios
 
@@ -92,6 +93,20 @@ test "an old copy that's a link is read through it, and then the link is replace
 
     expect Fetch {}.run().stdout.contains(if is_dangling { " 0 saved" } else { " 8,064 saved" })
     expect has_at_home(new_db()) and home().read_file_bytes("copies/v1") == old_db()
+  })
+}
+
+test "a served link is fetched as a plain file, into folders that are made for it" {
+  file = noise(1, 1000)
+  with_files("old rows", file, () => {
+    main_host().run_function(() => file_details.make_symlink("db", "files/latest"))
+    for counts in ["0 saved, 1 instruction", "960 saved, 2 instructions"] {
+      result = Fetch { into: "a/b/c", name: "latest" }.run()
+      expect result.exit_code == 0 and result.stdout.lines()[0] == "latest: 1,000 bytes, {counts}"
+    }
+
+    expect names_at_home("a/b/c") == [".latest.lock", "latest"]
+    expect metadata(home(), "a/b/c/latest")?.kind == :file and contents_of("a/b/c/latest") == file
   })
 }
 

@@ -3,17 +3,13 @@ import io
 import tasks
 import server/scenarios { CommandResult, host, kill, wait, write_file }
 import ./helpers { noise }
-import ./rig { Fetch, at_home, draft_at_home, has_at_home, home, new_db, old_db, with_files }
+import ./rig {
+  Fetch, at_home, draft_at_home, has_at_home, home, names_at_home, new_db, old_db, unreported,
+  with_files,
+}
 import ./tunnel { Tunnel }
 
 with scenarios
-
-// Leaves out the report that ends its output, once that's found to be of one connection.
-fn unreported(result: CommandResult) -> CommandResult {
-  (earlier, some(report)) = result.stdout.cut_text("sent ") else panic("there's no report")
-  expect report.ends_with(", in 1 connection\n") and report.count("\n") == 1
-  CommandResult { ..result, stdout: earlier }
-}
 
 test "a member's copy is refreshed, and the saving is printed" {
   with_files(old_db(), new_db(), () => {
@@ -39,6 +35,14 @@ test "a refusal is explained, and leaves the old copy alone" {
       == CommandResult { exit_code: 1, stderr: "fetch: the server has no such file\n" }
     expect Fetch { name: "db/.." }.run().exit_code == 2
     expect has_at_home(old_db())
+  })
+}
+
+test "without a token, fetch exits with 2 and makes no file" {
+  with_files("old rows", noise(1, 1000), () => {
+    expect Fetch { token: none }.run()
+      == CommandResult { exit_code: 2, stderr: "fetch: TOKEN isn't set\n" }
+    expect names_at_home() == ["db"]
   })
 }
 

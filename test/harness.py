@@ -15,12 +15,16 @@ TOKEN = "0123456789abcdef"
 Run = namedtuple("Run", "exit_code stdout stderr up down connections")
 
 
+def start_server(port=PORT, root="files", stderr=subprocess.PIPE):
+    command = [os.environ["PROGRAM"], f"--listen=127.0.0.1:{port}", f"--root={root}"]
+    pipes = {"stdout": subprocess.PIPE, "stderr": stderr, "text": True}
+    return subprocess.Popen(command, env={"TOKENS": f"ann:{TOKEN}"}, **pipes)
+
+
 class Server:
     def start(self):
-        command = [os.environ["PROGRAM"], f"--listen=127.0.0.1:{PORT}", "--root=files"]
-        env = {"TOKENS": f"ann:{TOKEN}"}
-        self.process = subprocess.Popen(command, env=env, stdout=subprocess.PIPE)
-        assert self.process.stdout.readline().startswith(b"listening")
+        self.process = start_server(stderr=None)
+        assert self.process.stdout.readline().startswith("listening")
 
     def stop(self):
         self.process.terminate()
