@@ -46,4 +46,5 @@ README.md explains the draft, the spare and the other words that these use.
 - A packet that unpacks to too much, or runs on past the end of the script, counts as a drop, and unpacking takes under 50 MB. An intact one that holds a wrong instruction ends the run.
 - With a limit, `fetch` averages at least 90% of it while there's something to carry and the line and both machines keep up. It causes no timeout, slows no other member, and doesn't slow reading or copying the old copy. Its receipts cost at most 40 bytes a second, and are in the report.
 - With both ends on one machine and no limit, a first download runs at over 20 MB a second and doesn't hold up other members.
+- The server waits a minute for a caller's next line. But once a caller has given a limit or been asked for checksums, it waits ten after a heartbeat or part of a line.
 - The report counts what `fetch` wrote and read, so after a drop it may count bytes as sent that never arrived. A run that exits with 2, or is stopped by a signal, prints no report.

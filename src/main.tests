@@ -450,6 +450,18 @@ test "a caller has ten minutes to send its checksums, but only one for its next 
   })
 }
 
+test "after a heartbeat, a caller has ten minutes for its line only if it was asked for checksums" {
+  with_server(() => {
+    write_file("files/db", "x".repeat(64))
+    _ = fetch("never asked", "0 - db\n")
+    _ = fetch("asked", "64 - db\n")
+    expect send("asked", answer(one_block(:first), "x".repeat(64))) == "script 64 1 64\n"
+    for name in ["asked", "never asked"] { _ = send(name, "\n") }
+    expect write_bytes("never asked", "", 61s).is_closed()
+    expect not write_bytes("asked", "", 8m).is_closed() and write_bytes("asked", "", 2m).is_closed()
+  })
+}
+
 test "a caller may stop reading for nearly ten minutes, and gets every byte of a long insert" {
   with_server(() => {
     file = noise(1, 2 * served.chunk_size + 100)

@@ -51,6 +51,7 @@ test "a run that makes no connection prints no report" {
     kill()
     result = Fetch {}.run()
     expect result.exit_code == 1 and result.stdout == ""
+    expect result.stderr.ends_with("built\nfetch: the server can't be reached\n")
   })
 }
 

@@ -44,6 +44,18 @@ test "a download that the last release left unfinished is carried on" {
   })
 }
 
+test "a retry that was left unfinished before labels had their own module is carried on" {
+  with_client(first_run => {
+    header = codec.from_hex("856509b272f9ac0dc6f2d6e0e0") else panic("it's hex")
+    write_file("copies/.db.label", concat([header, "X@{digest("newer rows")}", [1], "X {ticket}"]))
+    _ = run_again_with_draft(first_run, "new")
+    expect send("") == resumed_request
+    expect send("script 10 1 0 {digest("newer rows")} {retry_ticket}\n") == "from 3\n"
+    use_old_copy()
+    expect reconnect() == "hello secret\nfetch 8 {retry_ticket} db\n"
+  })
+}
+
 // Changes the old copy in place, as a program that uses the database does.
 fn use_old_copy() {
   main_host().run_function(() => io.open_to_write("copies/db").write_at(4, "R"))
@@ -265,6 +277,28 @@ test "the start of one version isn't carried on as another, but is set aside" {
   })
 }
 
+test "with a draft, checksums are only sent once another connection has learned the version" {
+  with_client(client => {
+    (question, probe) = ("checksums 1 8 4 1\nrun 0 1\n", "hello secret\nfetch 0 - db\n")
+    _ = offer("newer rows")
+    _ = send("insert 1 10\nnew")
+    expect reconnect() == resumed_request
+
+    // What it has learned lasts until the next script.
+    for _ in 0..2 {
+      expect restart_by(question) == probe and reconnect() == probe
+      expect restart_by(offer_line("newer rows")) == resumed_request
+      expect send(question) != "" and reconnect() == resumed_request
+      expect send(question) != "" and offer("newer rows") == "from 3\n"
+      expect reconnect() == resumed_request
+    }
+
+    expect client.stderr() == "the connection was lost, with 3 bytes built\n".repeat(7)
+    _ = send("checksums 1 8 4 {protocol.max_question_blocks + 1}\n")
+    expect client.wait_for_exit(1s) == 1 and client.stderr().ends_with("broke the protocol\n")
+  })
+}
+
 test "a power cut doesn't bring back the bytes of a draft that was given up" {
   with_client(_ => {
     // An unfinished draft is emptied, and not set aside, if the spare is longer.
@@ -372,6 +406,22 @@ test "the report counts heartbeats, half a line and lost connections, even if th
   })
 }
 
+test "it says why it tries again, and why it gives up" {
+  with_client(client => {
+    (ending, reason) = each(
+      ("error busy\n", "the server is busy or stopping"),
+      ("error changed\n", "the server's file changed while it was being read"),
+      ("", "the connection was lost"),
+    )
+    for _ in 0..12 {
+      _ = write_bytes("server", ending, 10ms)
+      _ = reconnect()
+    }
+
+    expect client.stderr() == "{reason}, with 0 bytes built\n".repeat(12) + "fetch: {reason}\n"
+  })
+}
+
 test "it gives up after 12 connections in a row that build nothing" {
   with_client(client => {
     for _ in 1..12 { expect reconnect() == first_request }
@@ -404,6 +454,9 @@ test "it gives up after 12 connections whose downloads all fail their check" {
     }
 
     expect client.exit_code() == 1 and read_file("copies/db") == "old rows"
+    expect client.stderr()
+      == "the final check failed, so the server is trying again\n".repeat(12)
+        + "fetch: the download keeps having to start again\n"
   })
 }
 
@@ -667,6 +720,17 @@ test "with a limit, a server from before limits ends the run" {
     expect client.wait_for_exit(1s) == 1 and read_file("copies/db") == "old rows"
     expect client.stderr() == "fetch: the server is too old for --limit\n"
     expect client.stdout().ends_with(" bytes, received 18, in 1 connection\n")
+  })
+}
+
+test "a server that has sent a heartbeat isn't taken for one from before limits" {
+  scenarios.run(main, autostart: false, files: [("copies/db", "old rows")], () => {
+    listen_at("server", 9000)
+    client = start_command("{command} --limit 1000 --plain")
+    wait(1s)
+    _ = send("\nerror bad_request\n")
+    expect client.wait_for_exit(1s) == 1
+    expect client.stderr() == "fetch: the server didn't understand the request\n"
   })
 }
 
