@@ -143,6 +143,8 @@ fn open_part(into: Path, folder: Folder, name: FileName) -> io.File {
   }
 
   claim before file_details.set_metadata(_, changed) { changed == part_name(name) }
+  claim before file_details.set_metadata<Folder>(place) { place.name == folder.name }
+  claim file_details.set_metadata<system.OpenFile> never called
   claim before Folder.open_to_write(place, changed) {
     place.name == folder.name and changed == part_name(name)
   }
@@ -347,10 +349,14 @@ pub fn Draft.digest(edit self) -> Digest {
 // Replaces the old copy in one step, and keeps its permissions.
 pub fn Draft.install(take self, replaced: OldCopy) {
   claim before io.File.sync {
-    Folder.remove(_, label_name(@name), durable: true) returned _
+    any Folder.remove(place, removed, durable) returned _ { @is_label(place, removed) and durable }
   }
 
-  claim before Folder.rename { Folder.remove(_, spare_name(@name), _) returned _ }
+  claim before Folder.rename {
+    any Folder.remove(place, removed, _) returned _ {
+      place.name == @folder.name and removed == spare_name(@name)
+    }
+  }
 
   // What's renamed is the draft, once that very file is synced, and it takes the old copy's name.
   claim before Folder.rename(place, from, to) {
