@@ -14,25 +14,25 @@ pub spec fn adds_only_vouched(earlier: Script, later: Script, index: Index, file
   }
 }
 
-// Searches the inserts at these positions of `draft`, and keeps its other instructions. It starts
+// Searches the inserts at these positions of `earlier`, and keeps its other instructions. It starts
 // on no more chunks once it has `quota` instructions.
 pub fn improve(
-  draft: Script,
+  earlier: Script,
   inserts: Set<Int>,
   file: ServedFile,
   index: Index,
   quota: Size,
 ) -> Script {
-  claim if succeeds { result.size == draft.size }
+  claim if succeeds { result.size == earlier.size }
   claim every contents: List<u8> {
-    if succeeds and file.holds(contents) { adds_only_vouched(draft, result, index, contents) }
+    if succeeds and file.holds(contents) { adds_only_vouched(earlier, result, index, contents) }
   }
 
   var script = Script()
-  for position, instruction in draft.instructions {
-    invariant script.size == total_size(draft.instructions[..position])
+  for position, instruction in earlier.instructions {
+    invariant script.size == total_size(earlier.instructions[..position])
 
-    proof draft.follows_instruction(position)
+    proof earlier.follows_instruction(position)
     if inserts.has(position) {
       extend(edit script, instruction.size, file, index, quota)
     } else {

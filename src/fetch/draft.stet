@@ -7,9 +7,10 @@ import system { FileTime }
 import tasks
 import unix { Process }
 import server/listener { EndReason }
-import /share/protocol { Digest, FileName, Offer, Ticket }
+import /share/protocol { Digest, Offer, Ticket }
 import ./access { Access, owner_may_write }
 import ./basis { Basis }
+import ./destination { Destination, Moved }
 import ./old_copy { OldCopy }
 
 // Says which file a draft is the start of. How far it has got is just its size. If a power cut
@@ -32,18 +33,8 @@ fn Label.only_for(self, basis: Basis) -> Label {
 // server refuses its ticket and asks for checksums.
 pub type Standing = assumed | in_doubt | confirmed
 
-// Something was moved or replaced, so what fetch has open isn't what the member sees.
-pub data Moved {}
-
-Moved is Shown {
-  fn text(self) -> LogLine { "the folder or the draft changed during the run" }
-}
-
-// The folder stays open, and all changes go through it, since `into` may come to name another.
 pub type Draft {
-  into: Path,
-  folder: Folder,
-  name: FileName,
+  pub readonly destination: Destination,
   file: io.File,
   label: Label?,
   checked: io.Stat? = none,  // the file as it was when its digest was last taken
@@ -52,53 +43,39 @@ pub type Draft {
   pub standing: Standing = :assumed,
 }
 
-fn part_name(name: FileName) -> Text { ".{name}.part" }
-
-fn label_name(name: FileName) -> Text { ".{name}.label" }
-
-fn spare_name(name: FileName) -> Text { ".{name}.spare" }
-
-spec fn Draft.is_label(self, place: Folder, name: Str) -> Bool {
-  place.name == @folder.name and name == label_name(@name)
-}
-
 // Opens what an earlier download left, or else an empty draft.
-pub fn open(into: Path, take folder: Folder, name: FileName) -> Draft {
-  claim never uses files except [files.read, open_part, Draft.give_up]
+pub fn Draft.open(take destination: Destination) -> Draft {
+  claim never uses files except [files.read, open_file, Draft.give_up]
 
-  if not is_same(io.stat(into), folder.stat()) { fail Moved {} }
-  file = open_part(into, folder, name)
-  (size, label) = (file.size(), read_label(folder, name))
-  var draft = Draft { into, folder, name, file, label, size }
+  destination.expect_unmoved()
+  file = open_file(destination)
+  (size, label) = (file.size(), read_label(destination))
+  var draft = Draft { destination, file, label, size }
   if size > 0 and draft.label?.digest is none { draft.give_up() }
   draft
 }
 
-fn is_same(first: io.Stat?, second: io.Stat?) -> Bool {
-  first is some(one) and second is some(other) and one.is_same_file(other)
-}
-
-// Fails unless `into` still names the open folder, and `name` there is the open file.
-fn Draft.expect_at(self, name: Str) {
-  is_there = is_same(io.stat(@into), @folder.stat()) and is_same(@folder.stat(name), @file.stat())
-  if not is_there { fail Moved {} }
+// Fails if the folder or the draft has been moved or replaced.
+pub fn Draft.expect_in_place(self) {
+  @destination.expect_file_at(@destination.draft_name(), @file)
 }
 
 // Call this before each connection. It makes the draft and the spare as private as the old copy.
 pub fn Draft.open_basis(self) -> Basis {
   claim if succeeds and result.old_copy.file is not none {
-    Draft.restrict(_, part_name(@name), _) returned _
-      and (Draft.has_spare returned false or Draft.restrict(_, spare_name(@name), _) returned _)
+    Draft.restrict(_, @destination.draft_name(), _) returned _
+      and (Draft.has_spare returned false
+        or Draft.restrict(_, @destination.spare_name(), _) returned _)
   }
 
   claim never uses files except [files.read, Draft.restrict]
 
-  @expect_at(part_name(@name))
-  copied = old_copy.open("{@into}/{@name}")
+  @expect_in_place()
+  copied = @destination.open_to_copy(@destination.name)
   if copied.file is some(old_file) {
     allowed = access.of(old_file)
-    @restrict(part_name(@name), allowed)
-    if @has_spare() { @restrict(spare_name(@name), allowed) }
+    @restrict(@destination.draft_name(), allowed)
+    if @has_spare() { @restrict(@destination.spare_name(), allowed) }
   }
 
   Basis { spare: @open_spare(), old_copy: copied }
@@ -106,49 +83,55 @@ pub fn Draft.open_basis(self) -> Basis {
 
 // A file that's private enough isn't touched, since any change to the spare ends its ticket.
 fn Draft.restrict(self, name: Str, allowed: Access) {
-  file = @folder.open(name)
+  file = @destination.folder.open(name)
   found = access.of(file)
   wanted = found.narrowed_to(allowed, Process.user())
   if wanted == found { return }
 
   // A spare with a second name may be any other file, whose mode isn't fetch's to change.
-  if name == spare_name(@name) and file_details.metadata_of(file).links > 1 {
-    @folder.save_with(name, durable: false, write => file.read_with(chunk => write(chunk)))
+  if name == @destination.spare_name() and file_details.metadata_of(file).links > 1 {
+    @destination.folder.save_with(
+      name,
+      durable: false,
+      write => file.read_with(chunk => write(chunk)),
+    )
   }
 
   new_owner: Int? = if wanted.user == found.user { none } else { wanted.user }
-  file_details.set_metadata(@folder, name, mode: wanted.mode, user: new_owner)
+  file_details.set_metadata(@destination.folder, name, mode: wanted.mode, user: new_owner)
 
   // Some disks ignore a change of mode, and report no error.
-  now = access.of(@folder.open(name))
-  if now.narrowed_to(allowed, Process.user()) != now { fail @folder.error(name, :denied) }
+  now = access.of(@destination.folder.open(name))
+  if now.narrowed_to(allowed, Process.user()) != now {
+    fail @destination.folder.error(name, :denied)
+  }
 }
 
 // A link is nothing that fetch set aside, so it isn't read.
-fn Draft.has_spare(self) -> Bool { @folder.stat(spare_name(@name))?.kind == :file }
+fn Draft.has_spare(self) -> Bool {
+  @destination.folder.stat(@destination.spare_name())?.kind == :file
+}
 
 fn Draft.open_spare(self) -> OldCopy {
-  if @has_spare() { old_copy.open("{@into}/{spare_name(@name)}") } else { old_copy.missing() }
+  if @has_spare() {
+    @destination.open_to_copy(@destination.spare_name())
+  } else {
+    old_copy.missing()
+  }
 }
 
 // A draft has the old copy's permissions from the start, except that its owner may write to it.
-fn open_part(into: Path, folder: Folder, name: FileName) -> io.File {
-  // Only the draft's name is removed, created or opened for writing.
-  claim before Folder.remove(place, changed, _) {
-    place.name == folder.name and changed == part_name(name)
+fn open_file(destination: Destination) -> io.File {
+  // Only the draft is removed, created, given a mode or opened for writing.
+  claim before Folder.remove(place, changed, _) { destination.is_draft(place, changed) }
+  claim before Folder.create_new(place, changed) { destination.is_draft(place, changed) }
+  claim before Folder.open_to_write(place, changed) { destination.is_draft(place, changed) }
+  claim before file_details.set_metadata(_, changed) { changed == destination.draft_name() }
+  claim before file_details.set_metadata<Folder>(place, changed) {
+    destination.is_draft(place, changed)
   }
 
-  claim before Folder.create_new(place, changed) {
-    place.name == folder.name and changed == part_name(name)
-  }
-
-  claim before file_details.set_metadata(_, changed) { changed == part_name(name) }
-  claim before file_details.set_metadata<Folder>(place) { place.name == folder.name }
   claim file_details.set_metadata<system.OpenFile> never called
-  claim before Folder.open_to_write(place, changed) {
-    place.name == folder.name and changed == part_name(name)
-  }
-
   claim never uses files except [
     files.read,
     Folder.remove,
@@ -159,39 +142,39 @@ fn open_part(into: Path, folder: Folder, name: FileName) -> io.File {
     io.File.lock,
   ]
 
-  part = part_name(name)
+  folder = destination.folder
+  name = destination.draft_name()
 
   // Writing through a link would change another file, and perhaps the old copy.
-  if file_details.metadata_in(folder, part) is some(found)
+  if file_details.metadata_in(folder, name) is some(found)
       and (found.kind is not :file or found.links > 1) {
-    folder.remove(part)
+    folder.remove(name)
   }
 
-  if not folder.exists(part) {
-    folder.create_new(part, replacing: old_name(into, name)).close()
+  // `create_new` takes permissions from the file that it will replace, but not through a link.
+  if not folder.exists(name) {
+    folder.create_new(name, replacing: destination.resolved_name()).close()
   }
 
-  mode = file_details.metadata_of(folder.open(part)).mode
+  mode = file_details.metadata_of(folder.open(name)).mode
   if (mode & owner_may_write) == 0 {
-    file_details.set_metadata(folder, part, mode: mode | owner_may_write)
+    file_details.set_metadata(folder, name, mode: mode | owner_may_write)
   }
 
   // If the lock was removed, or the draft was moved here, another run may still be writing to it.
-  file = folder.open_to_write(part)
+  file = folder.open_to_write(name)
   file.lock()
   file
 }
 
-// `create_new` refuses a link, so this follows it. A link to nothing is a missing old copy.
-fn old_name(into: Path, name: FileName) -> Text? {
-  file_details.resolve_inside_text(into, name, :follow) catch io.Error { reason: :missing, .. } {
-    none
-  }
-}
-
 // A damaged label counts as none, so the draft is only searched.
-fn read_label(folder: Folder, name: FileName) -> Label? {
-  saved = folder.read(label_name(name)) catch io.Error { reason: :missing, .. } { return none }
+fn read_label(destination: Destination) -> Label? {
+  saved = destination.folder.read(
+    destination.label_name()
+  ) catch io.Error { reason: :missing, .. } {
+    return none
+  }
+
   bytes.try_decode<Label>(saved)
 }
 
@@ -210,7 +193,7 @@ pub fn Draft.ticket(self, basis: Basis) -> Ticket {
 // Call this before sending checksums, which the server keeps under `ticket`.
 pub fn Draft.begin_rounds(edit self, ticket: Ticket, basis: Basis) {
   claim @size == old @size and @label?.digest == old @label?.digest
-  claim before Folder.save(place, saved) { (old self).is_label(place, saved) }
+  claim before Folder.save(place, saved) { (old @destination).is_label(place, saved) }
 
   is_retry = @label?.ticket == ticket and @label?.is_retry == true
   label = Label { digest: @label?.digest, ticket, is_retry }.only_for(basis)
@@ -234,7 +217,7 @@ pub fn Draft.accept(edit self, offer: Offer, basis: Basis) {
     @label?.digest == offer.digest and @label?.ticket == offer.ticket
   }
 
-  claim before Folder.save(place, saved) { (old self).is_label(place, saved) }
+  claim before Folder.save(place, saved) { (old @destination).is_label(place, saved) }
 
   // The label never names a new file while the bytes of another are still on the disk.
   claim before Folder.save { is_its_start or Draft.clear returned _ }
@@ -250,8 +233,8 @@ pub fn Draft.accept(edit self, offer: Offer, basis: Basis) {
 }
 
 fn Draft.save_label(edit self, label: Label, durable: Bool = true) {
-  @expect_at(part_name(@name))
-  @folder.save(label_name(@name), bytes.encode(label), durable: durable)
+  @expect_in_place()
+  @destination.folder.save(@destination.label_name(), bytes.encode(label), durable: durable)
   @label = label
 }
 
@@ -259,7 +242,7 @@ fn Draft.save_label(edit self, label: Label, durable: Bool = true) {
 // The offer's ticket now leads to the next attempt.
 pub fn Draft.reject(edit self, offer: Offer) {
   claim before Folder.save(place, saved) {
-    (old self).is_label(place, saved) and Draft.set_aside returned _
+    (old @destination).is_label(place, saved) and Draft.set_aside returned _
   }
 
   @set_aside()
@@ -287,19 +270,17 @@ pub fn Draft.give_up(edit self) {
 pub fn Draft.set_aside(edit self) {
   claim if succeeds { @size == 0 and Folder.rename returned _ }
   claim before Folder.rename(place, from, to) {
-    place.name == (old @folder).name
-      and from == part_name(old @name)
-      and to == spare_name(old @name)
+    (old @destination).is_draft(place, from) and (old @destination).is_spare(place, to)
   }
 
-  claim never uses files except [files.read, Folder.rename, Folder.sync, open_part]
+  claim never uses files except [files.read, Folder.rename, Folder.sync, open_file]
 
-  @expect_at(part_name(@name))
+  @expect_in_place()
 
   // Its bytes needn't be durable, since they're only copied if their checksums match.
-  @folder.rename(part_name(@name), spare_name(@name), durable: false)
-  @sync_folder()
-  @file = open_part(@into, @folder, @name)
+  @destination.folder.rename(@destination.draft_name(), @destination.spare_name(), durable: false)
+  @destination.sync()
+  @file = open_file(@destination)
   @size = 0
 }
 
@@ -312,7 +293,7 @@ fn Draft.clear(edit self) {
     }
   }
 
-  @expect_at(part_name(@name))
+  @expect_in_place()
   @file.resize(0)
   @sync()
   @size = 0
@@ -321,11 +302,6 @@ fn Draft.clear(edit self) {
 // A sync fails with `missing` if the file has lost its last name.
 fn Draft.sync(self) {
   @file.sync() catch io.Error { reason: :missing, .. } { fail Moved {} }
-}
-
-// A folder that the member may not list can't be synced, and a durable rename would skip it too.
-fn Draft.sync_folder(self) {
-  @folder.sync() catch io.Error { reason: :unsupported, .. } {}
 }
 
 pub fn Draft.append(edit self, piece: [u8]) {
@@ -346,46 +322,51 @@ pub fn Draft.digest(edit self) -> Digest {
   protocol.digest_of(hash)
 }
 
+spec fn Draft.was_found_at(self, name: Str) -> Bool {
+  any Destination.expect_file_at(_, looked_at, file) returned _ {
+    looked_at == name and identical(file, @file)
+  }
+}
+
 // Replaces the old copy in one step, and keeps its permissions.
 pub fn Draft.install(take self, replaced: OldCopy) {
   claim before io.File.sync {
-    any Folder.remove(place, removed, durable) returned _ { @is_label(place, removed) and durable }
+    any Folder.remove(place, removed, durable) returned _ {
+      @destination.is_label(place, removed) and durable
+    }
   }
 
   claim before Folder.rename {
-    any Folder.remove(place, removed, _) returned _ {
-      place.name == @folder.name and removed == spare_name(@name)
-    }
+    any Folder.remove(place, removed, _) returned _ { @destination.is_spare(place, removed) }
   }
 
   // What's renamed is the draft, once that very file is synced, and it takes the old copy's name.
   claim before Folder.rename(place, from, to) {
-    place.name == @folder.name
-      and from == part_name(@name)
-      and to == @name
+    @destination.is_draft(place, from)
+      and to == @destination.name
       and any io.File.sync(synced) returned _ { synced.name == old @file.name }
   }
 
   // After the last sync, that name is found to have the file as it was when it was checked.
   claim before Folder.rename(_, from) {
     after io.File.sync returned _ {
-      Draft.expect_at(_, from) returned _ and any io.File.stat returned now { @checked == now }
+      @was_found_at(from) and any io.File.stat returned now { @checked == now }
     }
   }
 
   // It only succeeds if the file is then found where the member asked for it.
   claim if succeeds {
-    Folder.rename returned _
-      and after Folder.rename returned _ { Draft.expect_at(_, @name) returned _ }
+    Folder.rename returned _ and after Folder.rename returned _ { @was_found_at(@destination.name) }
   }
 
-  part = part_name(@name)
-  @expect_at(part)
-  @folder.remove(spare_name(@name), durable: false)  // The next removal syncs the folder.
+  @expect_in_place()
+
+  // The next removal syncs the folder.
+  @destination.folder.remove(@destination.spare_name(), durable: false)
 
   // The label goes before the sync. After a failed sync, a draft still reads back whole though it
   // may never reach the disk, so no later run may resume it.
-  @folder.remove(label_name(@name))
+  @destination.folder.remove(@destination.label_name())
   @sync()
   if replaced.file is some(old_file) {
     _ = file_details.copy_permissions(old_file, @file)
@@ -393,9 +374,9 @@ pub fn Draft.install(take self, replaced: OldCopy) {
   }
 
   // A rename can only go by name, so nothing slow may come between it and these checks.
-  @expect_at(part)
+  @expect_in_place()
   if @checked != @file.stat() { fail Moved {} }
-  @folder.rename(part, @name, durable: false)
-  @expect_at(@name)
-  @sync_folder()
+  @destination.folder.rename(@destination.draft_name(), @destination.name, durable: false)
+  @destination.expect_file_at(@destination.name, @file)
+  @destination.sync()
 }

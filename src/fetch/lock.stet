@@ -2,16 +2,18 @@
 import codec
 import file_details
 import io { Folder }
-import /share/protocol { FileName }
+import ./destination { Destination }
 
 const root_user = 0
 
-pub fn wait_for_turn(into: Path, folder: Folder, name: FileName) -> io.Lock {
+pub fn wait_for_turn(destination: Destination) -> io.Lock {
   claim never uses files except [files.read, create, io.lock]
 
-  lock_name = ".{name}.lock"
-  if not folder.exists(lock_name) { create(folder, lock_name) }
-  io.lock("{into}/{lock_name}")
+  if not destination.folder.exists(destination.lock_name()) {
+    create(destination.folder, destination.lock_name())
+  }
+
+  destination.lock()
 }
 
 // `io.lock` would make a private file. This one has its permissions before it has its name, so a

@@ -10,6 +10,7 @@ import /share/heartbeat
 import /share/protocol { Coding, FileName, Limit, Offer, Refusal }
 import /share/throttle { Throttle }
 import ./basis { Basis }
+import ./destination { Destination }
 import ./download { Restart }
 import ./draft { Draft }
 import ./link { Link, PlainOnly }
@@ -73,7 +74,7 @@ fn fetch(
     files.read,
     io.Folder.open_or_create,
     lock.wait_for_turn,
-    draft.open,
+    Draft.open,
     Draft.open_basis,
     download.complete,
     Draft.install,
@@ -88,14 +89,14 @@ fn fetch(
   claim before Throttle.new(given) { given == limit }
   claim never uses Connection.send except [Throttle.send, Throttle.send_line, heartbeat.beat]
 
-  folder = io.Folder.open_or_create(into)
-  _lock = lock.wait_for_turn(into, folder, name)
-  var next = draft.open(into, folder, name)
+  destination = Destination.open(into, name)
+  _lock = lock.wait_for_turn(destination)
+  var draft = Draft.open(destination)
   var retries = Backoff(max_attempts: 12, first_delay, max_delay: 1m)
   var progress = Progress(), coding = preferred
   loop {
-    basis = next.open_basis()
-    (appended_before, steps_before) = (next.appended, progress.steps)
+    basis = draft.open_basis()
+    (appended_before, steps_before) = (draft.appended, progress.steps)
     offer = connect_once(
       server,
       token,
@@ -103,7 +104,7 @@ fn fetch(
       coding,
       limit,
       basis,
-      edit next,
+      edit draft,
       edit progress,
       edit traffic,
     ) catch Interruption(interruption) {
@@ -118,10 +119,10 @@ fn fetch(
       if interruption is :restart(:version_check | :other_version) { continue }
 
       if interruption is not :restart(_) {
-        Log.line("{interruption}, with {next.size} bytes built")
+        Log.line("{interruption}, with {draft.size} bytes built")
       }
 
-      if next.appended > appended_before and next.size > 0 { progress.note_draft(next.size) }
+      if draft.appended > appended_before and draft.size > 0 { progress.note_draft(draft.size) }
       if progress.steps > steps_before {
         retries.reset()
         _ = tasks.sleep(first_delay)  // `wait` would count this connection as a failure.
@@ -133,7 +134,7 @@ fn fetch(
     }
 
     // The draft can't be resumed from here on, so stopping would lose the whole download.
-    var finished: Draft? = next
+    var finished: Draft? = draft
     sockets.ignore_signals([:int, :term, :hup], () => {
       (finished.take() else panic("this runs once")).install(basis.old_copy)
     })
@@ -164,7 +165,7 @@ fn connect_once(
   coding: Coding,
   limit: Limit?,
   basis: Basis,
-  edit next: Draft,
+  edit draft: Draft,
   edit progress: Progress,
   edit traffic: Traffic,
 ) -> Offer {
@@ -174,7 +175,7 @@ fn connect_once(
     link.send(:hello(copy Str(token.expose())))
     if limit is some(given) { link.send(:limit(given)) }
     if coding is :compressed { link.send(:compress) }
-    download.complete(edit link, name, basis, edit next, edit progress)
+    download.complete(edit link, name, basis, edit draft, edit progress)
   } catch e {
     traffic.add(link.traffic())
     match e {
