@@ -1,9 +1,8 @@
 // The new file while it's being built, in a hidden file beside the old copy.
-import bytes { Bytes }
 import file_details
 import io { Folder }
 import sha256 { Sha256 }
-import system { FileTime }
+import system
 import tasks
 import unix { Process }
 import server/listener { EndReason }
@@ -11,23 +10,8 @@ import /share/protocol { Digest, Offer, Ticket }
 import ./access { Access, owner_may_write }
 import ./basis { Basis }
 import ./destination { Destination, Moved }
+import ./label { Label }
 import ./old_copy { OldCopy }
-
-// Says which file a draft is the start of. How far it has got is just its size. If a power cut
-// leaves wrong bytes in it, the final check finds them.
-data Label {
-  digest: Digest?,                  // none until the first offer
-  ticket: Ticket,                   // of a script, or of the rounds that lead to one
-  old_version: FileTime? = none,    // if the ticket is only for one version of the old copy
-  spare_version: FileTime? = none,  // and of the spare
-  is_retry: Bool = false,           // if the ticket follows a failed check
-}
-
-Label is Bytes { is_saved = true }
-
-fn Label.only_for(self, basis: Basis) -> Label {
-  Label { ..self, old_version: basis.old_copy.version, spare_version: basis.spare.version }
-}
 
 // Whether the draft is known to be of the version that's served. That's assumed until the
 // server refuses its ticket and asks for checksums.
@@ -49,7 +33,7 @@ pub fn Draft.open(take destination: Destination) -> Draft {
 
   destination.expect_unmoved()
   file = open_file(destination)
-  (size, label) = (file.size(), read_label(destination))
+  (size, label) = (file.size(), Label.read(destination))
   var draft = Draft { destination, file, label, size }
   if size > 0 and draft.label?.digest is none { draft.give_up() }
   draft
@@ -167,27 +151,9 @@ fn open_file(destination: Destination) -> io.File {
   file
 }
 
-// A damaged label counts as none, so the draft is only searched.
-fn read_label(destination: Destination) -> Label? {
-  saved = destination.folder.read(
-    destination.label_name()
-  ) catch io.Error { reason: :missing, .. } {
-    return none
-  }
-
-  bytes.try_decode<Label>(saved)
-}
-
-// Returns the ticket to resume by, or else a new one for the rounds. Checksums or a script of
-// another basis would copy wrong bytes.
+// Returns the ticket to resume by, or else a new one for the rounds.
 pub fn Draft.ticket(self, basis: Basis) -> Ticket {
-  if @label is some(label)
-      and (label.old_version is none or label.old_version == basis.old_copy.version)
-      and (label.spare_version is none or label.spare_version == basis.spare.version) {
-    return label.ticket
-  }
-
-  protocol.new_ticket()
+  if @label is some(label) and label.fits(basis) { label.ticket } else { protocol.new_ticket() }
 }
 
 // Call this before sending checksums, which the server keeps under `ticket`.
@@ -195,8 +161,7 @@ pub fn Draft.begin_rounds(edit self, ticket: Ticket, basis: Basis) {
   claim @size == old @size and @label?.digest == old @label?.digest
   claim before Folder.save(place, saved) { (old @destination).is_label(place, saved) }
 
-  is_retry = @label?.ticket == ticket and @label?.is_retry == true
-  label = Label { digest: @label?.digest, ticket, is_retry }.only_for(basis)
+  label = Label.for_rounds(@label, ticket, basis)
 
   // An empty draft has too little to lose in a power cut to wait for the disk.
   if @label != label { @save_label(label, durable: @size > 0) }
@@ -224,29 +189,23 @@ pub fn Draft.accept(edit self, offer: Offer, basis: Basis) {
 
   if not @is_start_of(offer) { @clear() }
   if @label?.digest == offer.digest and @label?.ticket == offer.ticket { return }
-
-  // Dropping a retry's ticket would go back to the first attempt, so an old copy that's always in
-  // use might never get as far as literal bytes.
-  is_retry = @label?.digest == offer.digest and @label?.is_retry == true
-  label = Label { digest: offer.digest, ticket: offer.ticket, is_retry }
-  @save_label(if is_retry { label } else { label.only_for(basis) })
+  @save_label(Label.for_script(@label, offer, basis))
 }
 
 fn Draft.save_label(edit self, label: Label, durable: Bool = true) {
   @expect_in_place()
-  @destination.folder.save(@destination.label_name(), bytes.encode(label), durable: durable)
+  label.save(@destination, durable)
   @label = label
 }
 
 // Sets aside a draft that failed its check. It's whole, so it has all that the spare could give it.
-// The offer's ticket now leads to the next attempt.
 pub fn Draft.reject(edit self, offer: Offer) {
   claim before Folder.save(place, saved) {
     (old @destination).is_label(place, saved) and Draft.set_aside returned _
   }
 
   @set_aside()
-  @save_label(Label { digest: offer.digest, ticket: offer.ticket, is_retry: true })
+  @save_label(Label.for_retry(offer))
 }
 
 // Empties a draft that can't be carried on. There's room for one spare, so the longer is kept.
