@@ -4,14 +4,14 @@ import io { Folder }
 import sha256 { Sha256 }
 import system
 import tasks
-import unix { Process }
 import server/listener { EndReason }
 import /share/protocol { Digest, Offer, Ticket }
-import ./access { Access, owner_may_write }
+import ./access { owner_may_write }
 import ./basis { Basis }
 import ./destination { Destination, Moved }
 import ./label { Label }
 import ./old_copy { OldCopy }
+import ./spare
 
 // Whether the draft is known to be of the version that's served. That's assumed until the
 // server refuses its ticket and asks for checksums.
@@ -42,66 +42,6 @@ pub fn Draft.open(take destination: Destination) -> Draft {
 // Fails if the folder or the draft has been moved or replaced.
 pub fn Draft.expect_in_place(self) {
   @destination.expect_file_at(@destination.draft_name(), @file)
-}
-
-// Call this before each connection. It makes the draft and the spare as private as the old copy.
-pub fn Draft.open_basis(self) -> Basis {
-  claim if succeeds and result.old_copy.file is not none {
-    Draft.restrict(_, @destination.draft_name(), _) returned _
-      and (Draft.has_spare returned false
-        or Draft.restrict(_, @destination.spare_name(), _) returned _)
-  }
-
-  claim never uses files except [files.read, Draft.restrict]
-
-  @expect_in_place()
-  copied = @destination.open_to_copy(@destination.name)
-  if copied.file is some(old_file) {
-    allowed = access.of(old_file)
-    @restrict(@destination.draft_name(), allowed)
-    if @has_spare() { @restrict(@destination.spare_name(), allowed) }
-  }
-
-  Basis { spare: @open_spare(), old_copy: copied }
-}
-
-// A file that's private enough isn't touched, since any change to the spare ends its ticket.
-fn Draft.restrict(self, name: Str, allowed: Access) {
-  file = @destination.folder.open(name)
-  found = access.of(file)
-  wanted = found.narrowed_to(allowed, Process.user())
-  if wanted == found { return }
-
-  // A spare with a second name may be any other file, whose mode isn't fetch's to change.
-  if name == @destination.spare_name() and file_details.metadata_of(file).links > 1 {
-    @destination.folder.save_with(
-      name,
-      durable: false,
-      write => file.read_with(chunk => write(chunk)),
-    )
-  }
-
-  new_owner: Int? = if wanted.user == found.user { none } else { wanted.user }
-  file_details.set_metadata(@destination.folder, name, mode: wanted.mode, user: new_owner)
-
-  // Some disks ignore a change of mode, and report no error.
-  now = access.of(@destination.folder.open(name))
-  if now.narrowed_to(allowed, Process.user()) != now {
-    fail @destination.folder.error(name, :denied)
-  }
-}
-
-// A link is nothing that fetch set aside, so it isn't read.
-fn Draft.has_spare(self) -> Bool {
-  @destination.folder.stat(@destination.spare_name())?.kind == :file
-}
-
-fn Draft.open_spare(self) -> OldCopy {
-  if @has_spare() {
-    @destination.open_to_copy(@destination.spare_name())
-  } else {
-    old_copy.missing()
-  }
 }
 
 // A draft has the old copy's permissions from the start, except that its owner may write to it.
@@ -212,17 +152,20 @@ pub fn Draft.reject(edit self, offer: Offer) {
 pub fn Draft.give_up(edit self) {
   claim if succeeds { @size == 0 }
   claim before Draft.set_aside {
-    any Draft.open_spare returned spare { spare.size <= old @size }
+    any spare.open returned found { found.size <= old @size }
   }
 
   claim before Draft.clear {
-    any Draft.open_spare returned spare { spare.size > old @size }
-      or old @size > protocol.max_file_size
+    any spare.open returned found { found.size > old @size } or old @size > protocol.max_file_size
   }
 
   claim never uses files except [files.read, Draft.set_aside, Draft.clear]
 
-  if @open_spare().size <= @size <= protocol.max_file_size { @set_aside() } else { @clear() }
+  if spare.open(@destination).size <= @size <= protocol.max_file_size {
+    @set_aside()
+  } else {
+    @clear()
+  }
 }
 
 // Makes the draft the spare, in place of any other, and begins a new one.

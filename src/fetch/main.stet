@@ -15,7 +15,9 @@ import ./download { Restart }
 import ./draft { Draft }
 import ./link { Link, PlainOnly }
 import ./lock
+import ./privacy
 import ./progress { Progress }
+import ./spare
 import ./traffic { Traffic }
 
 const first_delay = 1s
@@ -75,14 +77,16 @@ fn fetch(
     io.Folder.open_or_create,
     lock.wait_for_turn,
     Draft.open,
-    Draft.open_basis,
+    privacy.restrict_to,
     download.complete,
     Draft.install,
   ]
 
   // The old copy's permissions are applied afresh for each connection.
-  claim before connect_once {
-    Draft.open_basis returned _ and after connect_once failed _ { Draft.open_basis returned _ }
+  claim before connect_once(basis: basis) {
+    last privacy.restrict_to(_, original) returned _
+      and identical(original, basis.old_copy)
+      and after connect_once failed _ { privacy.restrict_to returned _ }
   }
 
   // Each connection has the member's limit, and only heartbeats are sent without it.
@@ -95,7 +99,10 @@ fn fetch(
   var retries = Backoff(max_attempts: 12, first_delay, max_delay: 1m)
   var progress = Progress(), coding = preferred
   loop {
-    basis = draft.open_basis()
+    draft.expect_in_place()
+    original = draft.destination.open_to_copy(name)
+    privacy.restrict_to(draft.destination, original)  // This may change the spare's version.
+    basis = Basis { spare: spare.open(draft.destination), old_copy: original }
     (appended_before, steps_before) = (draft.appended, progress.steps)
     offer = connect_once(
       server,
