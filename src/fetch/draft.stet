@@ -1,7 +1,10 @@
 // The new file while it's being built, in a hidden file beside the old copy.
+part last_step
+
 import file_details
 import io { Folder }
 import sha256 { Sha256 }
+import sockets
 import system
 import tasks
 import server/listener { EndReason }
@@ -222,63 +225,4 @@ pub fn Draft.digest(edit self) -> Digest {
   })
 
   protocol.digest_of(hash)
-}
-
-spec fn Draft.was_found_at(self, name: Str) -> Bool {
-  any Destination.expect_file_at(_, looked_at, file) returned _ {
-    looked_at == name and identical(file, @file)
-  }
-}
-
-// Replaces the old copy in one step, and keeps its permissions.
-pub fn Draft.install(take self, replaced: OldCopy) {
-  claim before io.File.sync {
-    any Folder.remove(place, removed, durable) returned _ {
-      @destination.is_label(place, removed) and durable
-    }
-  }
-
-  claim before Folder.rename {
-    any Folder.remove(place, removed, _) returned _ { @destination.is_spare(place, removed) }
-  }
-
-  // What's renamed is the draft, once that very file is synced, and it takes the old copy's name.
-  claim before Folder.rename(place, from, to) {
-    @destination.is_draft(place, from)
-      and to == @destination.name
-      and any io.File.sync(synced) returned _ { synced.name == old @file.name }
-  }
-
-  // After the last sync, that name is found to have the file as it was when it was checked.
-  claim before Folder.rename(_, from) {
-    after io.File.sync returned _ {
-      @was_found_at(from) and any io.File.stat returned now { @checked == now }
-    }
-  }
-
-  // It only succeeds if the file is then found where the member asked for it.
-  claim if succeeds {
-    Folder.rename returned _ and after Folder.rename returned _ { @was_found_at(@destination.name) }
-  }
-
-  @expect_in_place()
-
-  // The next removal syncs the folder.
-  @destination.folder.remove(@destination.spare_name(), durable: false)
-
-  // The label goes before the sync. After a failed sync, a draft still reads back whole though it
-  // may never reach the disk, so no later run may resume it.
-  @destination.folder.remove(@destination.label_name())
-  @sync()
-  if replaced.file is some(old_file) {
-    _ = file_details.copy_permissions(old_file, @file)
-    @sync()
-  }
-
-  // A rename can only go by name, so nothing slow may come between it and these checks.
-  @expect_in_place()
-  if @checked != @file.stat() { fail Moved {} }
-  @destination.folder.rename(@destination.draft_name(), @destination.name, durable: false)
-  @destination.expect_file_at(@destination.name, @file)
-  @destination.sync()
 }

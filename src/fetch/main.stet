@@ -3,7 +3,6 @@ import cli
 import io
 import net
 import settings { Peer, Secret }
-import sockets
 import tasks
 import server/listener { Connection, EndReason }
 import /share/heartbeat
@@ -140,12 +139,7 @@ fn fetch(
       continue
     }
 
-    // The draft can't be resumed from here on, so stopping would lose the whole download.
-    var finished: Draft? = draft
-    sockets.ignore_signals([:int, :term, :hup], () => {
-      (finished.take() else panic("this runs once")).install(basis.old_copy)
-    })
-
+    draft.install(basis.old_copy)
     return offer
   }
 }
