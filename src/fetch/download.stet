@@ -1,25 +1,40 @@
-// The caller's side of one connection.
+// The caller's side of a connection, once it has signed in.
 import /share/heartbeat { Pulse }
-import /share/protocol { FileName, Offer, Question, Run, Ticket, Wanted }
+import /share/protocol { Offer, Question, Reply, Run, Ticket, Wanted }
 import ./basis { Basis }
 import ./draft { Draft }
+import ./interruption { Interruption }
 import ./link { BadReply, Link }
 import ./progress { Progress }
 
 const max_read_size = 64 << 10
 const max_copy_size = 1 << 20
 
-// Why fetch hangs up and connects again, which is the only way to give another size of basis.
-pub type Restart = version_check | other_version | failed_check
+// Whether the draft is known to be of the version that's served. That's assumed until the server
+// refuses its ticket and asks for checksums, and again from the next script on.
+type Standing = assumed | in_doubt | confirmed
+
+// What one connection leaves for the next.
+pub type Download { pub draft: Draft, pub progress: Progress, standing: Standing = :assumed }
+
+pub fn Download.new(take draft: Draft) -> Download { Download { draft, progress: Progress() } }
+
+pub fn Download.needs_version(self) -> Bool { @standing is :in_doubt }
+
+// Uses a connection just to learn which version is served, and returns the reason for another.
+// Checksums have to wait for that, since a draft of another version is to be searched too.
+pub fn Download.learn_version(edit self, edit link: Link) -> Interruption {
+  claim never uses files except [files.read, give_up_if_other]
+
+  // With nothing to copy from, a caller is made an offer without being asked for checksums.
+  link.send(:fetch(Wanted { name: @draft.destination.name, old_size: 0, ticket: none }))
+  :script(offer) = link.receive() else fail BadReply {}
+  @standing = :confirmed
+  if give_up_if_other(offer, edit @draft) { :other_version } else { :same_version }
+}
 
 // Builds the draft, and returns the offer if it passes the final check.
-pub fn complete(
-  edit link: Link,
-  name: FileName,
-  basis: Basis,
-  edit draft: Draft,
-  edit progress: Progress,
-) -> Offer {
+pub fn Download.complete(edit self, edit link: Link, basis: Basis) -> Offer {
   claim if succeeds { last Draft.digest returned built and built == result.digest }
 
   // Nothing changes the draft after its check.
@@ -37,69 +52,69 @@ pub fn complete(
       and after Draft.digest returned _ { Draft.append never called and Draft.accept never called }
   }
 
-  if draft.standing is :in_doubt {
-    // With nothing to copy from, a caller is made an offer without being asked for checksums.
-    link.send(:fetch(Wanted { name, old_size: 0, ticket: none }))
-    :script(offer) = link.receive() else fail BadReply {}
-    draft.standing = :confirmed
-    check_version(offer, edit draft)
-    fail Restart.version_check
+  ticket = @draft.ticket(basis)
+  link.send(:fetch(Wanted { name: @draft.destination.name, old_size: basis.size(), ticket }))
+  first = receive_reply(edit link)
+  if first is :checksums(..) and @draft.size > 0 and @standing is :assumed {
+    @standing = :in_doubt
+    fail Interruption.version_in_doubt
   }
 
-  ticket = draft.ticket(basis)
-  link.send(:fetch(Wanted { name, old_size: basis.size(), ticket }))
-  offer = answer_questions(edit link, basis, ticket, edit draft, edit progress)
-  check_version(offer, edit draft)
-  draft.accept(offer, basis)
-  draft.standing = :assumed
-  follow_script(edit link, offer, basis, edit draft)
-  digest = heartbeat.during(edit link.connection, () => draft.digest())
+  offer = @answer_questions(edit link, first, basis, ticket)
+  if give_up_if_other(offer, edit @draft) { fail Interruption.other_version }
+  @draft.accept(offer, basis)
+  @standing = :assumed
+  follow_script(edit link, offer, basis, edit @draft)
+  digest = heartbeat.during(edit link.connection, () => @draft.digest())
 
   // If this waited for `retry` and the line dropped, the same bytes would use up the next attempt.
-  if digest != offer.digest { draft.reject(offer) }
+  if digest != offer.digest { @draft.reject(offer) }
   link.send(:check(digest))
   if digest == offer.digest { return offer }  // There's no need to wait for `done`.
 
   if link.receive() is not :retry { fail BadReply {} }
   Log.line("the final check failed, so the server is trying again")
-  fail Restart.failed_check
+  fail Interruption.failed_check
 }
 
-fn check_version(offer: Offer, edit draft: Draft) {
-  claim if (old draft).is_start_of(offer) { succeeds and Draft.give_up never called }
+// Returns true if the draft had bytes of another version than the offered one.
+fn give_up_if_other(offer: Offer, edit draft: Draft) -> Bool {
+  claim if (old draft).is_start_of(offer) { succeeds and not result and Draft.give_up never called }
 
-  if draft.size > 0 and not draft.is_start_of(offer) {
-    draft.give_up()
-    fail Restart.other_version
+  is_other = draft.size > 0 and not draft.is_start_of(offer)
+  if is_other { draft.give_up() }
+  is_other
+}
+
+fn receive_reply(edit link: Link) -> Reply {
+  reply = link.receive()
+  if reply is :checksums(_, _, run_count) and run_count > protocol.max_question_blocks {
+    fail BadReply {}
   }
+
+  reply
 }
 
-fn answer_questions(
+// Answers `first`, if it's a question, and each that follows. Returns the offer that ends them.
+fn Download.answer_questions(
+  edit self,
   edit link: Link,
+  take first: Reply,
   basis: Basis,
   ticket: Ticket,
-  edit draft: Draft,
-  edit progress: Progress,
 ) -> Offer {
-  loop {
-    match link.receive() {
-      :script(offer) => return offer
-      :checksums(scheme, block_size, run_count) if run_count <= protocol.max_question_blocks => {
-        // If the draft is of another version, checksums that left it out would be for nothing.
-        if draft.size > 0 and draft.standing is :assumed {
-          draft.standing = :in_doubt
-          fail Restart.version_check
-        }
-
-        runs = List.filled_by(run_count, _ => receive_run(edit link))
-        draft.begin_rounds(ticket, basis)
-        question = Question { scheme, block_size, runs }
-        progress.note_question(question)
-        answer(edit link, question, basis)
-      }
-      else => fail BadReply {}
-    }
+  var reply = first
+  while reply is :checksums(scheme, block_size, run_count) {
+    runs = List.filled_by(run_count, _ => receive_run(edit link))
+    @draft.begin_rounds(ticket, basis)
+    question = Question { scheme, block_size, runs }
+    @progress.note_question(question)
+    answer(edit link, question, basis)
+    reply = receive_reply(edit link)
   }
+
+  :script(offer) = reply else fail BadReply {}
+  offer
 }
 
 fn receive_run(edit link: Link) -> Run {

@@ -16,10 +16,6 @@ import ./label { Label }
 import ./old_copy { OldCopy }
 import ./spare
 
-// Whether the draft is known to be of the version that's served. That's assumed until the
-// server refuses its ticket and asks for checksums.
-pub type Standing = assumed | in_doubt | confirmed
-
 pub type Draft {
   pub readonly destination: Destination,
   file: io.File,
@@ -27,7 +23,6 @@ pub type Draft {
   checked: io.Stat? = none,  // the file as it was when its digest was last taken
   pub readonly size: Size,
   pub readonly appended: Size = 0,  // in this run, counting any that were given up since
-  pub standing: Standing = :assumed,
 }
 
 // Opens what an earlier download left, or else an empty draft.

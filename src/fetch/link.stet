@@ -8,6 +8,7 @@ import /share/heartbeat { Pulse }
 import /share/packet
 import /share/protocol { Coding, Limit, Reply, Request }
 import /share/throttle { Throttle }
+import ./interruption { Interruption }
 import ./traffic { Traffic }
 
 const max_silence = 60s
@@ -18,9 +19,6 @@ pub data BadReply {}
 BadReply is Shown {
   fn text(self) -> LogLine { "the server broke the protocol" }
 }
-
-// The server is from before compression.
-pub data PlainOnly {}
 
 pub data TooOldForLimit {}
 
@@ -114,7 +112,7 @@ fn Link.unpack_next(edit self) {
 
   size = match protocol.parse_reply(@wire_line()) {
     some(:packet(body_size)) => body_size
-    some(:error(:bad_request)) if @unpacked.end_position() == 0 => fail PlainOnly {}
+    some(:error(:bad_request)) if @unpacked.end_position() == 0 => fail Interruption.plain_only
     some(:error(refusal)) => fail refusal
     else => fail EndReason.aborted
   }

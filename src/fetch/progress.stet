@@ -1,5 +1,6 @@
 // Decides whether a connection got further than the earlier ones of this run.
 import /share/protocol { Question }
+import ./draft { Draft }
 
 // A new version or a failed check begins the draft again, and building that is progress too. But
 // it can't be for ever, so after this many, a draft has to outgrow all the earlier ones.
@@ -11,8 +12,12 @@ data Place { strong_size: Int, fineness: Int, offset: Int }
 
 Place is Ordered
 
+// How things stood when the latest connection began.
+data Start { steps: Size = 0, appended: Size = 0 }
+
 pub type Progress {
-  pub readonly steps: Size = 0,  // goes up whenever fetch gets further
+  steps: Size = 0,  // goes up whenever fetch gets further
+  start: Start = Start {},
   furthest: Place? = none,
   latest: Size = 0,  // the draft's size when it was last added to
   longest: Size = 0,
@@ -20,6 +25,16 @@ pub type Progress {
 }
 
 pub fn Progress.new() -> Progress { Progress {} }
+
+pub fn Progress.begin_connection(edit self, draft: Draft) {
+  @start = Start { steps: @steps, appended: draft.appended }
+}
+
+// Returns true if that connection got further.
+pub fn Progress.end_connection(edit self, draft: Draft) -> Bool {
+  if draft.appended > @start.appended and draft.size > 0 { @note_draft(draft.size) }
+  @steps > @start.steps
+}
 
 // This goes by what's asked and not by what was sent, much of which may be lost in a buffer.
 pub fn Progress.note_question(edit self, question: Question) {
@@ -36,7 +51,7 @@ pub fn Progress.note_question(edit self, question: Question) {
 }
 
 // Call this when a connection has left new bytes in the draft.
-pub fn Progress.note_draft(edit self, size: Size) {
+fn Progress.note_draft(edit self, size: Size) {
   claim if size > old @longest { @steps > old @steps }
 
   // Each step uses up something that can run out.
