@@ -1,7 +1,8 @@
 // A pass over a large file can take minutes. Meanwhile the busy end sends empty lines, so that the
 // other can tell it from a dead connection, and so that the work stops if the other has gone.
 import tasks
-import server/listener { Connection, EndReason }
+import server/listener { Connection }
+import ./wire
 
 const interval = 10s
 
@@ -31,6 +32,6 @@ pub fn Pulse.beat_if_due(edit self, edit connection: Connection) {
 }
 
 fn beat(edit connection: Connection) {
-  connection.send("\n") catch _ { fail EndReason.aborted }
+  wire.send(edit connection, "\n")
   connection.flush()
 }

@@ -8,6 +8,7 @@ import tasks
 import server/listener { Connection, EndReason }
 import ./allowance { Allowance, piece_size }
 import ./protocol { Limit }
+import ./wire { Reader }
 
 const receipt = "+"
 
@@ -18,14 +19,14 @@ pub type Throttle {
   allowance: Allowance?,
   ahead: Size = 0,  // bytes that were sent, and have had no receipt
   behind: Size = 0,  // bytes that were read, and have been given none
-  pub readonly consumed: Size = 0,  // the receipts and heartbeats that this has read itself
+  pub reader: Reader,  // for receipts, and for all else that's to be counted with them
   sent: ProofOnly<List<u8>> = proof_only([]),  // all but the receipts
 }
   // It's never more than 0.8 seconds' worth ahead of the receipts.
   claim if @allowance is some(paced) { 10 * @ahead <= 8 * paced.limit }
 
 pub fn Throttle.new(limit: Limit?) -> Throttle {
-  Throttle { allowance: limit.map(given => Allowance(given, Clock.monotonic())) }
+  Throttle { allowance: limit.map(given => Allowance(given, Clock.monotonic())), reader: Reader() }
 }
 
 pub fn Throttle.limit(self) -> Limit? { @allowance?.limit }
@@ -92,17 +93,12 @@ pub fn Throttle.acknowledge(edit self, connection: Connection, size: Size) {
 
 fn Throttle.read_receipt(edit self, edit connection: Connection, limit: Limit) {
   claim if succeeds {
-    last Connection.read_line returned line and line == "+".bytes
+    last Connection.read_line returned text and text == "+".bytes
   }
 
-  loop {
-    // The listener takes a read for the end of a message, and would let an error follow it.
-    line = connection.read_line(protocol.max_line_size) catch _ { fail EndReason.aborted }
-    @consumed += line.size + if connection.had_crlf { 2 } else { 1 }
-    if line == receipt.bytes { break }
-    if not line.is_empty() { fail EndReason.aborted }
-  }
-
+  // The listener takes a read for the end of a message, and would let an error follow it.
+  line = @reader.read_line(edit connection) catch _ { fail EndReason.aborted }
+  if line.text != receipt.bytes { fail EndReason.aborted }
   @ahead -= piece_size(limit)
 }
 
@@ -118,7 +114,7 @@ fn Throttle.send_piece(edit self, edit connection: Connection, piece: [u8]) {
 
   @wait_to_spend(piece.size)
   @sent = proof_only(@sent + piece)
-  connection.send(piece) catch _ { fail EndReason.aborted }
+  wire.send(edit connection, piece)
   if @allowance is not none { connection.flush() }  // Pieces that were held back would be a burst.
 }
 

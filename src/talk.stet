@@ -9,6 +9,7 @@ import server/listener { Connection, EndReason }
 import /share/heartbeat { Pulse }
 import /share/protocol { Coding, Digest, Limit, Question, Refusal, Reply, Request, Wanted }
 import /share/throttle { Throttle }
+import /share/wire { Reader }
 import ./attempt { Attempt }
 import ./deliveries { Deliveries, Delivery, Purpose, Rounds }
 import ./evidence
@@ -380,11 +381,8 @@ fn send(edit connection: Connection, edit outbox: Outbox, reply: Reply) {
 
 fn receive(edit connection: Connection) -> Request {
   connection.mark_idle()
-  loop {
-    line = connection.read_line(protocol.max_line_size)
-    if line.is_empty() { continue }  // It's a heartbeat.
-    return protocol.parse_request(line) else fail Refusal.bad_request
-  }
+  var reader = Reader()
+  protocol.parse_request(reader.read_line(edit connection).text) else fail Refusal.bad_request
 }
 
 pub fn send_goodbye(socket: net.Conn, reason: EndReason) {

@@ -8,6 +8,7 @@ import /share/heartbeat { Pulse }
 import /share/packet
 import /share/protocol { Coding, Limit, Reply, Request }
 import /share/throttle { Throttle }
+import /share/wire { Line }
 import ./interruption { Interruption }
 import ./traffic { Traffic }
 
@@ -30,7 +31,7 @@ pub unique type Link {
   pub connection: Connection,  // Apart from heartbeats, use it only through the Link.
   coding: Coding,
   throttle: Throttle,
-  consumed: Size = 0,
+  has_heard_reply: Bool = false,
   unpacked: streams.Buffer,
   pub pulse: Pulse? = none,  // set while heartbeats are due, and can't be taken for checksums
 }
@@ -44,7 +45,7 @@ pub fn Link.new(socket: net.ConnId, coding: Coding, limit: Limit?) -> Link {
 pub fn Link.traffic(self) -> Traffic {
   Traffic {
     sent: Net.bytes_written(@connection.socket),
-    received: @consumed + @throttle.consumed + @connection.buffered_size(),
+    received: @throttle.reader.consumed + @connection.buffered_size(),
     connections: 1,
   }
 }
@@ -112,7 +113,6 @@ fn Link.unpack_next(edit self) {
 
   size = match protocol.parse_reply(@wire_line()) {
     some(:packet(body_size)) => body_size
-    some(:error(:bad_request)) if @unpacked.end_position() == 0 => fail Interruption.plain_only
     some(:error(refusal)) => fail refusal
     else => fail EndReason.aborted
   }
@@ -126,30 +126,26 @@ fn Link.unpack_next(edit self) {
   @unpacked.push(packet.unpack(body) else fail EndReason.aborted)
 }
 
-// Returns the next line that isn't a heartbeat.
 fn Link.wire_line(edit self) -> List<u8> {
-  loop {
-    line = @connection.read_line(protocol.max_line_size)
-    is_first = @consumed == 0
-    size = line.size + if @connection.had_crlf { 2 } else { 1 }
-    @consumed += size
-    if line.is_empty() { continue }
-
-    // Such a server would fill the buffers on the way at full speed, however slowly they were read.
-    if is_first and @throttle.limit() is not none and is_bad_request(line) {
-      fail TooOldForLimit {}
-    }
-
-    @throttle.acknowledge(@connection, size)
-    return line
-  }
+  line = @throttle.reader.read_line(edit @connection)
+  if not replace(edit @has_heard_reply, true) { @notice_old_server(line) }
+  @throttle.acknowledge(@connection, line.size)
+  take line.text
 }
 
-fn is_bad_request(line: [u8]) -> Bool { protocol.parse_reply(line) is some(:error(:bad_request)) }
+// A server that doesn't know `limit` or `compress` makes `bad_request` its first reply, and doesn't
+// say which it refused. Limits are the newer, so they're blamed first.
+fn Link.notice_old_server(self, first_reply: Line) {
+  if protocol.parse_reply(first_reply.text) is not some(:error(:bad_request)) { return }
+
+  // There's no doing without the limit, since the server would fill the buffers on the way at full
+  // speed, however slowly they were read. But one that has sent a heartbeat got past that line.
+  if @throttle.limit() is not none and not first_reply.follows_heartbeat { fail TooOldForLimit {} }
+  if @coding is :compressed { fail Interruption.plain_only }
+}
 
 fn Link.wire_bytes(edit self, max_bytes: Size) -> List<u8> {
-  bytes = @connection.read_some(max_bytes)
-  @consumed += bytes.size
+  bytes = @throttle.reader.read_some(edit @connection, max_bytes)
   @throttle.acknowledge(@connection, bytes.size)
   bytes
 }
