@@ -7,12 +7,12 @@ import server/auth_throttle
 import server/config
 import server/listener { Connection, EndReason }
 import /share/heartbeat { Pulse }
-import /share/protocol { Coding, Digest, Limit, Question, Refusal, Reply, Request, Wanted }
+import /share/protocol { Digest, Question, Refusal, Reply }
 import /share/throttle { Throttle }
-import /share/wire { Reader }
 import ./attempt { Attempt }
 import ./deliveries { Deliveries, Delivery, Purpose, Rounds }
 import ./evidence
+import ./inbox
 import ./outbox { Outbox }
 import ./plan { Planner }
 import ./script { Script, inserted_size, total_size }
@@ -82,7 +82,7 @@ fn serve_member(edit connection: Connection, root: Path, member: Str) {
 
   // What's delivered is the file that was asked for, by a script that was made for this purpose.
   claim before deliver(_, _, source, delivery) {
-    any receive returned :fetch(wanted) {
+    any inbox.receive returned :fetch(wanted) {
       (any served.open(folder, name) returned opened {
         folder == root and name == wanted.name and identical(opened, source)
       })
@@ -127,11 +127,11 @@ fn serve_member(edit connection: Connection, root: Path, member: Str) {
         and offered.attempt is :literal)
   }
 
-  (wanted, coding, limit) = receive_fetch(edit connection)
+  (wanted, coding, limit) = inbox.receive_fetch(edit connection)
   var outbox = Outbox(coding, limit)
 
-  // Waiting for a receipt takes the place of waiting for room to write.
-  if limit is not none { connection.read_timeout = options.write_timeout }
+  // A caller sends no receipt while it carries out a long copy.
+  if limit is not none { inbox.allow_long_silences(edit connection) }
 
   file = served.open(root, wanted.name)
   purpose = Purpose { member, name: wanted.name, version: file.version, old_size: wanted.old_size }
@@ -157,22 +157,6 @@ fn serve_member(edit connection: Connection, root: Path, member: Str) {
     send(edit connection, edit outbox, :retry)
     delivery = prepare(edit connection, edit outbox, file, rounds)
   }
-}
-
-fn receive_fetch(edit connection: Connection) -> (Wanted, Coding, Limit?) {
-  var request = receive(edit connection), coding: Coding = :plain, limit: Limit? = none
-  if request is :limit(given) {
-    limit = given
-    request = receive(edit connection)
-  }
-
-  if request is :compress {
-    coding = :compressed
-    request = receive(edit connection)
-  }
-
-  :fetch(wanted) = request else fail Refusal.bad_request
-  (wanted, coding, limit)
 }
 
 fn prepare(
@@ -308,7 +292,7 @@ fn ask_part(
   for run in part.runs { lines.add(Reply.run(run).line()) }
   outbox.add(edit connection, lines)
   outbox.flush(edit connection)
-  connection.read_timeout = 10m  // A long question may still be in a slow tunnel's buffers.
+  inbox.allow_long_silences(edit connection)  // The question may still be in a tunnel's buffers.
 
   // The caller may have handed all of its answer to a tunnel long ago, so it needs heartbeats.
   var pulse = Pulse()
@@ -351,17 +335,17 @@ fn deliver(
     identical(source, file)
       and script == delivery.script
       and send returned _
-      and last receive returned :from(start)
+      and last inbox.receive returned :from(start)
   }
 
   claim send.calls.size <= 1 and transfer.send_instructions.calls.size <= 1
   claim never uses Connection.send except [send, transfer.send_instructions]
   claim if succeeds {
-    transfer.send_instructions returned _ and last receive returned :check(result)
+    transfer.send_instructions returned _ and last inbox.receive returned :check(result)
   }
 
   send(edit connection, edit outbox, :script(delivery.offer()))
-  :from(start) = receive(edit connection) else fail Refusal.bad_request
+  :from(start) = inbox.receive(edit connection) else fail Refusal.bad_request
   if start > file.size { fail Refusal.bad_request }
 
   // Only now is the caller known to have the script's ticket.
@@ -370,19 +354,13 @@ fn deliver(
   }
 
   transfer.send_instructions(edit connection, edit outbox, file, delivery.script, start)
-  :check(built) = receive(edit connection) else fail Refusal.bad_request
+  :check(built) = inbox.receive(edit connection) else fail Refusal.bad_request
   built
 }
 
 fn send(edit connection: Connection, edit outbox: Outbox, reply: Reply) {
   outbox.add(edit connection, reply.line())
   outbox.flush(edit connection)
-}
-
-fn receive(edit connection: Connection) -> Request {
-  connection.mark_idle()
-  var reader = Reader()
-  protocol.parse_request(reader.read_line(edit connection).text) else fail Refusal.bad_request
 }
 
 pub fn send_goodbye(socket: net.Conn, reason: EndReason) {
