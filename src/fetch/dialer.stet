@@ -23,6 +23,8 @@ pub unique type Dialer {
 }
 
 pub fn Dialer.new(server: Peer, take token: Secret, coding: Coding, limit: Limit?) -> Dialer {
+  claim result.limit == limit
+
   retries = Backoff(max_attempts: 12, first_delay, max_delay: 1m)
   Dialer { server, token, coding, limit, retries }
 }

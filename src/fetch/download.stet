@@ -86,6 +86,7 @@ fn give_up_if_other(offer: Offer, edit draft: Draft) -> Bool {
   is_other
 }
 
+// Like `Link.receive`, but refuses a question that's too long to hold.
 fn receive_reply(edit link: Link) -> Reply {
   reply = link.receive()
   if reply is :checksums(_, _, run_count) and run_count > protocol.max_question_blocks {

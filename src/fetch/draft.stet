@@ -48,12 +48,15 @@ fn open_file(destination: Destination) -> io.File {
   claim before Folder.remove(place, changed, _) { destination.is_draft(place, changed) }
   claim before Folder.create_new(place, changed) { destination.is_draft(place, changed) }
   claim before Folder.open_to_write(place, changed) { destination.is_draft(place, changed) }
+
+  // `set_metadata` also takes a folder's bare handle, which has no name to compare.
   claim before file_details.set_metadata(_, changed) { changed == destination.draft_name() }
   claim before file_details.set_metadata<Folder>(place, changed) {
     destination.is_draft(place, changed)
   }
 
   claim file_details.set_metadata<system.OpenFile> never called
+
   claim never uses files except [
     files.read,
     Folder.remove,
